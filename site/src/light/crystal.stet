@@ -5,7 +5,8 @@
 // crystal's own axes, z points out of end 1, and x out of side 3.
 import ./vector { Vector }
 
-pub type FaceNumber = Int where 1 <= it <= 28
+// A raindrop has a single face, whose number is 0.
+pub type FaceNumber = Int where 0 <= it <= 28
 
 // The lattice of ice fixes how far a slope leans from its side, in degrees.
 const slope_lean = 28.0

@@ -42,6 +42,15 @@ pub fn Vector.angle_to(self, other: Vector) -> F64 {
 pub data Axes { x: Vector, y: Vector, z: Vector }
 pub Axes is Json
 
+// The axes of someone who looks this way: x is to their right, y is above them and z is ahead.
+pub fn facing(bearing: F64, height: F64) -> Axes {
+  Axes {
+    x: toward(bearing + 90.0, 0.0),
+    y: toward(bearing, height + 90.0),
+    z: toward(bearing, height),
+  }
+}
+
 pub fn Axes.to_sky(self, local: Vector) -> Vector { @x * local.x + @y * local.y + @z * local.z }
 
 pub fn Axes.to_local(self, sky: Vector) -> Vector {

@@ -1,0 +1,27 @@
+// The record of one ray's way through one drop or crystal.
+import json { Json }
+import ./crystal { FaceNumber }
+import ./spectrum { Wavelength }
+import ./vector { Axes, Vector }
+import ./weather { Cloud }
+
+// A face that the ray meets, and the light that leaves for the sky there. The point is in the
+// crystal's axes, and the heading is in the sky's. Where the face is a perfect mirror, the strength
+// is 0.
+pub data Step { face: FaceNumber, point: Vector, leaving: Vector, strength: F64 }
+pub Step is Json
+
+// The viewer sees this light by looking back along it.
+pub fn Step.seen_at(self) -> Vector { -@leaving }
+
+pub data Ray {
+  cloud: Cloud,
+  wavelength: Wavelength,
+  pose: Axes,
+  arriving: Vector,
+  steps: List<Step>,
+}
+
+pub Ray is Json
+
+pub fn Ray.faces(self) -> List<FaceNumber> { @steps.map(step => step.face) }
