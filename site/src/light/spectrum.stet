@@ -35,6 +35,9 @@ pub Color is vector
 pub fn Color.brightness(self) -> F64 { (@red + @green + @blue) / 3.0 }
 pub fn Color.strongest(self) -> F64 { max(@red, max(@green, @blue)) }
 
+// A blend that's `share` of the way to the other color.
+pub fn Color.toward(self, other: Color, share: F64) -> Color { self + (other - self) * share }
+
 fn bell(wavelength: Int, peak: F64, width: F64) -> F64 {
   (-0.5 * ((F64(wavelength) - peak) / width).powi(2)).exp()
 }

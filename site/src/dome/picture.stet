@@ -1,0 +1,57 @@
+// The glow of the whole dome, developed from the film into levels that a screen can show.
+import ../light/spectrum { Color }
+import ../light/vector { Vector }
+import ./film { Film }
+import ./grid { Grid }
+
+// A sun dog is thousands of times as bright as a rare arc. So above the knee, levels go by the
+// logarithm of the brightness, as the eye's do.
+const knee = 0.3
+const dazzling = 70.0
+
+// There are three levels for each cell, which are its red, green and blue.
+pub data Picture { grid: Grid, levels: List<u8> }
+
+pub const dark = Picture { grid: Grid { width: 2 }, levels: List.filled(24, u8(0)) }
+
+// `gain` turns the light in a cell into a brightness.
+pub fn Picture.new(film: Film, gain: F64) -> Picture {
+  var levels = List.filled(3 * film.grid.size(), u8(0))
+  for at in 0..film.grid.size() {
+    color = toned(film.color(at) * gain)
+    levels[3 * at] = byte(color.red)
+    levels[3 * at + 1] = byte(color.green)
+    levels[3 * at + 2] = byte(color.blue)
+  }
+
+  Picture { grid: film.grid, levels }
+}
+
+// The three parts are scaled alike, so the hue is that of the rays.
+fn toned(light: Color) -> Color {
+  brightness = (light.brightness() + light.strongest()) / 2.0
+  if brightness == 0.0 { return light }
+  light * ((1.0 + brightness / knee).ln() / (1.0 + dazzling / knee).ln() / brightness)
+}
+
+pub inline fn byte(level: F64) -> u8 { u8((level * 255.0 + 0.5).to_int_clamped(0, 255)) }
+
+// The glow in a direction, from 0 to 1, blended from the four nearest cells.
+pub inline fn Picture.glow(self, direction: Vector) -> Color {
+  (x, y) = @grid.place(direction)
+  column = (x - 0.5).to_int_clamped(0, @grid.width - 2)
+  row = (y - 0.5).to_int_clamped(0, @grid.height() - 2)
+  (across, down) = (max(x - 0.5 - F64(column), 0.0), y - 0.5 - F64(row))
+  at = row * @grid.width + column
+  upper = @color(at).toward(@color(at + 1), across)
+  lower = @color(at + @grid.width).toward(@color(at + @grid.width + 1), across)
+  upper.toward(lower, down) * (1.0 / 255.0)
+}
+
+inline fn Picture.color(self, at: Int) -> Color {
+  Color {
+    red: F64(@levels[3 * at]),
+    green: F64(@levels[3 * at + 1]),
+    blue: F64(@levels[3 * at + 2]),
+  }
+}
