@@ -1,0 +1,63 @@
+// Draws the sky, the sun and the shore on the canvas.
+import browser
+import ../scene/camera { Lens }
+import ../scene/painter
+import ../scene/shore
+import ./day
+import ./exposure
+import ./gaze
+
+// A glow has no fine detail, so it's painted with at most this many pixels and then enlarged.
+const most_painted_pixels = 400_000.0
+
+pub view SkyCanvas() {
+  task draw_sky {
+    restart on exposure.picture, gaze.camera, gaze.window_size, day.weather
+
+    await next_draw()
+    draw(document.element("canvas#sky"))
+  }
+
+  <canvas id="sky" role="img" aria-label="The sky"></canvas>
+}
+
+fn draw(canvas: HTMLCanvasElement) {
+  sharpness = min(window.device_pixel_ratio, 2.0)
+  (width, height) = (scaled(gaze.window_size.0, sharpness), scaled(gaze.window_size.1, sharpness))
+  if canvas.width != width { canvas.width = width }
+  if canvas.height != height { canvas.height = height }
+  pen = canvas.get_context("2d") else return
+  draw_glow(pen, width, height)
+  draw_shore(pen, gaze.camera.lens(F64(width), F64(height)))
+}
+
+fn scaled(pixels: Int, factor: F64) -> u16 {
+  u16((F64(pixels) * factor).round().to_int_clamped(1, 16_384))
+}
+
+fn draw_glow(pen: CanvasRenderingContext2D, width: Int, height: Int) {
+  shrink = min((most_painted_pixels / F64(width * height)).sqrt(), 1.0)
+  (across, down) = (scaled(width, shrink), scaled(height, shrink))
+  lens = gaze.camera.lens(F64(across), F64(down))
+  bytes = painter.pixels(exposure.picture, day.weather.sun_height, lens, across, down)
+  small = OffscreenCanvas(across, down)
+  small_pen = small.get_context("2d") else return
+  small_pen.put_image_data(ImageData(bytes, across, sh: down), 0, 0)
+  pen.draw_image(small, 0, 0, width, height)
+}
+
+fn draw_shore(pen: CanvasRenderingContext2D, lens: Lens) {
+  for layer in shore.layers {
+    pen.begin_path()
+    for outline in layer.outlines {
+      if outline[0].dot(lens.axes.z) < -0.9 { continue }
+      for i, corner in outline {
+        point = lens.point(corner)
+        if i == 0 { pen.move_to(point.x, point.y) } else { pen.line_to(point.x, point.y) }
+      }
+    }
+
+    pen.fill_style = layer.color
+    pen.fill()
+  }
+}

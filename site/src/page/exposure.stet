@@ -1,0 +1,50 @@
+// Keeps a worker tracing the day's sky, and holds its latest picture.
+import worker
+import ../dome/picture { Picture, dark }
+import ../dome/sky { Sky }
+import ./day
+
+pub const full_exposure = 30_000_000
+
+// The first batch is small, so that the sky follows a moving sun. None is so large that the viewer
+// has to wait for it.
+const least_batch = 60_000
+const most_batch = 400_000
+
+pub var picture: Picture = dark
+pub var rays = 0
+pub var has_failed = false
+
+var traced = day.weather
+
+pub live is_complete = @traced == day.weather and @rays >= full_exposure
+
+task trace_sky {
+  first = @traced
+  var kept = await worker.keep(() => Sky(first)) else {
+    @has_failed = true
+    return
+  }
+
+  loop {
+    await until not @is_complete
+    if @traced != day.weather { await start_over(edit kept) }
+    await trace_batch(edit kept)
+  }
+}
+
+fn start_over(edit kept: worker.Kept<Sky>) {
+  weather = day.weather
+  (@traced, @rays) = (weather, 0)
+  await kept.run((edit sky) => sky = Sky(weather))
+}
+
+fn trace_batch(edit kept: worker.Kept<Sky>) {
+  count = min(@rays.clamp(least_batch, most_batch), full_exposure - @rays)
+  @picture = await kept.run((edit sky) => {
+    sky.gather(count)
+    sky.picture()
+  })
+
+  @rays += count
+}
