@@ -3,11 +3,16 @@ import ../light/spectrum { Color }
 import ../light/vector { Vector }
 import ./grid { Grid }
 
-// `noise` is the sum of the squares of what each ray added, which is the variance of the color.
+// `noise` is the sum of the squares of what each ray added, which is the variance of the gray.
 data Cell { red: F32 = 0.0, green: F32 = 0.0, blue: F32 = 0.0, noise: F32 = 0.0 }
 Cell is vector
 
 fn Cell.power(self) -> F32 { @red * @red + @green * @green + @blue * @blue }
+
+fn Cell.gray(self) -> Cell {
+  level = (@red + @green + @blue) / 3.0
+  Cell { red: level, green: level, blue: level }
+}
 
 // A film starts dark, and `expose` is the only way to add light to it.
 pub type Film { pub readonly grid: Grid, cells: List<Cell> }
@@ -17,7 +22,7 @@ pub fn Film.new(grid: Grid) -> Film { Film { grid, cells: List.filled(grid.size(
 pub fn Film.expose(edit self, direction: Vector, color: Color) {
   at = @grid.cell(direction) else return
   light = Cell { red: F32(color.red), green: F32(color.green), blue: F32(color.blue) }
-  @cells[at] += Cell { ..light, noise: light.power() }
+  @cells[at] += Cell { ..light, noise: light.gray().power() }
 }
 
 pub fn Film.color(self, at: Int) -> Color {
@@ -48,7 +53,10 @@ pub fn Film.coarsened(self, factor: Int) -> Film {
 const noise_shares: [F32; 5] = [0.64, 0.074, 0.0143, 0.0033, 0.0008]
 
 // A detail is half kept if its power is this many times what chance would give.
-const significance: F32 = 9.0
+const significance: F32 = 10.0
+
+// Each ray has a strong color, so there's more noise in the tint than in the gray.
+const tint_noise: F32 = 1.4
 
 // Takes the picture apart into details of five sizes, and puts back those that are too strong to be
 // chance. So a sharp arc stays sharp, while thinly scattered rays become an even glow. Astronomers
@@ -60,8 +68,8 @@ pub fn Film.smoothed(take self) -> Film {
     for at, edit cell in kept.cells {
       detail = fine[at] - coarse[at]
       chance = significance * noise_share * max(fine[at].noise, coarse[at].noise)
-      evidence = (detail.power() / (chance + 1e-20)).powi(2)
-      cell += detail * (evidence / (evidence + 1.0))
+      cell += beyond_chance(detail.gray(), chance)
+      cell += beyond_chance(detail - detail.gray(), chance * tint_noise)
     }
 
     fine = coarse
@@ -69,6 +77,11 @@ pub fn Film.smoothed(take self) -> Film {
 
   for at, edit cell in kept.cells { cell += fine[at] }
   kept
+}
+
+inline fn beyond_chance(detail: Cell, chance: F32) -> Cell {
+  evidence = (detail.power() / (chance + 1e-20)).powi(2)
+  detail * (evidence / (evidence + 1.0))
 }
 
 // Mixes each cell with the eight that are `reach` away. The grid's edges act as mirrors, which for

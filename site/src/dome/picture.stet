@@ -6,8 +6,8 @@ import ./grid { Grid }
 
 // A sun dog is thousands of times as bright as a rare arc. So above the knee, levels go by the
 // logarithm of the brightness, as the eye's do.
-const knee = 0.3
-const dazzling = 70.0
+const knee = 0.45
+const dazzling = 36.0
 
 // There are three levels for each cell, which are its red, green and blue.
 pub data Picture { grid: Grid, levels: List<u8> }
@@ -18,7 +18,7 @@ pub const dark = Picture { grid: Grid { width: 2 }, levels: List.filled(24, u8(0
 pub fn Picture.new(film: Film, gain: F64) -> Picture {
   var levels = List.filled(3 * film.grid.size(), u8(0))
   for at in 0..film.grid.size() {
-    color = toned(film.color(at) * gain)
+    color = softened(toned(film.color(at) * gain))
     levels[3 * at] = byte(color.red)
     levels[3 * at + 1] = byte(color.green)
     levels[3 * at + 2] = byte(color.blue)
@@ -32,6 +32,13 @@ fn toned(light: Color) -> Color {
   brightness = (light.brightness() + light.strongest()) / 2.0
   if brightness == 0.0 { return light }
   light * ((1.0 + brightness / knee).ln() / (1.0 + dazzling / knee).ln() / brightness)
+}
+
+// A screen's pure red, green and blue look harsher than any halo, so no part is left far below the
+// strongest.
+fn softened(color: Color) -> Color {
+  least = 0.22 * color.strongest()
+  Color { red: max(color.red, least), green: max(color.green, least), blue: max(color.blue, least) }
 }
 
 pub inline fn byte(level: F64) -> u8 { u8((level * 255.0 + 0.5).to_int_clamped(0, 255)) }

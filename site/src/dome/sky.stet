@@ -17,7 +17,7 @@ export fn Sky.new(weather: Weather) -> Sky {
 
 // A shower stops more of the sunlight than a veil of ice does.
 table density(cloud: Cloud) -> F64 {
-  :rain => 5.0
+  :rain => 4.0
   else  => 1.0
 }
 
@@ -29,7 +29,7 @@ export fn Sky.gather(edit self, count: Size) {
     ray = tracer.trace(number)
     color = @sunlight[ray.wavelength - spectrum.shortest] * density(ray.cloud)
     for step in ray.steps {
-      if step.strength > 0.0 { @film.expose(step.seen_at(), color * step.strength) }
+      if ray.scatters(step) { @film.expose(step.seen_at(), color * step.strength) }
     }
   }
 

@@ -21,7 +21,7 @@ test "a rainbow is red outside and blue inside, with a dark band above it" {
 }
 
 test "more rays make the sky no brighter, and more cloud does" {
-  [few, many, thin] = arrays.map([(10, 20_000), (10, 160_000), (2, 20_000)], ((amount, rays)) => {
+  [few, many, thin] = arrays.map([(10, 50_000), (10, 160_000), (2, 50_000)], ((amount, rays)) => {
     traced(Weather(40.0, [(:tumbling, amount)]), rays).picture().glow(toward(0.0, 68.0)).green
   })
 

@@ -24,4 +24,10 @@ pub data Ray {
 
 pub Ray is Json
 
+// Whether a step sends any light into the sky around the sun. Light that goes straight on is only
+// part of the sun's own disk.
+pub fn Ray.scatters(self, step: Step) -> Bool {
+  step.strength > 0.0 and step.leaving.dot(@arriving) < 1.0 - 1e-10
+}
+
 pub fn Ray.faces(self) -> List<FaceNumber> { @steps.map(step => step.face) }

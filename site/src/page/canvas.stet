@@ -1,14 +1,17 @@
 // Draws the sky, the sun and the shore on the canvas.
 import browser
+import ../light/vector { Vector }
 import ../scene/camera { Lens }
 import ../scene/painter
-import ../scene/shore
+import ../scene/shore { Layer }
 import ./day
 import ./exposure
 import ./gaze
 
 // A glow has no fine detail, so it's painted with at most this many pixels and then enlarged.
 const most_painted_pixels = 400_000.0
+
+live land = shore.layers()
 
 pub view SkyCanvas() {
   task draw_sky {
@@ -47,17 +50,29 @@ fn draw_glow(pen: CanvasRenderingContext2D, width: Int, height: Int) {
 }
 
 fn draw_shore(pen: CanvasRenderingContext2D, lens: Lens) {
-  for layer in shore.layers {
-    pen.begin_path()
-    for outline in layer.outlines {
-      if outline[0].dot(lens.axes.z) < -0.9 { continue }
-      for i, corner in outline {
-        point = lens.point(corner)
-        if i == 0 { pen.move_to(point.x, point.y) } else { pen.line_to(point.x, point.y) }
-      }
-    }
-
-    pen.fill_style = layer.color
-    pen.fill()
+  for layer in @land {
+    pen.global_alpha = 0.4
+    draw_layer(pen, lens, layer, is_reflection: true)
+    pen.global_alpha = 1.0
+    draw_layer(pen, lens, layer)
   }
+}
+
+fn draw_layer(
+  pen: CanvasRenderingContext2D,
+  lens: Lens,
+  layer: Layer,
+  is_reflection: Bool = false,
+) {
+  pen.begin_path()
+  for outline in layer.outlines {
+    if outline[0].dot(lens.axes.z) < -0.9 { continue }
+    for i, corner in outline {
+      point = lens.point(if is_reflection { Vector { ..corner, z: -corner.z } } else { corner })
+      if i == 0 { pen.move_to(point.x, point.y) } else { pen.line_to(point.x, point.y) }
+    }
+  }
+
+  pen.fill_style = layer.color
+  pen.fill()
 }

@@ -4,18 +4,19 @@ import ../dome/picture { Picture, dark }
 import ../dome/sky { Sky }
 import ./day
 
-pub const full_exposure = 30_000_000
+pub const full_exposure = 20_000_000
 
 // The first batch is small, so that the sky follows a moving sun. None is so large that the viewer
 // has to wait for it.
 const least_batch = 60_000
-const most_batch = 400_000
+const most_batch = 200_000
 
 pub var picture: Picture = dark
 pub var rays = 0
 pub var has_failed = false
 
 var traced = day.weather
+var rays_in_picture = 0
 
 pub live is_complete = @traced == day.weather and @rays >= full_exposure
 
@@ -35,16 +36,21 @@ task trace_sky {
 
 fn start_over(edit kept: worker.Kept<Sky>) {
   weather = day.weather
-  (@traced, @rays) = (weather, 0)
+  (@traced, @rays, @rays_in_picture) = (weather, 0, 0)
   await kept.run((edit sky) => sky = Sky(weather))
 }
 
 fn trace_batch(edit kept: worker.Kept<Sky>) {
   count = min(@rays.clamp(least_batch, most_batch), full_exposure - @rays)
-  @picture = await kept.run((edit sky) => {
+  total = @rays + count
+
+  // Developing takes time, and a few more rays make no difference that anyone would see.
+  is_due = 5 * total >= 6 * @rays_in_picture or total == full_exposure
+  developed = await kept.run((edit sky) => {
     sky.gather(count)
-    sky.picture()
+    if is_due { some(sky.picture()) } else { none }
   })
 
-  @rays += count
+  @rays = total
+  if developed is some(latest) { (@picture, @rays_in_picture) = (latest, total) }
 }

@@ -9,8 +9,8 @@ import ./camera { Lens, Point }
 
 const shades = 512
 
-const day_zenith = Color { red: 0.015, green: 0.07, blue: 0.2 }
-const day_horizon = Color { red: 0.2, green: 0.34, blue: 0.5 }
+const day_zenith = Color { red: 0.0, green: 0.075, blue: 0.25 }
+const day_horizon = Color { red: 0.16, green: 0.36, blue: 0.58 }
 const dusk_zenith = Color { red: 0.02, green: 0.035, blue: 0.13 }
 const dusk_horizon = Color { red: 0.4, green: 0.24, blue: 0.29 }
 const deep_water = Color { red: 0.012, green: 0.028, blue: 0.06 }

@@ -3,15 +3,17 @@
 import random
 import ../light/vector { Vector, toward }
 
-// Each outline includes its own reflection. They're narrow, so that those behind the viewer can be
-// left out.
+// The outlines are narrow, so that those behind the viewer can be left out.
 pub data Layer { color: Text, outlines: List<List<Vector>> }
 
-pub const layers: List<Layer> = [
-  Layer { color: "#2a3b5c", outlines: ridge(1, 3.4) },
-  Layer { color: "#17243d", outlines: ridge(2, 1.7) },
-  Layer { color: "#0a1220", outlines: forest() },
-]
+// They're in order from far to near.
+pub fn layers() -> List<Layer> {
+  [
+    Layer { color: "#2b4068", outlines: ridge(1, 4.2) },
+    Layer { color: "#182745", outlines: ridge(2, 2.0) },
+    Layer { color: "#0a1222", outlines: forest() },
+  ]
+}
 
 // The land is low toward the sun and opposite it, where there's most to see.
 fn openness(bearing: F64) -> F64 { 0.1 + 0.9 * bearing.to_radians().sin().abs().pow(1.5) }
@@ -20,14 +22,19 @@ fn ridge(seed: Int, tallest: F64) -> List<List<Vector>> {
   var rng = random.new(seed)
   waves = [5.0, 11.0, 23.0, 47.0, 101.0].map(count => (count, 360.0 * rng.float()))
   List.filled_by(24, part => {
-    mirrored(List.filled_by(31, step => {
-      bearing = 15.0 * F64(part) + 0.5 * F64(step)
-      relief = waves.sum(
-        ((count, phase)) => (count * bearing + phase).to_radians().sin() / count.pow(0.85)
-      )
-      toward(bearing, tallest * openness(bearing) * (0.7 + relief))
-    }))
+    first = 15.0 * F64(part)
+    skyline = List.filled_by(31, step => {
+      bearing = first + 0.5 * F64(step)
+      toward(bearing, tallest * openness(bearing) * (0.7 + relief(waves, bearing)))
+    })
+
+    skyline + [toward(first + 15.0, 0.0), toward(first, 0.0)]
   })
+}
+
+// Each wave has a number of crests around the horizon, and a phase.
+fn relief(waves: [(F64, F64)], bearing: F64) -> F64 {
+  waves.sum(((count, phase)) => (count * bearing + phase).to_radians().sin() / count.pow(0.75))
 }
 
 fn forest() -> List<List<Vector>> {
@@ -50,9 +57,5 @@ fn spruce(bearing: F64, height: F64) -> List<Vector> {
   boughs = [(0.24, 0.0), (0.11, 0.32), (0.17, 0.3), (0.06, 0.62), (0.1, 0.6), (0.0, 1.0)]
   left = boughs.map(((reach, rise)) => toward(bearing - reach * height, rise * height))
   right = boughs.map(((reach, rise)) => toward(bearing + reach * height, rise * height))
-  mirrored(left + right.reversed())
-}
-
-fn mirrored(skyline: List<Vector>) -> List<Vector> {
-  skyline + skyline.reversed().map(point => Vector { ..point, z: -point.z })
+  left + right.reversed()
 }
