@@ -1,10 +1,12 @@
 import site
-import ./page/canvas { SkyCanvas }
+import ./page/compass { Compass }
+import ./page/stage { Stage }
 
 const config = site.Config { base: "./", wasm: ["site/src/dome/sky", "site/src/scene/painter"] }
 
 view Page() {
   <main class="dark">
-    <SkyCanvas/>
+    <Stage/>
+    <Compass/>
   </main>
 }

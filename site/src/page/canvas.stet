@@ -21,7 +21,7 @@ pub view SkyCanvas() {
     draw(document.element("canvas#sky"))
   }
 
-  <canvas id="sky" role="img" aria-label="The sky"></canvas>
+  <canvas id="sky" aria-hidden="true"></canvas>
 }
 
 fn draw(canvas: HTMLCanvasElement) {

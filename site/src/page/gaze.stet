@@ -1,12 +1,51 @@
 // Where the viewer is looking.
-import ../scene/camera { Camera }
+import extra/gestures { Motion }
+import ../scene/camera { Camera, Point }
 
-pub var camera = Camera(0.0, 27.0, 96.0)
+const glide_milliseconds = 900.0
+
+pub var camera = Camera(0.0, 26.0, 104.0)
 pub var window_size = Window.size()
+
+pub live width = F64(max(@window_size.0, 1))
+pub live height = F64(max(@window_size.1, 1))
+pub live lens = @camera.lens(@width, @height)
 
 task follow_window {
   loop {
     await Window.wait_for(["resize"])
     @window_size = Window.size()
   }
+}
+
+// Follows a drag, a pinch or the wheel, so that the sky stays under the pointer.
+pub fn follow(motion: Motion) {
+  glide_to.stop()
+  held = @lens.direction(Point { x: motion.x - motion.dx, y: motion.y - motion.dy })
+  pointer = Point { x: motion.x, y: motion.y }
+  @camera = @camera.magnified(motion.scale).holding(held, pointer, @width, @height)
+}
+
+// Follows a key. Unlike a drag, this can turn the view while it's centered on the zenith.
+pub fn nudge(motion: Motion) {
+  glide_to.stop()
+  step = @camera.field / 30.0
+  @camera =
+    @camera.turned(-motion.dx.sign() * step, motion.dy.sign() * step).magnified(motion.scale)
+}
+
+pub action glide_to(goal: Camera) {
+  restart if running
+
+  if not Window.matches_media("(prefers-reduced-motion: reduce)") {
+    start = @camera
+    began = await Window.next_frame()
+    loop {
+      share = (await Window.next_frame() - began) / glide_milliseconds
+      if share >= 1.0 { break }
+      @camera = start.toward(goal, share * share * (3.0 - 2.0 * share))
+    }
+  }
+
+  @camera = goal
 }

@@ -1,0 +1,33 @@
+// Steps that the page tests share. The window is 1280 by 800, and a batch of rays takes 10 ms.
+import test_tabs { BrowserTab, css, open_blank_tab, wait }
+import ./light/vector { toward }
+import ./scene/camera { Camera, Point }
+
+pub const sunward = Camera(0.0, 26.0, 104.0)
+pub const behind = Camera(180.0, 26.0, 104.0)
+
+// The view jumps where it would glide, since each moment of waiting traces more rays.
+pub fn open_sky() -> BrowserTab {
+  tab = open_blank_tab()
+  tab.set_reduced_motion(true)
+  tab.visit("/")
+  let_rays_gather()
+  tab
+}
+
+pub fn let_rays_gather() { wait(70ms) }
+
+pub fn on_screen(camera: Camera, bearing: F64, height: F64) -> Point {
+  camera.lens(1280.0, 800.0).point(toward(bearing, height))
+}
+
+pub fn green_at(tab: BrowserTab, point: Point) -> Int {
+  tab.color_at(css("#sky"), point.x, point.y).g
+}
+
+pub fn drag_sky(tab: BrowserTab, from: Point, to: Point) {
+  tab.point_at("The sky", from.x, from.y)
+  tab.pointer_down()
+  tab.point_at("The sky", to.x, to.y)
+  tab.pointer_up()
+}
