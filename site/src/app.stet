@@ -1,5 +1,6 @@
 import site
 import ./page/compass { Compass }
+import ./page/dock { Dock }
 import ./page/stage { Stage }
 
 const config = site.Config { base: "./", wasm: ["site/src/dome/sky", "site/src/scene/painter"] }
@@ -8,5 +9,6 @@ view Page() {
   <main class="dark">
     <Stage/>
     <Compass/>
+    <Dock/>
   </main>
 }

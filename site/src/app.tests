@@ -1,5 +1,5 @@
-import test_tabs { css, wait }
-import ./helpers { drag_sky, green_at, on_screen, open_sky, sunward }
+import test_tabs { BrowserTab, css, wait }
+import ./helpers { behind, drag_sky, green_at, let_rays_gather, on_screen, open_sky, sunward }
 import ./scene/camera { Camera, Point }
 
 with test_tabs
@@ -37,4 +37,64 @@ test "the buttons turn the view, and the keys turn it too" {
   for _ in 0..3 { tab.press_in("The sky", "right") }
   tab.press("up")
   expect green_at(tab, on_screen(Camera(10.4, 29.5, 104.0), 25.6, 20.0)) > 220
+}
+
+test "raising the sun takes the sun dogs up with it, and out from the halo" {
+  tab = open_sky()
+  higher_dog = on_screen(sunward, 37.5, 40.0)
+  expect green_at(tab, higher_dog) < 150
+  tab.type("Sun height", "40")
+  let_rays_gather()
+  expect tab.texts(css(".height")) == ["40°"] and tab.count(css("[aria-pressed=true]")) == 0
+  expect green_at(tab, higher_dog) > 200 and green_at(tab, sun_dog) < 180
+}
+
+// Whether there's a tree at each of some places on the shore.
+fn shoreline(tab: BrowserTab) -> List<Bool> {
+  List.filled_by(16, i => green_at(tab, on_screen(sunward, -4.0 * F64(i), 0.3)) < 25)
+}
+
+test "dragging the sun moves it, and leaves the shore where it was" {
+  tab = open_sky()
+  goal = on_screen(sunward, -30.0, 45.0)
+  before = shoreline(tab)
+  expect Set.of(before).size > 1
+  drag_sky(tab, on_screen(sunward, 0.0, 20.0), goal)
+  expect tab.value("Sun height") == "45"
+  expect green_at(tab, goal) == 253 and shoreline(tab) == before
+
+  drag_sky(tab, goal, on_screen(sunward, -30.0, -5.0))
+  expect tab.value("Sun height") == "1"
+}
+
+test "neither a pinch that begins on the sun nor an interrupted touch moves it" {
+  tab = open_sky()
+  sun = on_screen(sunward, 0.0, 20.0)
+  tab.finger_down("The sky", sun.x, sun.y)
+  tab.cancel_touch()
+  tab.point_at("The sky", 500.0, 200.0)
+  tab.finger_down("The sky", sun.x, sun.y)
+  tab.finger_down("The sky", sun.x + 40.0, sun.y, finger: 2)
+  tab.finger_move("The sky", sun.x - 400.0, sun.y - 100.0)
+  expect tab.value("Sun height") == "20" and tab.is_disabled("Zoom in")
+}
+
+test "a shower has a rainbow behind the viewer" {
+  tab = open_sky()
+  tab.click("Passing shower")
+  tab.click("Behind")
+  let_rays_gather()
+  expect green_at(tab, on_screen(behind, 180.0, 29.0))
+    > green_at(tab, on_screen(behind, 180.0, 34.0)) + 60
+}
+
+test "with every cloud taken away, nothing glows" {
+  tab = open_sky()
+  tab.click("Mix clouds")
+  expect tab.value("Plates") == "3"
+  for cloud in ["Tumbling prisms", "Plates", "Columns", "Parry columns"] { tab.type(cloud, "0") }
+  tab.click("Mix clouds")
+  let_rays_gather()
+  expect green_at(tab, sun_dog) == green_at(tab, on_screen(sunward, 60.0, 20.0))
+  expect tab.is_visible("With no ice or rain to bend the light, there are no halos.")
 }

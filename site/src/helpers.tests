@@ -15,7 +15,7 @@ pub fn open_sky() -> BrowserTab {
   tab
 }
 
-pub fn let_rays_gather() { wait(70ms) }
+pub fn let_rays_gather() { wait(50ms) }
 
 pub fn on_screen(camera: Camera, bearing: F64, height: F64) -> Point {
   camera.lens(1280.0, 800.0).point(toward(bearing, height))

@@ -1,5 +1,6 @@
 // Draws the sky, the sun and the shore on the canvas.
 import browser
+import math { tau }
 import ../light/vector { Vector }
 import ../scene/camera { Lens }
 import ../scene/painter
@@ -31,7 +32,8 @@ fn draw(canvas: HTMLCanvasElement) {
   if canvas.height != height { canvas.height = height }
   pen = canvas.get_context("2d") else return
   draw_glow(pen, width, height)
-  draw_shore(pen, gaze.camera.lens(F64(width), F64(height)))
+  draw_sun(pen, gaze.camera.lens(F64(width), F64(height)), sharpness)
+  draw_shore(pen, gaze.camera.turned(day.sun_bearing, 0.0).lens(F64(width), F64(height)))
 }
 
 fn scaled(pixels: Int, factor: F64) -> u16 {
@@ -47,6 +49,16 @@ fn draw_glow(pen: CanvasRenderingContext2D, width: Int, height: Int) {
   small_pen = small.get_context("2d") else return
   small_pen.put_image_data(ImageData(bytes, across, sh: down), 0, 0)
   pen.draw_image(small, 0, 0, width, height)
+}
+
+// The sun is a plain disk with no painted glare. It has its true size once that's large enough to
+// see.
+fn draw_sun(pen: CanvasRenderingContext2D, lens: Lens, sharpness: F64) {
+  center = lens.point(day.sun)
+  pen.begin_path()
+  pen.arc(center.x, center.y, max(0.267 * lens.pixels_per_degree(), 8.0 * sharpness), 0, tau)
+  pen.fill_style = if day.weather.sun_height < 5.0 { "#ffe2ad" } else { "#fffdf4" }
+  pen.fill()
 }
 
 fn draw_shore(pen: CanvasRenderingContext2D, lens: Lens) {

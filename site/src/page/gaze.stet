@@ -34,6 +34,11 @@ pub fn nudge(motion: Motion) {
     @camera.turned(-motion.dx.sign() * step, motion.dy.sign() * step).magnified(motion.scale)
 }
 
+pub fn turn(degrees: F64) {
+  glide_to.stop()
+  @camera = @camera.turned(degrees, 0.0)
+}
+
 pub action glide_to(goal: Camera) {
   restart if running
 

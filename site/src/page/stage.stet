@@ -1,19 +1,41 @@
 // The sky as something to handle, by pointer or by keys.
-import extra/gestures
+import extra/gestures { Motion }
+import ../scene/camera { Point }
 import ./canvas { SkyCanvas }
+import ./day
 import ./gaze
 
+// A press this many pixels from the sun takes hold of it.
+const sun_grip = 22.0
+
 var pointers = gestures.Pointers.new()
+var holds_sun = false
+
+live sun_point = gaze.lens.point(day.sun)
 
 fn press(event: PointerEvent) {
-  if event.button == 0 { @pointers.press(event) }
+  if event.button != 0 { return }
+  @pointers.press(event)
+
+  // A second finger makes it a pinch, even if the first was on the sun.
+  is_on_sun = @sun_point.distance_to(Point { x: event.x, y: event.y }) <= sun_grip
+  @holds_sun = is_on_sun and @pointers.count() == 1
 }
 
 fn move(event: PointerEvent) {
-  if @pointers.move(event) is some(motion) { gaze.follow(motion) }
+  motion = @pointers.move(event) else return
+  if @holds_sun { drag_sun(motion) } else { gaze.follow(motion) }
 }
 
 fn lift(event: PointerEvent) { @pointers.lift(event) }
+
+// Bearings are measured from the sun, so the view has to turn back for the shore to stay still.
+fn drag_sun(motion: Motion) {
+  goal = gaze.lens.direction(Point { x: motion.x, y: motion.y })
+  day.set_sun_height(goal.height())
+  day.move_sun_along(goal.bearing())
+  gaze.turn(-goal.bearing())
+}
 
 fn press_key(event: KeyEvent) {
   motion = gestures.key(event, gaze.width, gaze.height) else return
@@ -35,5 +57,8 @@ pub view Stage() {
     on.keydown={press_key(event)}
   >
     <SkyCanvas/>
+    if gaze.lens.shows(@sun_point) {
+      <div class="grip" style.left="{@sun_point.x}px" style.top="{@sun_point.y}px"></div>
+    }
   </div>
 }

@@ -1,0 +1,34 @@
+.dock {
+  position: absolute;
+  inset: auto var(--edge) var(--edge);
+  max-width: 43rem;
+  margin-inline: auto;
+  pointer-events: none;
+}
+
+.glass { display: grid; grid-template-columns: minmax(0, 1fr); gap: 6px; padding: 8px 10px; pointer-events: auto }
+.tip { margin: 0 0 10px; text-align: center; text-wrap: balance; text-shadow: 0 1px 6px #000 }
+
+.days { display: flex; justify-content: space-between; gap: 2px; padding: 2px; overflow-x: auto; scrollbar-width: none }
+.days button { flex: none; border-radius: 99px }
+.days button[aria-pressed="true"] { background: var(--gold); color: #20180a }
+
+.sun { display: flex; align-items: center; gap: 10px; padding-left: 10px }
+.sun > :global(svg) { color: var(--gold); font-size: 1.2rem }
+.sun button { flex: none }
+.height { width: 2.6rem; font-variant-numeric: tabular-nums }
+input { flex: 1; min-width: 0; width: 100%; accent-color: var(--gold) }
+
+.mixer {
+  display: grid;
+  grid-template-columns: repeat(auto-fit, minmax(17rem, 1fr));
+  gap: 6px 24px;
+  max-height: 45dvh;
+  overflow-y: auto;
+  padding: 4px 10px 12px;
+  border-bottom: 1px solid rgb(170 200 255 / 0.16);
+}
+
+.mixer label { display: flex; align-items: center; gap: 10px; line-height: 1.25 }
+.mixer span { width: 10.5rem }
+.mixer small { display: block; font-weight: 400; color: var(--muted-foreground) }

@@ -1,0 +1,85 @@
+// The controls for the sun and the clouds.
+import icons { Icon }
+import ../guide/days { Day }
+import ../light/weather { Cloud, gustiest, highest_sun, lowest_sun, thickest }
+import ./day
+import ./exposure
+
+var is_mixing = false
+
+pub view Dock() {
+  <section class="dock" aria-label="Weather">
+    if not @is_mixing { <p class="tip">{tip()}</p> }
+    <div class="glass">
+      if @is_mixing { <Mixer/> }
+      <div class="days" role="group" aria-label="Days">
+        for preset in Day.all {
+          <button
+            class="ghost small"
+            aria-pressed={day.preset == preset}
+            on.click={day.choose(preset.weather())}
+          >
+            {preset.title}
+          </button>
+        }
+      </div>
+      <div class="sun">
+        <Icon name={icons.sun}/>
+        <input
+          type="range"
+          aria-label="Sun height"
+          min={lowest_sun}
+          max={highest_sun}
+          step="0.5"
+          value={day.weather.sun_height}
+          on.input={day.set_sun_height(value)}
+        />
+        <span class="height">"{day.weather.sun_height}°"</span>
+        <button class="small" aria-expanded={@is_mixing} on.click={@is_mixing = not @is_mixing}>
+          <Icon name={if @is_mixing { icons.chevron_down } else { icons.cloud }}/>"Mix clouds"
+        </button>
+      </div>
+    </div>
+  </section>
+}
+
+fn tip() -> Text {
+  if exposure.has_failed {
+    return "The ray tracer couldn't be loaded. Try reloading the page."
+  }
+
+  if day.weather.is_clear() {
+    return "With no ice or rain to bend the light, there are no halos."
+  }
+
+  day.preset?.tip else "You can drag the sun itself, too."
+}
+
+view Mixer() {
+  <div class="mixer">
+    for cloud in Cloud.all {
+      <label>
+        <span>{cloud.title}<small>{cloud.habit}</small></span>
+        <input
+          type="range"
+          aria-label={cloud.title}
+          min="0"
+          max={thickest}
+          value={day.weather.amount(cloud)}
+          on.input={day.set_amount(cloud, value)}
+        />
+      </label>
+    }
+    <label>
+      <span>"Gusts"<small>"Tip the crystals, and blur arcs"</small></span>
+      <input
+        type="range"
+        aria-label="Gusts"
+        min="1"
+        max={gustiest}
+        value={day.weather.wobble}
+        on.input={day.set_wobble(value)}
+      />
+    </label>
+  </div>
+}
