@@ -1,6 +1,7 @@
 // The record of one ray's way through one drop or crystal.
 import json { Json }
 import ./crystal { FaceNumber }
+import ./route { route_of }
 import ./spectrum { Wavelength }
 import ./vector { Axes, Vector }
 import ./weather { Cloud }
@@ -31,3 +32,4 @@ pub fn Ray.scatters(self, step: Step) -> Bool {
 }
 
 pub fn Ray.faces(self) -> List<FaceNumber> { @steps.map(step => step.face) }
+pub fn Ray.route(self) -> List<FaceNumber> { route_of(@cloud, @faces()) }
