@@ -8,6 +8,9 @@ import ../light/vector { Vector }
 // The grid goes a little below the horizon, so that smoothing doesn't darken the sky's edge.
 const horizon = 0.96
 
+// Light from further down than this, as a sine, is too far below it to matter.
+pub const lowest = -0.3
+
 // It's twice as tall as it's wide.
 pub data Grid { width: Int where 1 <= it <= 1024 }
 

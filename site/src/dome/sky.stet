@@ -1,18 +1,36 @@
 // One weather's sky, which grows clearer as more rays are traced. This runs as Wasm, in a worker.
+import random { Rng }
+import ../light/arcs { identify }
+import ../light/ray { Ray }
 import ../light/spectrum { Color }
+import ../light/strand { Strand }
 import ../light/tracer { Tracer }
+import ../light/vector { Vector }
 import ../light/weather { Cloud, Weather, thickest }
 import ./film { Film }
 import ./grid { Grid }
+import ./ledger { Ledger, RayId, Tally }
 import ./picture { Picture }
 
 // A cell is about a sixth of a degree across, or a third of the sun's width.
 const film_grid = Grid { width: 512 }
 
-pub unique type Sky { weather: Weather, rays: Int = 0, sunlight: List<Color>, film: Film }
+// A spot that's read has at least this radius in degrees, so that it covers several patches.
+pub const least_radius = 1.0
+
+// The film has the light as the eye sees it, and the ledger has the same light by its source.
+pub unique type Sky {
+  weather: Weather,
+  sunlight: List<Color>,
+  film: Film,
+  ledger: Ledger,
+  lottery: Rng,
+  rays: Int = 0,
+}
 
 export fn Sky.new(weather: Weather) -> Sky {
-  Sky { weather, sunlight: spectrum.sunlight(weather.sun_height), film: Film(film_grid) }
+  sunlight = spectrum.sunlight(weather.sun_height)
+  Sky { weather, sunlight, film: Film(film_grid), ledger: Ledger(), lottery: random.new(0) }
 }
 
 // A shower stops more of the sunlight than a veil of ice does.
@@ -25,21 +43,29 @@ table density(cloud: Cloud) -> F64 {
 export fn Sky.gather(edit self, count: Size) {
   if @weather.is_clear() { return }
   tracer = Tracer(@weather)
-  for number in @rays..@rays + count {
-    ray = tracer.trace(number)
-    color = @sunlight[ray.wavelength - spectrum.shortest] * density(ray.cloud)
-    for step in ray.steps {
-      if ray.scatters(step) { @film.expose(step.seen_at(), color * step.strength) }
-    }
-  }
-
+  for number in @rays..@rays + count { @receive(tracer.trace(number), u32(number)) }
   @rays += count
+}
+
+fn Sky.receive(edit self, ray: Ray, number: u32) {
+  color = @sunlight[ray.wavelength - spectrum.shortest] * density(ray.cloud)
+  route = ray.route()
+  for i, step in ray.steps {
+    if not ray.scatters(step) or step.seen_at().z < grid.lowest { continue }
+    @film.expose(step.seen_at(), color * step.strength)
+
+    // A brighter ray is likelier to be the one that's shown.
+    light = F32(color.brightness() * step.strength)
+    ticket = light / F32(1.0 - @lottery.float())
+    entry = Tally { light, rays: 1, example: RayId { number, step: u8(i) }, ticket }
+    @ledger.record(identify(ray.cloud, route[..=i]), step.seen_at(), entry)
+  }
 }
 
 // Turns the light in a cell into a brightness. The thickest veil of one kind of ice would have a
 // brightness of 1, if it spread its light evenly.
-fn Sky.gain(self, grid: Grid) -> F64 {
-  F64(@weather.cover()) / F64(thickest) / F64(max(@rays, 1)) / grid.cell_share()
+fn Sky.gain(self, cells: Grid) -> F64 {
+  F64(@weather.cover()) / F64(thickest) / F64(max(@rays, 1)) / cells.cell_share()
 }
 
 export fn Sky.picture(self) -> Picture {
@@ -47,4 +73,25 @@ export fn Sky.picture(self) -> Picture {
   factor = if @rays < 150_000 { 4 } else if @rays < 1_500_000 { 2 } else { 1 }
   film = @film.coarsened(factor).smoothed()
   Picture(film, @gain(film.grid))
+}
+
+// Takes apart the light within `radius` degrees of a direction. The brightest strand is first.
+export fn Sky.strands_at(self, direction: Vector, radius: F64) -> List<Strand> {
+  near = ledger.patches_near(direction, max(radius, least_radius))
+  totals = @ledger.totals(near).sorted_by(total => -total.light)
+  all_light = totals.sum(total => F64(total.light))
+  totals.map(total => {
+    Strand {
+      ray: @retrace(total.example, direction),
+      rays: total.rays,
+      brightness: F64(total.light) * @gain(ledger.patches) / F64(near.size),
+      share: F64(total.light) / all_light,
+    }
+  })
+}
+
+// The dome is folded, so the ray may have to be mirrored onto the side where it was seen.
+fn Sky.retrace(self, id: RayId, seen_near: Vector) -> Ray {
+  ray = Tracer(@weather).trace(id.number).ending_at(id.step)
+  if ray.seen_at().x * seen_near.x < 0.0 { ray.mirrored() } else { ray }
 }

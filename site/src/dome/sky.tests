@@ -27,3 +27,52 @@ test "more rays make the sky no brighter, and more cloud does" {
 
   expect few.is_near(many, 0.03) and thin < few - 0.15
 }
+
+fn Sky.title_at(self, bearing: F64, height: F64) -> Text {
+  @strands_at(toward(bearing, height), 1.0)[0].verdict().title()
+}
+
+test "the arcs of a classic display are named where the books put them" {
+  sky = traced(Weather(20.0, [(:tumbling, 4), (:plates, 3), (:columns, 3)]), 150_000)
+  expect sky.title_at(25.5, 20.0) == "Sun dog" and sky.title_at(-25.5, 20.0) == "Sun dog"
+  expect sky.title_at(21.0, 10.0) == "22° halo"
+  expect sky.title_at(0.0, 43.0) == "Tangent arc"
+  expect sky.title_at(0.0, 66.5) == "Circumzenithal arc"
+  expect sky.title_at(90.0, 20.0) == "Parhelic circle"
+  expect sky.title_at(120.0, 20.0) == "120° parhelion"
+  expect sky.strands_at(toward(100.0, 75.0), 1.0).all(strand => strand.verdict() is not :named(_))
+}
+
+test "the place of a sun dog isn't called one when there are no plates" {
+  expect traced(Weather(20.0, [(:tumbling, 10)]), 40_000).title_at(25.5, 20.0) == "22° halo"
+}
+
+test "a bright arc has no name until enough rays agree" {
+  var sky = traced(Weather(20.0, [(:plates, 10)]), 300)
+  expect sky.title_at(25.5, 20.0) == "Too faint to name"
+  sky.gather(3000)
+  expect sky.title_at(25.5, 20.0) == "Sun dog"
+}
+
+test "each strand's ray is seen at the spot, no arc is listed twice, and the shares add up" {
+  sky = traced(Weather { sun_height: 25.0, amounts: [1; 7], wobble: 1 }, 60_000)
+  for i in 0..30 {
+    spot = toward(F64(i * 77), F64(i * 3))
+    strands = sky.strands_at(spot, 2.0)
+    expect strands.all(strand => strand.ray.seen_at().angle_to(spot) < 2.7)
+    expect Set.of(strands.map(strand => identify(strand.ray.cloud, strand.ray.route()))).size
+      == strands.size
+    expect strands.sum(strand => strand.share).is_near(1.0, 1e-9)
+  }
+}
+
+test "the glint off raindrops is as bright as Fresnel's law says" {
+  // Water reflects 2.8% at 45°, and a sphere spreads its reflection evenly. Rain counts four times.
+  sky = traced(Weather(10.0, [(:rain, 10)]), 100_000)
+  glint = sky.strands_at(toward(180.0, 80.0), 15.0)[0]
+  expect glint.verdict() == :unrecognized and glint.brightness.is_near(4.0 * 0.028, 0.008)
+}
+
+test "a clear sky has nothing to take apart" {
+  expect traced(Weather(20.0, []), 1000).strands_at(toward(22.0, 20.0), 1.0) == []
+}

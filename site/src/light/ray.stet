@@ -33,3 +33,20 @@ pub fn Ray.scatters(self, step: Step) -> Bool {
 
 pub fn Ray.faces(self) -> List<FaceNumber> { @steps.map(step => step.face) }
 pub fn Ray.route(self) -> List<FaceNumber> { route_of(@cloud, @faces()) }
+
+// The part of the ray that leaves at this step.
+pub fn Ray.ending_at(self, step: Int) -> Ray { Ray { ..self, steps: @steps[..=step] } }
+
+// The same ray, on the other side of the sun.
+pub fn Ray.mirrored(self) -> Ray {
+  Ray {
+    ..self,
+    pose: @pose.mirrored(),
+    arriving: @arriving.mirrored(),
+    steps: @steps.map(step => Step { ..step, leaving: step.leaving.mirrored() }),
+  }
+}
+
+pub fn Ray.leaving(self) -> Vector { @steps.last()?.leaving else @arriving }
+pub fn Ray.seen_at(self) -> Vector { -@leaving() }
+pub fn Ray.degrees_from_sun(self) -> F64 { @leaving().angle_to(@arriving) }
