@@ -41,7 +41,10 @@ pub fn Camera.toward(self, other: Camera, share: F64) -> Camera {
 
 // A place on the screen, in pixels from its top left corner.
 pub data Point { x: F64, y: F64 }
+pub Point is vector
 
+// A point at the origin has no direction, and stays there.
+pub fn Point.unit(self) -> Point { self / max(@x.hypot(@y), 1e-9) }
 pub fn Point.distance_to(self, other: Point) -> F64 { (@x - other.x).hypot(@y - other.y) }
 
 // A camera's view on a screen of some size.
