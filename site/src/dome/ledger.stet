@@ -60,3 +60,26 @@ pub fn Ledger.totals(self, among: [Int]) -> List<Tally> {
 
   totals
 }
+
+// For each arc that has any light, the direction in which it stands out best. Those that are lower
+// than `least_height` are passed over.
+pub fn Ledger.best_spots(self, least_height: F64) -> Map<Arc, Vector> {
+  high = patches_near(vector.up, 90.0 - least_height)
+  var all_light = List.filled(patches.size(), F32(0.0)), spots = Map<Arc, Vector>()
+  for page in @pages {
+    for patch, tally in page { all_light[patch] += tally.light }
+  }
+
+  for arc in Arc.all {
+    page = @pages[page_of(arc)]
+    if page.is_empty() { continue }
+    best = high.max_by(patch => prominence(page[patch].light, all_light[patch])) else continue
+    spots[arc] = patches.direction(best)
+  }
+
+  spots
+}
+
+fn prominence(light: F32, all_light: F32) -> F32 {
+  if light > 0.0 { light * (light / all_light).powi(3) } else { 0.0 }
+}

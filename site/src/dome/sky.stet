@@ -1,6 +1,6 @@
 // One weather's sky, which grows clearer as more rays are traced. This runs as Wasm, in a worker.
 import random { Rng }
-import ../light/arcs { identify }
+import ../light/arcs { Arc, identify }
 import ../light/ray { Ray }
 import ../light/spectrum { Color }
 import ../light/strand { Strand }
@@ -94,4 +94,13 @@ export fn Sky.strands_at(self, direction: Vector, radius: F64) -> List<Strand> {
 fn Sky.retrace(self, id: RayId, seen_near: Vector) -> Ray {
   ray = Tracer(@weather).trace(id.number).ending_at(id.step)
   if ray.seen_at().x * seen_near.x < 0.0 { ray.mirrored() } else { ray }
+}
+
+// Every arc that can be named in this sky, with a spot above the hills where it can.
+export fn Sky.survey(self) -> Map<Arc, Vector> {
+  var spots = @ledger.best_spots(3.0)
+  spots.retain(
+    (arc, spot) => @strands_at(spot, least_radius).any(strand => strand.verdict() == :named(arc))
+  )
+  spots
 }
