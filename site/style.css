@@ -5,6 +5,7 @@
 :root {
   --edge: 16px;
   --gold: #f4c873;
+  --mist: #b0bfda;
   --font-heading: "Iowan Old Style", "Palatino Linotype", Palatino, Georgia, serif;
 }
 
@@ -18,3 +19,9 @@ main { position: fixed; inset: 0; overflow: clip }
   border-radius: 14px;
   box-shadow: 0 8px 30px rgb(0 0 0 / 0.25);
 }
+
+.rarity { padding: 1px 8px; border: 1px solid; border-radius: 99px; font: 600 0.75rem var(--font-sans) }
+.common { color: #a9d3ff }
+.uncommon { color: #8fe3b4 }
+.rare { color: #d7b0ff }
+.legendary { color: var(--gold) }

@@ -1,14 +1,17 @@
 import site
 import ./page/compass { Compass }
 import ./page/dock { Dock }
+import ./page/inspector { Inspector }
+import ./page/selection
 import ./page/stage { Stage }
 
 const config = site.Config { base: "./", wasm: ["site/src/dome/sky", "site/src/scene/painter"] }
 
 view Page() {
-  <main class="dark">
+  <main class="dark" on.keydown.escape={selection.clear()}>
     <Stage/>
     <Compass/>
     <Dock/>
+    if selection.current is some(shown) { <Inspector shown={shown}/> }
   </main>
 }

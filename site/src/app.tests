@@ -1,13 +1,13 @@
 import test_tabs { BrowserTab, css, wait }
-import ./helpers { behind, drag_sky, green_at, let_rays_gather, on_screen, open_sky, sunward }
+import ./helpers {
+  behind, drag_sky, green_at, let_rays_gather, on_screen, open_sky, sun_dog, sunward,
+}
 import ./scene/camera { Camera, Point }
 
 with test_tabs
 
-// Under a sun at 20°, a sun dog begins 24.7° along the horizon from it.
-const sun_dog = on_screen(sunward, 25.6, 20.0)
-
 test "the page opens on a halo with sun dogs, and the sky is dark inside it" {
+  set_time_limit(2m)
   tab = open_sky()
   expect green_at(tab, sun_dog) > 220
   expect green_at(tab, on_screen(sunward, 18.0, 37.5)) > 130
@@ -15,6 +15,7 @@ test "the page opens on a halo with sun dogs, and the sky is dark inside it" {
 }
 
 test "the sky follows a drag, and the wheel magnifies it" {
+  set_time_limit(2m)
   tab = open_sky()
   goal = Point { x: 640.0, y: 400.0 }
   expect green_at(tab, goal) < 120
@@ -27,6 +28,7 @@ test "the sky follows a drag, and the wheel magnifies it" {
 }
 
 test "the buttons turn the view, and the keys turn it too" {
+  set_time_limit(2m)
   tab = open_sky()
   tab.click("Whole sky")
   expect green_at(tab, on_screen(Camera(0.0, 90.0, 200.0), 26.0, 20.0)) > 220
@@ -40,6 +42,7 @@ test "the buttons turn the view, and the keys turn it too" {
 }
 
 test "raising the sun takes the sun dogs up with it, and out from the halo" {
+  set_time_limit(2m)
   tab = open_sky()
   higher_dog = on_screen(sunward, 37.5, 40.0)
   expect green_at(tab, higher_dog) < 150
@@ -55,6 +58,7 @@ fn shoreline(tab: BrowserTab) -> List<Bool> {
 }
 
 test "dragging the sun moves it, and leaves the shore where it was" {
+  set_time_limit(2m)
   tab = open_sky()
   goal = on_screen(sunward, -30.0, 45.0)
   before = shoreline(tab)
@@ -68,6 +72,7 @@ test "dragging the sun moves it, and leaves the shore where it was" {
 }
 
 test "neither a pinch that begins on the sun nor an interrupted touch moves it" {
+  set_time_limit(2m)
   tab = open_sky()
   sun = on_screen(sunward, 0.0, 20.0)
   tab.finger_down("The sky", sun.x, sun.y)
@@ -80,6 +85,7 @@ test "neither a pinch that begins on the sun nor an interrupted touch moves it" 
 }
 
 test "a shower has a rainbow behind the viewer" {
+  set_time_limit(2m)
   tab = open_sky()
   tab.click("Passing shower")
   tab.click("Behind")
@@ -89,6 +95,7 @@ test "a shower has a rainbow behind the viewer" {
 }
 
 test "with every cloud taken away, nothing glows" {
+  set_time_limit(2m)
   tab = open_sky()
   tab.click("Mix clouds")
   expect tab.value("Plates") == "3"

@@ -6,6 +6,9 @@ import ./scene/camera { Camera, Point }
 pub const sunward = Camera(0.0, 26.0, 104.0)
 pub const behind = Camera(180.0, 26.0, 104.0)
 
+// Under a sun at 20°, a sun dog begins about 24° along the horizon from it.
+pub const sun_dog = on_screen(sunward, 25.6, 20.0)
+
 // The view jumps where it would glide, since each moment of waiting traces more rays.
 pub fn open_sky() -> BrowserTab {
   tab = open_blank_tab()
@@ -31,3 +34,19 @@ pub fn drag_sky(tab: BrowserTab, from: Point, to: Point) {
   tab.point_at("The sky", to.x, to.y)
   tab.pointer_up()
 }
+
+pub fn select(tab: BrowserTab, point: Point) {
+  tab.point_at("The sky", point.x, point.y)
+  tab.pointer_down()
+  tab.pointer_up()
+  wait_for_reading(tab)
+}
+
+pub fn wait_for_reading(tab: BrowserTab) {
+  for _ in 0..100 {
+    if title(tab) != "Gathering rays…" { return }
+    wait(10ms)
+  }
+}
+
+pub fn title(tab: BrowserTab) -> Text { tab.texts(css(".inspector h2")).join("") }

@@ -33,6 +33,9 @@ export fn Sky.new(weather: Weather) -> Sky {
   Sky { weather, sunlight, film: Film(film_grid), ledger: Ledger(), lottery: random.new(0) }
 }
 
+// Unlike making a new Sky from the page, this frees the old one's memory at once.
+export fn Sky.start_over(edit self, weather: Weather) { self = Sky(weather) }
+
 // A shower stops more of the sunlight than a veil of ice does.
 table density(cloud: Cloud) -> F64 {
   :rain => 4.0

@@ -5,6 +5,7 @@ import extra/zoomable/buttons { Buttons }
 import ../scene/camera { Camera, narrowest, widest }
 import ./day
 import ./gaze
+import ./stage
 
 pub view Compass() {
   <div class="compass glass" role="group" aria-label="Look">
@@ -21,7 +22,7 @@ pub view Compass() {
     <Buttons
       can_zoom_in={gaze.camera.field > narrowest}
       can_zoom_out={gaze.camera.field < widest}
-      on.zoom={gaze.nudge(Motion { x: 0.0, y: 0.0, scale: value })}
+      on.zoom={stage.nudge(Motion { x: 0.0, y: 0.0, scale: value })}
     />
   </div>
 }

@@ -3,8 +3,12 @@ import worker
 import ../dome/picture { Picture, dark }
 import ../dome/sky { Sky }
 import ./day
+import ./selection
 
 pub const full_exposure = 20_000_000
+
+// By this many rays, any arc that's bright enough for a name has had enough rays for one too.
+const fair_exposure = 3_000_000
 
 // The first batch is small, so that the sky follows a moving sun. None is so large that the viewer
 // has to wait for it.
@@ -28,16 +32,24 @@ task trace_sky {
   }
 
   loop {
-    await until not @is_complete
+    await until not @is_complete or selection.unread is not none
     if @traced != day.weather { await start_over(edit kept) }
-    await trace_batch(edit kept)
+    await read_selection(edit kept)
+    if @rays < full_exposure { await trace_batch(edit kept) }
   }
+}
+
+fn read_selection(edit kept: worker.Kept<Sky>) {
+  spot = selection.unread else return
+  if spot.weather != @traced { return }
+  strands = await kept.run(sky => sky.strands_at(spot.direction, spot.radius))
+  selection.receive(spot, strands, @rays >= fair_exposure)
 }
 
 fn start_over(edit kept: worker.Kept<Sky>) {
   weather = day.weather
   (@traced, @rays, @rays_in_picture) = (weather, 0, 0)
-  await kept.run((edit sky) => sky = Sky(weather))
+  await kept.run((edit sky) => sky.start_over(weather))
 }
 
 fn trace_batch(edit kept: worker.Kept<Sky>) {

@@ -12,3 +12,26 @@
 }
 
 .grip:hover { border: 2px solid var(--gold) }
+
+.marker {
+  position: absolute;
+  aspect-ratio: 1;
+  translate: -50% -50%;
+  border: 2px solid var(--gold);
+  border-radius: 50%;
+  box-shadow: 0 0 0 2px rgb(5 11 24 / 0.7);
+  pointer-events: none;
+}
+
+/* Someone who has come by the keyboard gets a sight at the middle, and a line of help under it. */
+#keys { display: none; position: absolute; inset: 50% 0 auto; margin: 2rem; text-align: center; text-shadow: 0 1px 4px #000 }
+#stage:focus-visible #keys { display: block }
+
+#stage:focus-visible::after {
+  content: "";
+  position: absolute;
+  inset: calc(50% - 12px);
+  border: 2px solid #fff;
+  border-radius: 5px;
+  box-shadow: 0 0 0 2px rgb(5 11 24 / 0.7);
+}

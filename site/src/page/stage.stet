@@ -4,9 +4,13 @@ import ../scene/camera { Point }
 import ./canvas { SkyCanvas }
 import ./day
 import ./gaze
+import ./selection { Spot }
 
 // A press this many pixels from the sun takes hold of it.
 const sun_grip = 22.0
+
+// Magnifying past this field selects the glow that the viewer is closing in on.
+const closeup_field = 30.0
 
 var pointers = gestures.Pointers.new()
 var holds_sun = false
@@ -24,10 +28,27 @@ fn press(event: PointerEvent) {
 
 fn move(event: PointerEvent) {
   motion = @pointers.move(event) else return
-  if @holds_sun { drag_sun(motion) } else { gaze.follow(motion) }
+  if @holds_sun { drag_sun(motion) } else { follow(motion) }
 }
 
-fn lift(event: PointerEvent) { @pointers.lift(event) }
+fn lift(event: PointerEvent) {
+  if @pointers.lift(event) { selection.select_at(Point { x: event.x, y: event.y }) }
+}
+
+fn follow(motion: Motion) {
+  before = gaze.camera.field
+  gaze.follow(motion)
+  if gaze.camera.field < closeup_field <= before {
+    selection.select_at(Point { x: motion.x, y: motion.y })
+  }
+}
+
+// Keys and buttons act on the middle of the view.
+pub fn nudge(motion: Motion) {
+  before = gaze.camera.field
+  gaze.nudge(motion)
+  if gaze.camera.field < closeup_field <= before { selection.select_at(gaze.lens.center) }
+}
 
 // Bearings are measured from the sun, so the view has to turn back for the shore to stay still.
 fn drag_sun(motion: Motion) {
@@ -38,9 +59,10 @@ fn drag_sun(motion: Motion) {
 }
 
 fn press_key(event: KeyEvent) {
+  if event.key is "Enter" | " " { selection.select_at(gaze.lens.center) }
   motion = gestures.key(event, gaze.width, gaze.height) else return
   event.prevent_default()
-  gaze.nudge(motion)
+  nudge(motion)
 }
 
 pub view Stage() {
@@ -48,17 +70,34 @@ pub view Stage() {
     id="stage"
     role="application"
     aria-label="The sky"
+    aria-describedby="keys"
     tabindex="0"
     on.pointerdown={press(event)}
     on.pointermove={move(event)}
     on.pointerup={lift(event)}
     on.pointercancel={@pointers.cancel(event)}
-    on.wheel.prevent={gaze.follow(gestures.wheel(event, always_zooms: true))}
+    on.wheel.prevent={follow(gestures.wheel(event, always_zooms: true))}
     on.keydown={press_key(event)}
   >
     <SkyCanvas/>
     if gaze.lens.shows(@sun_point) {
       <div class="grip" style.left="{@sun_point.x}px" style.top="{@sun_point.y}px"></div>
     }
+    if selection.current is some(current) { <Marker spot={current.spot}/> }
+    <p id="keys">"Arrows turn, + and − magnify, and Enter selects the middle."</p>
   </div>
+}
+
+view Marker(spot: Spot) {
+  live point = gaze.lens.point(spot.direction)
+  live size = 2.0 * spot.radius * gaze.lens.pixels_per_degree() + 8.0
+
+  if gaze.lens.shows(@point) {
+    <div
+      class="marker"
+      style.left="{@point.x}px"
+      style.top="{@point.y}px"
+      style.width="{@size}px"
+    ></div>
+  }
 }

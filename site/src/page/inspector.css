@@ -1,0 +1,41 @@
+.inspector {
+  position: absolute;
+  top: 4.5rem;
+  right: var(--edge);
+  width: 21.5rem;
+  max-height: calc(100% - 11.5rem);
+  padding: 14px 16px;
+  overflow-y: auto;
+}
+
+.close { position: absolute; top: 10px; right: 8px }
+h2 { margin: 0 2rem 0 0; font-size: 1.45rem; font-weight: 500 }
+h3 { margin: 14px 0 6px; font: 600 0.7rem var(--font-sans); letter-spacing: 0.08em; text-transform: uppercase }
+p { margin: 8px 0 0 }
+h3, small, .kind, .story, .unnamed { color: var(--mist) }
+.kind { display: flex; flex-wrap: wrap; align-items: center; gap: 4px 8px; margin-top: 4px; font-size: 0.8rem }
+
+.turntable {
+  margin-top: 10px;
+  overflow: hidden;
+  border-radius: 10px;
+  background: radial-gradient(#172a52, #070d1d 85%);
+  cursor: grab;
+  touch-action: pan-y;
+  user-select: none;
+}
+
+.turntable small { display: block; padding-bottom: 4px; font-size: 0.7rem; text-align: center }
+
+@media (prefers-reduced-motion: no-preference) {
+  .turntable :global(svg) { animation: approach 0.6s cubic-bezier(0.2, 0.8, 0.2, 1) }
+}
+
+@keyframes approach { from { scale: 0.05; opacity: 0 } }
+
+.strands { display: grid; gap: 3px }
+.strands button { position: relative; display: flex; justify-content: space-between; padding: 4px 8px; border-radius: 6px }
+.strands button:hover { background: rgb(255 255 255 / 0.07) }
+.strands button[aria-pressed="true"] { box-shadow: inset 0 0 0 1px var(--gold) }
+.bar { position: absolute; inset: 0 auto 0 0; border-radius: 6px; background: rgb(140 180 255 / 0.18) }
+.unnamed { font-style: italic }

@@ -1,0 +1,105 @@
+// Shows what made the light at the selected spot.
+import icons { Icon }
+import extra/gestures { Motion }
+import ../guide/hunting { rarity }
+import ../guide/stories { story }
+import ../guide/words
+import ../light/ray { Ray }
+import ../light/strand { Strand, Verdict }
+import ../scene/diagram { Angle }
+import ./crystal_view { CrystalView }
+import ./selection { Selection }
+
+// A strand with a smaller share of the light than this isn't worth a row.
+const least_listed_share = 0.02
+
+pub view Inspector(shown: Selection) {
+  live strand = shown.strands.get(shown.chosen)
+
+  <aside class="inspector glass" aria-label="Light path">
+    <button class="close ghost icon" aria-label="Close" on.click={selection.clear()}>
+      <Icon name={icons.x}/>
+    </button>
+    <h2 aria-live="polite">
+      {
+        @strand?.verdict().title()
+          else if shown.is_settled { "Empty sky" } else { "Gathering rays…" }
+      }
+    </h2>
+    if @strand is some(strand) {
+      <Account strand={strand}/>
+      <Strands strands={shown.strands} chosen={shown.chosen}/>
+    } else if shown.is_settled {
+      <p>"No ray has come this way."</p>
+    }
+  </aside>
+}
+
+view Account(strand: Strand) {
+  live ray = strand.ray
+
+  <p class="kind">
+    if strand.verdict() is :named(arc) {
+      <span class="rarity {rarity(arc).name}">{rarity(arc).title}</span>
+    }
+    <span class="source">
+      "{@ray.cloud.title}, {@ray.degrees_from_sun().to_fixed(0)}° from the sun"
+    </span>
+  </p>
+  <Turntable key={"{@ray.arriving.x}"} ray={@ray}/>
+  <p class="journey">
+    <strong>"One {words.color_name(@ray.wavelength)} ray, {@ray.wavelength} nm. "</strong>
+    <span>{words.journey(@ray.cloud, @ray.route())}</span>
+  </p>
+  <p class="story">{explanation(strand.verdict())}</p>
+}
+
+fn explanation(verdict: Verdict) -> Text {
+  match verdict {
+    :named(arc) => story(arc)
+    :faint => "Too little light takes this path here to make an arc. Try where it's brighter, or magnify the sky, or thicken its cloud."
+    :unrecognized => "This light is real, but its path isn't that of any arc in the field book. Other stray paths may end here too."
+  }
+}
+
+view Turntable(ray: Ray) {
+  var turn = Angle {}
+  var pointers = gestures.Pointers.new()
+
+  fn follow(motion: Motion) {
+    @turn += Angle { bearing: motion.dx, height: -motion.dy } * 0.6
+  }
+
+  <div
+    class="turntable"
+    role="application"
+    aria-label="Turn the {ray.cloud.particle}"
+    tabindex="0"
+    on.pointerdown={if event.button == 0 { @pointers.press(event) }}
+    on.pointermove={if @pointers.move(event) is some(motion) { follow(motion) }}
+    on.pointerup={@pointers.lift(event)}
+    on.pointercancel={@pointers.cancel(event)}
+    on.keydown={
+      motion = gestures.key(event, 200.0, 200.0) else return
+      event.prevent_default()
+      follow(motion)
+    }
+  >
+    <CrystalView ray={ray} turn={@turn}/>
+    <small>"Drag to turn"</small>
+  </div>
+}
+
+view Strands(strands: List<Strand>, chosen: Int) {
+  <h3>"The light at this spot"</h3>
+  <div class="strands">
+    for i, strand in strands key i {
+      if strand.share < least_listed_share { continue }
+      <button class="plain" aria-pressed={i == chosen} on.click={selection.choose(i)}>
+        <span class="bar" style.width="{100.0 * strand.share}%"></span>
+        <span class.unnamed={strand.verdict() is not :named(_)}>{strand.verdict().title()}</span>
+        <span>{words.percent(strand.share)}</span>
+      </button>
+    }
+  </div>
+}

@@ -1,0 +1,85 @@
+import test_tabs { css }
+import ../helpers {
+  drag_sky, let_rays_gather, on_screen, open_sky, select, sun_dog, sunward, title, wait_for_reading,
+}
+import ../scene/camera { Point }
+
+with test_tabs
+
+test "selecting a sun dog shows a plate, with a ray through sides 3 and 5" {
+  set_time_limit(2m)
+  tab = open_sky()
+  select(tab, sun_dog)
+  expect title(tab) == "Sun dog"
+  expect tab.texts(css(".source"))[0] is "Plates, 23° from the sun" | "Plates, 24° from the sun"
+    | "Plates, 25° from the sun"
+  expect tab.is_visible("It enters side 3 and leaves by side 5.")
+  expect tab.texts(css(".face")) == ["3", "5"]
+  expect tab.count(css(".facet")) == 8 and tab.count(css(".facet.met")) == 2
+  marker = tab.bounding_box(css(".marker"))
+  expect (marker.x + marker.width / 2.0).is_near(sun_dog.x, 1.0)
+
+  before = tab.attribute(css(".ray"), "d")
+  tab.press_in("Turn the plate", "left")
+  expect tab.attribute(css(".ray"), "d") != before
+  tab.press("escape")
+  expect title(tab) == "" and tab.count(css(".marker")) == 0
+}
+
+test "the halo that's drowned by a sun dog can be seen, but isn't named" {
+  set_time_limit(2m)
+  tab = open_sky()
+  select(tab, sun_dog)
+  tab.click(css(".strands button:nth-child(2)"))
+  expect title(tab) == "Too faint to name" and tab.has_text(css(".source"), "Tumbling prisms")
+  expect tab.texts(css(".face")) == ["3", "5"]
+  expect not tab.has_text(css(".inspector"), "22° halo")
+    and tab.count(css(".inspector .rarity")) == 0
+  select(tab, on_screen(sunward, -21.0, 10.0))
+  expect title(tab) == "22° halo" and tab.texts(css(".inspector .rarity")) == ["Common"]
+}
+
+test "the glow inside the halo has a path and no name" {
+  set_time_limit(2m)
+  tab = open_sky()
+  select(tab, on_screen(sunward, 8.0, 33.0))
+  expect title(tab) == "Unrecognized light" and tab.count(css(".ray")) == 1
+}
+
+test "a reflection in the lake is the arc that it reflects" {
+  set_time_limit(2m)
+  tab = open_sky()
+  select(tab, on_screen(sunward, -18.0, -5.0))
+  expect title(tab) == "22° halo"
+}
+
+test "a drag selects nothing, but zooming in does, and so does Enter" {
+  set_time_limit(2m)
+  tab = open_sky()
+  drag_sky(tab, sun_dog, Point { x: 640.0, y: 400.0 })
+  expect title(tab) == ""
+  for _ in 0..8 { tab.scroll_by("The sky", 0.0, -120.0) }
+  wait_for_reading(tab)
+  expect title(tab) == "Sun dog"
+  tab.click("Close")
+  tab.press_in("The sky", "enter")
+  wait_for_reading(tab)
+  expect title(tab) == "Sun dog"
+}
+
+test "a change of weather drops a selection, even one that's still being read" {
+  set_time_limit(2m)
+  tab = open_sky()
+  tab.point_at("The sky", sun_dog.x, sun_dog.y)
+  tab.pointer_down()
+  tab.pointer_up()
+  expect title(tab) == "Gathering rays…"
+  tab.click("Passing shower")
+  let_rays_gather()
+  expect title(tab) == ""
+  select(tab, sun_dog)
+  expect title(tab) == "Zero-order glow" and tab.count(css(".drop")) == 1
+  tab.click("Diamond dust")
+  tab.click("Passing shower")
+  expect title(tab) == ""
+}

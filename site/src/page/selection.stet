@@ -1,0 +1,55 @@
+// The spot that the viewer has selected, and what its light turned out to be.
+import ../dome/sky { least_radius }
+import ../light/strand { Strand, least_rays }
+import ../light/vector { Vector }
+import ../light/weather { Weather }
+import ../scene/camera { Point }
+import ../scene/painter { in_sky }
+import ./day
+import ./gaze
+
+// A spot reaches this many pixels from the pointer, but no more than so many degrees.
+const reach = 7.0
+const most_radius = 2.5
+
+pub data Spot { weather: Weather, direction: Vector, radius: F64 }
+
+// It's settled once there's no use in reading the spot again.
+pub data Selection {
+  spot: Spot,
+  strands: List<Strand> = [],
+  chosen: Int = 0,
+  is_settled: Bool = false,
+}
+
+var latest: Selection? = none
+
+// A selection means nothing under another sky.
+pub live current: Selection? = if @latest?.spot.weather == day.weather { @latest } else { none }
+pub live unread: Spot? = if @current is some(it) and not it.is_settled { it.spot } else { none }
+
+task forget_stale {
+  run while @latest is not none and @current is none
+
+  clear()
+}
+
+pub fn select_at(point: Point) {
+  radius = (reach / gaze.lens.pixels_per_degree()).clamp(least_radius, most_radius)
+  spot = Spot { weather: day.weather, direction: in_sky(gaze.lens.direction(point)), radius }
+  @latest = Selection { spot }
+}
+
+pub fn clear() { @latest = none }
+
+// Takes the worker's answer, unless the viewer has moved on, or more rays could still change it.
+pub fn receive(spot: Spot, strands: List<Strand>, is_final: Bool) {
+  if @unread != spot { return }
+  if not is_final and (strands.first()?.rays else 0) < least_rays { return }
+  @latest = Selection { spot, strands, is_settled: true }
+  choose(0)
+}
+
+pub fn choose(index: Int) {
+  if edit @latest is some(selection) { selection.chosen = index }
+}
