@@ -25,3 +25,6 @@ main { position: fixed; inset: 0; overflow: clip }
 .uncommon { color: #8fe3b4 }
 .rare { color: #d7b0ff }
 .legendary { color: var(--gold) }
+
+.toasts { --toasts-inset: var(--edge) auto auto 50%; translate: -50% }
+.toast { border-color: var(--gold); background: #0b1429 }

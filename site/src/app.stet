@@ -1,7 +1,10 @@
 import site
+import widgets/dialog
+import widgets/toasts
 import ./page/compass { Compass }
 import ./page/dock { Dock }
 import ./page/inspector { Inspector }
+import ./page/masthead { Masthead }
 import ./page/selection
 import ./page/stage { Stage }
 
@@ -10,8 +13,11 @@ const config = site.Config { base: "./", wasm: ["site/src/dome/sky", "site/src/s
 view Page() {
   <main class="dark" on.keydown.escape={selection.clear()}>
     <Stage/>
+    <Masthead/>
     <Compass/>
     <Dock/>
     if selection.current is some(shown) { <Inspector shown={shown}/> }
+    <toasts.ToastList/>
+    <dialog.ConfirmDialog/>
   </main>
 }

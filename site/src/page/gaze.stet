@@ -1,5 +1,6 @@
 // Where the viewer is looking.
 import extra/gestures { Motion }
+import ../light/vector { Vector }
 import ../scene/camera { Camera, Point }
 
 const glide_milliseconds = 900.0
@@ -37,6 +38,10 @@ pub fn nudge(motion: Motion) {
 pub fn turn(degrees: F64) {
   glide_to.stop()
   @camera = @camera.turned(degrees, 0.0)
+}
+
+pub fn look_at(direction: Vector) {
+  glide_to(Camera(direction.bearing(), direction.height(), 64.0))
 }
 
 pub action glide_to(goal: Camera) {

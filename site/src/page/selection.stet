@@ -1,11 +1,13 @@
 // The spot that the viewer has selected, and what its light turned out to be.
 import ../dome/sky { least_radius }
-import ../light/strand { Strand, least_rays }
+import ../guide/book { Sighting }
+import ../light/strand { Strand, least_rays, least_share }
 import ../light/vector { Vector }
 import ../light/weather { Weather }
 import ../scene/camera { Point }
 import ../scene/painter { in_sky }
 import ./day
+import ./finds
 import ./gaze
 
 // A spot reaches this many pixels from the pointer, but no more than so many degrees.
@@ -45,11 +47,29 @@ pub fn clear() { @latest = none }
 // Takes the worker's answer, unless the viewer has moved on, or more rays could still change it.
 pub fn receive(spot: Spot, strands: List<Strand>, is_final: Bool) {
   if @unread != spot { return }
-  if not is_final and (strands.first()?.rays else 0) < least_rays { return }
+  is_in_doubt = strands.is_empty()
+    or strands.any(strand => strand.share >= least_share and strand.rays < least_rays)
+  if is_in_doubt and not is_final { return }
   @latest = Selection { spot, strands, is_settled: true }
   choose(0)
 }
 
 pub fn choose(index: Int) {
-  if edit @latest is some(selection) { selection.chosen = index }
+  shown = @current else return
+  strand = shown.strands.get(index) else return
+  finds.record(Sighting { weather: shown.spot.weather, strand })
+  @latest = Selection { ..shown, chosen: index }
+}
+
+// Goes back to the day and the place of a sighting, and shows the same ray.
+pub fn revisit(sighting: Sighting) {
+  spot = Spot {
+    weather: sighting.weather,
+    direction: sighting.strand.ray.seen_at(),
+    radius: least_radius,
+  }
+
+  day.choose(spot.weather)
+  gaze.look_at(spot.direction)
+  @latest = Selection { spot, strands: [sighting.strand], is_settled: true }
 }

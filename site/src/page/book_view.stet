@@ -1,0 +1,82 @@
+// The field book, with a card for each arc.
+import icons { Icon }
+import widgets/dialog
+import ../guide/book { Sighting }
+import ../guide/hunting { Rarity, rarity, where_to_look }
+import ../light/arcs { Arc }
+import ./crystal_view { CrystalView }
+import ./finds
+import ./selection
+
+pub view FieldBook(on.close) {
+  <dialog.Dialog class="book" aria-label="Field book" on.close={on.close()}>
+    <header>
+      <h2>"Field book"</h2>
+      <p class="tally">"{finds.pages.size} of {Arc.all.size} found"</p>
+      <button class="ghost icon" aria-label="Close the book" on.click={on.close()}>
+        <Icon name={icons.x}/>
+      </button>
+    </header>
+    for group in Rarity.all {
+      <h3><span class="rarity {group.name}">{group.title}</span>{group.how_often}</h3>
+      <ul>
+        for arc in Arc.all.filter(arc => rarity(arc) == group) {
+          if finds.pages.get(arc) is some(sighting) {
+            <Found arc={arc} sighting={sighting} on.leave={on.close()}/>
+          } else {
+            <Missing arc={arc}/>
+          }
+        }
+      </ul>
+    }
+    <footer>
+      <button class="ghost small" disabled={finds.pages.is_empty()} on.click={await ask_to_erase()}>
+        "Start a new book"
+      </button>
+    </footer>
+  </dialog.Dialog>
+}
+
+fn ask_to_erase() {
+  detail = "All of your sightings will be lost."
+  if await dialog.confirm(
+    "Start a new book?",
+    detail: detail,
+    accept: "Erase",
+    is_destructive: true,
+  ) {
+    finds.erase()
+  }
+}
+
+view Found(arc: Arc, sighting: Sighting, on.leave) {
+  live ray = sighting.strand.ray
+  live faces = if @ray.cloud == :rain {
+    ""
+  } else {
+    ", " + @ray.route().map(face => "{face}").join("-")
+  }
+
+  <li class="found">
+    <h4>{arc.title}</h4>
+    <CrystalView ray={@ray} is_labeled={false}/>
+    <p>"{@ray.cloud.title}{@faces}. Sun at {sighting.weather.sun_height}°."</p>
+    <button
+      class="small"
+      aria-label="See it again: {arc.title}"
+      on.click={
+        selection.revisit(sighting)
+        on.leave()
+      }
+    >
+      "See it again"
+    </button>
+  </li>
+}
+
+view Missing(arc: Arc) {
+  <li>
+    <h4>{arc.title}</h4>
+    <p>"Look {where_to_look(arc)}."</p>
+  </li>
+}

@@ -1,0 +1,70 @@
+import test_tabs { BrowserTab, css }
+import ../helpers { on_screen, open_sky, select, sun_dog, sunward, title }
+
+with test_tabs
+
+fn found(tab: BrowserTab) -> List<Text> {
+  tab.click("Field book")
+  names = tab.texts(css(".found h4"))
+  tab.click("Close the book")
+  names
+}
+
+test "a named arc goes in the book once, and is still there after a reload" {
+  set_time_limit(2m)
+  tab = open_sky()
+  expect found(tab) == []
+  select(tab, sun_dog)
+  select(tab, on_screen(sunward, -25.6, 20.0))
+  expect tab.count(css(".toast"), showing: "New in your field book: Sun dog") == 1
+  select(tab, on_screen(sunward, -21.0, 10.0))
+  tab.reload()
+  expect found(tab) == ["22° halo", "Sun dog"] and tab.texts(css(".count")) == ["2/32"]
+  tab.click("Field book")
+  expect tab.texts(css(".found p"))
+    == ["Tumbling prisms, 3-5. Sun at 20°.", "Plates, 3-5. Sun at 20°."]
+  expect tab.count(css(".book li")) == 32 and tab.is_visible("2 of 32 found")
+}
+
+test "faint and unrecognized light stay out of the book" {
+  set_time_limit(2m)
+  tab = open_sky()
+  select(tab, sun_dog)
+  tab.click(css(".strands button:nth-child(2)"))
+  select(tab, on_screen(sunward, 8.0, 33.0))
+  expect found(tab) == ["Sun dog"]
+}
+
+test "a sighting can be seen again, on its own day and with its own ray" {
+  set_time_limit(2m)
+  tab = open_sky()
+  select(tab, sun_dog)
+  journey = tab.texts(css(".journey"))
+  tab.click("Passing shower")
+  tab.click("Behind")
+  tab.click("Field book")
+  tab.click("See it again: Sun dog")
+  expect title(tab) == "Sun dog" and tab.texts(css(".journey")) == journey
+  expect tab.value("Sun height") == "20" and tab.is_visible(css(".marker"))
+}
+
+test "the book is erased only once that's confirmed" {
+  set_time_limit(2m)
+  tab = open_sky()
+  select(tab, sun_dog)
+  tab.click("Field book")
+  tab.click("Start a new book")
+  tab.click("Cancel")
+  expect tab.is_visible("1 of 32 found")
+  tab.click("Start a new book")
+  tab.click("Erase")
+  expect tab.is_visible("0 of 32 found")
+}
+
+test "two tabs fill one book" {
+  set_time_limit(2m)
+  (first, second) = (open_sky(), open_sky())
+  select(first, sun_dog)
+  select(second, on_screen(sunward, -21.0, 10.0))
+  expect found(first) == ["22° halo", "Sun dog"] and found(second) == found(first)
+}

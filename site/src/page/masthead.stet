@@ -1,0 +1,34 @@
+// The page's title, how far the tracing has got, and the way into the field book.
+import icons { Icon }
+import ../light/arcs { Arc }
+import ./book_view { FieldBook }
+import ./day
+import ./exposure
+import ./finds
+
+pub view Masthead() {
+  var is_book_open = false
+
+  <header>
+    <hgroup>
+      <h1>"A Sky Full of Halos"</h1>
+      <p class="progress">{progress()}</p>
+    </hgroup>
+    <button class="glass" aria-label="Field book" on.click={@is_book_open = true}>
+      <Icon name={icons.book_open}/>
+      <span class="wide-only">"Field book"</span>
+      <span class="count">"{finds.pages.size}/{Arc.all.size}"</span>
+    </button>
+  </header>
+  if @is_book_open { <FieldBook on.close={@is_book_open = false}/> }
+}
+
+fn progress() -> Text {
+  if day.weather.is_clear() { return "Nothing to trace" }
+  millions = (F64(exposure.rays) / 1e6).to_fixed(1)
+  if exposure.is_complete {
+    "{millions} million rays traced"
+  } else {
+    "{millions} million rays, and counting"
+  }
+}
