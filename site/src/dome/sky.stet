@@ -26,6 +26,7 @@ pub unique type Sky {
   ledger: Ledger,
   lottery: Rng,
   rays: Int = 0,
+  surveyed: Map<Arc, Vector> = Map(),
 }
 
 export fn Sky.new(weather: Weather) -> Sky {
@@ -99,11 +100,19 @@ fn Sky.retrace(self, id: RayId, seen_near: Vector) -> Ray {
   if ray.seen_at().x * seen_near.x < 0.0 { ray.mirrored() } else { ray }
 }
 
-// Every arc that can be named in this sky, with a spot above the hills where it can.
-export fn Sky.survey(self) -> Map<Arc, Vector> {
-  var spots = @ledger.best_spots(3.0)
-  spots.retain(
-    (arc, spot) => @strands_at(spot, least_radius).any(strand => strand.verdict() == :named(arc))
-  )
+// Every arc that can be named in this sky, with a spot above the hills where it can. A spot from
+// the last survey is kept while it's good, so that labels don't jump about.
+export fn Sky.survey(edit self) -> Map<Arc, Vector> {
+  var spots = Map<Arc, Vector>()
+  for arc, best in @ledger.best_spots(3.0) {
+    choices = [@surveyed.get(arc) else best, best]
+    if choices.first_where(spot => @names(arc, spot)) is some(spot) { spots[arc] = spot }
+  }
+
+  @surveyed = spots
   spots
+}
+
+fn Sky.names(self, arc: Arc, spot: Vector) -> Bool {
+  @strands_at(spot, least_radius).any(strand => strand.verdict() == :named(arc))
 }

@@ -6,6 +6,7 @@ import ../guide/hunting { Rarity, rarity, where_to_look }
 import ../light/arcs { Arc }
 import ./crystal_view { CrystalView }
 import ./finds
+import ./hunt
 import ./selection
 
 pub view FieldBook(on.close) {
@@ -24,7 +25,7 @@ pub view FieldBook(on.close) {
           if finds.pages.get(arc) is some(sighting) {
             <Found arc={arc} sighting={sighting} on.leave={on.close()}/>
           } else {
-            <Missing arc={arc}/>
+            <Missing arc={arc} on.leave={on.close()}/>
           }
         }
       </ul>
@@ -74,9 +75,19 @@ view Found(arc: Arc, sighting: Sighting, on.leave) {
   </li>
 }
 
-view Missing(arc: Arc) {
+view Missing(arc: Arc, on.leave) {
   <li>
     <h4>{arc.title}</h4>
     <p>"Look {where_to_look(arc)}."</p>
+    <button
+      class="small"
+      aria-label="Hunt for it: {arc.title}"
+      on.click={
+        hunt.begin(arc)
+        on.leave()
+      }
+    >
+      "Hunt for it"
+    </button>
   </li>
 }

@@ -3,20 +3,19 @@ import icons { Icon }
 import extra/gestures { Motion }
 import extra/zoomable/buttons { Buttons }
 import ../scene/camera { Camera, narrowest, widest }
-import ./day
 import ./gaze
 import ./stage
 
+const overhead = Camera(0.0, 85.0, 90.0)
+const behind = Camera(180.0, 26.0, 104.0)
+const whole_sky = Camera(0.0, 90.0, widest)
+
 pub view Compass() {
   <div class="compass glass" role="group" aria-label="Look">
-    <Look
-      label="Sunward"
-      icon={icons.sun}
-      goal={Camera(0.0, max(day.weather.sun_height, 26.0), 104.0)}
-    />
-    <Look label="Overhead" icon={icons.arrow_up} goal={Camera(0.0, 85.0, 90.0)}/>
-    <Look label="Behind" icon={icons.undo_2} goal={Camera(180.0, 26.0, 104.0)}/>
-    <Look label="Whole sky" icon={icons.circle_dot} goal={Camera(0.0, 90.0, widest)}/>
+    <Look label="Sunward" icon={icons.sun} on.click={gaze.look_sunward()}/>
+    <Look label="Overhead" icon={icons.arrow_up} on.click={gaze.glide_to(overhead)}/>
+    <Look label="Behind" icon={icons.undo_2} on.click={gaze.glide_to(behind)}/>
+    <Look label="Whole sky" icon={icons.circle_dot} on.click={gaze.glide_to(whole_sky)}/>
   </div>
   <div class="magnifier">
     <Buttons
@@ -27,6 +26,6 @@ pub view Compass() {
   </div>
 }
 
-view Look(label: Str, icon: icons.Drawing, goal: Camera) {
-  <button class="ghost" on.click={gaze.glide_to(goal)}><Icon name={icon}/>{label}</button>
+view Look(label: Str, icon: icons.Drawing, ...button) {
+  <button class="ghost" ...><Icon name={icon}/>{label}</button>
 }

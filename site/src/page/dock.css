@@ -7,7 +7,6 @@
 }
 
 .glass { display: grid; grid-template-columns: minmax(0, 1fr); gap: 6px; padding: 8px 10px; pointer-events: auto }
-.tip { margin: 0 0 10px; text-align: center; text-wrap: balance; text-shadow: 0 1px 6px #000 }
 
 .days { display: flex; justify-content: space-between; gap: 2px; padding: 2px; overflow-x: auto; scrollbar-width: none }
 .days button { flex: none; border-radius: 99px }

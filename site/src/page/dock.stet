@@ -3,13 +3,13 @@ import icons { Icon }
 import ../guide/days { Day }
 import ../light/weather { Cloud, gustiest, highest_sun, lowest_sun, thickest }
 import ./day
-import ./exposure
+import ./hunt { Advice }
 
 var is_mixing = false
 
 pub view Dock() {
   <section class="dock" aria-label="Weather">
-    if not @is_mixing { <p class="tip">{tip()}</p> }
+    if not @is_mixing { <Advice/> }
     <div class="glass">
       if @is_mixing { <Mixer/> }
       <div class="days" role="group" aria-label="Days">
@@ -41,18 +41,6 @@ pub view Dock() {
       </div>
     </div>
   </section>
-}
-
-fn tip() -> Text {
-  if exposure.has_failed {
-    return "The ray tracer couldn't be loaded. Try reloading the page."
-  }
-
-  if day.weather.is_clear() {
-    return "With no ice or rain to bend the light, there are no halos."
-  }
-
-  day.preset?.tip else "You can drag the sun itself, too."
 }
 
 view Mixer() {

@@ -2,6 +2,8 @@
 import worker
 import ../dome/picture { Picture, dark }
 import ../dome/sky { Sky }
+import ../light/arcs { Arc }
+import ../light/vector { Vector }
 import ./day
 import ./selection
 
@@ -21,8 +23,13 @@ pub var has_failed = false
 
 var traced = day.weather
 var rays_in_picture = 0
+var surveyed = Map<Arc, Vector>()
 
 pub live is_complete = @traced == day.weather and @rays >= full_exposure
+
+// The arcs that can be named in the day's sky so far, and where.
+pub live spots = if @traced == day.weather { @surveyed } else { Map<Arc, Vector>() }
+pub live is_fair = @traced == day.weather and @rays >= fair_exposure
 
 task trace_sky {
   first = @traced
@@ -49,6 +56,7 @@ fn read_selection(edit kept: worker.Kept<Sky>) {
 fn start_over(edit kept: worker.Kept<Sky>) {
   weather = day.weather
   (@traced, @rays, @rays_in_picture) = (weather, 0, 0)
+  @surveyed = Map()
   await kept.run((edit sky) => sky.start_over(weather))
 }
 
@@ -60,9 +68,11 @@ fn trace_batch(edit kept: worker.Kept<Sky>) {
   is_due = 5 * total >= 6 * @rays_in_picture or total == full_exposure
   developed = await kept.run((edit sky) => {
     sky.gather(count)
-    if is_due { some(sky.picture()) } else { none }
+    if is_due { some((sky.picture(), sky.survey())) } else { none }
   })
 
   @rays = total
-  if developed is some(latest) { (@picture, @rays_in_picture) = (latest, total) }
+  if developed is some((latest, survey)) {
+    (@picture, @surveyed, @rays_in_picture) = (latest, survey, total)
+  }
 }

@@ -2,6 +2,7 @@
 import extra/gestures { Motion }
 import ../light/vector { Vector }
 import ../scene/camera { Camera, Point }
+import ./day
 
 const glide_milliseconds = 900.0
 
@@ -38,6 +39,12 @@ pub fn nudge(motion: Motion) {
 pub fn turn(degrees: F64) {
   glide_to.stop()
   @camera = @camera.turned(degrees, 0.0)
+}
+
+// This keeps the horizon in view for as long as the sun's halos fit above it.
+pub fn look_sunward() {
+  sun_height = day.weather.sun_height
+  glide_to(Camera(0.0, max(min(sun_height + 14.0, 26.0), sun_height - 22.0), 104.0))
 }
 
 pub fn look_at(direction: Vector) {

@@ -35,3 +35,18 @@
   border-radius: 5px;
   box-shadow: 0 0 0 2px rgb(5 11 24 / 0.7);
 }
+
+.label {
+  position: absolute;
+  translate: 16px -50%;
+  padding: 1px 7px;
+  border-radius: 99px;
+  background: rgb(8 15 32 / 0.55);
+  font-size: 12px;
+  white-space: nowrap;
+  pointer-events: none;
+}
+
+.label::before { content: ""; position: absolute; top: 50%; right: 100%; width: 16px; border-top: 1px solid rgb(8 15 32 / 0.8) }
+
+.beacon { position: absolute; width: 56px; height: 56px; translate: -50% -50%; border: 2px dashed var(--gold); border-radius: 50% }

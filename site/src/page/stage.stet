@@ -1,9 +1,11 @@
 // The sky as something to handle, by pointer or by keys.
 import extra/gestures { Motion }
 import ../scene/camera { Point }
+import ../scene/labels
 import ./canvas { SkyCanvas }
 import ./day
 import ./gaze
+import ./hunt
 import ./selection { Spot }
 
 // A press this many pixels from the sun takes hold of it.
@@ -82,6 +84,15 @@ pub view Stage() {
     <SkyCanvas/>
     if gaze.lens.shows(@sun_point) {
       <div class="grip" style.left="{@sun_point.x}px" style.top="{@sun_point.y}px"></div>
+    }
+    for label in labels.placed(hunt.found_spots, gaze.lens) {
+      <span class="label" style.left="{label.point.x}px" style.top="{label.point.y}px">
+        {label.arc.title}
+      </span>
+    }
+    if hunt.pointed_out.map(spot => gaze.lens.point(spot)) is some(point)
+        and gaze.lens.shows(point) {
+      <div class="beacon" style.left="{point.x}px" style.top="{point.y}px"></div>
     }
     if selection.current is some(current) { <Marker spot={current.spot}/> }
     <p id="keys">"Arrows turn, + and − magnify, and Enter selects the middle."</p>

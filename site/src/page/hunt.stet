@@ -1,0 +1,88 @@
+// Helps the viewer to find the arcs that she hasn't got yet.
+import icons { Icon }
+import ../guide/hunting { best_weather, where_to_look }
+import ../light/arcs { Arc }
+import ../light/vector { Vector }
+import ../light/weather { Weather }
+import ./day
+import ./exposure
+import ./finds
+import ./gaze
+import ./selection
+
+data Quarry { arc: Arc, weather: Weather, is_pointed_out: Bool = false }
+
+var quarry: Quarry? = none
+
+live missing = exposure.spots.keys().filter(arc => not finds.pages.has(arc))
+
+pub live found_spots =
+  exposure.spots.map((arc, spot) => (arc, spot)).filter(((arc, _)) => finds.pages.has(arc))
+
+pub live pointed_out: Vector? = if @quarry is some(it) and it.is_pointed_out {
+  exposure.spots.get(it.arc)
+} else {
+  none
+}
+
+task call_off {
+  run while @quarry is some(it) and (it.weather != day.weather or finds.pages.has(it.arc))
+
+  @quarry = none
+}
+
+// Brings on the right weather, and leaves the finding to the viewer.
+pub fn begin(arc: Arc) {
+  selection.clear()
+  day.choose(best_weather(arc))
+  gaze.look_sunward()
+  @quarry = Quarry { arc, weather: day.weather }
+}
+
+fn point_out(spot: Vector) {
+  selection.clear()
+  gaze.look_at(spot)
+  if edit @quarry is some(it) { it.is_pointed_out = true }
+}
+
+fn advice() -> Text {
+  if exposure.has_failed {
+    return "The ray tracer couldn't be loaded. Try reloading the page."
+  }
+
+  if day.weather.is_clear() {
+    return "With no ice or rain to bend the light, there are no halos."
+  }
+
+  if @quarry is some(it) { return "{it.arc.title}: look {where_to_look(it.arc)}." }
+  if @found_spots.is_empty() {
+    return day.preset?.tip else "You can drag the sun itself, too."
+  }
+
+  if @missing.size > 0 {
+    return "This sky has {@missing.size.with_noun("more arc", "more arcs")} for your book."
+  }
+
+  if exposure.is_fair {
+    "You have every arc in this sky. Move the sun, or try another day."
+  } else {
+    "Fainter arcs may still appear."
+  }
+}
+
+pub view Advice() {
+  <p class="advice glass">
+    <span>{advice()}</span>
+    if @quarry is some(it) {
+      if exposure.spots.get(it.arc) is some(spot) {
+        <button class="ghost small" on.click={point_out(spot)}>
+          <Icon name={icons.locate_fixed}/>"Show me"
+        </button>
+      }
+    } else if @missing.first() is some(arc) {
+      <button class="ghost small" on.click={@quarry = Quarry { arc, weather: day.weather }}>
+        <Icon name={icons.lightbulb}/>"Hint"
+      </button>
+    }
+  </p>
+}

@@ -1,0 +1,54 @@
+import test_tabs { becomes_true, css }
+import ../helpers { behind, let_rays_gather, on_screen, open_sky, select, sun_dog, title }
+import ../scene/camera { Point }
+
+with test_tabs
+
+test "the advice counts down a shower's three arcs, and those that are found get labels" {
+  set_time_limit(3m)
+  tab = open_sky()
+  tab.click("Passing shower")
+  let_rays_gather()
+  expect tab.texts(css(".label")) == []
+  select(tab, sun_dog)
+  expect tab.is_visible("This sky has 2 more arcs for your book.")
+  expect tab.texts(css(".label")) == ["Zero-order glow"]
+
+  tab.click("Hint")
+  expect tab.is_visible("Rainbow: look behind you, for a bright bow.")
+  tab.click("Behind")
+  select(tab, on_screen(behind, 180.0, 29.5))
+  expect tab.is_visible("This sky has 1 more arc for your book.")
+  select(tab, on_screen(behind, 180.0, 40.0))
+  expect title(tab) == "Secondary rainbow" and tab.count(css(".touch")) == 4
+  done = "You have every arc in this sky. Move the sun, or try another day."
+  expect becomes_true(1s, () => tab.is_visible(done))
+
+  // The old sky's labels go at once, before the new one has been traced.
+  tab.click("Odd rings")
+  expect tab.texts(css(".label")) == []
+}
+
+test "a hunt brings on the weather and points the way, but the viewer has to make the find" {
+  set_time_limit(2m)
+  tab = open_sky()
+  tab.click("Field book")
+  tab.click("Hunt for it: Circumhorizontal arc")
+  let_rays_gather()
+  expect tab.value("Sun height") == "66"
+  tab.click("Show me")
+  expect tab.is_visible(css(".beacon")) and tab.texts(css(".count")) == ["0/32"]
+  select(tab, Point { x: 640.0, y: 400.0 })
+  expect title(tab) == "Circumhorizontal arc" and tab.texts(css(".count")) == ["1/32"]
+  expect not tab.is_visible(css(".beacon")) and not tab.is_visible("Show me")
+}
+
+test "a hunt is called off when the weather changes" {
+  set_time_limit(2m)
+  tab = open_sky()
+  tab.click("Hint")
+  tab.click("Show me")
+  tab.type("Sun height", "30")
+  let_rays_gather()
+  expect tab.is_visible("Hint") and not tab.is_visible(css(".beacon"))
+}
