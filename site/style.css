@@ -10,6 +10,7 @@
 }
 
 body { margin: 0; background: #050b18 }
+h2 { font-family: var(--font-heading) }
 main { position: fixed; inset: 0; overflow: clip }
 
 /* A panel that floats over the sky. */
@@ -25,6 +26,3 @@ main { position: fixed; inset: 0; overflow: clip }
 .uncommon { color: #8fe3b4 }
 .rare { color: #d7b0ff }
 .legendary { color: var(--gold) }
-
-.toasts { --toasts-inset: var(--edge) auto auto 50%; translate: -50% }
-.toast { border-color: var(--gold); background: #0b1429 }

@@ -1,6 +1,5 @@
 import site
 import widgets/dialog
-import widgets/toasts
 import ./page/compass { Compass }
 import ./page/dock { Dock }
 import ./page/inspector { Inspector }
@@ -17,7 +16,6 @@ view Page() {
     <Compass/>
     <Dock/>
     if selection.current is some(shown) { <Inspector shown={shown}/> }
-    <toasts.ToastList/>
     <dialog.ConfirmDialog/>
   </main>
 }

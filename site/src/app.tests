@@ -102,6 +102,9 @@ test "with every cloud taken away, nothing glows" {
   for cloud in ["Tumbling prisms", "Plates", "Columns", "Parry columns"] { tab.type(cloud, "0") }
   tab.click("Mix clouds")
   let_rays_gather()
-  expect green_at(tab, sun_dog) == green_at(tab, on_screen(sunward, 60.0, 20.0))
+  tab.click("Behind")
+  away = green_at(tab, sun_dog)
+  tab.click("Sunward")
+  expect green_at(tab, sun_dog) == away
   expect tab.is_visible("With no ice or rain to bend the light, there are no halos.")
 }

@@ -53,10 +53,10 @@ pub fn Film.coarsened(self, factor: Int) -> Film {
 const noise_shares: [F32; 5] = [0.64, 0.074, 0.0143, 0.0033, 0.0008]
 
 // A detail is half kept if its power is this many times what chance would give.
-const significance: F32 = 10.0
+const significance: F32 = 6.0
 
 // Each ray has a strong color, so there's more noise in the tint than in the gray.
-const tint_noise: F32 = 1.4
+const tint_noise: F32 = 1.2
 
 // Takes the picture apart into details of five sizes, and puts back those that are too strong to be
 // chance. So a sharp arc stays sharp, while thinly scattered rays become an even glow. Astronomers
@@ -65,11 +65,13 @@ pub fn Film.smoothed(take self) -> Film {
   var kept = Film(@grid), fine = take @cells
   for size, noise_share in noise_shares {
     coarse = blurred(fine, kept.grid, 1 << size)
+    nearby =
+      blurred(List.filled_by(fine.size, at => powers(fine[at], coarse[at])), kept.grid, 1 << size)
     for at, edit cell in kept.cells {
       detail = fine[at] - coarse[at]
-      chance = significance * noise_share * max(fine[at].noise, coarse[at].noise)
-      cell += beyond_chance(detail.gray(), chance)
-      cell += beyond_chance(detail - detail.gray(), chance * tint_noise)
+      chance = significance * noise_share * nearby[at].noise
+      cell += detail.gray() * trust(nearby[at].red, chance)
+      cell += (detail - detail.gray()) * trust(nearby[at].green, chance * tint_noise)
     }
 
     fine = coarse
@@ -79,10 +81,14 @@ pub fn Film.smoothed(take self) -> Film {
   kept
 }
 
-inline fn beyond_chance(detail: Cell, chance: F32) -> Cell {
-  evidence = (detail.power() / (chance + 1e-20)).powi(2)
-  detail * (evidence / (evidence + 1.0))
+// The powers of a detail's gray and of its tint. They ride in a cell's red and green, so that they
+// can be blurred: a lone speck then counts for less than a detail that its neighbors share.
+inline fn powers(fine: Cell, coarse: Cell) -> Cell {
+  detail = fine - coarse
+  Cell { red: detail.gray().power(), green: (detail - detail.gray()).power(), noise: coarse.noise }
 }
+
+inline fn trust(power: F32, chance: F32) -> F32 { 1.0 / (1.0 + (chance / (power + 1e-20)).powi(3)) }
 
 // Mixes each cell with the eight that are `reach` away. The grid's edges act as mirrors, which for
 // the fold is exactly right.

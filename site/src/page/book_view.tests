@@ -15,8 +15,9 @@ test "a named arc goes in the book once, and is still there after a reload" {
   tab = open_sky()
   expect found(tab) == []
   select(tab, sun_dog)
+  expect tab.is_visible("New in your field book")
   select(tab, on_screen(sunward, -25.6, 20.0))
-  expect tab.count(css(".toast"), showing: "New in your field book: Sun dog") == 1
+  expect title(tab) == "Sun dog" and not tab.is_visible("New in your field book")
   select(tab, on_screen(sunward, -21.0, 10.0))
   tab.reload()
   expect found(tab) == ["22° halo", "Sun dog"] and tab.texts(css(".count")) == ["2/32"]
@@ -67,4 +68,14 @@ test "two tabs fill one book" {
   select(first, sun_dog)
   select(second, on_screen(sunward, -21.0, 10.0))
   expect found(first) == ["22° halo", "Sun dog"] and found(second) == found(first)
+}
+
+test "an arc that shares a spot with a brighter one is added once its own row is chosen" {
+  set_time_limit(2m)
+  tab = open_sky()
+  select(tab, on_screen(sunward, 36.0, 20.0))
+  rows = tab.texts(css(".strands .name:not(.unnamed)"))
+  expect rows == ["Sun dog", "Parhelic circle"] and found(tab) == ["Sun dog"]
+  tab.click(css(".add"))
+  expect title(tab) == "Parhelic circle" and found(tab) == rows
 }

@@ -10,13 +10,24 @@ import ./exposure
 import ./gaze
 
 // A glow has no fine detail, so it's painted with at most this many pixels and then enlarged.
-const most_painted_pixels = 400_000.0
+const pixels_at_rest = 450_000.0
+const pixels_in_motion = 140_000.0
+
+var is_moving = false
 
 live land = shore.layers()
 
+task notice_motion {
+  restart on gaze.camera, day.sun
+
+  @is_moving = true
+  await sleep(150ms)
+  @is_moving = false
+}
+
 pub view SkyCanvas() {
   task draw_sky {
-    restart on exposure.picture, gaze.camera, gaze.window_size, day.weather
+    restart on exposure.edition, gaze.camera, gaze.window_size, day.sun, @is_moving
 
     await next_draw()
     draw(document.element("canvas#sky"))
@@ -41,7 +52,8 @@ fn scaled(pixels: Int, factor: F64) -> u16 {
 }
 
 fn draw_glow(pen: CanvasRenderingContext2D, width: Int, height: Int) {
-  shrink = min((most_painted_pixels / F64(width * height)).sqrt(), 1.0)
+  most_pixels = if @is_moving { pixels_in_motion } else { pixels_at_rest }
+  shrink = min((most_pixels / F64(width * height)).sqrt(), 1.0)
   (across, down) = (scaled(width, shrink), scaled(height, shrink))
   lens = gaze.camera.lens(F64(across), F64(down))
   bytes = painter.pixels(exposure.picture, day.weather.sun_height, lens, across, down)

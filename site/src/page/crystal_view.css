@@ -12,10 +12,10 @@ text { fill: #dbe6fa; font-size: 11px; text-anchor: middle; dominant-baseline: c
 .tag { fill: #1b2a49; stroke: rgb(170 205 255 / 0.3) }
 .face { fill: var(--gold); font-size: 14px; font-weight: 700; stroke: #0a1226; stroke-width: 4; paint-order: stroke }
 
-.pulse { stroke: #fff; stroke-width: 6; stroke-dasharray: 0.1 200; stroke-dashoffset: 5 }
+.pulse { stroke: #fff; stroke-width: 4; stroke-dasharray: 7 200; stroke-dashoffset: 10 }
 
 @media (prefers-reduced-motion: no-preference) {
-  .pulse { animation: travel 3s linear infinite }
+  .pulse { animation: travel 2s linear 0.5s 3 }
 }
 
 @keyframes travel { to { stroke-dashoffset: -105 } }

@@ -21,6 +21,9 @@ pub var picture: Picture = dark
 pub var rays = 0
 pub var has_failed = false
 
+// This counts the pictures, which are too large to compare at every frame.
+pub var edition = 0
+
 var traced = day.weather
 var rays_in_picture = 0
 var surveyed = Map<Arc, Vector>()
@@ -72,7 +75,7 @@ fn trace_batch(edit kept: worker.Kept<Sky>) {
   })
 
   @rays = total
-  if developed is some((latest, survey)) {
-    (@picture, @surveyed, @rays_in_picture) = (latest, survey, total)
-  }
+  (latest, survey) = developed else return
+  (@picture, @surveyed, @rays_in_picture) = (latest, survey, total)
+  @edition += 1
 }

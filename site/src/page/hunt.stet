@@ -55,6 +55,10 @@ fn advice() -> Text {
   }
 
   if @quarry is some(it) { return "{it.arc.title}: look {where_to_look(it.arc)}." }
+  if finds.pages.size == Arc.all.size {
+    return "Your field book is full. Now go outside, and look up."
+  }
+
   if @found_spots.is_empty() {
     return day.preset?.tip else "You can drag the sun itself, too."
   }

@@ -16,6 +16,7 @@ h3, small, .kind, .story, .unnamed { color: var(--mist) }
 .kind { display: flex; flex-wrap: wrap; align-items: center; gap: 4px 8px; margin-top: 4px; font-size: 0.8rem }
 
 .turntable {
+  position: relative;
   margin-top: 10px;
   overflow: hidden;
   border-radius: 10px;
@@ -25,7 +26,7 @@ h3, small, .kind, .story, .unnamed { color: var(--mist) }
   user-select: none;
 }
 
-.turntable small { display: block; padding-bottom: 4px; font-size: 0.7rem; text-align: center }
+.turntable small { position: absolute; bottom: 3px; left: 8px; font-size: 0.68rem; opacity: 0.8 }
 
 @media (prefers-reduced-motion: no-preference) {
   .turntable :global(svg) { animation: approach 0.6s cubic-bezier(0.2, 0.8, 0.2, 1) }
@@ -39,3 +40,6 @@ h3, small, .kind, .story, .unnamed { color: var(--mist) }
 .strands button[aria-pressed="true"] { box-shadow: inset 0 0 0 1px var(--gold) }
 .bar { position: absolute; inset: 0 auto 0 0; border-radius: 6px; background: rgb(140 180 255 / 0.18) }
 .unnamed { font-style: italic }
+.name { flex: 1; text-align: start }
+.add { margin-right: 10px; color: var(--gold) }
+.news { display: flex; align-items: center; gap: 6px; padding: 3px 10px; border-radius: 8px; background: var(--gold); color: #20180a; font-weight: 600 }

@@ -8,6 +8,7 @@ import ../light/ray { Ray }
 import ../light/strand { Strand, Verdict }
 import ../scene/diagram { Angle }
 import ./crystal_view { CrystalView }
+import ./finds
 import ./selection { Selection }
 
 // A strand with a smaller share of the light than this isn't worth a row.
@@ -27,7 +28,7 @@ pub view Inspector(shown: Selection) {
       }
     </h2>
     if @strand is some(strand) {
-      <Account strand={strand}/>
+      <Account strand={strand} is_new_find={shown.is_new_find}/>
       <Strands strands={shown.strands} chosen={shown.chosen}/>
     } else if shown.is_settled {
       <p>"No ray has come this way."</p>
@@ -35,7 +36,7 @@ pub view Inspector(shown: Selection) {
   </aside>
 }
 
-view Account(strand: Strand) {
+view Account(strand: Strand, is_new_find: Bool) {
   live ray = strand.ray
 
   <p class="kind">
@@ -46,6 +47,9 @@ view Account(strand: Strand) {
       "{@ray.cloud.title}, {@ray.degrees_from_sun().to_fixed(0)}° from the sun"
     </span>
   </p>
+  if is_new_find {
+    <p class="news" role="status"><Icon name={icons.book_check}/>"New in your field book"</p>
+  }
   <Turntable key={"{@ray.arriving.x}"} ray={@ray}/>
   <p class="journey">
     <strong>"One {words.color_name(@ray.wavelength)} ray, {@ray.wavelength} nm. "</strong>
@@ -97,7 +101,12 @@ view Strands(strands: List<Strand>, chosen: Int) {
       if strand.share < least_listed_share { continue }
       <button class="plain" aria-pressed={i == chosen} on.click={selection.choose(i)}>
         <span class="bar" style.width="{100.0 * strand.share}%"></span>
-        <span class.unnamed={strand.verdict() is not :named(_)}>{strand.verdict().title()}</span>
+        <span class="name" class.unnamed={strand.verdict() is not :named(_)}>
+          {strand.verdict().title()}
+        </span>
+        if strand.verdict() is :named(arc) and not finds.pages.has(arc) {
+          <span class="add">"Add to book"</span>
+        }
         <span>{words.percent(strand.share)}</span>
       </button>
     }

@@ -22,6 +22,7 @@ pub data Selection {
   strands: List<Strand> = [],
   chosen: Int = 0,
   is_settled: Bool = false,
+  is_new_find: Bool = false,
 }
 
 var latest: Selection? = none
@@ -57,8 +58,8 @@ pub fn receive(spot: Spot, strands: List<Strand>, is_final: Bool) {
 pub fn choose(index: Int) {
   shown = @current else return
   strand = shown.strands.get(index) else return
-  finds.record(Sighting { weather: shown.spot.weather, strand })
-  @latest = Selection { ..shown, chosen: index }
+  is_new_find = finds.record(Sighting { weather: shown.spot.weather, strand })
+  @latest = Selection { ..shown, chosen: index, is_new_find }
 }
 
 // Goes back to the day and the place of a sighting, and shows the same ray.

@@ -67,7 +67,7 @@ fn touches(route: [FaceNumber], path: [Point]) -> List<Touch> {
 
 // The angle from which the ray is most spread out, with the sun on the left.
 pub fn clearest_angle(ray: Ray) -> Angle {
-  angles = [-20.0, -35.0, -50.0].flat_map(tilt => {
+  angles = [-20.0, -35.0, -50.0, -62.0].flat_map(tilt => {
     List.filled_by(11, i => Angle { bearing: 15.0 * F64(i + 1), height: tilt })
   })
 
@@ -80,5 +80,9 @@ fn spread(ray: Ray, eyes: Axes) -> F64 {
   ends = [inside[0] - ray.arriving, inside[inside.size - 1] + ray.leaving()]
   points = (inside + ends).map(point => flattened(point, eyes))
   bend = ray.arriving.cross(ray.leaving()).dot(eyes.z).abs()
-  bend + points.sum(a => points.sum(b => a.distance_to(b).sqrt())) / F64(points.size)
+
+  // A level column that's seen end on would look as if it were standing up.
+  breadth = if ray.cloud is :columns | :parry { ray.pose.z.dot(eyes.x).abs().sqrt() } else { 0.0 }
+  2.0 * (bend + breadth)
+    + points.sum(a => points.sum(b => a.distance_to(b).sqrt())) / F64(points.size)
 }
