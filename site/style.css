@@ -9,6 +9,10 @@
   --font-heading: "Iowan Old Style", "Palatino Linotype", Palatino, Georgia, serif;
 }
 
+@media (max-width: 640px), (max-height: 520px) {
+  :root { --edge: 10px }
+}
+
 body { margin: 0; background: #050b18 }
 h2 { font-family: var(--font-heading) }
 main { position: fixed; inset: 0; overflow: clip }

@@ -31,7 +31,7 @@ test "the buttons turn the view, and the keys turn it too" {
   set_time_limit(2m)
   tab = open_sky()
   tab.click("Whole sky")
-  expect green_at(tab, on_screen(Camera(0.0, 90.0, 200.0), 26.0, 20.0)) > 220
+  expect green_at(tab, on_screen(Camera(0.0, 78.0, 216.0), 26.0, 20.0)) > 220
   expect tab.is_disabled("Zoom out")
   tab.click("Behind")
   expect green_at(tab, sun_dog) < 180
@@ -48,7 +48,7 @@ test "raising the sun takes the sun dogs up with it, and out from the halo" {
   expect green_at(tab, higher_dog) < 150
   tab.type("Sun height", "40")
   let_rays_gather()
-  expect tab.texts(css(".height")) == ["40°"] and tab.count(css("[aria-pressed=true]")) == 0
+  expect tab.texts(css(".height")) == ["40°"] and tab.count(css(".days [aria-pressed=true]")) == 0
   expect green_at(tab, higher_dog) > 200 and green_at(tab, sun_dog) < 180
 }
 

@@ -1,3 +1,17 @@
 .compass { position: absolute; top: 5.5rem; left: var(--edge); display: grid; padding: 4px }
 .compass button { flex-direction: column; gap: 2px; height: auto; padding: 8px 6px; font-size: 0.72rem }
 .magnifier { position: absolute; right: 4px; bottom: 4px; width: 10rem; height: 0 }
+
+@media (max-width: 980px) {
+  .magnifier { top: 7.5rem; bottom: auto }
+}
+
+@media (max-width: 640px), (max-height: 520px) {
+  .compass { top: 4rem; display: flex; padding: 2px }
+  .compass button { padding: 4px 6px; font-size: 0.65rem }
+}
+
+/* There's no room for these on a phone, where a pinch does their job. */
+@media (max-width: 480px) {
+  .magnifier { display: none }
+}

@@ -8,7 +8,9 @@ import ./stage
 
 const overhead = Camera(0.0, 85.0, 90.0)
 const behind = Camera(180.0, 26.0, 104.0)
-const whole_sky = Camera(0.0, 90.0, widest)
+
+// Aiming short of the zenith lifts the dome clear of the controls.
+const whole_sky = Camera(0.0, 78.0, widest)
 
 pub view Compass() {
   <div class="compass glass" role="group" aria-label="Look">
@@ -16,6 +18,12 @@ pub view Compass() {
     <Look label="Overhead" icon={icons.arrow_up} on.click={gaze.glide_to(overhead)}/>
     <Look label="Behind" icon={icons.undo_2} on.click={gaze.glide_to(behind)}/>
     <Look label="Whole sky" icon={icons.circle_dot} on.click={gaze.glide_to(whole_sky)}/>
+    <Look
+      label="Names"
+      icon={icons.tag}
+      aria-pressed={stage.shows_names}
+      on.click={stage.toggle_names()}
+    />
   </div>
   <div class="magnifier">
     <Buttons

@@ -20,14 +20,18 @@ input { flex: 1; min-width: 0; width: 100%; accent-color: var(--gold) }
 
 .mixer {
   display: grid;
-  grid-template-columns: repeat(auto-fit, minmax(17rem, 1fr));
-  gap: 6px 24px;
+  grid-template-columns: repeat(auto-fit, minmax(8.6rem, 1fr));
+  gap: 4px 16px;
   max-height: 45dvh;
   overflow-y: auto;
-  padding: 4px 10px 12px;
+  padding: 4px 10px 6px;
   border-bottom: 1px solid rgb(170 200 255 / 0.16);
 }
 
-.mixer label { display: flex; align-items: center; gap: 10px; line-height: 1.25 }
-.mixer span { width: 10.5rem }
-.mixer small { display: block; font-weight: 400; color: var(--muted-foreground) }
+.mixer label { gap: 0; line-height: 1.25 }
+.mixer small { display: block; font-weight: 400; font-size: 0.72rem; color: var(--mist) }
+
+@media (max-width: 640px) {
+  .days { display: grid; grid-template-columns: repeat(3, 1fr) }
+  .days button { padding-inline: 0 }
+}

@@ -3,9 +3,17 @@ import icons { Icon }
 import ../guide/days { Day }
 import ../light/weather { Cloud, gustiest, highest_sun, lowest_sun, thickest }
 import ./day
+import ./gaze
 import ./hunt { Advice }
 
 var is_mixing = false
+
+// Someone who was facing the sun goes on facing it, wherever the new day puts it.
+fn choose(preset: Day) {
+  was_sunward = gaze.lens.axes.z.angle_to(day.sun) < 40.0 and gaze.camera.field < 150.0
+  day.choose(preset.weather())
+  if was_sunward { gaze.look_sunward() }
+}
 
 pub view Dock() {
   <section class="dock" aria-label="Weather">
@@ -14,11 +22,7 @@ pub view Dock() {
       if @is_mixing { <Mixer/> }
       <div class="days" role="group" aria-label="Days">
         for preset in Day.all {
-          <button
-            class="ghost small"
-            aria-pressed={day.preset == preset}
-            on.click={day.choose(preset.weather())}
-          >
+          <button class="ghost small" aria-pressed={day.preset == preset} on.click={choose(preset)}>
             {preset.title}
           </button>
         }
@@ -59,7 +63,7 @@ view Mixer() {
       </label>
     }
     <label>
-      <span>"Gusts"<small>"Tip the crystals, and blur arcs"</small></span>
+      <span>"Gusts"<small>"Tip crystals and blur arcs"</small></span>
       <input
         type="range"
         aria-label="Gusts"

@@ -5,6 +5,7 @@ import ../scene/camera { Camera, Point }
 import ./day
 
 const glide_milliseconds = 900.0
+const close_field = 50.0
 
 pub var camera = Camera(0.0, 26.0, 104.0)
 pub var window_size = Window.size()
@@ -12,6 +13,13 @@ pub var window_size = Window.size()
 pub live width = F64(max(@window_size.0, 1))
 pub live height = F64(max(@window_size.1, 1))
 pub live lens = @camera.lens(@width, @height)
+
+// The inspector is along the bottom of a narrow window, and on the right of a wide one.
+live free_corner = if @width <= 640.0 {
+  Point { x: @width, y: 0.42 * @height }
+} else {
+  Point { x: @width - 375.0, y: @height }
+}
 
 task follow_window {
   loop {
@@ -48,7 +56,20 @@ pub fn look_sunward() {
 }
 
 pub fn look_at(direction: Vector) {
-  glide_to(Camera(direction.bearing(), direction.height(), 64.0))
+  glide_to(Camera(direction.bearing(), direction.height(), close_field))
+}
+
+// Puts a direction in the middle of the part of the window that the inspector leaves free.
+pub fn inspect(direction: Vector, field: F64 = close_field) {
+  goal = Camera(direction.bearing(), direction.height(), field)
+  glide_to(goal.holding(direction, @free_corner * 0.55, @width, @height))
+}
+
+pub fn keep_in_view(direction: Vector) {
+  point = @lens.point(direction)
+  if point.x > @free_corner.x or point.y > @free_corner.y {
+    inspect(direction, field: @camera.field)
+  }
 }
 
 pub action glide_to(goal: Camera) {

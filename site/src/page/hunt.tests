@@ -13,6 +13,9 @@ test "the advice counts down a shower's three arcs, and those that are found get
   select(tab, sun_dog)
   expect tab.is_visible("This sky has 2 more arcs for your book.")
   expect tab.texts(css(".label")) == ["Zero-order glow"]
+  tab.click("Names")
+  expect tab.texts(css(".label")) == []
+  tab.click("Names")
 
   tab.click("Hint")
   expect tab.is_visible("Rainbow: look behind you, for a bright bow.")

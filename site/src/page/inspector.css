@@ -8,8 +8,8 @@
   overflow-y: auto;
 }
 
-.close { position: absolute; top: 10px; right: 8px }
-h2 { margin: 0 2rem 0 0; font-size: 1.45rem; font-weight: 500 }
+.tools { float: right; display: flex; margin: -2px -8px 0 0 }
+h2 { margin: 0; font-size: 1.45rem; font-weight: 500 }
 h3 { margin: 14px 0 6px; font: 600 0.7rem var(--font-sans); letter-spacing: 0.08em; text-transform: uppercase }
 p { margin: 8px 0 0 }
 h3, small, .kind, .story, .unnamed { color: var(--mist) }
@@ -43,3 +43,13 @@ h3, small, .kind, .story, .unnamed { color: var(--mist) }
 .name { flex: 1; text-align: start }
 .add { margin-right: 10px; color: var(--gold) }
 .news { display: flex; align-items: center; gap: 6px; padding: 3px 10px; border-radius: 8px; background: var(--gold); color: #20180a; font-weight: 600 }
+
+@media (max-height: 700px) {
+  .inspector { top: var(--edge); max-height: calc(100% - 2 * var(--edge)); background: #0a1226 }
+}
+
+/* gaze.stet knows these sizes too, so that it can keep the selected spot in view. */
+@media (max-width: 640px) {
+  .inspector { inset: auto 0 0; width: auto; max-height: 55%; border-radius: 16px 16px 0 0; background: #0a1226 }
+  .turntable :global(svg) { max-height: 12rem }
+}

@@ -9,6 +9,7 @@ import ../light/strand { Strand, Verdict }
 import ../scene/diagram { Angle }
 import ./crystal_view { CrystalView }
 import ./finds
+import ./gaze
 import ./selection { Selection }
 
 // A strand with a smaller share of the light than this isn't worth a row.
@@ -18,9 +19,19 @@ pub view Inspector(shown: Selection) {
   live strand = shown.strands.get(shown.chosen)
 
   <aside class="inspector glass" aria-label="Light path">
-    <button class="close ghost icon" aria-label="Close" on.click={selection.clear()}>
-      <Icon name={icons.x}/>
-    </button>
+    <div class="tools">
+      <button
+        class="ghost icon"
+        aria-label="Magnify this spot"
+        title="Magnify this spot"
+        on.click={gaze.inspect(shown.spot.direction, field: gaze.camera.field / 2.5)}
+      >
+        <Icon name={icons.zoom_in}/>
+      </button>
+      <button class="ghost icon" aria-label="Close" on.click={selection.clear()}>
+        <Icon name={icons.x}/>
+      </button>
+    </div>
     <h2 aria-live="polite">
       {
         @strand?.verdict().title()

@@ -2,6 +2,7 @@ import test_tabs { css }
 import ../helpers {
   drag_sky, let_rays_gather, on_screen, open_sky, select, sun_dog, sunward, title, wait_for_reading,
 }
+import ../light/vector { toward }
 import ../scene/camera { Point }
 
 with test_tabs
@@ -82,4 +83,30 @@ test "a change of weather drops a selection, even one that's still being read" {
   tab.click("Diamond dust")
   tab.click("Passing shower")
   expect title(tab) == ""
+}
+
+test "the view turns to keep a selected spot out from under the inspector" {
+  set_time_limit(2m)
+  tab = open_sky()
+  select(tab, on_screen(sunward, 70.0, 20.0))
+  expect title(tab) == "Parhelic circle"
+  before = tab.bounding_box(css(".marker"))
+  expect not before.overlaps(tab.bounding_box(css(".inspector")))
+  tab.click("Magnify this spot")
+  expect tab.bounding_box(css(".marker")).width > 1.5 * before.width
+    and title(tab) == "Parhelic circle"
+}
+
+test "on a phone, the controls fit, and the spot stays above the inspector" {
+  set_time_limit(2m)
+  tab = open_sky()
+  tab.resize(360, 740, pixel_ratio: 2.0)
+  for part in [".dock", ".compass", "header"] {
+    box = tab.bounding_box(css(part))
+    expect box.x >= 0.0 and box.x + box.width <= 360.0 and not tab.overflows_horizontally(css(part))
+  }
+
+  select(tab, sunward.lens(360.0, 740.0).point(toward(25.6, 20.0)))
+  expect title(tab) == "Sun dog"
+  expect not tab.bounding_box(css(".marker")).overlaps(tab.bounding_box(css(".inspector")))
 }

@@ -41,6 +41,7 @@ pub fn select_at(point: Point) {
   radius = (reach / gaze.lens.pixels_per_degree()).clamp(least_radius, most_radius)
   spot = Spot { weather: day.weather, direction: in_sky(gaze.lens.direction(point)), radius }
   @latest = Selection { spot }
+  gaze.keep_in_view(spot.direction)
 }
 
 pub fn clear() { @latest = none }
@@ -71,6 +72,6 @@ pub fn revisit(sighting: Sighting) {
   }
 
   day.choose(spot.weather)
-  gaze.look_at(spot.direction)
+  gaze.inspect(spot.direction)
   @latest = Selection { spot, strands: [sighting.strand], is_settled: true }
 }

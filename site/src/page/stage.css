@@ -8,6 +8,7 @@
   translate: -50% -50%;
   border: 1px dashed rgb(255 255 255 / 0.5);
   border-radius: 50%;
+  box-shadow: 0 0 0 1px rgb(8 15 32 / 0.2);
   cursor: grab;
 }
 
@@ -38,7 +39,7 @@
 
 .label {
   position: absolute;
-  translate: 16px -50%;
+  translate: 10px 18px;
   padding: 1px 7px;
   border-radius: 99px;
   background: rgb(8 15 32 / 0.55);
@@ -47,6 +48,17 @@
   pointer-events: none;
 }
 
-.label::before { content: ""; position: absolute; top: 50%; right: 100%; width: 16px; border-top: 1px solid rgb(8 15 32 / 0.8) }
+/* This line leads back up to the label's own point, so that the words stay off the arc. */
+.label::before {
+  content: "";
+  position: absolute;
+  top: -18px;
+  left: -10px;
+  width: 25px;
+  border-top: 1px solid rgb(255 255 255 / 0.7);
+  box-shadow: 0 1px rgb(8 15 32 / 0.5);
+  rotate: 55deg;
+  transform-origin: 0 0;
+}
 
 .beacon { position: absolute; width: 56px; height: 56px; translate: -50% -50%; border: 2px dashed var(--gold); border-radius: 50% }

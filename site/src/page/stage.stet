@@ -16,8 +16,17 @@ const closeup_field = 30.0
 
 var pointers = gestures.Pointers.new()
 var holds_sun = false
+pub var shows_names = true
 
 live sun_point = gaze.lens.point(day.sun)
+
+live names: List<labels.Label> = if @shows_names {
+  labels.placed(hunt.found_spots, gaze.lens)
+} else {
+  []
+}
+
+pub fn toggle_names() { @shows_names = not @shows_names }
 
 fn press(event: PointerEvent) {
   if event.button != 0 { return }
@@ -85,7 +94,7 @@ pub view Stage() {
     if gaze.lens.shows(@sun_point) {
       <div class="grip" style.left="{@sun_point.x}px" style.top="{@sun_point.y}px"></div>
     }
-    for label in labels.placed(hunt.found_spots, gaze.lens) {
+    for label in @names {
       <span class="label" style.left="{label.point.x}px" style.top="{label.point.y}px">
         {label.arc.title}
       </span>

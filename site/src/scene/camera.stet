@@ -5,18 +5,18 @@
 import ../light/vector { Axes, Vector, facing, up }
 
 pub const narrowest = 12.0
-pub const widest = 200.0
+pub const widest = 216.0
 
 // These are degrees, and the bearing is from the sun. `field` is the angle across the shorter side
 // of the screen.
 pub type Camera { pub readonly bearing: F64, pub readonly height: F64, pub readonly field: F64 }
   // No gesture can turn the sky upside down or lose it, whatever numbers the browser reports.
-  claim -180.0 <= @bearing <= 180.0 and 0.0 <= @height <= 90.0 and narrowest <= @field <= widest
+  claim -180.0 <= @bearing <= 180.0 and -45.0 <= @height <= 90.0 and narrowest <= @field <= widest
 
 pub fn Camera.new(bearing: F64, height: F64, field: F64) -> Camera {
   Camera {
     bearing: within(shortest_turn(bearing), -180.0, 180.0),
-    height: within(height, 0.0, 90.0),
+    height: within(height, -45.0, 90.0),
     field: within(field, narrowest, widest),
   }
 }

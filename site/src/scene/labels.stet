@@ -3,7 +3,7 @@ import ../light/arcs { Arc }
 import ../light/vector { Vector }
 import ./camera { Lens, Point }
 
-// A label's words run to the right of its point. These are its rough size, in pixels.
+// A label's words hang below its point, and run to the right. These are its rough size, in pixels.
 const line_height = 24.0
 const letter_width = 6.5
 const padding = 30.0

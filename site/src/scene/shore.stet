@@ -9,8 +9,8 @@ pub data Layer { color: Text, outlines: List<List<Vector>> }
 // They're in order from far to near.
 pub fn layers() -> List<Layer> {
   [
-    Layer { color: "#2b4068", outlines: ridge(1, 4.2) },
-    Layer { color: "#182745", outlines: ridge(2, 2.0) },
+    Layer { color: "#27345a", outlines: ridge(1, 4.2) },
+    Layer { color: "#17203c", outlines: ridge(2, 2.0) },
     Layer { color: "#0a1222", outlines: forest() },
   ]
 }
