@@ -5,6 +5,8 @@
 :root {
   --edge: 16px;
   --gold: #f4c873;
+  --secondary: light-dark(#e4eaf6, #203056);
+  --accent: light-dark(#e4eaf6, #203056);
   --mist: #b0bfda;
   --font-heading: "Iowan Old Style", "Palatino Linotype", Palatino, Georgia, serif;
 }
@@ -15,7 +17,7 @@
 
 body { margin: 0; background: #050b18 }
 h2 { font-family: var(--font-heading) }
-main { position: fixed; inset: 0; overflow: clip }
+main { position: fixed; inset: 0; overflow: clip; scrollbar-color: #3a4a70 transparent }
 
 /* A panel that floats over the sky. */
 .glass {

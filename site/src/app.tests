@@ -94,17 +94,64 @@ test "a shower has a rainbow behind the viewer" {
     > green_at(tab, on_screen(behind, 180.0, 34.0)) + 60
 }
 
-test "with every cloud taken away, nothing glows" {
-  set_time_limit(2m)
-  tab = open_sky()
+fn clear_the_sky(tab: BrowserTab) {
   tab.click("Mix clouds")
   expect tab.value("Plates") == "3"
   for cloud in ["Tumbling prisms", "Plates", "Columns", "Parry columns"] { tab.type(cloud, "0") }
   tab.click("Mix clouds")
+}
+
+test "with every cloud taken away, nothing glows" {
+  set_time_limit(2m)
+  tab = open_sky()
+  clear_the_sky(tab)
   let_rays_gather()
   tab.click("Behind")
   away = green_at(tab, sun_dog)
   tab.click("Sunward")
   expect green_at(tab, sun_dog) == away
   expect tab.is_visible("With no ice or rain to bend the light, there are no halos.")
+  helpers.select(tab, sun_dog)
+  expect helpers.title(tab) == "Empty sky"
+}
+
+test "gusts smear the sun dogs up and down" {
+  set_time_limit(2m)
+  tab = open_sky()
+  above = on_screen(sunward, 26.5, 24.0)
+  still = green_at(tab, above)
+  tab.click("Mix clouds")
+  tab.type("Gusts", "8")
+  let_rays_gather()
+  expect green_at(tab, above) > still + 30
+}
+
+test "a pinch near the edge keeps the glow between the fingers" {
+  set_time_limit(2m)
+  tab = open_sky()
+  drag_sky(tab, sun_dog, Point { x: 1000.0, y: 400.0 })
+  tab.finger_down("The sky", 980.0, 400.0)
+  tab.finger_down("The sky", 1020.0, 400.0, finger: 2)
+  tab.finger_move("The sky", 900.0, 400.0)
+  tab.finger_move("The sky", 1100.0, 400.0, finger: 2)
+  expect green_at(tab, Point { x: 1000.0, y: 400.0 }) > 240
+}
+
+test "the view glides to where it's sent, unless a key interrupts it" {
+  set_time_limit(2m)
+  tab = open_sky()
+  clear_the_sky(tab)
+  tab.set_reduced_motion(false)
+  tab.set_frame_rate(10)
+  start = tab.bounding_box(css(".grip"))
+  tab.click("Overhead")
+  wait(400ms)
+  tab.press_in("The sky", "left")
+  stopped = tab.bounding_box(css(".grip"))
+  expect stopped.y > start.y + 20.0
+  wait(1s)
+  expect tab.bounding_box(css(".grip")) == stopped
+  tab.click("Sunward")
+  wait(1200ms)
+  expect tab.bounding_box(css(".grip")) == start
 }

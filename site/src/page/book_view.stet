@@ -47,6 +47,7 @@ fn ask_to_erase() {
     is_destructive: true,
   ) {
     finds.erase()
+    selection.clear()
   }
 }
 

@@ -60,6 +60,8 @@ test "the book is erased only once that's confirmed" {
   tab.click("Start a new book")
   tab.click("Erase")
   expect tab.is_visible("0 of 32 found")
+  tab.click("Close the book")
+  expect not tab.is_visible("New in your field book")
 }
 
 test "two tabs fill one book" {

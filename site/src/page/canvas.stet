@@ -69,7 +69,7 @@ fn draw_sun(pen: CanvasRenderingContext2D, lens: Lens, sharpness: F64) {
   center = lens.point(day.sun)
   pen.begin_path()
   pen.arc(center.x, center.y, max(0.267 * lens.pixels_per_degree(), 8.0 * sharpness), 0, tau)
-  pen.fill_style = if day.weather.sun_height < 5.0 { "#ffe2ad" } else { "#fffdf4" }
+  pen.fill_style = "#fffdf4"
   pen.fill()
 }
 

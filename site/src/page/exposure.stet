@@ -9,7 +9,7 @@ import ./selection
 
 pub const full_exposure = 20_000_000
 
-// By this many rays, any arc that's bright enough for a name has had enough rays for one too.
+// After this many rays, a spot is judged as it stands, however few of them have reached it.
 const fair_exposure = 3_000_000
 
 // The first batch is small, so that the sky follows a moving sun. None is so large that the viewer

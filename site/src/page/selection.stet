@@ -41,7 +41,6 @@ pub fn select_at(point: Point) {
   radius = (reach / gaze.lens.pixels_per_degree()).clamp(least_radius, most_radius)
   spot = Spot { weather: day.weather, direction: in_sky(gaze.lens.direction(point)), radius }
   @latest = Selection { spot }
-  gaze.keep_in_view(spot.direction)
 }
 
 pub fn clear() { @latest = none }

@@ -43,7 +43,13 @@ fn move(event: PointerEvent) {
 }
 
 fn lift(event: PointerEvent) {
-  if @pointers.lift(event) { selection.select_at(Point { x: event.x, y: event.y }) }
+  if @pointers.lift(event) { pick(Point { x: event.x, y: event.y }) }
+}
+
+// A zoom selects too, but without this turn, which would pull the sky from under the pointer.
+fn pick(point: Point) {
+  selection.select_at(point)
+  if selection.current is some(current) { gaze.keep_in_view(current.spot.direction) }
 }
 
 fn follow(motion: Motion) {
@@ -70,7 +76,7 @@ fn drag_sun(motion: Motion) {
 }
 
 fn press_key(event: KeyEvent) {
-  if event.key is "Enter" | " " { selection.select_at(gaze.lens.center) }
+  if event.key is "Enter" | " " { pick(gaze.lens.center) }
   motion = gestures.key(event, gaze.width, gaze.height) else return
   event.prevent_default()
   nudge(motion)
