@@ -5,8 +5,8 @@
 :root {
   --edge: 16px;
   --gold: #f4c873;
-  --secondary: light-dark(#e4eaf6, #203056);
-  --accent: light-dark(#e4eaf6, #203056);
+  --secondary: light-dark(#e4eaf6, #1b2a4d);
+  --accent: light-dark(#e4eaf6, #1b2a4d);
   --mist: #b0bfda;
   --font-heading: "Iowan Old Style", "Palatino Linotype", Palatino, Georgia, serif;
 }

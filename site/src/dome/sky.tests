@@ -1,4 +1,3 @@
-import arrays
 import ../light/vector { toward }
 
 fn traced(weather: Weather, rays: Size) -> Sky {
@@ -14,17 +13,18 @@ test "nothing glows without a cloud, or before a ray has been traced" {
 
 test "a rainbow is red outside and blue inside, with a dark band above it" {
   picture = traced(Weather(28.0, [(:rain, 10)]), 150_000).picture()
-  [inside, blue, red, band] =
-    arrays.map([8.0, 11.8, 14.2, 18.0], height => picture.glow(toward(180.0, height)))
+  (inside, blue) = (picture.glow(toward(180.0, 8.0)), picture.glow(toward(180.0, 11.8)))
+  (red, band) = (picture.glow(toward(180.0, 14.2)), picture.glow(toward(180.0, 18.0)))
   expect red.red > 2.0 * red.blue and blue.blue > blue.green
   expect inside.brightness() > 2.0 * band.brightness()
 }
 
-test "more rays make the sky no brighter, and more cloud does" {
-  [few, many, thin] = arrays.map([(10, 50_000), (10, 160_000), (2, 50_000)], ((amount, rays)) => {
-    traced(Weather(40.0, [(:tumbling, amount)]), rays).picture().glow(toward(0.0, 68.0)).green
-  })
+fn halo_level(amount: weather.Amount, rays: Size) -> F64 {
+  traced(Weather(40.0, [(:tumbling, amount)]), rays).picture().glow(toward(0.0, 68.0)).green
+}
 
+test "more rays make the sky no brighter, and more cloud does" {
+  (few, many, thin) = (halo_level(10, 50_000), halo_level(10, 160_000), halo_level(2, 50_000))
   expect few.is_near(many, 0.03) and thin < few - 0.15
 }
 

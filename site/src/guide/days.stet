@@ -2,7 +2,7 @@
 import ../light/weather { Weather }
 
 pub table Day  | title: Str       | tip: Str {
-  diamond_dust | "Diamond dust"   | "Drag to look around, and select any glow to see what made it."
+  diamond_dust | "Diamond dust"   | "Drag the sky or the sun, and select any glow to see what made it."
   shower       | "Passing shower" | "Rain keeps its best for those who turn their backs on the sun."
   sunset       | "Frosty sunset"  | "Gusts tip the plates, and stretch the sun's reflection into a pillar."
   noon         | "Summer noon"    | "Under a sun this high, the brightest colors are near the horizon."

@@ -45,7 +45,7 @@ fn bell(wavelength: Int, peak: F64, width: F64) -> F64 {
 // Roughly how a screen shows one wavelength. The second bump of red makes violet.
 pub fn hue(wavelength: Int) -> Color {
   Color {
-    red: bell(wavelength, 615.0, 32.0) + 0.2 * bell(wavelength, 415.0, 18.0),
+    red: bell(wavelength, 606.0, 35.0) + 0.2 * bell(wavelength, 415.0, 18.0),
     green: bell(wavelength, 540.0, 34.0),
     blue: bell(wavelength, 450.0, 30.0),
   }
@@ -54,7 +54,7 @@ pub fn hue(wavelength: Int) -> Color {
 // The share of a wavelength that gets through the air. Air scatters blue most, and a low sun shines
 // through more of it.
 fn transmission(wavelength: Int, sun_height: F64) -> F64 {
-  air_mass = 1.0 / (sun_height.to_radians().sin() + 0.05)
+  air_mass = 1.0 / (sun_height.to_radians().sin() + 0.04)
   (-0.09 * (550.0 / F64(wavelength)).powi(4) * max(air_mass - 2.0, 0.0)).exp()
 }
 

@@ -1,7 +1,7 @@
 .book { width: 66rem; max-width: calc(100vw - 1.5rem); padding: 0 20px 16px; background: #0b1429 }
 
 header { position: sticky; top: 0; z-index: 1; display: flex; align-items: center; gap: 14px; padding: 14px 0 10px; background: inherit }
-h2 { margin: 0; font-size: 1.6rem; font-weight: 500 }
+h2 { flex: none; margin: 0; font-size: 1.6rem; font-weight: 500 }
 .tally { flex: 1; margin: 0; color: var(--gold) }
 
 h3 { display: flex; align-items: center; gap: 10px; margin: 18px 0 10px; color: var(--mist); font: 0.85rem var(--font-sans) }

@@ -35,3 +35,12 @@ input { flex: 1; min-width: 0; width: 100%; accent-color: var(--gold) }
   .days { display: grid; grid-template-columns: repeat(3, 1fr) }
   .days button { padding-inline: 0 }
 }
+
+/* The dock moves over wherever the inspector would reach it. */
+@media (641px <= width <= 1440px) {
+  .crowded.mixing { right: 23rem }
+}
+
+@media (641px <= width <= 1440px) and (max-height: 700px) {
+  .crowded { right: 23rem }
+}

@@ -5,6 +5,7 @@ import ../light/weather { Cloud, gustiest, highest_sun, lowest_sun, thickest }
 import ./day
 import ./gaze
 import ./hunt { Advice }
+import ./selection
 
 var is_mixing = false
 
@@ -16,7 +17,12 @@ fn choose(preset: Day) {
 }
 
 pub view Dock() {
-  <section class="dock" aria-label="Weather">
+  <section
+    class="dock"
+    class.mixing={@is_mixing}
+    class.crowded={selection.current is not none}
+    aria-label="Weather"
+  >
     if not @is_mixing { <Advice/> }
     <div class="glass">
       if @is_mixing { <Mixer/> }

@@ -60,7 +60,7 @@ fn advice() -> Text {
   }
 
   if @found_spots.is_empty() {
-    return day.preset?.tip else "You can drag the sun itself, too."
+    return day.preset?.tip else "This day is your own. Look overhead and behind you, too."
   }
 
   if @missing.size > 0 {

@@ -3,7 +3,7 @@ import ../helpers {
   drag_sky, let_rays_gather, on_screen, open_sky, select, sun_dog, sunward, title, wait_for_reading,
 }
 import ../light/vector { toward }
-import ../scene/camera { Point }
+import ../scene/camera { Camera, Point }
 
 with test_tabs
 
@@ -109,4 +109,21 @@ test "on a phone, the controls fit, and the spot stays above the inspector" {
   select(tab, sunward.lens(360.0, 740.0).point(toward(25.6, 20.0)))
   expect title(tab) == "Sun dog"
   expect not tab.bounding_box(css(".marker")).overlaps(tab.bounding_box(css(".inspector")))
+}
+
+test "in a short window, the dock makes room for the inspector" {
+  set_time_limit(2m)
+  tab = open_sky()
+  select(tab, sun_dog)
+  tab.resize(1280, 600)
+  expect not tab.bounding_box(css(".dock")).overlaps(tab.bounding_box(css(".inspector")))
+}
+
+test "a sky of nothing but plates gives its sun dog nearly all of the light" {
+  set_time_limit(2m)
+  tab = open_sky()
+  tab.click("Field book")
+  tab.click("Hunt for it: Kern arc")
+  select(tab, on_screen(Camera(0.0, 20.0, 104.0), 22.7, 6.0))
+  expect tab.texts(css(".strands button")) is ["Sun dog 99%"] | ["Sun dog 100%"]
 }

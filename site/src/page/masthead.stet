@@ -25,10 +25,6 @@ pub view Masthead() {
 
 fn progress() -> Text {
   if day.weather.is_clear() { return "Nothing to trace" }
-  millions = (F64(exposure.rays) / 1e6).to_fixed(1)
-  if exposure.is_complete {
-    "{millions} million rays traced"
-  } else {
-    "{millions} million rays, and counting"
-  }
+  rays = exposure.rays.with_commas()
+  if exposure.is_complete { "{rays} rays traced" } else { "{rays} rays, and counting" }
 }
