@@ -112,3 +112,21 @@ test "every named ray is seen where its arc belongs, and every arc gets some ray
     expect (nearest.get(arc) else 0.0).is_near(radius.to_float() else 0.0, 0.9)
   }
 }
+
+// How much higher an upper Parry arc's wings are than its middle, under a low sun.
+fn rise_of_wings(arc: Arc) -> F64 {
+  tracer = Tracer(Weather(12.0, [(:parry, 1)]))
+  places = List
+    .filled_by(8000, number => tracer.trace(number))
+    .filter(ray => ray.steps.size > 1 and ray.steps[1].strength > 0.0)
+    .filter(ray => identify(:parry, ray.route()[..2]) == arc)
+    .map(ray => ray.steps[1].seen_at())
+  mean_height(places.filter(place => place.bearing().abs() > 8.0))
+    - mean_height(places.filter(place => place.bearing().abs() < 3.0))
+}
+
+fn mean_height(places: [Vector]) -> F64 { places.sum(place => place.height()) / F64(places.size) }
+
+test "the suncave arc curves toward the sun, and the sunvex arc away from it" {
+  expect rise_of_wings(:suncave_parry) < -1.0 and rise_of_wings(:sunvex_parry) > 1.0
+}

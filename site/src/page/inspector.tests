@@ -1,4 +1,4 @@
-import test_tabs { css }
+import test_tabs { css, wait }
 import ../helpers {
   drag_sky, let_rays_gather, on_screen, open_sky, select, sun_dog, sunward, title, wait_for_reading,
 }
@@ -17,6 +17,8 @@ test "selecting a sun dog shows a plate, with a ray through sides 3 and 5" {
   expect tab.is_visible("It enters side 3 and leaves by side 5.")
   expect tab.texts(css(".face")) == ["3", "5"]
   expect tab.count(css(".facet")) == 8 and tab.count(css(".facet.met")) == 2
+  expect tab.bounding_box(css("text", text: "sun")).x
+    < tab.bounding_box(css("text", text: "you")).x - 50.0
   marker = tab.bounding_box(css(".marker"))
   expect (marker.x + marker.width / 2.0).is_near(sun_dog.x, 1.0)
 
@@ -126,4 +128,18 @@ test "a sky of nothing but plates gives its sun dog nearly all of the light" {
   tab.click("Hunt for it: Kern arc")
   select(tab, on_screen(Camera(0.0, 20.0, 104.0), 22.7, 6.0))
   expect tab.texts(css(".strands button")) is ["Sun dog 99%"] | ["Sun dog 100%"]
+}
+
+test "an answer that comes after the inspector is closed doesn't open it again" {
+  set_time_limit(3m)
+  tab = open_sky()
+  for delay in [5ms, 10ms, 15ms] {
+    tab.point_at("The sky", sun_dog.x, sun_dog.y)
+    tab.pointer_down()
+    tab.pointer_up()
+    wait(delay)
+    tab.press("escape")
+    wait(20ms)
+    expect title(tab) == ""
+  }
 }
