@@ -1,5 +1,6 @@
 import site
 import widgets/dialog
+import widgets/tooltips
 import ./page/compass { Compass }
 import ./page/dock { Dock }
 import ./page/inspector { Inspector }
@@ -17,5 +18,6 @@ view Page() {
     <Dock/>
     if selection.current is some(shown) { <Inspector shown={shown}/> }
     <dialog.ConfirmDialog/>
+    <tooltips.Tooltips/>
   </main>
 }

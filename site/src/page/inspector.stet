@@ -23,7 +23,7 @@ pub view Inspector(shown: Selection) {
       <button
         class="ghost icon"
         aria-label="Magnify this spot"
-        title="Magnify this spot"
+        data-tip="Magnify this spot"
         on.click={gaze.inspect(shown.spot.direction, field: gaze.camera.field / 2.5)}
       >
         <Icon name={icons.zoom_in}/>
