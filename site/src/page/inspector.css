@@ -45,6 +45,10 @@ h3, small, .kind, .story, .unnamed { color: var(--mist) }
 .news { display: flex; align-items: center; gap: 6px; padding: 3px 10px; border-radius: 8px; background: var(--gold); color: #20180a; font-weight: 600 }
 
 @media (max-height: 700px) {
+  .inspector { max-height: calc(100% - 8rem) }
+}
+
+@media (max-height: 520px) {
   .inspector { top: var(--edge); max-height: calc(100% - 2 * var(--edge)); background: #0a1226 }
 }
 
