@@ -1,5 +1,5 @@
 import test_tabs { BrowserTab, css }
-import ../helpers { on_screen, open_sky, select, sun_dog, sunward, title }
+import ../helpers { let_rays_gather, on_screen, open_sky, select, sun_dog, sunward, title }
 
 with test_tabs
 
@@ -80,4 +80,49 @@ test "an arc that shares a spot with a brighter one is added once its own row is
   expect rows == ["Sun dog", "Parhelic circle"] and found(tab) == ["Sun dog"]
   tab.click(css(".add"))
   expect title(tab) == "Parhelic circle" and found(tab) == rows
+}
+
+const warning = "Some of your field book couldn't be confirmed, and is set aside."
+
+// Changes the saved text behind the page's back, and opens the page again.
+fn reload_with(tab: BrowserTab, saved: Str) {
+  tab.store(:local, "field-book", saved, is_heard: false)
+  tab.reload()
+  let_rays_gather()
+}
+
+fn saved_text(tab: BrowserTab) -> Text { tab.stored(:local, "field-book") else "" }
+fn warnings(tab: BrowserTab) -> List<Text> { tab.texts(css(".advice [role=alert]")) }
+
+test "a page that no longer earns its name costs only that page, and the viewer is told" {
+  set_time_limit(2m)
+  tab = open_sky()
+  for point in [sun_dog, on_screen(sunward, -21.0, 10.0), on_screen(sunward, 0.0, 43.0)] {
+    select(tab, point)
+  }
+
+  reload_with(tab, saved_text(tab))
+  expect found(tab) == ["22° halo", "Sun dog", "Tangent arc"] and warnings(tab) == []
+  reload_with(tab, saved_text(tab).replace("sun_dog", "kern"))
+  expect found(tab) == ["22° halo", "Tangent arc"] and warnings(tab) == [warning]
+
+  // The warning outlasts a save and a reload, and the page outlasts the warning.
+  select(tab, sun_dog)
+  tab.reload()
+  expect warnings(tab) == [warning]
+  tab.click("OK")
+  tab.reload()
+  expect found(tab) == ["22° halo", "Sun dog", "Tangent arc"] and warnings(tab) == []
+  expect saved_text(tab).contains("kern")
+}
+
+test "the viewer is told if her book can't be read at all, and its text is kept" {
+  set_time_limit(2m)
+  tab = open_sky()
+  reload_with(tab, `{"pages":[["circumzen`)
+  expect warnings(tab) == [warning]
+  tab.click("OK")
+  expect warnings(tab) == []
+  select(tab, sun_dog)
+  expect found(tab) == ["Sun dog"] and saved_text(tab).contains("circumzen")
 }

@@ -75,6 +75,12 @@ fn advice() -> Text {
 }
 
 pub view Advice() {
+  if finds.has_warning {
+    <p class="advice glass">
+      <span role="alert">"Some of your field book couldn't be confirmed, and is set aside."</span>
+      <button class="ghost small" on.click={finds.dismiss_warning()}>"OK"</button>
+    </p>
+  }
   <p class="advice glass">
     <span>{advice()}</span>
     if @quarry is some(it) {
