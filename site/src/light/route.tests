@@ -1,3 +1,7 @@
+import random
+import ./vector { Vector }
+import ./pose
+
 expect route_of(:plates, [6, 8]) == [3, 5]
 expect route_of(:plates, [5, 3]) == [3, 5]
 expect route_of(:plates, [2, 7]) == [2, 3]
@@ -53,5 +57,28 @@ test "each beginning of a route is a route" (cloud: Cloud, places: List<FacePlac
   faces = places.map(place => all_faces[place])
   for size in 0..=min(faces.size, 8) {
     expect route_of(cloud, faces)[..size] == route_of(cloud, faces[..size])
+  }
+}
+
+const normals = Map.of(crystal.Crystal(1.0, cap: 0.5).faces, face => (face.number, face.normal))
+
+fn normal_of(face: FaceNumber) -> Vector { normals.get(face) else panic("there's no such face") }
+
+// The proofs take the symmetries as given. This sets them beside the crystal and the way it falls.
+test "a route's faces lie as the ray's own did" (cloud: Cloud, places: [FacePlace; 4], seed: u8) {
+  var rng = random.new(seed)
+  axes = pose.random_pose(cloud, 1, edit rng)
+  faces = places.map(place => all_faces[place])
+  (own, standard) = (faces.map(normal_of), route_of(cloud, faces).map(normal_of))
+  for i in 0..4 {
+    for j in 0..i {
+      expect own[i].dot(own[j]).is_near(standard[i].dot(standard[j]), 1e-9)
+    }
+
+    if cloud is :plates | :parry {
+      expect axes.to_sky(own[i]).z.is_near(axes.to_sky(standard[i]).z, 0.1)
+    }
+
+    if cloud == :lowitz { expect own[i].y.abs().is_near(standard[i].y.abs(), 1e-9) }
   }
 }
