@@ -51,7 +51,14 @@ pub fn Face.point(self, which: F64, u: F64, v: F64) -> Vector {
   first + (@corners[i - 1] - first) * a + (@corners[i] - first) * b
 }
 
-pub data Crystal { faces: List<Face> }
+pub type Crystal { pub readonly faces: List<Face> }
+  // No two faces share a number.
+  claim every later, face in @faces {
+    every earlier in 0..later { @faces[earlier].number < face.number }
+  }
+
+// A raindrop has no flat faces.
+pub fn Crystal.round() -> Crystal { Crystal { faces: [] } }
 
 // `length` is that of the sides, and `cap` is the height of the slopes at each end. Both are
 // measured against the distance from the axis to an edge.

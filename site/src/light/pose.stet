@@ -8,14 +8,13 @@ import ./weather { Cloud, Wobble }
 const plate_tilt = 0.0105
 const column_tilt = 0.0052
 
-// A raindrop has no flat faces.
 pub fn shape(cloud: Cloud) -> Crystal {
   match cloud {
     :tumbling => Crystal(2.0)
     :plates | :lowitz => Crystal(0.7)
     :columns | :parry => Crystal(4.0)
     :pyramids => Crystal(0.7, cap: 0.85)
-    :rain => Crystal { faces: [] }
+    :rain => Crystal.round()
   }
 }
 

@@ -3,6 +3,7 @@
 // A ray depends only on the weather and its number. So the sky needn't keep its millions of rays:
 // given the number, it can trace any of them again.
 import random { Rng }
+import ./bending { Passage, normal_at }
 import ./crystal { Crystal, Face, FaceNumber }
 import ./pose { in_disk, random_pose, shape }
 import ./ray { Ray, Step }
@@ -22,6 +23,8 @@ const seed = 22
 
 // `lots` has each cloud as many times as its amount.
 pub type Tracer { sun: Axes, wobble: Wobble, lots: List<Cloud>, crystals: List<Crystal> }
+  claim @crystals.size == Cloud.all.size
+  claim every cloud: Cloud { identical(@crystals[Int(cloud)], shape(cloud)) }
 
 pub fn Tracer.new(weather: Weather) -> Tracer {
   require not weather.is_clear()
@@ -35,6 +38,8 @@ pub fn Tracer.new(weather: Weather) -> Tracer {
 }
 
 pub fn Tracer.trace(self, number: Int) -> Ray {
+  claim bending.is_bent_by_its_color(result)
+
   var rng = random.stream(seed, number)
   cloud = @lots[rng.below(@lots.size)]
   on_sun = @sun.z + @sun.to_sky(in_disk(edit rng) * sun_radius)
@@ -65,6 +70,10 @@ pub fn Tracer.trace(self, number: Int) -> Ray {
 // Where light meets a face. The normal points outward.
 data Hit { face: FaceNumber, point: Vector, normal: Vector }
 
+spec fn Hit.is_on(self, crystal: Crystal) -> Bool {
+  identical(@normal, normal_at(crystal, @face, @point))
+}
+
 // At each face, some of the light leaves and the rest goes on inside. `next_hit` is given a point
 // and a heading.
 fn follow(
@@ -74,12 +83,26 @@ fn follow(
   first: Hit,
   next_hit: fn(Vector, Vector) -> Hit,
 ) {
+  spec passage = Passage.of(old ray)
+  proved require ray.steps.is_empty() and (material == :water) == (ray.cloud == :rain)
+  proved require first.is_on(passage.crystal)
+  proved require every from: Vector {
+    every along: Vector {
+      if next_hit(from, along) returns hit { hit.is_on(passage.crystal) }
+    }
+  }
+
+  claim identical(ray, Ray { ..old ray, steps: ray.steps }) and passage.explains(ray.steps)
+
   index = spectrum.refractive_index(material, ray.wavelength)
   entry = split(ray.pose.to_local(ray.arriving), first.normal, 1.0 / index)
   leave(edit ray, first, entry.reflected, strength * (1.0 - entry.passed))
 
   var point = first.point, heading = entry.refracted, inside = strength * entry.passed
   while inside >= least_strength and ray.steps.size < most_steps {
+    invariant identical(ray, Ray { ..old ray, steps: ray.steps }) and passage.explains(ray.steps)
+    invariant identical(heading, passage.heading_after(ray.steps))
+
     hit = next_hit(point, heading)
     parts = split(heading, -hit.normal, index)
     leave(edit ray, hit, parts.refracted, inside * parts.passed)
@@ -98,6 +121,8 @@ fn leave(edit ray: Ray, hit: Hit, heading: Vector, strength: F64) {
 }
 
 fn strike_crystal(crystal: Crystal, heading: Vector, shadow: F64, edit rng: Rng) -> Hit {
+  claim result.is_on(crystal)
+
   var left = rng.float() * shadow, struck = 0
   for i, face in crystal.faces {
     lit = face.lit_area(heading)
@@ -110,6 +135,8 @@ fn strike_crystal(crystal: Crystal, heading: Vector, shadow: F64, edit rng: Rng)
 }
 
 fn cross_crystal(crystal: Crystal, from: Vector, heading: Vector) -> Hit {
+  claim result.is_on(crystal)
+
   (at, point) = crystal.next_face(from, heading)
   hit_on(crystal.faces[at], point)
 }

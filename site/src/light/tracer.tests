@@ -79,3 +79,42 @@ test "a ray's number is enough to trace it again" (number: u32) {
   weather = Weather(20.0, Cloud.all.map(cloud => (cloud, Amount(1))))
   expect Tracer(weather).trace(number) == Tracer(weather).trace(number)
 }
+
+// The outward normal that halo books give a face's number. It doesn't come from the crystal's
+// shape.
+fn book_normal(step: Step) -> Vector {
+  if step.face == 0 { return step.point }
+  if step.face <= 2 { return Vector { z: 3.0 - 2.0 * F64(step.face) } }
+  toward(90.0 - 60.0 * F64(step.face % 10 - 3), [0.0, 28.0, -28.0][step.face / 10])
+}
+
+// The proof is about headings. This goes by the points that are drawn in the crystal.
+test "the line through a ray's points bends by its own color's index at every face" {
+  cloud = each(Cloud.all)
+  tracer = Tracer(Weather(each(1.0, 35.0, 90.0), [(cloud, 1)], wobble: each(1, 8)))
+  for number in 0..300 {
+    ray = tracer.trace(number)
+    index = spectrum.refractive_index(if cloud == :rain { :water } else { :ice }, ray.wavelength)
+    for i, step in ray.steps {
+      (normal, leaving) = (book_normal(step), ray.pose.to_local(step.leaving))
+      coming = if i == 0 {
+        ray.pose.to_local(ray.arriving)
+      } else {
+        (step.point - ray.steps[i - 1].point).unit() * index
+      }
+
+      // An index times the sine of the angle is the same on both sides. One nanometer changes the
+      // index by at least 2e-5.
+      sine = coming.cross(normal)
+      expect step.strength >= 0.0 and (step.strength > 0.0) == (sine.length() < 1.0)
+      if step.strength > 0.0 {
+        expect (leaving.cross(normal) - sine).length() < 1e-8 and leaving.dot(normal) > 0.0
+        expect leaving.dot(leaving).is_near(1.0, 1e-9)
+      }
+
+      if ray.steps.get(i + 1) is some(next) {
+        expect ((next.point - step.point).unit().cross(normal) * index - sine).length() < 1e-8
+      }
+    }
+  }
+}
