@@ -12,17 +12,29 @@ pub data RayId { number: u32 = 0, step: u8 = 0 }
 // Each ray draws a ticket, and the one with the highest stays as the example.
 pub data Tally { light: F32 = 0.0, rays: u32 = 0, example: RayId = RayId {}, ticket: F32 = 0.0 }
 
-fn Tally.add(edit self, other: Tally) {
-  @light += other.light
-  @rays += other.rays
-  if other.ticket > @ticket { (@example, @ticket) = (other.example, other.ticket) }
+pub fn Tally.plus(self, other: Tally) -> Tally {
+  claim result.rays == @rays + other.rays and identical(result.light, @light + other.light)
+
+  // The example is one of the rays that were counted.
+  claim if result.rays > 0 { @shows(result.example) or other.shows(result.example) }
+
+  winner = if @rays == 0 or (other.rays > 0 and other.ticket > @ticket) { other } else { self }
+  Tally { ..winner, light: @light + other.light, rays: @rays + other.rays }
 }
+
+pub spec fn Tally.shows(self, id: RayId) -> Bool { @rays > 0 and @example == id }
 
 // There's a page for each arc, after a first one for the light that belongs to none. A page is
 // empty until it's needed, and then has a tally for each patch.
 pub type Ledger { pages: List<List<Tally>> }
+  claim @pages.size == Arc.all.size + 1
+  claim every page in @pages { page.is_empty() or page.size == patches.size() }
 
 pub fn Ledger.new() -> Ledger {
+  claim every source: Arc? {
+    every patch: Int { identical(result.tally(source, patch), Tally {}) }
+  }
+
   Ledger { pages: List.filled(Arc.all.size + 1, List<Tally>()) }
 }
 
@@ -30,15 +42,34 @@ fn page_of(source: Arc?) -> Int {
   if source is some(arc) { Int(arc) + 1 } else { 0 }
 }
 
+pub spec fn Ledger.tally(self, source: Arc?, patch: Int) -> Tally {
+  @pages[page_of(source)].get(patch) else Tally {}
+}
+
 pub fn Ledger.record(edit self, source: Arc?, direction: Vector, entry: Tally) {
+  // The entry goes to its own source and patch, and to no other.
+  claim every other: Arc? {
+    every at: Int {
+      before = (old self).tally(other, at)
+      is_its_place = other == source and patches.cell(direction) == at
+      identical(@tally(other, at), if is_its_place { before.plus(entry) } else { before })
+    }
+  }
+
   patch = patches.cell(direction) else return
   edit page = @pages[page_of(source)]
   if page.is_empty() { page = List.filled(patches.size(), Tally {}) }
-  page[patch].add(entry)
+  page[patch] = page[patch].plus(entry)
 }
 
 // The patches whose middles are within `radius` degrees of a direction, or of its mirror image.
 pub fn patches_near(direction: Vector, radius: F64) -> List<Int> {
+  // No patch is counted twice.
+  claim every i in 1..result.size { result[i - 1] < result[i] }
+  claim every patch: Int {
+    result.has(patch) == (0 <= patch < patches.size() and is_near(patch, direction, radius))
+  }
+
   (folded, least) = (Vector { ..direction, x: direction.x.abs() }, radius.to_radians().cos())
   var near = List<Int>()
   for patch in 0..patches.size() {
@@ -48,17 +79,26 @@ pub fn patches_near(direction: Vector, radius: F64) -> List<Int> {
   near
 }
 
-// A total for each source that has any light in these patches.
-pub fn Ledger.totals(self, among: [Int]) -> List<Tally> {
-  var totals = List<Tally>()
-  for page in @pages {
-    if page.is_empty() { continue }
-    var total = Tally {}
-    for patch in among { total.add(page[patch]) }
-    if total.light > 0.0 { totals.push(total) }
+spec fn is_near(patch: Int, direction: Vector, radius: F64) -> Bool {
+  patches.direction(patch).dot(Vector { ..direction, x: direction.x.abs() })
+    >= radius.to_radians().cos()
+}
+
+// All that one source has sent to these patches.
+pub fn Ledger.total(self, source: Arc?, among: [Int]) -> Tally {
+  claim result.rays == among.sum(patch => Int(@tally(source, patch).rays))
+  claim identical(result.light, among.sum(patch => @tally(source, patch).light))
+  claim if result.rays > 0 {
+    any patch in among { @tally(source, patch).shows(result.example) }
   }
 
-  totals
+  page = @pages[page_of(source)]
+  var total = Tally {}
+  for patch in among {
+    total = total.plus(if page.is_empty() { Tally {} } else { page[patch] })
+  }
+
+  total
 }
 
 // For each arc that has any light, the direction in which it stands out best. Those that are lower

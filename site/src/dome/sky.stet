@@ -18,6 +18,8 @@ const film_grid = Grid { width: 512 }
 // A spot that's read has at least this radius in degrees, so that it covers several patches.
 pub const least_radius = 1.0
 
+const sources: List<Arc?> = [none] + Arc.all.map(arc => some(arc))
+
 // The film has the light as the eye sees it, and the ledger has the same light by its source.
 pub unique type Sky {
   weather: Weather,
@@ -82,7 +84,10 @@ export fn Sky.picture(self) -> Picture {
 // Takes apart the light within `radius` degrees of a direction. The brightest strand is first.
 export fn Sky.strands_at(self, direction: Vector, radius: F64) -> List<Strand> {
   near = ledger.patches_near(direction, max(radius, least_radius))
-  totals = @ledger.totals(near).sorted_by(total => -total.light)
+  totals = sources
+    .map(source => @ledger.total(source, near))
+    .filter(total => total.light > 0.0)
+    .sorted_by(total => -total.light)
   all_light = totals.sum(total => F64(total.light))
   totals.map(total => {
     Strand {
