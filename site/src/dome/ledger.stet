@@ -12,14 +12,18 @@ pub data RayId { number: u32 = 0, step: u8 = 0 }
 // Each ray draws a ticket, and the one with the highest stays as the example.
 pub data Tally { light: F32 = 0.0, rays: u32 = 0, example: RayId = RayId {}, ticket: F32 = 0.0 }
 
-pub fn Tally.plus(self, other: Tally) -> Tally {
-  claim result.rays == @rays + other.rays and identical(result.light, @light + other.light)
-
-  // The example is one of the rays that were counted.
-  claim if result.rays > 0 { @shows(result.example) or other.shows(result.example) }
+fn Tally.plus(self, other: Tally) -> Tally {
+  claim result.is_sum_of(self, other)
 
   winner = if @rays == 0 or (other.rays > 0 and other.ticket > @ticket) { other } else { self }
   Tally { ..winner, light: @light + other.light, rays: @rays + other.rays }
+}
+
+// The example has to be one of the rays that were counted.
+pub spec fn Tally.is_sum_of(self, a: Tally, b: Tally) -> Bool {
+  @rays == a.rays + b.rays
+    and identical(@light, a.light + b.light)
+    and (@rays == 0 or a.shows(@example) or b.shows(@example))
 }
 
 pub spec fn Tally.shows(self, id: RayId) -> Bool { @rays > 0 and @example == id }
@@ -47,19 +51,26 @@ pub spec fn Ledger.tally(self, source: Arc?, patch: Int) -> Tally {
 }
 
 pub fn Ledger.record(edit self, source: Arc?, direction: Vector, entry: Tally) {
-  // The entry goes to its own source and patch, and to no other.
-  claim every other: Arc? {
-    every at: Int {
-      before = (old self).tally(other, at)
-      is_its_place = other == source and patches.cell(direction) == at
-      identical(@tally(other, at), if is_its_place { before.plus(entry) } else { before })
-    }
-  }
+  claim @follows(old self, source, patches.cell(direction), entry)
 
   patch = patches.cell(direction) else return
   edit page = @pages[page_of(source)]
   if page.is_empty() { page = List.filled(patches.size(), Tally {}) }
   page[patch] = page[patch].plus(entry)
+}
+
+// Whether the entry has gone to its own source and patch, and to no other.
+pub spec fn Ledger.follows(self, earlier: Ledger, source: Arc?, patch: Int?, entry: Tally) -> Bool {
+  every other: Arc? {
+    every at: Int {
+      (before, now) = (earlier.tally(other, at), @tally(other, at))
+      if other == source and patch == at {
+        now.is_sum_of(before, entry)
+      } else {
+        identical(now, before)
+      }
+    }
+  }
 }
 
 // The patches whose middles are within `radius` degrees of a direction, or of its mirror image.

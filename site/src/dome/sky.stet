@@ -7,10 +7,13 @@ import ../light/strand { Strand }
 import ../light/tracer { Tracer }
 import ../light/vector { Vector }
 import ../light/weather { Cloud, Weather, thickest }
+import ./census { Account, source_of }
 import ./film { Film }
 import ./grid { Grid }
 import ./ledger { Ledger, RayId, Tally }
 import ./picture { Picture }
+
+part proofs/sky
 
 // A cell is about a sixth of a degree across, or a third of the sun's width.
 const film_grid = Grid { width: 512 }
@@ -30,6 +33,9 @@ pub unique type Sky {
   rays: Int = 0,
   surveyed: Map<Arc, Vector> = Map(),
 }
+  claim @rays >= 0 and identical(@sunlight, spectrum.sunlight(@weather.sun_height))
+  // The ledger has every ray so far, just once, under its own arc and where it's seen.
+  claim census.agrees(@ledger, @weather, @rays)
 
 export fn Sky.new(weather: Weather) -> Sky {
   sunlight = spectrum.sunlight(weather.sun_height)
@@ -40,23 +46,34 @@ export fn Sky.new(weather: Weather) -> Sky {
 export fn Sky.start_over(edit self, weather: Weather) { self = Sky(weather) }
 
 // A shower stops more of the sunlight than a veil of ice does.
-table density(cloud: Cloud) -> F64 {
+pub table density(cloud: Cloud) -> F64 {
   :rain => 4.0
   else  => 1.0
 }
 
 // Traces `count` more rays.
 export fn Sky.gather(edit self, count: Size) {
+  claim identical(@weather, old @weather)
+  claim @rays == old @rays + if @weather.is_clear() { 0 } else { count }
+
   if @weather.is_clear() { return }
   tracer = Tracer(@weather)
-  for number in @rays..@rays + count { @receive(tracer.trace(number), u32(number)) }
-  @rays += count
+  for _ in 0..count { @receive(tracer.trace(@rays)) }
 }
 
-fn Sky.receive(edit self, ray: Ray, number: u32) {
+fn Sky.receive(edit self, ray: Ray) {
+  proved require identical(census.ray_of(@weather, @rays), some(ray))
+  claim identical(@weather, old @weather) and @rays == old @rays + 1
+
+  number = u32(@rays)
   color = @sunlight[ray.wavelength - spectrum.shortest] * density(ray.cloud)
   route = ray.route()
+  proof begins_ray(@ledger, @weather, @rays, ray)
   for i, step in ray.steps {
+    invariant is_partway(@ledger, @weather, @rays, ray, i)
+
+    spec before = @ledger
+    proof skips_step(before, @weather, @rays, ray, i)
     if not ray.scatters(step) or step.seen_at().z < grid.lowest { continue }
     @film.expose(step.seen_at(), color * step.strength)
 
@@ -65,7 +82,11 @@ fn Sky.receive(edit self, ray: Ray, number: u32) {
     ticket = light / F32(1.0 - @lottery.float())
     entry = Tally { light, rays: 1, example: RayId { number, step: u8(i) }, ticket }
     @ledger.record(identify(ray.cloud, route[..=i]), step.seen_at(), entry)
+    proof records_step(before, @ledger, @weather, @rays, ray, i, entry)
   }
+
+  proof ends_ray(@ledger, @weather, @rays, ray)
+  @rays += 1
 }
 
 // Turns the light in a cell into a brightness. The thickest veil of one kind of ice would have a

@@ -61,6 +61,8 @@ fn transmission(wavelength: Int, sun_height: F64) -> F64 {
 // The color of a ray of each wavelength, from the shortest. Their average has a brightness of 1,
 // and is white under a high sun.
 pub fn sunlight(sun_height: F64) -> List<Color> {
+  claim result.size == longest - shortest + 1
+
   hues = List.filled_by(longest - shortest + 1, i => hue(shortest + i))
   white = average(hues)
   colors = List.filled_by(hues.size, i => {

@@ -1,0 +1,82 @@
+// Says whose light is where by tracing every ray afresh, and numbering each way out by itself. It
+// would be far too slow to run. The sky's claims compare its ledger with this.
+import ../light/arcs { Arc, identify }
+import ../light/ray { Ray, Step }
+import ../light/spectrum
+import ../light/tracer { Tracer }
+import ../light/weather { Weather }
+import ./grid
+import ./ledger { Ledger, RayId, Tally, patches }
+import ./sky { density }
+
+pub spec fn agrees(kept: Ledger, weather: Weather, rays: Int) -> Bool {
+  opaque
+
+  every source: Arc? {
+    every patch: Int {
+      account = Account { weather, source, patch }
+      account.matches(kept.tally(source, patch), account.count(rays), rays)
+    }
+  }
+}
+
+// The light of one arc, or else of none, that reaches one patch of a weather's sky.
+pub data Account { weather: Weather, source: Arc?, patch: Int }
+
+pub spec data Count { rays: Int = 0, light: F32 = 0.0 }
+
+// Whether a tally has this count, and one of the account's own rays as its example.
+pub spec fn Account.matches(self, tally: Tally, count: Count, rays: Int) -> Bool {
+  tally.rays == count.rays
+    and identical(tally.light, count.light)
+    and (tally.rays == 0 or (tally.example.number < rays and @has(tally.example)))
+}
+
+pub spec fn Account.has(self, id: RayId) -> Bool {
+  ray_of(@weather, id.number) is some(ray) and @owns(ray, id.step)
+}
+
+// What the first `rays` rays of the weather bring to it.
+pub spec fn Account.count(self, rays: Int) -> Count {
+  claim result.rays > 0 or identical(result, Count {})
+
+  if rays <= 0 { return Count {} }
+  last = ray_of(@weather, rays - 1) else return Count {}
+  @count_on(@count(rays - 1), last, last.steps.size)
+}
+
+pub spec fn Account.count_on(self, start: Count, ray: Ray, steps: Int) -> Count {
+  require steps <= ray.steps.size
+  claim result.rays > start.rays or identical(result, start)
+
+  if steps <= 0 { return start }
+  before = @count_on(start, ray, steps - 1)
+  if not @owns(ray, steps - 1) { return before }
+  light = light_of(@weather, ray, ray.steps[steps - 1])
+  Count { rays: before.rays + 1, light: before.light + light }
+}
+
+// Whether the light that leaves the ray at this step belongs to the account.
+pub spec fn Account.owns(self, ray: Ray, at: Int) -> Bool {
+  opaque
+
+  ray.steps.get(at) is some(step)
+    and reaches_dome(ray, step)
+    and patches.cell(step.seen_at()) == @patch
+    and source_of(ray.ending_at(at)) == @source
+}
+
+pub fn ray_of(weather: Weather, number: Int) -> Ray? {
+  if weather.is_clear() { none } else { Tracer(weather).trace(number) }
+}
+
+pub spec fn source_of(ray: Ray) -> Arc? { identify(ray.cloud, ray.route()) }
+
+pub spec fn reaches_dome(ray: Ray, step: Step) -> Bool {
+  ray.scatters(step) and not step.seen_at().z < grid.lowest
+}
+
+pub spec fn light_of(weather: Weather, ray: Ray, step: Step) -> F32 {
+  color = spectrum.sunlight(weather.sun_height)[ray.wavelength - spectrum.shortest]
+  F32((color * density(ray.cloud)).brightness() * step.strength)
+}

@@ -1,0 +1,91 @@
+// Carries the ledger's agreement with the census through one ray, a step at a time.
+part of sky
+
+import ../../light/route { beginnings_are_routes }
+
+// The ledger agrees with the census of `rays` rays, and of some steps of the next.
+spec fn is_partway(kept: Ledger, weather: Weather, rays: Int, next: Ray, steps: Int) -> Bool {
+  opaque
+
+  require steps <= next.steps.size
+
+  every source: Arc? {
+    every patch: Int {
+      is_counted(kept, Account { weather, source, patch }, rays, next, steps)
+    }
+  }
+}
+
+spec fn is_counted(kept: Ledger, account: Account, rays: Int, next: Ray, steps: Int) -> Bool {
+  require steps <= next.steps.size
+
+  count = account.count_on(account.count(rays), next, steps)
+  account.matches(kept.tally(account.source, account.patch), count, rays + 1)
+}
+
+proof fn begins_ray(kept: Ledger, weather: Weather, rays: Int, ray: Ray) {
+  require census.agrees(kept, weather, rays)
+  claim is_partway(kept, weather, rays, ray, 0)
+
+  unfold census.agrees(kept, weather, rays)
+  unfold is_partway(kept, weather, rays, ray, 0)
+}
+
+proof fn skips_step(kept: Ledger, weather: Weather, rays: Int, ray: Ray, i: Int) {
+  require 0 <= i < ray.steps.size, is_partway(kept, weather, rays, ray, i)
+  claim census.reaches_dome(ray, ray.steps[i]) or is_partway(kept, weather, rays, ray, i + 1)
+
+  unfold is_partway(kept, weather, rays, ray, i)
+  unfold is_partway(kept, weather, rays, ray, i + 1)
+  prove every account: Account {
+    if account.owns(ray, i) { census.reaches_dome(ray, ray.steps[i]) }
+  }
+}
+
+proof fn records_step(
+  before: Ledger,
+  kept: Ledger,
+  weather: Weather,
+  rays: Int,
+  ray: Ray,
+  i: Int,
+  entry: Tally,
+) {
+  require 0 <= i < ray.steps.size, is_partway(before, weather, rays, ray, i)
+
+  step = ray.steps[i]
+
+  require identical(census.ray_of(weather, rays), some(ray)), census.reaches_dome(ray, step)
+  require entry.rays == 1, identical(entry.light, census.light_of(weather, ray, step))
+  require entry.example.number == rays, entry.example.step == i
+
+  (owner, place) = (identify(ray.cloud, ray.route()[..=i]), ledger.patches.cell(step.seen_at()))
+
+  require kept.follows(before, owner, place, entry)
+
+  claim is_partway(kept, weather, rays, ray, i + 1)
+
+  numbers_step_alone(ray, i)
+  unfold is_partway(before, weather, rays, ray, i)
+  unfold is_partway(kept, weather, rays, ray, i + 1)
+  prove every account: Account {
+    account.owns(ray, i) == (account.source == owner and place == account.patch)
+  }
+}
+
+proof fn numbers_step_alone(ray: Ray, i: Int) {
+  require 0 <= i < ray.steps.size
+  claim source_of(ray.ending_at(i)) == identify(ray.cloud, ray.route()[..=i])
+
+  beginnings_are_routes(ray.cloud, ray.faces(), i + 1)
+  prove ray.ending_at(i).faces() == ray.faces()[..=i]
+}
+
+proof fn ends_ray(kept: Ledger, weather: Weather, rays: Int, ray: Ray) {
+  require 0 <= rays <= u32.max_value(), identical(census.ray_of(weather, rays), some(ray))
+  require is_partway(kept, weather, rays, ray, ray.steps.size)
+  claim census.agrees(kept, weather, rays + 1)
+
+  unfold is_partway(kept, weather, rays, ray, ray.steps.size)
+  unfold census.agrees(kept, weather, rays + 1)
+}
