@@ -80,3 +80,44 @@ pub spec fn light_of(weather: Weather, ray: Ray, step: Step) -> F32 {
   color = spectrum.sunlight(weather.sun_height)[ray.wavelength - spectrum.shortest]
   F32((color * density(ray.cloud)).brightness() * step.strength)
 }
+
+// Some patches of a weather's sky, after this many rays.
+pub data Area { weather: Weather, rays: Int, patches: List<Int> }
+
+pub spec fn Area.rays_from(self, source: Arc?) -> Int {
+  @patches.sum(patch => Account { weather: @weather, source, patch }.count(@rays).rays)
+}
+
+pub spec fn Area.light_from(self, source: Arc?) -> F32 {
+  opaque
+
+  @patches.sum(patch => Account { weather: @weather, source, patch }.count(@rays).light)
+}
+
+pub spec fn Area.light_from_all(self, sources: [Arc?]) -> F64 {
+  sources.sum(source => F64(@light_from(source)))
+}
+
+pub spec fn Area.has(self, source: Arc?, id: RayId) -> Bool {
+  opaque
+
+  id.number < @rays
+    and any patch in @patches { Account { weather: @weather, source, patch }.has(id) }
+}
+
+// Whether this is one of the rays that were counted for the source.
+pub spec fn Area.counted(self, source: Arc?, ray: Ray) -> Bool {
+  opaque
+
+  any id: RayId { @has(source, id) and is_traced(ray, @weather, id) }
+}
+
+// Whether it's the ray with this id, on either side of the sun.
+pub spec fn is_traced(ray: Ray, weather: Weather, id: RayId) -> Bool {
+  opaque
+
+  ray_of(weather, id.number) is some(whole)
+    and id.step < whole.steps.size
+    and (identical(ray, whole.ending_at(id.step))
+      or identical(ray, whole.ending_at(id.step).mirrored()))
+}

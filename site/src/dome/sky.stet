@@ -7,7 +7,7 @@ import ../light/strand { Strand }
 import ../light/tracer { Tracer }
 import ../light/vector { Vector }
 import ../light/weather { Cloud, Weather, thickest }
-import ./census { Account, source_of }
+import ./census { Account, Area, is_traced, source_of }
 import ./film { Film }
 import ./grid { Grid }
 import ./ledger { Ledger, RayId, Tally }
@@ -22,6 +22,8 @@ const film_grid = Grid { width: 512 }
 pub const least_radius = 1.0
 
 const sources: List<Arc?> = [none] + Arc.all.map(arc => some(arc))
+
+claim every source: Arc? { sources.count(other => other == source) == 1 }
 
 // The film has the light as the eye sees it, and the ledger has the same light by its source.
 pub unique type Sky {
@@ -104,24 +106,93 @@ export fn Sky.picture(self) -> Picture {
 
 // Takes apart the light within `radius` degrees of a direction. The brightest strand is first.
 export fn Sky.strands_at(self, direction: Vector, radius: F64) -> List<Strand> {
+  spec area = @area(ledger.patches_near(direction, max(radius, least_radius)))
+  spec listed = result.map(strand => source_of(strand.ray))
+
+  // Each source that has any light there is listed, so none is left out of a share.
+  claim is_permutation(listed, sources.filter(source => area.light_from(source) > 0.0))
+  claim every strand in result { @measures(strand, area, area.light_from_all(listed)) }
+
   near = ledger.patches_near(direction, max(radius, least_radius))
-  totals = sources
-    .map(source => @ledger.total(source, near))
-    .filter(total => total.light > 0.0)
-    .sorted_by(total => -total.light)
-  all_light = totals.sum(total => F64(total.light))
-  totals.map(total => {
-    Strand {
-      ray: @retrace(total.example, direction),
-      rays: total.rays,
-      brightness: F64(total.light) * @gain(ledger.patches) / F64(near.size),
-      share: F64(total.light) / all_light,
+  lit = @brightest_first(near)
+  all_light = @light_from(lit, near)
+  strands = lit.map(source => @strand(source, near, direction, all_light))
+  prove strands.map(strand => source_of(strand.ray)) == lit
+  strands
+}
+
+spec fn Sky.area(self, near: [Int]) -> Area {
+  Area { weather: @weather, rays: @rays, patches: near }
+}
+
+// Whether the strand's ray reached the area, and its numbers are those of that ray's own arc.
+spec fn Sky.measures(self, strand: Strand, area: Area, all_light: F64) -> Bool {
+  opaque
+
+  source = source_of(strand.ray)
+  light = F64(area.light_from(source))
+  strand.rays == area.rays_from(source)
+    and identical(strand.brightness, light * @gain(ledger.patches) / F64(area.patches.size))
+    and identical(strand.share, light / all_light)
+    and area.counted(source, strand.ray)
+}
+
+fn Sky.brightest_first(self, near: [Int]) -> List<Arc?> {
+  claim is_permutation(result, sources.filter(source => @area(near).light_from(source) > 0.0))
+  claim every source in result { @area(near).light_from(source) > 0.0 }
+
+  sources
+    .filter(source => @total(source, near).light > 0.0)
+    .sorted_by(source => -@total(source, near).light)
+}
+
+fn Sky.light_from(self, lit: [Arc?], near: [Int]) -> F64 {
+  claim identical(result, @area(near).light_from_all(lit))
+
+  var light = 0.0
+  for source in lit { light += F64(@total(source, near).light) }
+  light
+}
+
+fn Sky.total(self, source: Arc?, near: [Int]) -> Tally {
+  claim result.rays == @area(near).rays_from(source)
+  claim identical(result.light, @area(near).light_from(source))
+  claim if result.light > 0.0 { @area(near).has(source, result.example) }
+
+  proof unfold census.agrees(@ledger, @weather, @rays)
+  total = @ledger.total(source, near)
+  proof light_needs_rays(@area(near), source)
+  proof unfold @area(near).has(source, total.example)
+  prove every patch in near {
+    if @ledger.tally(source, patch).shows(total.example) {
+      total.example.number < @rays
+        and Account { weather: @weather, source, patch }.has(total.example)
     }
-  })
+  }
+
+  total
+}
+
+fn Sky.strand(self, source: Arc?, near: [Int], direction: Vector, all_light: F64) -> Strand {
+  claim if @area(near).light_from(source) > 0.0 {
+    source_of(result.ray) == source and @measures(result, @area(near), all_light)
+  }
+
+  total = @total(source, near)
+  ray = @retrace(total.example, direction)
+  proof if total.light > 0.0 { example_was_counted(@area(near), source, total.example, ray) }
+  Strand {
+    ray,
+    rays: total.rays,
+    brightness: F64(total.light) * @gain(ledger.patches) / F64(near.size),
+    share: F64(total.light) / all_light,
+  }
 }
 
 // The dome is folded, so the ray may have to be mirrored onto the side where it was seen.
 fn Sky.retrace(self, id: RayId, seen_near: Vector) -> Ray {
+  claim is_traced(result, @weather, id)
+
   ray = Tracer(@weather).trace(id.number).ending_at(id.step)
   if ray.seen_at().x * seen_near.x < 0.0 { ray.mirrored() } else { ray }
 }

@@ -89,3 +89,38 @@ proof fn ends_ray(kept: Ledger, weather: Weather, rays: Int, ray: Ray) {
   unfold is_partway(kept, weather, rays, ray, ray.steps.size)
   unfold census.agrees(kept, weather, rays + 1)
 }
+
+proof fn light_needs_rays(area: Area, source: Arc?) {
+  decreases area.patches.size
+  claim area.rays_from(source) > 0
+    or (area.rays_from(source) == 0 and area.light_from(source) == 0.0)
+
+  unfold area.light_from(source)
+  if not area.patches.is_empty() {
+    smaller = Area { ..area, patches: area.patches[..area.patches.size - 1] }
+    light_needs_rays(smaller, source)
+    unfold smaller.light_from(source)
+  }
+}
+
+proof fn example_was_counted(area: Area, source: Arc?, id: RayId, ray: Ray) {
+  require area.has(source, id), is_traced(ray, area.weather, id)
+  claim area.counted(source, ray) and source_of(ray) == source
+
+  unfold area.counted(source, ray)
+  unfold area.has(source, id)
+  unfold is_traced(ray, area.weather, id)
+  if census.ray_of(area.weather, id.number) is some(whole) {
+    prove every account: Account {
+      if account.owns(whole, id.step) { source_of(whole.ending_at(id.step)) == account.source }
+    }
+
+    mirror_keeps_source(whole.ending_at(id.step))
+  }
+}
+
+proof fn mirror_keeps_source(ray: Ray) {
+  claim source_of(ray.mirrored()) == source_of(ray)
+
+  prove ray.mirrored().faces() == ray.faces()
+}
