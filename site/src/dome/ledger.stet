@@ -75,24 +75,29 @@ pub spec fn Ledger.follows(self, earlier: Ledger, source: Arc?, patch: Int?, ent
 
 // The patches whose middles are within `radius` degrees of a direction, or of its mirror image.
 pub fn patches_near(direction: Vector, radius: F64) -> List<Int> {
-  // No patch is counted twice.
+  patches_facing(Vector { ..direction, x: direction.x.abs() }, radius.to_radians().cos())
+}
+
+pub proof fn sides_share_patches(direction: Vector, radius: F64) {
+  claim patches_near(direction.mirrored(), radius) == patches_near(direction, radius)
+
+  prove identical(direction.mirrored().x.abs(), direction.x.abs())
+}
+
+fn patches_facing(direction: Vector, least_cosine: F64) -> List<Int> {
+  // No patch is counted twice, and none is missed.
   claim every i in 1..result.size { result[i - 1] < result[i] }
   claim every patch: Int {
-    result.has(patch) == (0 <= patch < patches.size() and is_near(patch, direction, radius))
+    result.has(patch)
+      == (0 <= patch < patches.size() and patches.direction(patch).dot(direction) >= least_cosine)
   }
 
-  (folded, least) = (Vector { ..direction, x: direction.x.abs() }, radius.to_radians().cos())
   var near = List<Int>()
   for patch in 0..patches.size() {
-    if patches.direction(patch).dot(folded) >= least { near.push(patch) }
+    if patches.direction(patch).dot(direction) >= least_cosine { near.push(patch) }
   }
 
   near
-}
-
-spec fn is_near(patch: Int, direction: Vector, radius: F64) -> Bool {
-  patches.direction(patch).dot(Vector { ..direction, x: direction.x.abs() })
-    >= radius.to_radians().cos()
 }
 
 // All that one source has sent to these patches.

@@ -21,6 +21,10 @@ const film_grid = Grid { width: 512 }
 // A spot that's read has at least this radius in degrees, so that it covers several patches.
 pub const least_radius = 1.0
 
+// The hills would hide a spot that's lower than this many degrees.
+const least_label_height = 3.0
+
+// Light comes from one of the arcs, or from none.
 const sources: List<Arc?> = [none] + Arc.all.map(arc => some(arc))
 
 claim every source: Arc? { sources.count(other => other == source) == 1 }
@@ -113,11 +117,22 @@ export fn Sky.strands_at(self, direction: Vector, radius: F64) -> List<Strand> {
   claim is_permutation(listed, sources.filter(source => area.light_from(source) > 0.0))
   claim every strand in result { @measures(strand, area, area.light_from_all(listed)) }
 
+  claim every arc: Arc {
+    (any strand in result { strand.verdict() == :named(arc) }) == @earns_name(arc, area.patches)
+  }
+
   near = ledger.patches_near(direction, max(radius, least_radius))
   lit = @brightest_first(near)
   all_light = @light_from(lit, near)
   strands = lit.map(source => @strand(source, near, direction, all_light))
   prove strands.map(strand => source_of(strand.ray)) == lit
+  prove every arc: Arc {
+    (any strand in strands { strand.verdict() == :named(arc) }) == @earns_name(arc, near)
+  } by {
+    names_follow_measures(self, strands, lit, area, all_light, arc)
+    unfold @earns_name(arc, near)
+  }
+
   strands
 }
 
@@ -137,9 +152,24 @@ spec fn Sky.measures(self, strand: Strand, area: Area, all_light: F64) -> Bool {
     and area.counted(source, strand.ray)
 }
 
+// Whether the arc's own rays make it plain to see in these patches.
+spec fn Sky.earns_name(self, arc: Arc, near: [Int]) -> Bool {
+  opaque
+
+  @stands_out(arc, @area(near), @area(near).light_from_all(@brightest_first(near)))
+}
+
+spec fn Sky.stands_out(self, arc: Arc, area: Area, all_light: F64) -> Bool {
+  light = F64(area.light_from(arc))
+  area.light_from(arc) > 0.0
+    and area.rays_from(arc) >= 40
+    and light * @gain(ledger.patches) / F64(area.patches.size) >= 0.12
+    and light / all_light >= 0.15
+}
+
 fn Sky.brightest_first(self, near: [Int]) -> List<Arc?> {
   claim is_permutation(result, sources.filter(source => @area(near).light_from(source) > 0.0))
-  claim every source in result { @area(near).light_from(source) > 0.0 }
+  claim every source: Arc? { result.has(source) == (@area(near).light_from(source) > 0.0) }
 
   sources
     .filter(source => @total(source, near).light > 0.0)
@@ -200,8 +230,20 @@ fn Sky.retrace(self, id: RayId, seen_near: Vector) -> Ray {
 // Every arc that can be named in this sky, with a spot above the hills where it can. A spot from
 // the last survey is kept while it's good, so that labels don't jump about.
 export fn Sky.survey(edit self) -> Map<Arc, Vector> {
+  // A label may be put on either side of the sun, so the arc earns its name on both.
+  claim every arc, spot in result {
+    (old self).earns_name(arc, around(spot)) and (old self).earns_name(arc, around(spot.mirrored()))
+  }
+
+  // No arc is left out that earns its name where it stands out best.
+  claim every arc, best in (old @ledger).best_spots(least_label_height) {
+    if (old self).earns_name(arc, around(best)) { result.has(arc) }
+  }
+
+  claim identical(self, Sky { ..old self, surveyed: result })
+
   var spots = Map<Arc, Vector>()
-  for arc, best in @ledger.best_spots(3.0) {
+  for arc, best in @ledger.best_spots(least_label_height) {
     choices = [@surveyed.get(arc) else best, best]
     if choices.first_where(spot => @names(arc, spot)) is some(spot) { spots[arc] = spot }
   }
@@ -210,6 +252,13 @@ export fn Sky.survey(edit self) -> Map<Arc, Vector> {
   spots
 }
 
+// A label's spot is judged as finely as a selection can be.
+spec fn around(spot: Vector) -> [Int] { ledger.patches_near(spot, least_radius) }
+
 fn Sky.names(self, arc: Arc, spot: Vector) -> Bool {
+  claim result == @earns_name(arc, around(spot))
+  claim result == @earns_name(arc, around(spot.mirrored()))
+
+  proof ledger.sides_share_patches(spot, least_radius)
   @strands_at(spot, least_radius).any(strand => strand.verdict() == :named(arc))
 }

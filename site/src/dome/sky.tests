@@ -76,3 +76,25 @@ test "the glint off raindrops is as bright as Fresnel's law says" {
 test "a clear sky has nothing to take apart" {
   expect traced(Weather(20.0, []), 1000).strands_at(toward(22.0, 20.0), 1.0) == []
 }
+
+test "a survey's spots are above the hills, name their arcs, and stay put while they do" {
+  set_time_limit(2m)
+  var sky = traced(Weather(20.0, [(:tumbling, 4), (:plates, 3), (:columns, 3)]), 60_000)
+  early = sky.survey()
+  sky.gather(60_000)
+  later = sky.survey()
+  expect [Arc.halo_22, :sun_dog, :tangent].all(
+    arc => early.has(arc) and early.get(arc) == later.get(arc)
+  )
+  for arc, spot in later {
+    expect spot.height() >= 3.0
+    for side in [spot, spot.mirrored()] {
+      expect sky.strands_at(side, 1.0).any(strand => strand.verdict() == :named(arc))
+    }
+  }
+
+  sky.start_over(Weather(12.0, [(:rain, 7)]))
+  expect sky.survey().is_empty()
+  sky.gather(60_000)
+  expect sky.survey() == traced(Weather(12.0, [(:rain, 7)]), 60_000).survey()
+}

@@ -20,8 +20,30 @@ fn Label.overlaps(self, other: Label) -> Bool {
     and other.point.x < @right()
 }
 
+spec fn Label.stands_on(self, spot: Vector, lens: Lens) -> Bool {
+  identical(@point, lens.point(spot)) or identical(@point, lens.point(spot.mirrored()))
+}
+
 // The sky is symmetrical, so a label that doesn't fit on one side of the sun is tried on the other.
 pub fn placed(spots: [(Arc, Vector)], lens: Lens) -> List<Label> {
+  // A label stands on its own arc's spot, and is on the screen.
+  claim every label in result {
+    lens.shows(label.point)
+      and any (arc, spot) in spots { label.arc == arc and label.stands_on(spot, lens) }
+  }
+
+  claim every later, label in result {
+    every earlier in 0..later { not result[earlier].overlaps(label) }
+  }
+
+  // An arc that's in view goes without a label only if another is in its way.
+  claim every (arc, spot) in spots {
+    wanted = Label { arc, point: lens.point(spot) }
+    if lens.shows(wanted.point) {
+      any label in result { label.arc == arc or label.overlaps(wanted) }
+    }
+  }
+
   var labels = List<Label>()
   for (arc, spot) in spots {
     choices = [spot.mirrored(), spot].map(side => Label { arc, point: lens.point(side) })

@@ -124,3 +124,29 @@ proof fn mirror_keeps_source(ray: Ray) {
 
   prove ray.mirrored().faces() == ray.faces()
 }
+
+proof fn names_follow_measures(
+  sky: Sky,
+  strands: [Strand],
+  lit: [Arc?],
+  area: Area,
+  all_light: F64,
+  arc: Arc,
+) {
+  require strands.map(strand => source_of(strand.ray)) == lit
+  require lit.has(some(arc)) == (area.light_from(arc) > 0.0)
+  require every strand in strands { sky.measures(strand, area, all_light) }
+  claim (any strand in strands { strand.verdict() == :named(arc) })
+    == sky.stands_out(arc, area, all_light)
+
+  prove every i, strand in strands {
+    (strand.verdict() == :named(arc))
+      == (lit[i] == some(arc) and sky.stands_out(arc, area, all_light))
+  } by {
+    unfold sky.measures(strand, area, all_light)
+  }
+
+  if lit.find(some(arc)) is some(i) {
+    prove (strands[i].verdict() == :named(arc)) == sky.stands_out(arc, area, all_light)
+  }
+}
