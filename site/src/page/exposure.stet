@@ -1,33 +1,27 @@
 // Keeps a worker tracing the day's sky, and holds its latest picture.
 import worker
 import ../dome/picture { Picture, dark }
+import ../dome/progress { Progress, full_exposure }
 import ../dome/sky { Sky }
 import ../light/arcs { Arc }
 import ../light/vector { Vector }
 import ./day
 import ./selection
 
-pub const full_exposure = 20_000_000
-
 // After this many rays, a spot is judged as it stands, however few of them have reached it.
 const fair_exposure = 3_000_000
 
-// The first batch is small, so that the sky follows a moving sun. None is so large that the viewer
-// has to wait for it.
-const least_batch = 60_000
-const most_batch = 200_000
-
 pub var picture: Picture = dark
-pub var rays = 0
 pub var has_failed = false
 
 // This counts the pictures, which are too large to compare at every frame.
 pub var edition = 0
 
 var traced = day.weather
-var rays_in_picture = 0
+var so_far = Progress()
 var surveyed = Map<Arc, Vector>()
 
+pub live rays = @so_far.rays
 pub live is_complete = @traced == day.weather and @rays >= full_exposure
 
 // The arcs that can be named in the day's sky so far, and where.
@@ -45,7 +39,7 @@ task trace_sky {
     await until not @is_complete or selection.unread is not none
     if @traced != day.weather { await start_over(edit kept) }
     await read_selection(edit kept)
-    if @rays < full_exposure { await trace_batch(edit kept) }
+    await trace_batch(edit kept)
   }
 }
 
@@ -58,24 +52,21 @@ fn read_selection(edit kept: worker.Kept<Sky>) {
 
 fn start_over(edit kept: worker.Kept<Sky>) {
   weather = day.weather
-  (@traced, @rays, @rays_in_picture) = (weather, 0, 0)
+  (@traced, @so_far) = (weather, Progress())
   @surveyed = Map()
   await kept.run((edit sky) => sky.start_over(weather))
 }
 
 fn trace_batch(edit kept: worker.Kept<Sky>) {
-  count = min(@rays.clamp(least_batch, most_batch), full_exposure - @rays)
-  total = @rays + count
-
-  // Developing takes time, and a few more rays make no difference that anyone would see.
-  is_due = 5 * total >= 6 * @rays_in_picture or total == full_exposure
+  next = @so_far.after_batch() else return
+  (count, is_due) = (next.rays - @rays, next.is_developed())
   developed = await kept.run((edit sky) => {
     sky.gather(count)
     if is_due { some((sky.picture(), sky.survey())) } else { none }
   })
 
-  @rays = total
+  @so_far = next
   (latest, survey) = developed else return
-  (@picture, @surveyed, @rays_in_picture) = (latest, survey, total)
+  (@picture, @surveyed) = (latest, survey)
   @edition += 1
 }

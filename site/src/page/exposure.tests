@@ -1,0 +1,74 @@
+import test_tabs { BrowserTab, becomes_true, css, wait }
+import ../helpers { behind, green_at, let_rays_gather, on_screen, open_sky, select, sun_dog, title }
+import ../scene/camera { Point }
+
+with test_tabs
+
+const finished = "20,000,000 rays traced"
+
+fn progress_of(tab: BrowserTab) -> Text { tab.texts(css(".progress")).join("") }
+
+// This traces every one of the rays, which takes about half a minute.
+fn open_finished_sky() -> BrowserTab {
+  tab = open_sky()
+  expect becomes_true(3s, () => progress_of(tab) == finished)
+  tab
+}
+
+test "a finished sky stops at 20 million rays, and can still be read and changed" {
+  set_time_limit(8m)
+  tab = open_finished_sky()
+  wait(1s)
+  expect progress_of(tab) == finished and green_at(tab, sun_dog) > 220
+  select(tab, sun_dog)
+  expect title(tab) == "Sun dog" and tab.texts(css(".count")) == ["1/32"]
+  select(tab, on_screen(helpers.sunward, -21.0, 10.0))
+  wait(1s)
+  expect title(tab) == "22° halo" and progress_of(tab) == finished
+
+  tab.click("Passing shower")
+  tab.click("Behind")
+  let_rays_gather()
+  expect progress_of(tab) == "440,000 rays, and counting"
+  bow = on_screen(behind, 180.0, 29.0)
+  expect green_at(tab, bow) > green_at(tab, on_screen(behind, 180.0, 34.0)) + 60
+  select(tab, bow)
+  expect title(tab) == "Rainbow"
+}
+
+fn names_at(tab: BrowserTab, point: Point) -> List<Text> {
+  select(tab, point)
+  tab.texts(css(".strands .name:not(.unnamed)"))
+}
+
+test "in a finished sky, every hint and every label leads to its own arc" {
+  set_time_limit(8m)
+  tab = open_finished_sky()
+  var hinted = List<Text>()
+  while tab.is_visible("Hint") {
+    tab.click("Hint")
+    name = Text(tab.texts(css(".advice span"))[0].cut(':').0)
+    tab.click("Show me")
+    box = tab.bounding_box(css(".beacon"))
+    expect names_at(tab, Point { x: box.x + box.width / 2.0, y: box.y + box.height / 2.0 })
+      .has(name)
+    expect not hinted.has(name)
+    row = tab.texts(css(".strands .name")).find(name) else panic("it isn't listed")
+    tab.click(css(".strands button:nth-child({row + 1})"))
+    hinted.push(name)
+  }
+
+  expect ["22° halo", "Sun dog", "Circumzenithal arc", "120° parhelion"].all(
+    name => hinted.has(name)
+  )
+  tab.click("Close")
+  tab.click("Sunward")
+  (labels, boxes) = (tab.texts(css(".label")), tab.bounding_boxes(css(".label")))
+  expect labels.size >= 6
+  for i, label in labels {
+    // A label's words hang this far from its point.
+    expect names_at(tab, Point { x: boxes[i].x - 10.0, y: boxes[i].y - 18.0 }).has(label)
+    tab.click("Close")
+    tab.click("Sunward")
+  }
+}
