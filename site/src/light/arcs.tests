@@ -20,11 +20,22 @@ test "a route that only resembles a famous one has no name" {
 }
 
 // The least that a prism of this angle bends light, in degrees.
-fn least_deviation(wedge: F64, index: F64) -> F64 {
+pub fn least_deviation(wedge: F64, index: F64) -> F64 {
   2.0 * (index * (wedge / 2.0).to_radians().sin()).asin().to_degrees() - wedge
 }
 
-table wedge_of(arc: Arc) -> F64 {
+// The most that it bends light which is square to its edge. That light grazes one face.
+pub fn grazing_deviation(wedge: F64, index: F64) -> F64 {
+  90.0 + (index * (wedge.to_radians() - (1.0 / index).asin()).sin()).asin().to_degrees() - wedge
+}
+
+// Light that slants along the edge may be bent further, by grazing both faces.
+pub fn most_deviation(wedge: F64, index: F64) -> F64 {
+  slanting = ((index * index - 1.0).sqrt() * (wedge / 2.0).to_radians().sin()).asin()
+  max(grazing_deviation(wedge, index), 2.0 * slanting.to_degrees())
+}
+
+pub table wedge_of(arc: Arc) -> F64 {
   :halo_9                                     => 28.0
   :halo_18                                    => 52.4
   :halo_20                                    => 56.0
@@ -55,7 +66,7 @@ fn is_in_place(arc: Arc, ray: Ray, seen: Vector) -> Bool {
   reverses_slant = seen_along.is_near(-sun_along, 1e-9)
   match arc {
     :halo_9 | :halo_18 | :halo_20 | :halo_22 | :halo_23 | :halo_24 | :halo_35 | :halo_46 =>
-      away < 76.0
+      away < most_deviation(wedge_of(arc), refractive_index(:ice, ray.wavelength)) + 0.05
     :lowitz => keeps_slant and away < 51.0
     :zero_order => away < 84.0
     :primary_bow => away > 137.5

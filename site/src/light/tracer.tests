@@ -118,3 +118,13 @@ test "the line through a ray's points bends by its own color's index at every fa
     }
   }
 }
+
+// The same light, sent through a crystal of another shape.
+pub fn retraced(original: Ray, crystal: Crystal, edit rng: Rng) -> Ray {
+  var ray = Ray { ..original, steps: [] }
+  heading = ray.pose.to_local(ray.arriving)
+  shadow = crystal.faces.sum(face => face.lit_area(heading))
+  first = strike_crystal(crystal, heading, shadow, edit rng)
+  follow(edit ray, :ice, 1.0, first, (from, along) => cross_crystal(crystal, from, along))
+  ray
+}
