@@ -1,14 +1,24 @@
 import site
 import widgets/dialog
 import widgets/tooltips
+import ./dome/film { Film }
+import ./dome/sky { Sky }
+import ./page/book_view
 import ./page/compass { Compass }
 import ./page/dock { Dock }
+import ./page/finds
 import ./page/inspector { Inspector }
 import ./page/masthead { Masthead }
 import ./page/selection
 import ./page/stage { Stage }
 
 const config = site.Config { base: "./", wasm: ["site/src/dome/sky", "site/src/scene/painter"] }
+
+// Only a traced ray puts light on the film.
+claim never uses Film.expose except [Sky.receive]
+
+// The field book is erased only after asking.
+claim never uses finds.erase except [book_view.ask_to_erase]
 
 view Page() {
   <main class="dark" on.keydown.escape={selection.clear()}>

@@ -71,6 +71,14 @@ fn Sky.receive(edit self, ray: Ray) {
   proved require identical(census.ray_of(@weather, @rays), some(ray))
   claim identical(@weather, old @weather) and @rays == old @rays + 1
 
+  // The film gets only this ray's own color, where it's seen and as strong as it left.
+  claim before Film.expose(_, direction, light) {
+    own = (old @sunlight)[ray.wavelength - spectrum.shortest] * density(ray.cloud)
+    any step in ray.steps {
+      identical(direction, step.seen_at()) and identical(light, own * step.strength)
+    }
+  }
+
   number = u32(@rays)
   color = @sunlight[ray.wavelength - spectrum.shortest] * density(ray.cloud)
   route = ray.route()

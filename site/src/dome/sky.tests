@@ -98,3 +98,45 @@ test "a survey's spots are above the hills, name their arcs, and stay put while 
   sky.gather(60_000)
   expect sky.survey() == traced(Weather(12.0, [(:rain, 7)]), 60_000).survey()
 }
+
+test "the light that glows is the light that's counted, patch by patch" {
+  sky = traced(Weather { sun_height: each(2.0, 60.0), amounts: [1; 7], wobble: 3 }, 30_000)
+  film = sky.film.coarsened(film_grid.width / ledger.patches.width)
+  var all_light = 0.0
+  for patch in 0..ledger.patches.size() {
+    counted = sky.light_from(sources, [patch])
+    expect film.color(patch).brightness().is_near(counted, 1e-5 * counted)
+    all_light += counted
+  }
+
+  expect all_light > 10_000.0
+}
+
+// The census shares `scatters`, `density`, `gain` and the grid with the sky. This uses none of
+// them.
+test "a strand's numbers agree with a plain count of the rays around its spot" {
+  weather = Weather(20.0, [(:plates, 3), (:rain, 2)])
+  (spot, tracer, colors) = (toward(-26.0, 20.0), Tracer(weather), spectrum.sunlight(20.0))
+  var rays = 0, dog_light = 0.0, all_light = 0.0
+  for number in 0..20_000 {
+    ray = tracer.trace(number)
+    for i, step in ray.steps {
+      seen = Vector { ..step.seen_at(), x: -step.seen_at().x.abs() }
+      if step.strength == 0.0 or seen.angle_to(spot) > 10.0 { continue }
+      light = colors[ray.wavelength - 400].brightness() * step.strength
+      all_light += if ray.cloud == :rain { 4.0 * light } else { light }
+      if identify(ray.cloud, ray.ending_at(i).route()) == some(:sun_dog) {
+        (rays, dog_light) = (rays + 1, dog_light + light)
+      }
+    }
+  }
+
+  // The spot and its mirror image are 1.52% of the sphere, and the cloud is half of the thickest.
+  dog = traced(weather, 20_000)
+      .strands_at(spot, 10.0)
+      .first_where(strand => strand.verdict() == :named(:sun_dog))
+    else panic("there's no sun dog")
+  expect (F64(dog.rays) / F64(rays)).is_near(1.0, 0.02)
+  expect (dog.brightness / (0.5 * dog_light / 20_000.0 / 0.0152)).is_near(1.0, 0.02)
+  expect dog.share.is_near(dog_light / all_light, 0.01)
+}
