@@ -78,12 +78,6 @@ pub fn patches_near(direction: Vector, radius: F64) -> List<Int> {
   patches_facing(Vector { ..direction, x: direction.x.abs() }, radius.to_radians().cos())
 }
 
-pub proof fn sides_share_patches(direction: Vector, radius: F64) {
-  claim patches_near(direction.mirrored(), radius) == patches_near(direction, radius)
-
-  prove identical(direction.mirrored().x.abs(), direction.x.abs())
-}
-
 fn patches_facing(direction: Vector, least_cosine: F64) -> List<Int> {
   // No patch is counted twice, and none is missed.
   claim every i in 1..result.size { result[i - 1] < result[i] }

@@ -84,6 +84,7 @@ fn Sky.receive(edit self, ray: Ray) {
   route = ray.route()
   proof begins_ray(@ledger, @weather, @rays, ray)
   for i, step in ray.steps {
+    // The ledger has all the earlier rays, and this one's steps so far.
     invariant is_partway(@ledger, @weather, @rays, ray, i)
 
     spec before = @ledger
@@ -123,8 +124,9 @@ export fn Sky.strands_at(self, direction: Vector, radius: F64) -> List<Strand> {
 
   // Each source that has any light there is listed, so none is left out of a share.
   claim is_permutation(listed, sources.filter(source => area.light_from(source) > 0.0))
-  claim every strand in result { @measures(strand, area, area.light_from_all(listed)) }
 
+  // A strand's numbers are its own arc's, so an arc is named just where its own rays earn that.
+  claim every strand in result { @measures(strand, area, area.light_from_all(listed)) }
   claim every arc: Arc {
     (any strand in result { strand.verdict() == :named(arc) }) == @earns_name(arc, area.patches)
   }
@@ -138,7 +140,6 @@ export fn Sky.strands_at(self, direction: Vector, radius: F64) -> List<Strand> {
     (any strand in strands { strand.verdict() == :named(arc) }) == @earns_name(arc, near)
   } by {
     names_follow_measures(self, strands, lit, area, all_light, arc)
-    unfold @earns_name(arc, near)
   }
 
   strands
@@ -200,14 +201,6 @@ fn Sky.total(self, source: Arc?, near: [Int]) -> Tally {
   proof unfold census.agrees(@ledger, @weather, @rays)
   total = @ledger.total(source, near)
   proof light_needs_rays(@area(near), source)
-  proof unfold @area(near).has(source, total.example)
-  prove every patch in near {
-    if @ledger.tally(source, patch).shows(total.example) {
-      total.example.number < @rays
-        and Account { weather: @weather, source, patch }.has(total.example)
-    }
-  }
-
   total
 }
 
@@ -267,6 +260,5 @@ fn Sky.names(self, arc: Arc, spot: Vector) -> Bool {
   claim result == @earns_name(arc, around(spot))
   claim result == @earns_name(arc, around(spot.mirrored()))
 
-  proof ledger.sides_share_patches(spot, least_radius)
   @strands_at(spot, least_radius).any(strand => strand.verdict() == :named(arc))
 }

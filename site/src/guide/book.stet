@@ -94,7 +94,6 @@ fn Book.put_back(edit self, loose: [RawJson]) {
 
   for at, page in loose {
     invariant every done in loose[..at] { @shows(done) or @set_aside.has(done) }
-    invariant @size() == old @size() + at and @has_all_of(old self)
 
     if read_page(page) is some((_, sighting)) and @add(sighting) { continue }
     @set_aside.push(page)

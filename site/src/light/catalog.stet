@@ -6,8 +6,6 @@ import ./weather { Cloud }
 
 pub proof fn catalog_is_complete(cloud: Cloud, route: List<FaceNumber>) {
   claim named_routes(cloud).has(route) == (identify(cloud, route) is not none)
-
-  cases cloud
 }
 
 pub fn named_routes(cloud: Cloud) -> List<List<FaceNumber>> {

@@ -21,6 +21,8 @@ table least_turn(cloud: Cloud) -> Int {
 // too.
 pub fn route_of(cloud: Cloud, faces: [FaceNumber]) -> List<FaceNumber> {
   claim result.size == faces.size
+
+  // The four proofs below say what kind of numbering this is.
   claim chosen(cloud, faces).takes(faces, result)
 
   first_side = side_of(faces.first_where(is_around) else 3)
@@ -53,7 +55,6 @@ pub proof fn route_is_first(cloud: Cloud, faces: [FaceNumber], way: Symmetry, ot
   require way.suits(cloud), way.takes(faces, other), every face in faces { is_on_crystal(face) }
   claim not comes_before(other, route_of(cloud, faces))
 
-  uses_chosen(cloud, faces)
   route = route_of(cloud, faces)
   prove every i in 0..faces.size {
     if every j in 0..i { other[j] == route[j] } { route[i] <= other[i] }
@@ -78,6 +79,7 @@ pub proof fn like_paths_share_a_route(
     symmetry.undoes(way, face)
   }
 
+  // Neither route comes before the other.
   is_no_later(cloud, a, way, b)
   is_no_later(cloud, b, way.undone(), a)
   agree_up_to(route_of(cloud, a), route_of(cloud, b), a.size)
@@ -88,8 +90,6 @@ pub proof fn beginnings_are_routes(cloud: Cloud, faces: [FaceNumber], size: Int)
   require 0 <= size <= faces.size
   claim route_of(cloud, faces)[..size] == route_of(cloud, faces[..size])
 
-  uses_chosen(cloud, faces)
-  uses_chosen(cloud, faces[..size])
   prove every i in 0..size {
     chosen(cloud, faces).number_for(faces[i]) == chosen(cloud, faces[..size]).number_for(faces[i])
   } by {

@@ -60,12 +60,8 @@ pub proof fn undoes(way: Symmetry, face: FaceNumber) {
   require is_on_crystal(face)
   claim way.undone().number_for(way.number_for(face)) == face
     and is_on_crystal(way.number_for(face))
-
-  cases face
 }
 
 pub proof fn composes(way: Symmetry, next: Symmetry, face: FaceNumber) {
   claim way.followed_by(next).number_for(face) == next.number_for(way.number_for(face))
-
-  cases face
 }

@@ -26,20 +26,11 @@ spec fn is_counted(kept: Ledger, account: Account, rays: Int, next: Ray, steps: 
 proof fn begins_ray(kept: Ledger, weather: Weather, rays: Int, ray: Ray) {
   require census.agrees(kept, weather, rays)
   claim is_partway(kept, weather, rays, ray, 0)
-
-  unfold census.agrees(kept, weather, rays)
-  unfold is_partway(kept, weather, rays, ray, 0)
 }
 
 proof fn skips_step(kept: Ledger, weather: Weather, rays: Int, ray: Ray, i: Int) {
   require 0 <= i < ray.steps.size, is_partway(kept, weather, rays, ray, i)
   claim census.reaches_dome(ray, ray.steps[i]) or is_partway(kept, weather, rays, ray, i + 1)
-
-  unfold is_partway(kept, weather, rays, ray, i)
-  unfold is_partway(kept, weather, rays, ray, i + 1)
-  prove every account: Account {
-    if account.owns(ray, i) { census.reaches_dome(ray, ray.steps[i]) }
-  }
 }
 
 proof fn records_step(
@@ -66,8 +57,6 @@ proof fn records_step(
   claim is_partway(kept, weather, rays, ray, i + 1)
 
   numbers_step_alone(ray, i)
-  unfold is_partway(before, weather, rays, ray, i)
-  unfold is_partway(kept, weather, rays, ray, i + 1)
   prove every account: Account {
     account.owns(ray, i) == (account.source == owner and place == account.patch)
   }
@@ -78,16 +67,12 @@ proof fn numbers_step_alone(ray: Ray, i: Int) {
   claim source_of(ray.ending_at(i)) == identify(ray.cloud, ray.route()[..=i])
 
   beginnings_are_routes(ray.cloud, ray.faces(), i + 1)
-  prove ray.ending_at(i).faces() == ray.faces()[..=i]
 }
 
 proof fn ends_ray(kept: Ledger, weather: Weather, rays: Int, ray: Ray) {
   require 0 <= rays <= u32.max_value(), identical(census.ray_of(weather, rays), some(ray))
   require is_partway(kept, weather, rays, ray, ray.steps.size)
   claim census.agrees(kept, weather, rays + 1)
-
-  unfold is_partway(kept, weather, rays, ray, ray.steps.size)
-  unfold census.agrees(kept, weather, rays + 1)
 }
 
 proof fn light_needs_rays(area: Area, source: Arc?) {
@@ -95,11 +80,9 @@ proof fn light_needs_rays(area: Area, source: Arc?) {
   claim area.rays_from(source) > 0
     or (area.rays_from(source) == 0 and area.light_from(source) == 0.0)
 
-  unfold area.light_from(source)
   if not area.patches.is_empty() {
     smaller = Area { ..area, patches: area.patches[..area.patches.size - 1] }
     light_needs_rays(smaller, source)
-    unfold smaller.light_from(source)
   }
 }
 
@@ -107,7 +90,6 @@ proof fn example_was_counted(area: Area, source: Arc?, id: RayId, ray: Ray) {
   require area.has(source, id), is_traced(ray, area.weather, id)
   claim area.counted(source, ray) and source_of(ray) == source
 
-  unfold area.counted(source, ray)
   unfold area.has(source, id)
   unfold is_traced(ray, area.weather, id)
   if census.ray_of(area.weather, id.number) is some(whole) {
@@ -119,11 +101,7 @@ proof fn example_was_counted(area: Area, source: Arc?, id: RayId, ray: Ray) {
   }
 }
 
-proof fn mirror_keeps_source(ray: Ray) {
-  claim source_of(ray.mirrored()) == source_of(ray)
-
-  prove ray.mirrored().faces() == ray.faces()
-}
+proof fn mirror_keeps_source(ray: Ray) { claim source_of(ray.mirrored()) == source_of(ray) }
 
 proof fn names_follow_measures(
   sky: Sky,

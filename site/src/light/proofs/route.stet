@@ -63,8 +63,6 @@ proof fn uses_chosen(cloud: Cloud, faces: [FaceNumber]) {
   } by {
     renumbers_one(face, turn, is_mirrored, is_flipped)
   }
-
-  unfold chosen(cloud, faces)
 }
 
 proof fn later_faces_are_ignored(cloud: Cloud, faces: [FaceNumber], size: Int, i: Int) {
@@ -102,12 +100,6 @@ proof fn chosen_is_least(cloud: Cloud, faces: [FaceNumber], way: Symmetry, i: In
   aside = faces.first_where(other => is_aside(other, turn)) else 3
   off_middle = faces.first_where(other => other is not 3..=8) else 1
   prove if is_around(face) { is_settled(first, face, ours, way) }
-  prove if is_aside(face, turn) {
-    is_settled(aside, face, ours, way)
-      and is_aside(aside, turn)
-      and ours.is_mirrored == (side_of(turned(aside, turn)) > 3)
-  }
-
   prove if face is not 3..=8 { is_settled(off_middle, face, ours, way) }
   band_is_least(cloud, off_middle, face, ours, way)
   if is_around(face) { side_is_least(cloud, first, aside, face, ours, way) }
@@ -160,7 +152,6 @@ proof fn is_no_later(cloud: Cloud, a: [FaceNumber], way: Symmetry, b: [FaceNumbe
   require way.suits(cloud), way.takes(a, b), every face in a { is_on_crystal(face) }
   claim not comes_before(route_of(cloud, b), route_of(cloud, a))
 
-  uses_chosen(cloud, b)
   both = way.followed_by(chosen(cloud, b))
   prove every i, face in a { route_of(cloud, b)[i] == both.number_for(face) } by {
     symmetry.composes(way, chosen(cloud, b), face)

@@ -21,7 +21,6 @@ proof fn refracts(heading: Vector, normal: Vector, ratio: F64, cos_out: F64) {
     ratio,
     cos_out,
   )
-  unfold obeys_snell(heading, normal, ratio, refracted)
 }
 
 proof fn scales_sine(heading: Vector, normal: Vector, ratio: F64, shift: F64) {
