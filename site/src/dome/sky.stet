@@ -49,7 +49,11 @@ export fn Sky.new(weather: Weather) -> Sky {
 }
 
 // Unlike making a new Sky from the page, this frees the old one's memory at once.
-export fn Sky.start_over(edit self, weather: Weather) { self = Sky(weather) }
+export fn Sky.start_over(edit self, weather: Weather) {
+  claim identical(@weather, weather) and @rays == 0
+
+  self = Sky(weather)
+}
 
 // A shower stops more of the sunlight than a veil of ice does.
 pub table density(cloud: Cloud) -> F64 {
