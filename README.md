@@ -16,21 +16,38 @@ It's written in Stet, whose pages are experimental, and has been tried only in C
 
 ## The rules that it keeps
 
+The proofs cover calls that return. None says that the code can't panic, or what a view draws.
+
 **Every glow comes from traced rays.** The only things that are simply painted are a plain backdrop, the sun's disk and the shore. The lake mirrors the sky.
-- Tested, and not proved: with no rays or no cloud nothing glows, and a glow is painted where its rays arrived. The ray that's shown for a spot arrives at that spot.
+- Proved: the film is exposed only to traced rays, each in its own color and strength, and in the direction where it's seen.
+- Only tested: developing and painting the film. With no rays or no cloud nothing glows, a glow is painted where its rays arrived, and the film has the same light that's counted for names.
 
 **Each color is bent by its own amount.**
 - Proved: of any two wavelengths, the bluer has the higher refractive index, in ice and in water.
-- Only tested: the tracing itself. Reds and violets come out at the known angles of both rainbows and the 22° halo.
+- Proved: at each face that a traced ray meets, it's split at that face's own slope, by the index of its own color and material.
+- Proved: given directions of length 1, a split keeps Snell's law and the law of reflection, to within a millionth.
+- Only tested: that the tracer's directions have that length, which face a ray meets next, and how much light gets through. The line through a ray's points keeps Snell's law at every face, and reds and violets come out at the known angles of both rainbows and the 22° halo.
 
-**An arc is identified from its crystal's orientation, and the exact list of faces that its ray met.** The function that does it is given nothing else.
+**An arc is identified from its crystal's orientation, and the exact list of faces that its ray met.** The function that does it is given nothing else. That list, in its standard numbers, is the ray's *route*.
+- Proved: a route is the ray's own faces, renumbered by a symmetry of the falling crystal, and is the first in order of all such numberings. Paths that are alike share a route, and a face's number doesn't depend on later faces.
 - Proved: ice is never credited with a rainbow, nor rain with a halo. Tumbling crystals are credited only with rings, and no others are. Light that only glances off is never called a colored arc, and light that goes straight through two parallel faces gets no name.
-- Only tested: giving the faces their standard numbers, and that each list has the right name. For that, traced rays are compared with where geometry puts each arc.
+- Only tested: that those symmetries are real ones, and that each route has the right name. The rays of each of the 89 named routes fit the geometry of its own arc and of no other, at all eight strengths of gust and nine heights of the sun from 1° to 90°. It's proved that no other route has a name. Three of the 89 can't occur in this sky's plates (1-3-5, 1-3-5-2 and 3-2-1-2-1-5), so they're tried in thicker and thinner ones, in just a few weathers.
 
 **Faint or unrecognized paths are never given a famous name.**
 - Proved: light is named exactly when its path is a known one, at least 40 rays brought it, its brightness is at least 0.12, and it's at least 15% of the light at its spot.
-- Proved: the field book holds only light that earned its name. Adding a named sighting always leaves its arc in the book, and never loses or replaces an earlier one.
-- Only tested: counting the rays and measuring their light, and that the page shows those verdicts and saves the book. So is the promise that each arc can be found on the day that's suggested for it.
+- Proved: those numbers count all of that arc's rays that reached the spot's patches of sky, and no others, and the share is of all the light there. The ray that's shown is one of those rays, or its mirror image. A ray counts once for each face at which some of it leaves for the spot.
+- Proved: a survey of the sky gives an arc a spot only where it earns its name, on both sides of the sun. Each label is placed on its own arc's spot.
+- Only tested: which patches make up a spot, the scale of brightness, and that the page shows these verdicts, labels and hints. In one finished sky, each hint and each label in view is followed to its arc. It's also only tested that each arc can be found on the day that's suggested for it.
+- A survey judges a spot with a radius of 1°, and may lack the latest sixth of the rays until the sky is finished. A selection in a wide view takes in up to 2.5°. So selecting at a faint arc's label may give no name, most often because the sky needs magnifying.
+
+**The field book keeps what was honestly found.**
+- Proved: the book holds only light that earned its name. Adding a named sighting always leaves its arc in the book, and never loses or replaces an earlier one.
+- Proved: when a saved book is opened, an arc with a sound page is still found, whatever the other pages say. No page is thrown away. One that can't be read or no longer earns its name is set aside with a warning, and is tried again at each visit. Text that isn't a book at all is set aside whole.
+- Only tested: that a book is saved and reads back, that the warning shows until the viewer presses OK, and that erasing asks first.
+
+**Tracing stops at 20 million rays.**
+- Proved: the batches come to exactly that many, and a picture is due after the last.
+- Only tested: that the page follows them, and that a spot can still be selected and the weather changed afterward.
 
 It's also proved that the camera's angles stay within their limits, whatever numbers a gesture gives. The gestures, the drawings and the rest of the page are only tested.
 
@@ -51,6 +68,10 @@ It's also proved that the camera's angles stay within their limits, whatever num
 | scene/ | The camera, the painter, and the layout of labels and crystal drawings |
 | guide/ | The field book, the days, and what's said about each arc |
 | page/ | The vars and views |
+
+Four files are there only to say what's right: bending, symmetry and catalog in light/, and census in dome/. Keep them apart from the code that they check.
+
+If a correction to a route, or to what counts as faint, could cost a saved page its name, `stet check` says so. Confirm it with `stet accept site/src/app.stet site/src/guide/book.Book:same`. Viewers then have just those pages set aside.
 
 The page uses Stet's look, icons, dialog, tooltips, gestures and zoom buttons. It leaves out these parts:
 - Zoomable's frame is for a flat picture with edges, and a dome has none.
