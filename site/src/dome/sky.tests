@@ -54,6 +54,15 @@ test "a bright arc has no name until enough rays agree" {
   expect sky.title_at(25.5, 20.0) == "Sun dog"
 }
 
+test "a rainbow that has sunk below the horizon isn't found there" {
+  expect traced(Weather(41.0, [(:rain, 7)]), 150_000).names_on_horizon().has("Rainbow")
+  expect not traced(Weather(43.5, [(:rain, 7)]), 150_000).names_on_horizon().has("Rainbow")
+}
+
+fn Sky.names_on_horizon(self) -> List<Text> {
+  @strands_at(toward(180.0, 0.0), 2.5).map(strand => strand.verdict().title())
+}
+
 test "each strand's ray is seen at the spot, no arc is listed twice, and the shares add up" {
   sky = traced(Weather { sun_height: 25.0, amounts: [1; 7], wobble: 1 }, 60_000)
   for i in 0..30 {
