@@ -5,7 +5,6 @@ import ../light/ray { Ray, Step }
 import ../light/spectrum
 import ../light/tracer { Tracer }
 import ../light/weather { Weather }
-import ./grid
 import ./ledger { Ledger, RayId, Tally, patches }
 import ./sky { density }
 
@@ -73,7 +72,7 @@ pub fn ray_of(weather: Weather, number: Int) -> Ray? {
 pub spec fn source_of(ray: Ray) -> Arc? { identify(ray.cloud, ray.route()) }
 
 pub spec fn reaches_dome(ray: Ray, step: Step) -> Bool {
-  ray.scatters(step) and not step.seen_at().z < grid.lowest
+  ray.scatters(step) and step.seen_at().z >= 0.0
 }
 
 pub spec fn light_of(weather: Weather, ray: Ray, step: Step) -> F32 {

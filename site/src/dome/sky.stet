@@ -135,6 +135,9 @@ export fn Sky.strands_at(self, direction: Vector, radius: F64) -> List<Strand> {
     (any strand in result { strand.verdict() == :named(arc) }) == @earns_name(arc, area.patches)
   }
 
+  // The viewer is never shown a ray that the ground would have stopped.
+  claim every strand in result { strand.ray.seen_at().z >= 0.0 }
+
   near = ledger.patches_near(direction, max(radius, least_radius))
   lit = @brightest_first(near)
   all_light = @light_from(lit, near)
@@ -210,7 +213,9 @@ fn Sky.total(self, source: Arc?, near: [Int]) -> Tally {
 
 fn Sky.strand(self, source: Arc?, near: [Int], direction: Vector, all_light: F64) -> Strand {
   claim if @area(near).light_from(source) > 0.0 {
-    source_of(result.ray) == source and @measures(result, @area(near), all_light)
+    source_of(result.ray) == source
+      and result.ray.seen_at().z >= 0.0
+      and @measures(result, @area(near), all_light)
   }
 
   total = @total(source, near)

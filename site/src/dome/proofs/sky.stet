@@ -88,13 +88,16 @@ proof fn light_needs_rays(area: Area, source: Arc?) {
 
 proof fn example_was_counted(area: Area, source: Arc?, id: RayId, ray: Ray) {
   require area.has(source, id), is_traced(ray, area.weather, id)
-  claim area.counted(source, ray) and source_of(ray) == source
+  claim area.counted(source, ray) and source_of(ray) == source and ray.seen_at().z >= 0.0
 
   unfold area.has(source, id)
   unfold is_traced(ray, area.weather, id)
   if census.ray_of(area.weather, id.number) is some(whole) {
     prove every account: Account {
-      if account.owns(whole, id.step) { source_of(whole.ending_at(id.step)) == account.source }
+      if account.owns(whole, id.step) {
+        source_of(whole.ending_at(id.step)) == account.source
+          and whole.ending_at(id.step).seen_at().z >= 0.0
+      }
     }
 
     mirror_keeps_source(whole.ending_at(id.step))
