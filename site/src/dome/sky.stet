@@ -96,6 +96,10 @@ fn Sky.receive(edit self, ray: Ray) {
     if not ray.scatters(step) or step.seen_at().z < grid.lowest { continue }
     @film.expose(step.seen_at(), color * step.strength)
 
+    // The film needs a margin below the horizon, but the viewer never sees that light.
+    is_in_sky = step.seen_at().z >= 0.0
+    if not is_in_sky { continue }
+
     // A brighter ray is likelier to be the one that's shown.
     light = F32(color.brightness() * step.strength)
     ticket = light / F32(1.0 - @lottery.float())

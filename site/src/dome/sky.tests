@@ -114,7 +114,12 @@ test "the light that glows is the light that's counted, patch by patch" {
   var all_light = 0.0
   for patch in 0..ledger.patches.size() {
     counted = sky.light_from(sources, [patch])
-    expect film.color(patch).brightness().is_near(counted, 1e-5 * counted)
+    (glow, height) = (film.color(patch).brightness(), ledger.patches.direction(patch).height())
+
+    // The horizon may cross a patch whose middle is within 0.7° of it.
+    expect counted <= glow * (1.0 + 1e-5)
+    if height > 0.7 { expect glow.is_near(counted, 1e-5 * counted) }
+    if height < -0.7 { expect counted == 0.0 }
     all_light += counted
   }
 
