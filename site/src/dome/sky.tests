@@ -154,3 +154,33 @@ test "a strand's numbers agree with a plain count of the rays around its spot" {
   expect (dog.brightness / (0.5 * dog_light / 20_000.0 / 0.0152)).is_near(1.0, 0.02)
   expect dog.share.is_near(dog_light / all_light, 0.01)
 }
+
+// The numbers of the rays that each source has sent to each patch.
+type Arrivals = Map<(Arc?, Int), List<Int>>
+
+fn Sky.arrivals(self) -> Arrivals {
+  var arrivals = Arrivals()
+  tracer = Tracer(@weather)
+  for number in 0..@rays {
+    ray = tracer.trace(number)
+    for i, step in ray.steps {
+      if not ray.scatters(step) or step.seen_at().z < 0.0 { continue }
+      patch = ledger.patches.cell(step.seen_at()) else panic("it's off the grid")
+      source = identify(ray.cloud, ray.ending_at(i).route())
+      arrivals.get_or_insert((source, patch), []).push(number)
+    }
+  }
+
+  arrivals
+}
+
+fn different_rays(arrivals: Arrivals, source: Arc?, near: [Int]) -> Int {
+  Set.of(near.flat_map(patch => arrivals.get((source, patch)) else [])).size
+}
+
+test "a few rays don't earn a name by each leaving their crystal twice" {
+  sky = traced(Weather(55.0, [(:tumbling, 2), (:plates, 4), (:columns, 3)]), 60_000)
+  spot = toward(179.0, 57.5)
+  expect different_rays(sky.arrivals(), :parhelic, ledger.patches_near(spot, 1.0)) == 26
+  expect sky.strands_at(spot, 1.0).all(strand => strand.verdict() != :named(:parhelic))
+}
