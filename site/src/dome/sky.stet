@@ -18,8 +18,9 @@ part proofs/sky
 // A cell is about a sixth of a degree across, or a third of the sun's width.
 const film_grid = Grid { width: 512 }
 
-// A spot that's read has at least this radius in degrees, so that it covers several patches.
+// The limits of a selected spot's radius, in degrees. The smallest still covers several patches.
 pub const least_radius = 1.0
+pub const most_radius = 2.5
 
 // The hills would hide a spot that's lower than this many degrees.
 const least_label_height = 3.0

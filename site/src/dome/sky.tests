@@ -160,6 +160,7 @@ type Arrivals = Map<(Arc?, Int), List<Int>>
 
 fn Sky.arrivals(self) -> Arrivals {
   var arrivals = Arrivals()
+  if @weather.is_clear() { return arrivals }
   tracer = Tracer(@weather)
   for number in 0..@rays {
     ray = tracer.trace(number)
@@ -183,4 +184,25 @@ test "a few rays don't earn a name by each leaving their crystal twice" {
   spot = toward(179.0, 57.5)
   expect different_rays(sky.arrivals(), :parhelic, ledger.patches_near(spot, 1.0)) == 26
   expect sky.strands_at(spot, 1.0).all(strand => strand.verdict() != :named(:parhelic))
+}
+
+test "no strand counts a ray twice, in any weather" (weather: Weather, is_wide: Bool) {
+  set_time_limit(2m)
+  sky = traced(weather, 400)
+  (arrivals, radius) = (sky.arrivals(), if is_wide { most_radius } else { least_radius })
+  for (_, patch) in arrivals.keys().chunks(40).map(places => places[0]) {
+    spot = ledger.patches.direction(patch)
+    near = ledger.patches_near(spot, radius)
+    for strand in sky.strands_at(spot, radius) {
+      source = identify(strand.ray.cloud, strand.ray.route())
+      rays = different_rays(arrivals, source, near)
+
+      // Only these two can send one ray to places a little apart, where it may count for just one.
+      expect if source is none | some(:parhelic) {
+        strand.rays <= rays
+      } else {
+        strand.rays == rays
+      }
+    }
+  }
 }

@@ -1,5 +1,5 @@
 // The spot that the viewer has selected, and what its light turned out to be.
-import ../dome/sky { least_radius }
+import ../dome/sky { least_radius, most_radius }
 import ../guide/book { Sighting }
 import ../light/strand { Strand, least_rays, least_share }
 import ../light/vector { Vector }
@@ -10,9 +10,8 @@ import ./day
 import ./finds
 import ./gaze
 
-// A spot reaches this many pixels from the pointer, but no more than so many degrees.
+// A spot reaches this many pixels from the pointer, as nearly as its limits allow.
 const reach = 7.0
-const most_radius = 2.5
 
 pub data Spot { weather: Weather, direction: Vector, radius: F64 }
 
