@@ -6,7 +6,7 @@ import ../light/spectrum
 import ../light/tracer { Tracer }
 import ../light/weather { Weather }
 import ./ledger { Ledger, RayId, Tally, patches }
-import ./sky { density }
+import ./sky { density, is_repeat }
 
 pub spec fn agrees(kept: Ledger, weather: Weather, rays: Int) -> Bool {
   opaque
@@ -22,13 +22,14 @@ pub spec fn agrees(kept: Ledger, weather: Weather, rays: Int) -> Bool {
 // The light of one arc, or else of none, that reaches one patch of a weather's sky.
 pub data Account { weather: Weather, source: Arc?, patch: Int }
 
-pub spec data Count { rays: Int = 0, light: F32 = 0.0 }
+pub spec data Count { exits: Int = 0, rays: Int = 0, light: F32 = 0.0 }
 
 // Whether a tally has this count, and one of the account's own rays as its example.
 pub spec fn Account.matches(self, tally: Tally, count: Count, rays: Int) -> Bool {
   tally.rays == count.rays
+    and tally.exits == count.exits
     and identical(tally.light, count.light)
-    and (tally.rays == 0 or (tally.example.number < rays and @has(tally.example)))
+    and (tally.exits == 0 or (tally.example.number < rays and @has(tally.example)))
 }
 
 pub spec fn Account.has(self, id: RayId) -> Bool {
@@ -37,7 +38,7 @@ pub spec fn Account.has(self, id: RayId) -> Bool {
 
 // What the first `rays` rays of the weather bring to it.
 pub spec fn Account.count(self, rays: Int) -> Count {
-  claim result.rays > 0 or identical(result, Count {})
+  claim result.exits > 0 or identical(result, Count {})
 
   if rays <= 0 { return Count {} }
   last = ray_of(@weather, rays - 1) else return Count {}
@@ -46,13 +47,14 @@ pub spec fn Account.count(self, rays: Int) -> Count {
 
 pub spec fn Account.count_on(self, start: Count, ray: Ray, steps: Int) -> Count {
   require steps <= ray.steps.size
-  claim result.rays > start.rays or identical(result, start)
+  claim result.exits > start.exits or identical(result, start)
 
   if steps <= 0 { return start }
   before = @count_on(start, ray, steps - 1)
   if not @owns(ray, steps - 1) { return before }
   light = light_of(@weather, ray, ray.steps[steps - 1])
-  Count { rays: before.rays + 1, light: before.light + light }
+  rays = before.rays + Int(not is_repeat(ray, ray.route(), steps - 1))
+  Count { exits: before.exits + 1, rays, light: before.light + light }
 }
 
 // Whether the light that leaves the ray at this step belongs to the account.
@@ -85,6 +87,10 @@ pub data Area { weather: Weather, rays: Int, patches: List<Int> }
 
 pub spec fn Area.rays_from(self, source: Arc?) -> Int {
   @patches.sum(patch => Account { weather: @weather, source, patch }.count(@rays).rays)
+}
+
+pub spec fn Area.exits_from(self, source: Arc?) -> Int {
+  @patches.sum(patch => Account { weather: @weather, source, patch }.count(@rays).exits)
 }
 
 pub spec fn Area.light_from(self, source: Arc?) -> F32 {

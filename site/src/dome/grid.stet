@@ -11,6 +11,11 @@ const horizon = 0.96
 // Light from further down than this, as a sine, is too far below it to matter.
 pub const lowest = -0.3
 
+pub fn is_above_horizon(direction: Vector) -> Bool { direction.z >= 0.0 }
+
+// A direction or its mirror image, whichever is on the sun's right.
+pub fn folded(direction: Vector) -> Vector { Vector { ..direction, x: direction.x.abs() } }
+
 // It's twice as tall as it's wide.
 pub data Grid { width: Int where 1 <= it <= 1024 }
 

@@ -2,31 +2,33 @@
 // degree across.
 import ../light/arcs { Arc }
 import ../light/vector { Vector }
-import ./grid { Grid }
+import ./grid { Grid, folded }
 
 pub const patches = Grid { width: 128 }
 
 // Which ray it was, and at which step it left its crystal.
 pub data RayId { number: u32 = 0, step: u8 = 0 }
 
-// Each ray draws a ticket, and the one with the highest stays as the example.
-pub data Tally { light: F32 = 0.0, rays: u32 = 0, example: RayId = RayId {}, ticket: F32 = 0.0 }
+// A ray makes an exit at each face where some of it leaves, so there may be more of those than
+// rays. Each exit draws a ticket, and the one with the highest stays as the example.
+pub data Tally { light: F32 = 0.0, exits: u32 = 0, rays: u32 = 0, example: RayId = RayId {}, ticket: F32 = 0.0 }
 
 fn Tally.plus(self, other: Tally) -> Tally {
   claim result.is_sum_of(self, other)
 
-  winner = if @rays == 0 or (other.rays > 0 and other.ticket > @ticket) { other } else { self }
-  Tally { ..winner, light: @light + other.light, rays: @rays + other.rays }
+  winner = if @exits == 0 or (other.exits > 0 and other.ticket > @ticket) { other } else { self }
+  Tally { ..winner, light: @light + other.light, exits: @exits + other.exits, rays: @rays + other.rays }
 }
 
 // The example has to be one of the rays that were counted.
 pub spec fn Tally.is_sum_of(self, a: Tally, b: Tally) -> Bool {
   @rays == a.rays + b.rays
+    and @exits == a.exits + b.exits
     and identical(@light, a.light + b.light)
-    and (@rays == 0 or a.shows(@example) or b.shows(@example))
+    and (@exits == 0 or a.shows(@example) or b.shows(@example))
 }
 
-pub spec fn Tally.shows(self, id: RayId) -> Bool { @rays > 0 and @example == id }
+pub spec fn Tally.shows(self, id: RayId) -> Bool { @exits > 0 and @example == id }
 
 // There's a page for each arc, after a first one for the light that belongs to none. A page is
 // empty until it's needed, and then has a tally for each patch.
@@ -75,7 +77,7 @@ pub spec fn Ledger.follows(self, earlier: Ledger, source: Arc?, patch: Int?, ent
 
 // The patches whose middles are within `radius` degrees of a direction, or of its mirror image.
 pub fn patches_near(direction: Vector, radius: F64) -> List<Int> {
-  patches_facing(Vector { ..direction, x: direction.x.abs() }, radius.to_radians().cos())
+  patches_facing(folded(direction), radius.to_radians().cos())
 }
 
 fn patches_facing(direction: Vector, least_cosine: F64) -> List<Int> {
@@ -97,8 +99,9 @@ fn patches_facing(direction: Vector, least_cosine: F64) -> List<Int> {
 // All that one source has sent to these patches.
 pub fn Ledger.total(self, source: Arc?, among: [Int]) -> Tally {
   claim result.rays == among.sum(patch => Int(@tally(source, patch).rays))
+  claim result.exits == among.sum(patch => Int(@tally(source, patch).exits))
   claim identical(result.light, among.sum(patch => @tally(source, patch).light))
-  claim if result.rays > 0 {
+  claim if result.exits > 0 {
     any patch in among { @tally(source, patch).shows(result.example) }
   }
 

@@ -1,6 +1,7 @@
 // One weather's sky, which grows clearer as more rays are traced. This runs as Wasm, in a worker.
 import random { Rng }
 import ../light/arcs { Arc, identify }
+import ../light/crystal { FaceNumber }
 import ../light/ray { Ray }
 import ../light/spectrum { Color }
 import ../light/strand { Strand }
@@ -9,7 +10,7 @@ import ../light/vector { Vector }
 import ../light/weather { Cloud, Weather, thickest }
 import ./census { Account, Area, is_traced, source_of }
 import ./film { Film }
-import ./grid { Grid }
+import ./grid { Grid, folded, is_above_horizon }
 import ./ledger { Ledger, RayId, Tally }
 import ./picture { Picture }
 
@@ -21,6 +22,9 @@ const film_grid = Grid { width: 512 }
 // The limits of a selected spot's radius, in degrees. The smallest still covers several patches.
 pub const least_radius = 1.0
 pub const most_radius = 2.5
+
+// The cosine of the widest angle in one spot, whose patches stick out by less than a degree.
+const across_spot = (2.0 * (most_radius + 1.0)).to_radians().cos()
 
 // The hills would hide a spot that's lower than this many degrees.
 const least_label_height = 3.0
@@ -98,19 +102,32 @@ fn Sky.receive(edit self, ray: Ray) {
     @film.expose(step.seen_at(), color * step.strength)
 
     // The film needs a margin below the horizon, but the viewer never sees that light.
-    is_in_sky = step.seen_at().z >= 0.0
-    if not is_in_sky { continue }
+    if not is_above_horizon(step.seen_at()) { continue }
 
     // A brighter ray is likelier to be the one that's shown.
     light = F32(color.brightness() * step.strength)
     ticket = light / F32(1.0 - @lottery.float())
-    entry = Tally { light, rays: 1, example: RayId { number, step: u8(i) }, ticket }
+    rays: u32 = if is_repeat(ray, route, i) { 0 } else { 1 }
+    entry = Tally { light, exits: 1, rays, example: RayId { number, step: u8(i) }, ticket }
     @ledger.record(identify(ray.cloud, route[..=i]), step.seen_at(), entry)
     proof records_step(before, @ledger, @weather, @rays, ray, i, entry)
   }
 
   proof ends_ray(@ledger, @weather, @rays, ray)
   @rays += 1
+}
+
+// Whether a spot could take in both this step and an earlier one from the same source. Then the ray
+// isn't counted again, since it's no more evidence for having left by two faces.
+pub fn is_repeat(ray: Ray, route: [FaceNumber], at: Int) -> Bool {
+  seen = folded(ray.steps[at].seen_at())
+  for i, earlier in ray.steps[..at] {
+    if folded(earlier.seen_at()).dot(seen) < across_spot { continue }
+    if not ray.scatters(earlier) or not is_above_horizon(earlier.seen_at()) { continue }
+    if identify(ray.cloud, route[..=i]) == identify(ray.cloud, route[..=at]) { return true }
+  }
+
+  false
 }
 
 // Turns the light in a cell into a brightness. The thickest veil of one kind of ice would have a
@@ -212,7 +229,7 @@ fn Sky.total(self, source: Arc?, near: [Int]) -> Tally {
 
   proof unfold census.agrees(@ledger, @weather, @rays)
   total = @ledger.total(source, near)
-  proof light_needs_rays(@area(near), source)
+  proof light_needs_exits(@area(near), source)
   total
 }
 

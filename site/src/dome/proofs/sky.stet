@@ -47,7 +47,8 @@ proof fn records_step(
   step = ray.steps[i]
 
   require identical(census.ray_of(weather, rays), some(ray)), census.reaches_dome(ray, step)
-  require entry.rays == 1, identical(entry.light, census.light_of(weather, ray, step))
+  require entry.exits == 1, entry.rays == Int(not is_repeat(ray, ray.route(), i))
+  require identical(entry.light, census.light_of(weather, ray, step))
   require entry.example.number == rays, entry.example.step == i
 
   (owner, place) = (identify(ray.cloud, ray.route()[..=i]), ledger.patches.cell(step.seen_at()))
@@ -75,14 +76,14 @@ proof fn ends_ray(kept: Ledger, weather: Weather, rays: Int, ray: Ray) {
   claim census.agrees(kept, weather, rays + 1)
 }
 
-proof fn light_needs_rays(area: Area, source: Arc?) {
+proof fn light_needs_exits(area: Area, source: Arc?) {
   decreases area.patches.size
-  claim area.rays_from(source) > 0
-    or (area.rays_from(source) == 0 and area.light_from(source) == 0.0)
+  claim area.exits_from(source) > 0
+    or (area.exits_from(source) == 0 and area.light_from(source) == 0.0)
 
   if not area.patches.is_empty() {
     smaller = Area { ..area, patches: area.patches[..area.patches.size - 1] }
-    light_needs_rays(smaller, source)
+    light_needs_exits(smaller, source)
   }
 }
 
