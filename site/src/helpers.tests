@@ -50,3 +50,19 @@ pub fn wait_for_reading(tab: BrowserTab) {
 }
 
 pub fn title(tab: BrowserTab) -> Text { tab.texts(css(".inspector h2")).join("") }
+
+pub fn names_at(tab: BrowserTab, point: Point) -> List<Text> {
+  select(tab, point)
+  tab.texts(css(".strands .name:not(.unnamed)"))
+}
+
+// Each label's words, and the point that they hang from.
+pub fn labels_in(tab: BrowserTab) -> Map<Text, Point> {
+  var points = Map<Text, Point>()
+  names = tab.texts(css(".label"))
+  for i, box in tab.bounding_boxes(css(".label")) {
+    points[names[i]] = Point { x: box.x - 10.0, y: box.y - 18.0 }
+  }
+
+  points
+}

@@ -1,5 +1,5 @@
 import test_tabs { BrowserTab, becomes_true, css, wait }
-import ../helpers { behind, green_at, let_rays_gather, on_screen, open_sky, select, sun_dog, title }
+import ../helpers { behind, green_at, labels_in, let_rays_gather, names_at, on_screen, open_sky, select, sun_dog, title }
 import ../scene/camera { Point }
 
 with test_tabs
@@ -36,11 +36,6 @@ test "a finished sky stops at 20 million rays, and can still be read and changed
   expect title(tab) == "Rainbow"
 }
 
-fn names_at(tab: BrowserTab, point: Point) -> List<Text> {
-  select(tab, point)
-  tab.texts(css(".strands .name:not(.unnamed)"))
-}
-
 test "in a finished sky, every hint and every label leads to its own arc" {
   set_time_limit(8m)
   tab = open_finished_sky()
@@ -63,11 +58,10 @@ test "in a finished sky, every hint and every label leads to its own arc" {
   )
   tab.click("Close")
   tab.click("Sunward")
-  (labels, boxes) = (tab.texts(css(".label")), tab.bounding_boxes(css(".label")))
+  labels = labels_in(tab)
   expect labels.size >= 6
-  for i, label in labels {
-    // A label's words hang this far from its point.
-    expect names_at(tab, Point { x: boxes[i].x - 10.0, y: boxes[i].y - 18.0 }).has(label)
+  for label, point in labels {
+    expect names_at(tab, point).has(label)
     tab.click("Close")
     tab.click("Sunward")
   }

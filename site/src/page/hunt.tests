@@ -1,5 +1,7 @@
 import test_tabs { becomes_true, css }
-import ../helpers { behind, let_rays_gather, on_screen, open_sky, select, sun_dog, title }
+import ../helpers {
+  behind, labels_in, let_rays_gather, names_at, on_screen, open_sky, select, sun_dog, title,
+}
 import ../scene/camera { Point }
 
 with test_tabs
@@ -54,4 +56,17 @@ test "a hunt is called off when the weather changes" {
   tab.type("Sun height", "30")
   let_rays_gather()
   expect tab.is_visible("Hint") and not tab.is_visible(css(".beacon"))
+}
+
+test "a thin arc is still named at its label when the whole sky is in view" {
+  set_time_limit(2m)
+  tab = open_sky()
+  tab.click("Field book")
+  tab.click("Hunt for it: Hastings arc")
+  let_rays_gather()
+  expect names_at(tab, on_screen(helpers.sunward, 20.0, 63.0)).has("Helic arc")
+  tab.click("Close")
+  tab.click("Whole sky")
+  label = labels_in(tab).get("Helic arc") else panic("it has no label")
+  expect names_at(tab, label).has("Helic arc")
 }
