@@ -1,5 +1,8 @@
 import test_tabs { BrowserTab, becomes_true, css, wait }
-import ../helpers { behind, green_at, labels_in, let_rays_gather, names_at, on_screen, open_sky, select, sun_dog, title }
+import ../helpers {
+  behind, green_at, labels_in, let_rays_gather, names_at, on_screen, open_sky, select, sun_dog,
+  title,
+}
 import ../scene/camera { Point }
 
 with test_tabs
@@ -36,7 +39,7 @@ test "a finished sky stops at 20 million rays, and can still be read and changed
   expect title(tab) == "Rainbow"
 }
 
-test "in a finished sky, every hint and every label leads to its own arc" {
+test "in a finished sky, every hint and every label leads to its own arc, in any view" {
   set_time_limit(8m)
   tab = open_finished_sky()
   var hinted = List<Text>()
@@ -45,8 +48,11 @@ test "in a finished sky, every hint and every label leads to its own arc" {
     name = Text(tab.texts(css(".advice span"))[0].cut(':').0)
     tab.click("Show me")
     box = tab.bounding_box(css(".beacon"))
-    expect names_at(tab, Point { x: box.x + box.width / 2.0, y: box.y + box.height / 2.0 })
-      .has(name)
+    beacon = Point { x: box.x + box.width / 2.0, y: box.y + box.height / 2.0 }
+    tab.click("Show all")
+    expect names_at(tab, beacon).has(name)
+    for _ in 0..2 { tab.click("Zoom in") }
+    expect names_at(tab, beacon).has(name)
     expect not hinted.has(name)
     row = tab.texts(css(".strands .name")).find(name) else panic("it isn't listed")
     tab.click(css(".strands button:nth-child({row + 1})"))
@@ -57,12 +63,19 @@ test "in a finished sky, every hint and every label leads to its own arc" {
     name => hinted.has(name)
   )
   tab.click("Close")
-  tab.click("Sunward")
+  for (width, height) in [(1280, 800), (360, 740)] {
+    tab.resize(width, height)
+    for look in ["Sunward", "Whole sky"] { follow_labels(tab, look) }
+  }
+}
+
+fn follow_labels(tab: BrowserTab, look: Str) {
+  tab.click(look)
   labels = labels_in(tab)
   expect labels.size >= 6
   for label, point in labels {
     expect names_at(tab, point).has(label)
     tab.click("Close")
-    tab.click("Sunward")
+    tab.click(look)
   }
 }
