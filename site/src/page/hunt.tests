@@ -69,4 +69,8 @@ test "a thin arc is still named at its label when the whole sky is in view" {
   tab.click("Whole sky")
   label = labels_in(tab).get("Helic arc") else panic("it has no label")
   expect names_at(tab, label).has("Helic arc")
+
+  // A near miss will do, but the label doesn't take clicks from further off.
+  expect names_at(tab, label + Point { x: 4.0, y: -4.0 }).has("Helic arc")
+  expect names_at(tab, label + Point { x: 6.0, y: -6.0 }) == ["Upper suncave Parry arc"]
 }

@@ -36,8 +36,18 @@ task forget_stale {
   clear()
 }
 
-pub fn select_at(point: Point) {
-  radius = (reach / gaze.lens.pixels_per_degree()).clamp(least_radius, most_radius)
+// `marks` are the points of labels and hints. One that's within reach is read just as the survey
+// read it, since in a wider spot its arc might be drowned.
+pub fn select_at(point: Point, marks: [Point]) {
+  nearest = marks.min_by(mark => mark.distance_to(point))
+  if nearest is some(mark) and mark.distance_to(point) <= reach {
+    select(mark, least_radius)
+  } else {
+    select(point, (reach / gaze.lens.pixels_per_degree()).clamp(least_radius, most_radius))
+  }
+}
+
+fn select(point: Point, radius: F64) {
   spot = Spot { weather: day.weather, direction: in_sky(gaze.lens.direction(point)), radius }
   @latest = Selection { spot }
 }

@@ -26,6 +26,9 @@ live names: List<labels.Label> = if @shows_names {
   []
 }
 
+live beacon = hunt.pointed_out.map(spot => gaze.lens.point(spot))
+live marks = @names.map(label => label.point) + [@beacon].filter_map(point => point)
+
 pub fn toggle_names() { @shows_names = not @shows_names }
 
 fn press(event: PointerEvent) {
@@ -48,7 +51,7 @@ fn lift(event: PointerEvent) {
 
 // A zoom selects too, but without this turn, which would pull the sky from under the pointer.
 fn pick(point: Point) {
-  selection.select_at(point)
+  selection.select_at(point, @marks)
   if selection.current is some(current) { gaze.keep_in_view(current.spot.direction) }
 }
 
@@ -56,7 +59,7 @@ fn follow(motion: Motion) {
   before = gaze.camera.field
   gaze.follow(motion)
   if gaze.camera.field < closeup_field <= before {
-    selection.select_at(Point { x: motion.x, y: motion.y })
+    selection.select_at(Point { x: motion.x, y: motion.y }, @marks)
   }
 }
 
@@ -64,7 +67,7 @@ fn follow(motion: Motion) {
 pub fn nudge(motion: Motion) {
   before = gaze.camera.field
   gaze.nudge(motion)
-  if gaze.camera.field < closeup_field <= before { selection.select_at(gaze.lens.center) }
+  if gaze.camera.field < closeup_field <= before { selection.select_at(gaze.lens.center, @marks) }
 }
 
 // Bearings are measured from the sun, so the view has to turn back for the shore to stay still.
@@ -105,8 +108,7 @@ pub view Stage() {
         {label.arc.title}
       </span>
     }
-    if hunt.pointed_out.map(spot => gaze.lens.point(spot)) is some(point)
-        and gaze.lens.shows(point) {
+    if @beacon is some(point) and gaze.lens.shows(point) {
       <div class="beacon" style.left="{point.x}px" style.top="{point.y}px"></div>
     }
     if selection.current is some(current) { <Marker spot={current.spot}/> }
