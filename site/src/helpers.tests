@@ -66,3 +66,7 @@ pub fn labels_in(tab: BrowserTab) -> Map<Text, Point> {
 
   points
 }
+
+pub const finished = "20,000,000 rays traced"
+
+pub fn progress_of(tab: BrowserTab) -> Text { tab.texts(css(".progress")).join("") }

@@ -1,15 +1,11 @@
 import test_tabs { BrowserTab, becomes_true, css, wait }
 import ../helpers {
-  behind, green_at, labels_in, let_rays_gather, names_at, on_screen, open_sky, select, sun_dog,
+  behind, finished, green_at, labels_in, let_rays_gather, names_at, on_screen, open_sky, progress_of, select, sun_dog,
   title,
 }
 import ../scene/camera { Point }
 
 with test_tabs
-
-const finished = "20,000,000 rays traced"
-
-fn progress_of(tab: BrowserTab) -> Text { tab.texts(css(".progress")).join("") }
 
 // This traces every one of the rays, which takes about half a minute.
 fn open_finished_sky() -> BrowserTab {

@@ -1,10 +1,13 @@
-import test_tabs { becomes_true, css }
+import test_tabs { BrowserTab, becomes_true, css }
 import ../helpers {
-  behind, labels_in, let_rays_gather, names_at, on_screen, open_sky, select, sun_dog, title,
+  behind, finished, labels_in, let_rays_gather, names_at, on_screen, open_sky, progress_of, select,
+  sun_dog, title,
 }
 import ../scene/camera { Point }
 
 with test_tabs
+
+fn advice_in(tab: BrowserTab) -> Text { tab.texts(css(".advice span")).join("") }
 
 test "the advice counts down a shower's three arcs, and those that are found get labels" {
   set_time_limit(3m)
@@ -73,4 +76,18 @@ test "a thin arc is still named at its label when the whole sky is in view" {
   // A near miss will do, but the label doesn't take clicks from further off.
   expect names_at(tab, label + Point { x: 4.0, y: -4.0 }).has("Helic arc")
   expect names_at(tab, label + Point { x: 6.0, y: -6.0 }) == ["Upper suncave Parry arc"]
+}
+
+test "the advice doesn't say that every arc is found while a low rainbow isn't" {
+  set_time_limit(8m)
+  tab = open_sky()
+  tab.click("Passing shower")
+  tab.type("Sun height", "41")
+  select(tab, sun_dog)
+  tab.click("Behind")
+  select(tab, on_screen(behind, 180.0, 11.0))
+  expect becomes_true(3s, () => progress_of(tab) == finished)
+  expect not advice_in(tab).contains("every arc")
+  select(tab, on_screen(behind, 180.0, 0.8))
+  expect title(tab) == "Rainbow" and tab.texts(css(".count")) == ["3/32"]
 }
