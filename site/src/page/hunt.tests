@@ -1,3 +1,4 @@
+import sim { always }
 import test_tabs { BrowserTab, becomes_true, css }
 import ../helpers {
   behind, finished, labels_in, let_rays_gather, names_at, on_screen, open_sky, progress_of, select,
@@ -78,7 +79,7 @@ test "a thin arc is still named at its label when the whole sky is in view" {
   expect names_at(tab, label + Point { x: 6.0, y: -6.0 }) == ["Upper suncave Parry arc"]
 }
 
-test "the advice doesn't say that every arc is found while a low rainbow isn't" {
+test "the advice waits for the last ray, and even then doesn't write off a low rainbow" {
   set_time_limit(8m)
   tab = open_sky()
   tab.click("Passing shower")
@@ -86,8 +87,11 @@ test "the advice doesn't say that every arc is found while a low rainbow isn't" 
   select(tab, sun_dog)
   tab.click("Behind")
   select(tab, on_screen(behind, 180.0, 11.0))
-  expect becomes_true(3s, () => progress_of(tab) == finished)
-  expect not advice_in(tab).contains("every arc")
+  always(
+    () => progress_of(tab) == finished or advice_in(tab) == "Fainter arcs may still appear.",
+    () => { expect becomes_true(3s, () => progress_of(tab) == finished) },
+  )
+  expect advice_in(tab) == "There are no more hints for this sky. Move the sun, or try another day."
   select(tab, on_screen(behind, 180.0, 0.8))
   expect title(tab) == "Rainbow" and tab.texts(css(".count")) == ["3/32"]
 }
