@@ -39,6 +39,7 @@ The proofs cover calls that return. None says that the code can't panic, or what
 - Only tested: that a ray counts just once toward the 40, though parts of it may leave for the spot by several faces. It isn't counted again within 7° of an earlier part, so the parhelic circle's count may be a little low.
 - Proved: a survey of the sky gives an arc a spot only where it earns its name, on both sides of the sun. Each label is placed on its own arc's spot.
 - Only tested: which patches make up a spot, the scale of brightness, and that the page shows these verdicts, labels and hints. In one finished sky, each hint and each label in view is followed to its arc, even in the widest view. It's also only tested that each arc can be found on the day that's suggested for it.
+- A survey can miss an arc that's below 3°, or that only just earns its name. That arc can still be selected, but has no hint or label.
 - A survey judges a spot with a radius of 1°, and may lack the latest sixth of the rays until the sky is finished. A selection in a wide view takes in up to 2.5°. So a selection within 7 pixels of a label's or a hint's point reads the survey's own spot instead.
 
 **The field book keeps what was honestly found.**

@@ -259,7 +259,7 @@ fn Sky.retrace(self, id: RayId, seen_near: Vector) -> Ray {
   if ray.seen_at().x * seen_near.x < 0.0 { ray.mirrored() } else { ray }
 }
 
-// Every arc that can be named in this sky, with a spot above the hills where it can. A spot from
+// The arcs that earn their names where they stand out best above the hills, and where. A spot from
 // the last survey is kept while it's good, so that labels don't jump about.
 export fn Sky.survey(edit self) -> Map<Arc, Vector> {
   // A label may be put on either side of the sun, so the arc earns its name on both.

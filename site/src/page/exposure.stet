@@ -24,9 +24,8 @@ var surveyed = Map<Arc, Vector>()
 pub live rays = @so_far.rays
 pub live is_complete = @traced == day.weather and @rays >= full_exposure
 
-// The arcs that can be named in the day's sky so far, and where.
+// The arcs that the latest survey of the day's sky could name, and where.
 pub live spots = if @traced == day.weather { @surveyed } else { Map<Arc, Vector>() }
-pub live is_fair = @traced == day.weather and @rays >= fair_exposure
 
 task trace_sky {
   first = @traced

@@ -30,8 +30,7 @@ test "the advice counts down a shower's three arcs, and those that are found get
   expect tab.is_visible("This sky has 1 more arc for your book.")
   select(tab, on_screen(behind, 180.0, 40.0))
   expect title(tab) == "Secondary rainbow" and tab.count(css(".touch")) == 4
-  done = "You have every arc in this sky. Move the sun, or try another day."
-  expect becomes_true(1s, () => tab.is_visible(done))
+  expect advice_in(tab) == "Fainter arcs may still appear."
 
   // The old sky's labels go at once, before the new one has been traced.
   tab.click("Odd rings")
