@@ -1,5 +1,5 @@
 import sim { always }
-import test_tabs { BrowserTab, becomes_true, css }
+import test_tabs { BrowserTab, becomes_true, css, wait }
 import ../helpers {
   behind, finished, labels_in, let_rays_gather, names_at, on_screen, open_sky, progress_of, select,
   sun_dog, title,
@@ -59,6 +59,26 @@ test "a hunt is called off when the weather changes" {
   tab.type("Sun height", "30")
   let_rays_gather()
   expect tab.is_visible("Hint") and not tab.is_visible(css(".beacon"))
+}
+
+test "a hint is taken back if more rays show that its arc is too faint" {
+  set_time_limit(2m)
+  tab = open_sky()
+  tab.click("Passing shower")
+  tab.click("Mix clouds")
+  tab.type("Rain", "2")
+  tab.click("Mix clouds")
+  tab.type("Sun height", "40")
+  for _ in 0..20 {
+    if not tab.is_visible("Hint") { wait(5ms) }
+  }
+
+  tab.click("Hint")
+  expect advice_in(tab).starts_with("Secondary rainbow") and tab.is_visible("Show me")
+  let_rays_gather()
+  expect not tab.is_visible("Show me")
+  tab.click("Hint")
+  expect advice_in(tab).starts_with("Zero-order glow")
 }
 
 test "a thin arc is still named at its label when the whole sky is in view" {
