@@ -14,6 +14,11 @@ data Quarry { arc: Arc, weather: Weather, is_pointed_out: Bool = false }
 
 var quarry: Quarry? = none
 
+// She's sent after an arc only where it can be named, or on the day that's known to bring it.
+tested claim if @quarry is some(it) {
+  exposure.spots.has(it.arc) or day.weather == best_weather(it.arc)
+}
+
 live missing = exposure.spots.keys().filter(arc => not finds.pages.has(arc))
 
 pub live found_spots =
