@@ -10,7 +10,8 @@ import ./finds
 import ./gaze
 import ./selection
 
-data Quarry { arc: Arc, weather: Weather, is_pointed_out: Bool = false }
+// A hint comes from the survey, and goes if more rays show that its arc is too faint after all.
+data Quarry { arc: Arc, weather: Weather, is_hint: Bool = false, is_pointed_out: Bool = false }
 
 var quarry: Quarry? = none
 
@@ -31,7 +32,10 @@ pub live pointed_out: Vector? = if @quarry is some(it) and it.is_pointed_out {
 }
 
 task call_off {
-  run while @quarry is some(it) and (it.weather != day.weather or finds.pages.has(it.arc))
+  run while @quarry is some(it)
+    and (it.weather != day.weather
+      or finds.pages.has(it.arc)
+      or (it.is_hint and not exposure.spots.has(it.arc)))
 
   @quarry = none
 }
@@ -42,6 +46,10 @@ pub fn begin(arc: Arc) {
   day.choose(best_weather(arc))
   gaze.look_sunward()
   @quarry = Quarry { arc, weather: day.weather }
+}
+
+fn give_hint(arc: Arc) {
+  @quarry = Quarry { arc, weather: day.weather, is_hint: true }
 }
 
 fn point_out(spot: Vector) {
@@ -97,7 +105,7 @@ pub view Advice() {
         </button>
       }
     } else if @missing.first() is some(arc) {
-      <button class="ghost small" on.click={@quarry = Quarry { arc, weather: day.weather }}>
+      <button class="ghost small" on.click={give_hint(arc)}>
         <Icon name={icons.lightbulb}/>"Hint"
       </button>
     }
