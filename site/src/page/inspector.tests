@@ -56,6 +56,14 @@ test "a reflection in the lake is the arc that it reflects" {
   expect title(tab) == "22° halo"
 }
 
+test "selecting a reflection brings its arc into view" {
+  set_time_limit(2m)
+  tab = open_sky()
+  for _ in 0..21 { tab.press_in("The sky", "down") }
+  select(tab, on_screen(Camera(0.0, -45.0, 104.0), 25.6, -20.0))
+  expect title(tab) == "Sun dog" and tab.is_visible(css(".marker"))
+}
+
 test "a drag selects nothing, but zooming in does, and so does Enter" {
   set_time_limit(2m)
   tab = open_sky()
