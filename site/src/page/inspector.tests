@@ -107,6 +107,23 @@ test "the view turns to keep a selected spot out from under the inspector" {
     and title(tab) == "Parhelic circle"
 }
 
+test "wherever the viewer looks and clicks, the spot ends up in the open" {
+  set_time_limit(4m)
+  tab = open_sky()
+  (width, height) = each((1280, 800), (360, 740))
+  tab.resize(width, height)
+  for (look, steps_down) in [("Overhead", 0), ("Sunward", 0), ("Sunward", 16)] {
+    for (across, down) in [(0.1, 0.2), (0.95, 0.2), (0.02, 0.65), (0.98, 0.65)] {
+      tab.click(look)
+      for _ in 0..steps_down { tab.press_in("The sky", "down") }
+      select(tab, Point { x: across * F64(width), y: down * F64(height) })
+      expect tab.is_visible(css(".marker"))
+      expect not tab.bounding_box(css(".marker")).overlaps(tab.bounding_box(css(".inspector")))
+      tab.click("Close")
+    }
+  }
+}
+
 test "on a phone, the controls fit, and the spot stays above the inspector" {
   set_time_limit(2m)
   tab = open_sky()
