@@ -67,7 +67,7 @@ pub fn inspect(direction: Vector, field: F64 = close_field) {
 
 pub fn keep_in_view(direction: Vector) {
   point = @lens.point(direction)
-  if point.x > @free_corner.x or point.y > @free_corner.y {
+  if not @lens.shows(point) or point.x > @free_corner.x or point.y > @free_corner.y {
     inspect(direction, field: @camera.field)
   }
 }
