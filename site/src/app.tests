@@ -71,6 +71,14 @@ test "dragging the sun moves it, and leaves the shore where it was" {
   expect tab.value("Sun height") == "1"
 }
 
+test "the keys can move the sun along the shore" {
+  set_time_limit(2m)
+  tab = open_sky()
+  before = shoreline(tab)
+  for _ in 0..6 { tab.press_in("The sky", "shift+left") }
+  expect green_at(tab, on_screen(sunward, -30.0, 20.0)) == 253 and shoreline(tab) == before
+}
+
 test "neither a pinch that begins on the sun nor an interrupted touch moves it" {
   set_time_limit(2m)
   tab = open_sky()
