@@ -79,6 +79,21 @@ test "the keys can move the sun along the shore" {
   expect green_at(tab, on_screen(sunward, -30.0, 20.0)) == 253 and shoreline(tab) == before
 }
 
+test "wherever a drag takes the sun, the keyboard can take it too" {
+  set_time_limit(2m)
+  (steps, height) = each((-12, 5.0), (3, 60.0), (13, 30.0))
+  (dragged, typed) = (open_sky(), open_sky())
+  drag_sky(dragged, on_screen(sunward, 0.0, 20.0), on_screen(sunward, 5.0 * F64(steps), height))
+  typed.type("Sun height", "{height}")
+  for _ in 0..steps.abs() {
+    typed.press_in("The sky", if steps < 0 { "shift+left" } else { "shift+right" })
+  }
+
+  (wanted, got) = (dragged.bounding_box(css(".grip")), typed.bounding_box(css(".grip")))
+  expect got.x.is_near(wanted.x, 1.0) and got.y.is_near(wanted.y, 1.0)
+  expect shoreline(typed) == shoreline(dragged)
+}
+
 test "neither a pinch that begins on the sun nor an interrupted touch moves it" {
   set_time_limit(2m)
   tab = open_sky()
