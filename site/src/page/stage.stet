@@ -11,6 +11,9 @@ import ./selection { Spot }
 // A press this many pixels from the sun takes hold of it.
 const sun_grip = 22.0
 
+// A key moves the sun this many degrees along the shore.
+const sun_step = 5.0
+
 // Magnifying past this field selects the glow that the viewer is closing in on.
 const closeup_field = 30.0
 
@@ -70,16 +73,26 @@ pub fn nudge(motion: Motion) {
   if gaze.camera.field < closeup_field <= before { selection.select_at(gaze.lens.center, @marks) }
 }
 
-// Bearings are measured from the sun, so the view has to turn back for the shore to stay still.
 fn drag_sun(motion: Motion) {
   goal = gaze.lens.direction(Point { x: motion.x, y: motion.y })
   day.set_sun_height(goal.height())
-  day.move_sun_along(goal.bearing())
-  gaze.turn(-goal.bearing())
+  move_sun_along(goal.bearing())
+}
+
+// Bearings are measured from the sun, so the view has to turn back for the shore to stay still.
+fn move_sun_along(degrees: F64) {
+  day.move_sun_along(degrees)
+  gaze.turn(-degrees)
 }
 
 fn press_key(event: KeyEvent) {
   if event.key is "Enter" | " " { pick(gaze.lens.center) }
+  if event.shift and event.key is "ArrowLeft" | "ArrowRight" {
+    event.prevent_default()
+    move_sun_along(if event.key == "ArrowLeft" { -sun_step } else { sun_step })
+    return
+  }
+
   motion = gestures.key(event, gaze.width, gaze.height) else return
   event.prevent_default()
   nudge(motion)
@@ -112,7 +125,7 @@ pub view Stage() {
       <div class="beacon" style.left="{point.x}px" style.top="{point.y}px"></div>
     }
     if selection.current is some(current) { <Marker spot={current.spot}/> }
-    <p id="keys">"Arrows turn, + and − magnify, and Enter selects the middle."</p>
+    <p id="keys">"Arrows turn, + and − magnify, and Enter selects the middle. Shift with ← or → moves the sun."</p>
   </div>
 }
 
