@@ -26,6 +26,9 @@ pub fn Book.add(edit self, sighting: Sighting) -> Bool {
   claim if sighting.strand.verdict() is :named(arc) { @pages.has(arc) }
   claim result == (sighting.strand.verdict() is :named(arc) and not (old @pages).has(arc))
   claim @pages.size == old @pages.size + Int(result)
+  claim if result and sighting.strand.verdict() is :named(arc) {
+    identical(@pages.get(arc), some(sighting))
+  }
 
   // A first sighting is never lost or replaced.
   claim every arc, _ in old @pages { identical(@pages.get(arc), (old @pages).get(arc)) }
@@ -48,6 +51,8 @@ data SavedBook { pages: List<RawJson>, set_aside: List<RawJson> = [], has_warnin
 SavedBook is Json
 
 pub fn from_text(text: Str) -> Book {
+  claim if json.try_decode<SavedBook>(text) is some(saved) { identical(result, reopened(saved)) }
+
   // Text that isn't a book at all is set aside whole.
   claim if json.try_decode<SavedBook>(text) is none {
     result.has_warning and result.set_aside == [json.encode_raw(Text(text))]
