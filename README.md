@@ -14,13 +14,21 @@ It's written in Stet, whose pages are experimental, and has been tried only in C
     stet test           # runs the tests
     stet release        # writes the site to site/dist
 
+## Questions for the owner
+
+- **Should a name wait for more rays?** A spot is judged once, as soon as it has enough. So in a sky's first seconds, an arc that's just too faint can pass by luck, and stays in the book. Try rain at 2 with the sun at 40°, for the secondary rainbow. A wider margin for early readings would stop most of that, but finds would be slower.
+- **Should the hills hide an arc from a click?** Today the light behind them can be selected and collected, down to the horizon.
+- **What should a zoom select?** Today it selects only as the view narrows past 30°, and the buttons and keys take the middle of the view, even if another glow is selected. They could close in on that glow instead.
+- **Should the plates vary in thickness?** They're all alike, so the classic Kern route, 1-3-5, never occurs, and that arc is shown with a longer one. Varying them would change the brightness of every plate arc.
+- **Can someone check the lists of faces and the notes on each arc's history** against a published source? Nobody has.
+
 ## The rules that it keeps
 
 The proofs cover calls that return. None says that the code can't panic, or what a view draws.
 
 **Every glow comes from traced rays.** The only things that are simply painted are a plain backdrop, the sun's disk and the shore. The lake mirrors the sky.
 - Proved: the film is exposed only to traced rays, each in its own color and strength, and in the direction where it's seen.
-- Only tested: developing and painting the film. With no rays or no cloud nothing glows, a glow is painted where its rays arrived, and the film has the same light that's counted for names.
+- Only tested: developing and painting the film. With no rays or no cloud nothing glows, a glow is painted where its rays arrived, and above the horizon the film has the same light that's counted for names.
 
 **Each color is bent by its own amount.**
 - Proved: of any two wavelengths, the bluer has the higher refractive index, in ice and in water.
@@ -35,10 +43,10 @@ The proofs cover calls that return. None says that the code can't panic, or what
 
 **Faint or unrecognized paths are never given a famous name.**
 - Proved: light is named exactly when its path is a known one, at least 40 rays brought it, its brightness is at least 0.12, and it's at least 15% of the light at its spot.
-- Proved: those numbers count all of that arc's rays that reached the spot's patches of sky from above the horizon, and no others, and the share is of all the light there. The ray that's shown is one of those rays, or its mirror image.
+- Proved: those numbers come only from that arc's rays that reached the spot's patches of sky, from above the horizon. The brightness has all of their light, and the share is of all the light there. The ray that's shown is one of those rays, or its mirror image.
 - Only tested: that a ray counts just once toward the 40, though parts of it may leave for the spot by several faces. It isn't counted again within 7° of an earlier part, so the parhelic circle's count may be a little low.
 - Proved: a survey of the sky gives an arc a spot only where it earns its name, on both sides of the sun. Each label is placed on its own arc's spot.
-- Only tested: which patches make up a spot, the scale of brightness, and that the page shows these verdicts, labels and hints. In one finished sky, each hint and each label in view is followed to its arc, even in the widest view. It's also only tested that each arc can be found on the day that's suggested for it.
+- Only tested: which patches make up a spot, the scale of brightness, and that the page shows these verdicts, labels and hints. In one finished sky, each hint and each label in view is followed to its arc, even in the widest view. It's also only tested that each arc can be found on the day that's suggested for it, and that a hint is taken back if its arc turns out too faint.
 - A survey can miss an arc that's below 3°, or that only just earns its name. That arc can still be selected, but has no hint or label.
 - A survey judges a spot with a radius of 1°, and may lack the latest sixth of the rays until the sky is finished. A selection in a wide view takes in up to 2.5°. So a selection within 7 pixels of a label's or a hint's point reads the survey's own spot instead.
 
@@ -55,11 +63,10 @@ It's also proved that the camera's angles stay within their limits, whatever num
 
 ## What it leaves out
 
-- Light is treated as rays, so there are no coronas, glories or supernumerary bows. Each ray meets just one crystal, and is followed for at most eight faces.
+- Light is treated as rays, so there are no coronas, glories or supernumerary bows. Each ray meets just one crystal, and is followed for at most eight faces, or until less than about 0.4% of it is left.
 - The two sides of the sun mirror each other exactly. Grain is smoothed away, which can leave faint ripples beside a bright arc until more rays have come.
 - Brightness is shown on a logarithmic scale against a dark sky, so rare arcs are easier to see than they are outdoors.
 - Some real arcs, such as the Tricker arc, aren't in the book. Their light is called unrecognized.
-- The lists of faces and the notes on each arc's history haven't been checked against a published source.
 
 ## The code
 
