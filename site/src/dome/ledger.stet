@@ -11,13 +11,24 @@ pub data RayId { number: u32 = 0, step: u8 = 0 }
 
 // A ray makes an exit at each face where some of it leaves, so there may be more of those than
 // rays. Each exit draws a ticket, and the one with the highest stays as the example.
-pub data Tally { light: F32 = 0.0, exits: u32 = 0, rays: u32 = 0, example: RayId = RayId {}, ticket: F32 = 0.0 }
+pub data Tally {
+  light: F32 = 0.0,
+  exits: u32 = 0,
+  rays: u32 = 0,
+  example: RayId = RayId {},
+  ticket: F32 = 0.0,
+}
 
 fn Tally.plus(self, other: Tally) -> Tally {
   claim result.is_sum_of(self, other)
 
   winner = if @exits == 0 or (other.exits > 0 and other.ticket > @ticket) { other } else { self }
-  Tally { ..winner, light: @light + other.light, exits: @exits + other.exits, rays: @rays + other.rays }
+  Tally {
+    ..winner,
+    light: @light + other.light,
+    exits: @exits + other.exits,
+    rays: @rays + other.rays,
+  }
 }
 
 // The example has to be one of the rays that were counted.

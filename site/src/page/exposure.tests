@@ -1,7 +1,7 @@
 import test_tabs { BrowserTab, becomes_true, css, wait }
 import ../helpers {
-  behind, finished, green_at, labels_in, let_rays_gather, names_at, on_screen, open_sky, progress_of, select, sun_dog,
-  title,
+  behind, finished, green_at, labels_in, let_rays_gather, names_at, on_screen, open_sky,
+  progress_of, select, sun_dog, title,
 }
 import ../scene/camera { Point }
 

@@ -80,8 +80,7 @@ fn advice() -> Text {
     return "This sky has {@missing.size.with_noun("more arc", "more arcs")} for your book."
   }
 
-  // A survey misses arcs that are low or barely bright enough, so it can't say that she has them
-  // all.
+  // A survey misses low or marginal arcs, so it can't say that she has them all.
   if exposure.is_complete {
     "There are no more hints for this sky. Move the sun, or try another day."
   } else {

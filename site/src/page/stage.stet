@@ -125,7 +125,9 @@ pub view Stage() {
       <div class="beacon" style.left="{point.x}px" style.top="{point.y}px"></div>
     }
     if selection.current is some(current) { <Marker spot={current.spot}/> }
-    <p id="keys">"Arrows turn, + and − magnify, and Enter selects the middle. Shift with ← or → moves the sun."</p>
+    <p id="keys">
+      "Arrows turn, + and − magnify, and Enter selects the middle. Shift with ← or → moves the sun."
+    </p>
   </div>
 }
 
