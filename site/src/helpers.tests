@@ -20,6 +20,18 @@ pub fn open_sky() -> BrowserTab {
 
 pub fn let_rays_gather() { wait(50ms) }
 
+// Rain alone, with the sun at 40° and the viewer's back to it. No ray has been traced yet.
+pub fn open_thin_rain(amount: Int) -> BrowserTab {
+  tab = open_sky()
+  tab.click("Passing shower")
+  tab.click("Mix clouds")
+  tab.type("Rain", "{amount}")
+  tab.click("Mix clouds")
+  tab.type("Sun height", "40")
+  tab.click("Behind")
+  tab
+}
+
 pub fn on_screen(camera: Camera, bearing: F64, height: F64) -> Point {
   camera.lens(1280.0, 800.0).point(toward(bearing, height))
 }
@@ -35,10 +47,14 @@ pub fn drag_sky(tab: BrowserTab, from: Point, to: Point) {
   tab.pointer_up()
 }
 
-pub fn select(tab: BrowserTab, point: Point) {
+pub fn click_sky(tab: BrowserTab, point: Point) {
   tab.point_at("The sky", point.x, point.y)
   tab.pointer_down()
   tab.pointer_up()
+}
+
+pub fn select(tab: BrowserTab, point: Point) {
+  click_sky(tab, point)
   wait_for_reading(tab)
 }
 
