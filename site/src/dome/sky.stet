@@ -197,12 +197,14 @@ spec fn Sky.earns_name(self, arc: Arc, near: [Int]) -> Bool {
   @stands_out(arc, @area(near), @area(near).light_from_all(@brightest_first(near)))
 }
 
+// Until there are 3 million rays, that takes half as much again.
 spec fn Sky.stands_out(self, arc: Arc, area: Area, all_light: F64) -> Bool {
+  (brightness, share) = if area.rays < 3_000_000 { (0.18, 0.225) } else { (0.12, 0.15) }
   light = F64(area.light_from(arc))
   area.light_from(arc) > 0.0
     and area.rays_from(arc) >= 40
-    and light * @gain(ledger.patches) / F64(area.patches.size) >= 0.12
-    and light / all_light >= 0.15
+    and light * @gain(ledger.patches) / F64(area.patches.size) >= brightness
+    and light / all_light >= share
 }
 
 fn Sky.brightest_first(self, near: [Int]) -> List<Arc?> {
