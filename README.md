@@ -16,7 +16,6 @@ It's written in Stet, whose pages are experimental, and has been tried only in C
 
 ## Questions for the owner
 
-- **Should a name wait for more rays?** A spot is judged once, as soon as it has enough. So in a sky's first seconds, an arc that's just too faint can pass by luck, and stays in the book. Try rain at 2 with the sun at 40°, for the secondary rainbow. A wider margin for early readings would stop most of that, but finds would be slower.
 - **Should the hills hide an arc from a click?** Today the light behind them can be selected and collected, down to the horizon.
 - **What should a zoom select?** Today it selects only as the view narrows past 30°, and the buttons and keys take the middle of the view, even if another glow is selected. They could close in on that glow instead.
 - **Should the plates vary in thickness?** They're all alike, so the classic Kern route, 1-3-5, never occurs, and that arc is shown with a longer one. Varying them would change the brightness of every plate arc.
@@ -42,7 +41,10 @@ The proofs cover calls that return. None says that the code can't panic, or what
 - Only tested: that those symmetries are real ones, and that each route has the right name. The rays of each of the 89 named routes fit the geometry of its own arc and of no other, at all eight strengths of gust and nine heights of the sun from 1° to 90°. It's proved that no other route has a name. Three of the 89 can't occur in this sky's plates (1-3-5, 1-3-5-2 and 3-2-1-2-1-5), so they're tried in thicker and thinner ones, in just a few weathers.
 
 **Faint or unrecognized paths are never given a famous name.**
-- Proved: light is named exactly when its path is a known one, at least 40 rays brought it, its brightness is at least 0.12, and it's at least 15% of the light at its spot.
+- Proved: light is named exactly when its path is a known one, at least 40 rays brought it, its brightness is at least 0.12, and it's at least 15% of the light at its spot. Until the sky has 3 million rays it needs half as much again: a brightness of 0.18 and a share of 22.5%, with the same 40 rays. That goes for selections, labels, hints and new pages alike.
+- No reading is sure, so an arc that's very near a limit can still fall on either side.
+- A selected arc that meets the usual limits but not the early ones is *waiting*, and reads "Gathering rays…". It's named as soon as it meets the early ones, or else gets its verdict from the batch of rays that passes 3 million. If it's then named and its row is the chosen one, it goes in the book. The other rows don't wait, and keep their places, verdicts and numbers, so the shares may no longer add up to 100%.
+- Proved: a later reading changes only a row that's waiting, keeps its ray, and gives it only its own arc's verdict. One that isn't early, and has that arc, ends the wait. It's only tested that the page takes those readings, keeps the chosen row and collects it.
 - Proved: those numbers come only from that arc's rays that reached the spot's patches of sky, from above the horizon. The brightness has all of their light, and the share is of all the light there. The ray that's shown is one of those rays, or its mirror image.
 - Only tested: that a ray counts just once toward the 40, though parts of it may leave for the spot by several faces. It isn't counted again within 7° of an earlier part, so the parhelic circle's count may be a little low.
 - Proved: a survey of the sky gives an arc a spot only where it earns its name, on both sides of the sun. Each label is placed on its own arc's spot.
@@ -53,7 +55,8 @@ The proofs cover calls that return. None says that the code can't panic, or what
 **The field book keeps what was honestly found.**
 - Proved: the book holds only light that earned its name. Adding a named sighting always leaves its arc in the book, and never loses or replaces an earlier one.
 - Proved: when a saved book is opened, an arc with a sound page is still found, whatever the other pages say. No page is thrown away. One that can't be read or no longer earns its name is set aside with a warning, and is tried again at each visit. Text that isn't a book at all is set aside whole.
-- Only tested: that a book is saved and reads back, that the warning shows until the viewer presses OK, and that erasing asks first.
+- A page that was saved before there were early limits is held only to the usual ones, so it stays in the book and can be seen again.
+- Only tested: that such a page is read that way, that a book is saved and reads back, that the warning shows until the viewer presses OK, and that erasing asks first.
 
 **Tracing stops at 20 million rays.**
 - Proved: the batches come to exactly that many, and a picture is due after the last.

@@ -21,15 +21,13 @@ pub fn open_sky() -> BrowserTab {
 pub fn let_rays_gather() { wait(50ms) }
 
 // Rain alone, with the sun at 40° and the viewer's back to it. No ray has been traced yet.
-pub fn open_thin_rain(amount: Int) -> BrowserTab {
-  tab = open_sky()
+pub fn bring_thin_rain(tab: BrowserTab, amount: Int) {
   tab.click("Passing shower")
   tab.click("Mix clouds")
   tab.type("Rain", "{amount}")
   tab.click("Mix clouds")
   tab.type("Sun height", "40")
   tab.click("Behind")
-  tab
 }
 
 pub fn on_screen(camera: Camera, bearing: F64, height: F64) -> Point {

@@ -4,7 +4,7 @@ import ../light/arcs { Arc, identify }
 import ../light/crystal { FaceNumber }
 import ../light/ray { Ray }
 import ../light/spectrum { Color }
-import ../light/strand { Strand }
+import ../light/strand { Strand, fair_exposure }
 import ../light/tracer { Tracer }
 import ../light/vector { Vector }
 import ../light/weather { Cloud, Weather, thickest }
@@ -187,6 +187,7 @@ spec fn Sky.measures(self, strand: Strand, area: Area, all_light: F64) -> Bool {
   strand.rays == area.rays_from(source)
     and identical(strand.brightness, light * @gain(ledger.patches) / F64(area.patches.size))
     and identical(strand.share, light / all_light)
+    and strand.is_early == (area.rays < 3_000_000)
     and area.counted(source, strand.ray)
 }
 
@@ -250,6 +251,7 @@ fn Sky.strand(self, source: Arc?, near: [Int], direction: Vector, all_light: F64
     rays: total.rays,
     brightness: F64(total.light) * @gain(ledger.patches) / F64(near.size),
     share: F64(total.light) / all_light,
+    is_early: @rays < fair_exposure,
   }
 }
 

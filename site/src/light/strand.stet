@@ -12,21 +12,32 @@ pub const least_brightness = 0.12
 // Light that's a smaller share of its spot than this is drowned by the rest.
 pub const least_share = 0.15
 
+// A reading is early until its sky has this many rays. Luck can flatter it, so it needs half as
+// much again of each.
+pub const fair_exposure = 3_000_000
+const least_early_brightness = 0.18
+const least_early_share = 0.225
+
 // The light that one arc sends to one spot, or else all the light there that belongs to no arc.
 // `ray` is one of the rays that brought it, and ends at the face where it left.
-pub data Strand { ray: Ray, rays: Int, brightness: F64, share: F64 }
+// A saved page that has no `is_early` is held to the usual limits.
+pub data Strand { ray: Ray, rays: Int, brightness: F64, share: F64, is_early: Bool = false }
 pub Strand is Json
 
-pub type Verdict = named(Arc) | faint | unrecognized
+pub type Verdict = named(Arc) | waiting | faint | unrecognized
+
+fn Strand.source(self) -> Arc? { identify(@ray.cloud, @ray.route()) }
 
 // Every name that the page gives to a glow comes from here.
 pub fn Strand.verdict(self) -> Verdict {
   spec known = identify(@ray.cloud, @ray.route())
   spec is_plain_to_see = @rays >= 40 and @brightness >= 0.12 and @share >= 0.15
+  spec could_be_luck = @is_early and not (@brightness >= 0.18 and @share >= 0.225)
   claim every arc: Arc {
-    (result == :named(arc)) == (known == some(arc) and is_plain_to_see)
+    (result == :named(arc)) == (known == some(arc) and is_plain_to_see and not could_be_luck)
   }
 
+  claim (result == :waiting) == (known is not none and is_plain_to_see and could_be_luck)
   claim (result == :unrecognized) == (known is none)
 
   // A measurement that has gone wrong earns no name.
@@ -34,14 +45,41 @@ pub fn Strand.verdict(self) -> Verdict {
     result is not :named(_)
   }
 
-  arc = identify(@ray.cloud, @ray.route()) else return :unrecognized
+  arc = @source() else return :unrecognized
   stands_out = @brightness >= least_brightness and @share >= least_share
-  if stands_out and @rays >= least_rays { :named(arc) } else { :faint }
+  if not stands_out or @rays < least_rays { return :faint }
+  has_margin = @brightness >= least_early_brightness and @share >= least_early_share
+  if has_margin or not @is_early { :named(arc) } else { :waiting }
+}
+
+// What a strand becomes, given a later reading of its spot. One that's waiting isn't called faint
+// by an early reading, which may just as well be unlucky.
+pub fn Strand.reconsidered(self, later: [Strand]) -> Strand {
+  // The viewer keeps the ray that she's looking at, and any verdict that she's been given.
+  claim identical(result.ray, @ray)
+  claim if @verdict() != :waiting { identical(result, self) }
+
+  // A new verdict is one that the same arc has in the later reading.
+  claim identical(result, self) or any other in later {
+    other.source() == @source() and other.verdict() == result.verdict()
+  }
+
+  // The wait is over once a reading isn't early.
+  claim if later.any(other => other.source() == @source())
+      and later.all(other => not other.is_early) {
+    result.verdict() != :waiting
+  }
+
+  if @verdict() != :waiting { return self }
+  fresh = later.first_where(other => other.source() == @source()) else return self
+  if fresh.is_early and fresh.verdict() is not :named(_) { return self }
+  Strand { ..fresh, ray: @ray }
 }
 
 pub fn Verdict.title(self) -> Text {
   match self {
     :named(arc) => arc.title
+    :waiting => "Gathering rays…"
     :faint => "Too faint to name"
     :unrecognized => "Unrecognized light"
   }
@@ -49,5 +87,7 @@ pub fn Verdict.title(self) -> Text {
 
 // Nor do the words for a glow with no name happen to be those of an arc.
 claim every arc: Arc {
-  arc.title != Verdict.faint.title() and arc.title != Verdict.unrecognized.title()
+  arc.title != Verdict.waiting.title()
+    and arc.title != Verdict.faint.title()
+    and arc.title != Verdict.unrecognized.title()
 }

@@ -126,3 +126,34 @@ test "the viewer is told if her book can't be read at all, and its text is kept"
   select(tab, sun_dog)
   expect found(tab) == ["Sun dog"] and saved_text(tab).contains("circumzen")
 }
+
+test "a page that was found before there were early limits stays, and can be seen again" {
+  set_time_limit(2m)
+  tab = open_sky()
+  saved = `{"pages":[["secondary_bow",{`
+    + `"weather":{"sun_height":40,"amounts":[0,0,0,0,0,0,2],"wobble":1},`
+    + `"strand":{"ray":{"cloud":"rain","wavelength":505,`
+    + `"pose":{"x":{"x":-0.273,"y":0.962,"z":-0.008},"y":{"x":-0.8,"y":-0.231,"z":-0.554},`
+    + `"z":{"x":0.535,"y":0.145,"z":-0.832}},"arriving":{"x":0.001,"y":-0.765,"z":-0.644},`
+    + `"steps":[{"face":0,"point":{"x":0.801,"y":0.149,"z":0.58},`
+    + `"leaving":{"x":-0.013,"y":-0.339,"z":-0.941},"strength":0.213},`
+    + `{"face":0,"point":{"x":-0.505,"y":0.598,"z":0.622},`
+    + `"leaving":{"x":0.024,"y":-0.955,"z":0.297},"strength":0.62},`
+    + `{"face":0,"point":{"x":-0.846,"y":-0.095,"z":-0.524},`
+    + `"leaving":{"x":0.015,"y":0.254,"z":0.967},"strength":0.132},`
+    + `{"face":0,"point":{"x":0.429,"y":-0.606,"z":-0.669},`
+    + `"leaving":{"x":-0.023,"y":0.977,"z":-0.21},"strength":0.028}]},`
+    + `"rays":57,"brightness":0.126,"share":0.888}}]],"set_aside":[],"has_warning":false}`
+  reload_with(tab, saved)
+  expect found(tab) == ["Secondary rainbow"] and warnings(tab) == []
+
+  // It also outlasts being saved again.
+  select(tab, sun_dog)
+  reload_with(tab, saved_text(tab))
+  expect found(tab) == ["Sun dog", "Secondary rainbow"] and warnings(tab) == []
+  tab.click("Field book")
+  tab.click("See it again: Secondary rainbow")
+  let_rays_gather()
+  expect title(tab) == "Secondary rainbow"
+  expect tab.texts(css(".journey")) == ["One green ray, 505 nm. It bounces twice inside the drop."]
+}

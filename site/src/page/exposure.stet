@@ -4,12 +4,10 @@ import ../dome/picture { Picture, dark }
 import ../dome/progress { Progress, full_exposure }
 import ../dome/sky { Sky }
 import ../light/arcs { Arc }
+import ../light/strand { fair_exposure }
 import ../light/vector { Vector }
 import ./day
 import ./selection
-
-// After this many rays, a spot is judged as it stands, however few of them have reached it.
-const fair_exposure = 3_000_000
 
 pub var picture: Picture = dark
 pub var has_failed = false

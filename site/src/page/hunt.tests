@@ -1,8 +1,8 @@
 import sim { always }
 import test_tabs { BrowserTab, becomes_true, css, wait }
 import ../helpers {
-  behind, finished, labels_in, let_rays_gather, names_at, on_screen, open_sky, progress_of, select,
-  sun_dog, title,
+  behind, bring_thin_rain, finished, labels_in, let_rays_gather, names_at, on_screen, open_sky,
+  progress_of, select, sun_dog, title,
 }
 import ../scene/camera { Point }
 
@@ -64,11 +64,7 @@ test "a hunt is called off when the weather changes" {
 test "a hint is taken back if more rays show that its arc is too faint" {
   set_time_limit(2m)
   tab = open_sky()
-  tab.click("Passing shower")
-  tab.click("Mix clouds")
-  tab.type("Rain", "2")
-  tab.click("Mix clouds")
-  tab.type("Sun height", "40")
+  bring_thin_rain(tab, 3)
   for _ in 0..20 {
     if not tab.is_visible("Hint") { wait(5ms) }
   }
@@ -79,6 +75,21 @@ test "a hint is taken back if more rays show that its arc is too faint" {
   expect not tab.is_visible("Show me")
   tab.click("Hint")
   expect advice_in(tab).starts_with("Zero-order glow")
+}
+
+test "an arc that's too faint is never hinted at, from the first rays to the last" {
+  set_time_limit(8m)
+  tab = open_sky()
+
+  // With the zero-order glow in the book, a hint could only be for the secondary rainbow.
+  tab.click("Passing shower")
+  select(tab, sun_dog)
+  expect title(tab) == "Zero-order glow" and tab.is_visible("Hint")
+  bring_thin_rain(tab, 2)
+  always(
+    () => not tab.is_visible("Hint"),
+    () => { expect becomes_true(3s, () => progress_of(tab) == finished) },
+  )
 }
 
 test "a thin arc is still named at its label when the whole sky is in view" {

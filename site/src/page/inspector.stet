@@ -35,7 +35,7 @@ pub view Inspector(shown: Selection) {
     <h2 aria-live="polite">
       {
         @strand?.verdict().title()
-          else if shown.is_settled { "Empty sky" } else { "Gathering rays…" }
+          else if shown.is_settled { "Empty sky" } else { Verdict.waiting.title() }
       }
     </h2>
     if @strand is some(strand) {
@@ -72,6 +72,7 @@ view Account(strand: Strand, is_new_find: Bool) {
 fn explanation(verdict: Verdict) -> Text {
   match verdict {
     :named(arc) => story(arc)
+    :waiting => "This light is close to the limit for a name, and more rays will decide. There's no need to select it again."
     :faint => "Too little light takes this path here to make an arc. Try where it's brighter, or magnify the sky, or thicken its cloud."
     :unrecognized => "This light is real, but its path isn't that of any arc in the field book. Other stray paths may end here too."
   }

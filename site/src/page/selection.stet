@@ -55,14 +55,25 @@ fn select(point: Point, radius: F64) {
 pub fn clear() { @latest = none }
 
 // Takes the worker's answer, unless the viewer has moved on, or more rays could still change it.
+// One that `is_final` is judged as it stands, however few rays have reached the spot.
 pub fn receive(spot: Spot, strands: List<Strand>, is_final: Bool) {
   if @unread != spot { return }
+  if @current is some(shown) and not shown.strands.is_empty() { return reconsider(shown, strands) }
   is_in_doubt = strands.is_empty()
     or strands.any(strand => strand.share >= least_share and strand.rays < least_rays)
   if is_in_doubt and not is_final { return }
-  @latest = Selection { spot, strands, is_settled: true }
+  @latest = Selection { spot, strands, is_settled: not strands.any(is_waiting) }
   choose(0)
 }
+
+// Each row stays in its place, even if the later reading ranks them differently.
+fn reconsider(shown: Selection, later: [Strand]) {
+  strands = shown.strands.map(strand => strand.reconsidered(later))
+  @latest = Selection { ..shown, strands, is_settled: not strands.any(is_waiting) }
+  if is_waiting(shown.strands[shown.chosen]) { choose(shown.chosen) }
+}
+
+fn is_waiting(strand: Strand) -> Bool { strand.verdict() == :waiting }
 
 pub fn choose(index: Int) {
   shown = @current else return
