@@ -1,4 +1,5 @@
 import ../light/vector { toward }
+import ./progress { Progress }
 
 fn traced(weather: Weather, rays: Size) -> Sky {
   var sky = Sky(weather)
@@ -106,6 +107,27 @@ test "a survey's spots are above the hills, name their arcs, and stay put while 
   expect sky.survey().is_empty()
   sky.gather(60_000)
   expect sky.survey() == traced(Weather(12.0, [(:rain, 7)]), 60_000).survey()
+}
+
+// The helic arc is too faint where it stands out best. It only just earns its name at a spot that
+// an early survey comes upon.
+test "the early limits cost a later survey none of its arcs" {
+  set_time_limit(5m)
+  var sky = Sky(Weather(36.0, [(:parry, 3), (:lowitz, 1), (:rain, 3)]))
+  var so_far = Progress(), found = List<Arc>()
+  while so_far.rays < 3_440_000 and so_far.after_batch() is some(next) {
+    sky.gather(next.rays - so_far.rays)
+    so_far = next
+    if not next.is_developed() { continue }
+    found = sky.survey().keys()
+    if next.rays == 2_840_000 { expect not found.has(:helic) }
+  }
+
+  // This is what's found with the usual limits from the first ray on.
+  expect found == [
+    :primary_bow, :secondary_bow, :zero_order, :parhelic, :suncave_parry, :lower_parry, :tape,
+    :helic, :subhelic, :hastings,
+  ]
 }
 
 test "the light that glows is the light that's counted, patch by patch" {
