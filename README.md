@@ -50,6 +50,7 @@ The proofs cover calls that return. None says that the code can't panic, or what
 - Proved: a survey of the sky gives an arc a spot only where it earns its name, on both sides of the sun. Each label is placed on its own arc's spot.
 - Only tested: which patches make up a spot, the scale of brightness, and that the page shows these verdicts, labels and hints. In one finished sky, each hint and each label in view is followed to its arc, even in the widest view. It's also only tested that each arc can be found on the day that's suggested for it, and that a hint is taken back if its arc turns out too faint.
 - A survey can miss an arc that's below 3°, or that only just earns its name. That arc can still be selected, but has no hint or label.
+- Only tested: that the early limits cost a later survey none of its arcs. A survey follows each arc by the usual limits, even while it can't yet list it.
 - A survey judges a spot with a radius of 1°, and may lack the latest sixth of the rays until the sky is finished. A selection in a wide view takes in up to 2.5°. So a selection within 7 pixels of a label's or a hint's point reads the survey's own spot instead.
 
 **The field book keeps what was honestly found.**

@@ -42,6 +42,7 @@ pub unique type Sky {
   ledger: Ledger,
   lottery: Rng,
   rays: Int = 0,
+  leads: Map<Arc, Vector> = Map(),
   surveyed: Map<Arc, Vector> = Map(),
 }
   claim @rays >= 0 and identical(@sunlight, spectrum.sunlight(@weather.sun_height))
@@ -265,6 +266,9 @@ fn Sky.retrace(self, id: RayId, seen_near: Vector) -> Ray {
 
 // The arcs that earn their names where they stand out best above the hills, and where. A spot from
 // the last survey is kept while it's good, so that labels don't jump about.
+//
+// An arc's lead is a spot that's kept in the same way, but always by the usual limits. Only an arc
+// with a lead is listed, so the early limits have no effect on what a finished sky names.
 export fn Sky.survey(edit self) -> Map<Arc, Vector> {
   // A label may be put on either side of the sun, so the arc earns its name on both.
   claim every arc, spot in result {
@@ -276,15 +280,18 @@ export fn Sky.survey(edit self) -> Map<Arc, Vector> {
     if (old self).earns_name(arc, around(best)) { result.has(arc) }
   }
 
-  claim identical(self, Sky { ..old self, surveyed: result })
+  claim identical(self, Sky { ..old self, leads: @leads, surveyed: result })
 
-  var spots = Map<Arc, Vector>()
+  var leads = Map<Arc, Vector>(), spots = Map<Arc, Vector>()
   for arc, best in @ledger.best_spots(least_label_height) {
-    choices = [@surveyed.get(arc) else best, best]
+    candidates = [@leads.get(arc) else best, best]
+    lead = candidates.first_where(spot => @meets_usual_limits(arc, spot)) else continue
+    leads[arc] = lead
+    choices = [@surveyed.get(arc) else lead, lead, best]
     if choices.first_where(spot => @names(arc, spot)) is some(spot) { spots[arc] = spot }
   }
 
-  @surveyed = spots
+  (@leads, @surveyed) = (leads, spots)
   spots
 }
 
@@ -296,4 +303,11 @@ fn Sky.names(self, arc: Arc, spot: Vector) -> Bool {
   claim result == @earns_name(arc, around(spot.mirrored()))
 
   @strands_at(spot, least_radius).any(strand => strand.verdict() == :named(arc))
+}
+
+fn Sky.meets_usual_limits(self, arc: Arc, spot: Vector) -> Bool {
+  claim if @earns_name(arc, around(spot)) { result }
+
+  @strands_at(spot, least_radius)
+    .any(strand => Strand { ..strand, is_early: false }.verdict() == :named(arc))
 }
