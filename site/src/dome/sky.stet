@@ -268,8 +268,9 @@ fn Sky.retrace(self, id: RayId, seen_near: Vector) -> Ray {
 // the last survey is kept while it's good, so that labels don't jump about.
 //
 // An arc's lead is a spot that's kept in the same way, but always by the usual limits. Only an arc
-// with a lead is listed, so the early limits have no effect on what a finished sky names.
-export fn Sky.survey(edit self) -> Map<Arc, Vector> {
+// with a lead is listed, so the early limits have no effect on what a finished sky names. Nor
+// does a survey that `is_extra`, since it leaves the leads alone.
+export fn Sky.survey(edit self, is_extra: Bool = false) -> Map<Arc, Vector> {
   // A label may be put on either side of the sun, so the arc earns its name on both.
   claim every arc, spot in result {
     (old self).earns_name(arc, around(spot)) and (old self).earns_name(arc, around(spot.mirrored()))
@@ -291,7 +292,8 @@ export fn Sky.survey(edit self) -> Map<Arc, Vector> {
     if choices.first_where(spot => @names(arc, spot)) is some(spot) { spots[arc] = spot }
   }
 
-  (@leads, @surveyed) = (leads, spots)
+  if not is_extra { @leads = leads }
+  @surveyed = spots
   spots
 }
 

@@ -57,13 +57,17 @@ fn start_over(edit kept: worker.Kept<Sky>) {
 fn trace_batch(edit kept: worker.Kept<Sky>) {
   next = @so_far.after_batch() else return
   (count, is_due) = (next.rays - @rays, next.is_developed())
-  developed = await kept.run((edit sky) => {
+
+  // When the early limits end, labels and hints don't wait for the next picture.
+  needs_survey = is_due or @rays < fair_exposure <= next.rays
+  (developed, survey) = await kept.run((edit sky) => {
     sky.gather(count)
-    if is_due { some((sky.picture(), sky.survey())) } else { none }
+    latest = if is_due { some(sky.picture()) } else { none }
+    (latest, if needs_survey { some(sky.survey(is_extra: not is_due)) } else { none })
   })
 
   @so_far = next
-  (latest, survey) = developed else return
-  (@picture, @surveyed) = (latest, survey)
+  if survey is some(found) { @surveyed = found }
+  @picture = developed else return
   @edition += 1
 }

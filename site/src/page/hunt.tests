@@ -77,15 +77,30 @@ test "a hint is taken back if more rays show that its arc is too faint" {
   expect advice_in(tab).starts_with("Zero-order glow")
 }
 
-test "an arc that's too faint is never hinted at, from the first rays to the last" {
-  set_time_limit(8m)
+// With the zero-order glow in the book, a hint could only be for the secondary rainbow.
+fn open_hunt_for_secondary(rain: Int) -> BrowserTab {
   tab = open_sky()
-
-  // With the zero-order glow in the book, a hint could only be for the secondary rainbow.
   tab.click("Passing shower")
   select(tab, sun_dog)
   expect title(tab) == "Zero-order glow" and tab.is_visible("Hint")
-  bring_thin_rain(tab, 2)
+  bring_thin_rain(tab, rain)
+  tab
+}
+
+test "an arc that's under the early limits gets its hint at 3 million rays" {
+  set_time_limit(3m)
+  tab = open_hunt_for_secondary(3)
+  expect becomes_true(1s, () => progress_of(tab) == "2,840,000 rays, and counting")
+  expect not tab.is_visible("Hint")
+  wait(10ms)
+  expect progress_of(tab) == "3,040,000 rays, and counting"
+  tab.click("Hint")
+  expect advice_in(tab).starts_with("Secondary rainbow")
+}
+
+test "an arc that's too faint is never hinted at, from the first rays to the last" {
+  set_time_limit(8m)
+  tab = open_hunt_for_secondary(2)
   always(
     () => not tab.is_visible("Hint"),
     () => { expect becomes_true(3s, () => progress_of(tab) == finished) },
