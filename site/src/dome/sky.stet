@@ -284,7 +284,12 @@ export fn Sky.survey(edit self, is_extra: Bool = false) -> Map<Arc, Vector> {
   claim identical(self, Sky { ..old self, leads: @leads, surveyed: result })
 
   var leads = Map<Arc, Vector>(), spots = Map<Arc, Vector>()
-  for arc, best in @ledger.best_spots(least_label_height) {
+  bests = @ledger.best_spots(least_label_height)
+  for arc, best in bests {
+    invariant every done, spot in bests {
+      _rest.has(done) or spots.has(done) or not @earns_name(done, around(spot))
+    }
+
     candidates = [@leads.get(arc) else best, best]
     lead = candidates.first_where(spot => @meets_usual_limits(arc, spot)) else continue
     leads[arc] = lead
