@@ -1,5 +1,6 @@
 import test_tabs { BrowserTab, css }
-import ../helpers { open_sky, select, sun_dog, title }
+import ../helpers { drag_sky, open_sky, select, sun_dog, title, wait_for_reading }
+import ../scene/camera { Point }
 
 with test_tabs
 
@@ -43,4 +44,58 @@ test "zooming all the way in and back keeps the selected sun dog" {
   }
 
   expect tab.bounding_box(css(".marker")).width < 0.75 * large.width
+}
+
+// A phone has no zoom buttons, but may have a keyboard.
+test "wherever a spot is selected, every zoom leaves it as it was, and in the open" {
+  set_time_limit(6m)
+  tab = open_sky()
+  (width, height) = each((1280, 800), (641, 800), (820, 1100), (360, 740))
+  tab.resize(width, height)
+  keys: [Str] = ["+", "+", "+", "+", "+", "+", "+", "+", "-", "-", "0"]
+  buttons: [Str] = ["Zoom in", "Zoom in", "Zoom in", "Zoom out", "Zoom out", "Show all"]
+  for look in ["Sunward", "Overhead", "Whole sky"] {
+    for (across, down) in [(0.2, 0.17), (0.97, 0.3), (0.02, 0.65), (0.45, 0.6)] {
+      tab.click(look)
+      select(tab, Point { x: across * F64(width), y: down * F64(height) })
+      before = findings(tab)
+      for control in if width == 1280 { buttons } else { keys } {
+        zoom(tab, control)
+        expect findings(tab) == before and is_marker_in_the_open(tab)
+      }
+
+      tab.click("Close")
+    }
+  }
+}
+
+test "a zoom brings out a selected spot that has been dragged under the inspector" {
+  set_time_limit(2m)
+  tab = open_sky()
+  select(tab, sun_dog)
+  before = findings(tab)
+  drag_sky(tab, sun_dog, Point { x: 1100.0, y: 400.0 })
+  expect not is_marker_in_the_open(tab)
+  zoom(tab, each("Zoom in", "Zoom out"))
+  expect findings(tab) == before and is_marker_in_the_open(tab)
+}
+
+test "with the selected spot out of view, a zoom selects the middle" {
+  set_time_limit(2m)
+  tab = open_sky()
+  select(tab, sun_dog)
+  tab.click("Behind")
+  for _ in 0..2 { zoom(tab, "Zoom in") }
+  wait_for_reading(tab)
+  marker = tab.bounding_box(css(".marker"))
+  expect title(tab) != "Sun dog" and (marker.x + marker.width / 2.0).is_near(640.0, 1.0)
+}
+
+test "the wheel selects what it closes in on, even with another spot in view" {
+  set_time_limit(2m)
+  tab = open_sky()
+  select(tab, Point { x: 660.0, y: 400.0 })
+  for _ in 0..8 { tab.scroll_by("The sky", 0.0, -120.0) }
+  marker = tab.bounding_box(css(".marker"))
+  expect (marker.x + marker.width / 2.0).is_near(640.0, 1.0)
 }
