@@ -17,7 +17,6 @@ It's written in Stet, whose pages are experimental, and has been tried only in C
 ## Questions for the owner
 
 - **Should the hills hide an arc from a click?** Today the light behind them can be selected and collected, down to the horizon.
-- **What should a zoom select?** Today it selects only as the view narrows past 30°, and the buttons and keys take the middle of the view, even if another glow is selected. They could close in on that glow instead.
 - **Should the plates vary in thickness?** They're all alike, so the classic Kern route, 1-3-5, never occurs, and that arc is shown with a longer one. Varying them would change the brightness of every plate arc.
 - **Can someone check the lists of faces and the notes on each arc's history** against a published source? Nobody has.
 
@@ -58,6 +57,12 @@ The proofs cover calls that return. None says that the code can't panic, or what
 - Proved: when a saved book is opened, an arc with a sound page is still found, whatever the other pages say. No page is thrown away. One that can't be read or no longer earns its name is set aside with a warning, and is tried again at each visit. Text that isn't a book at all is set aside whole.
 - A page that was saved before there were early limits is held only to the usual ones, so it stays in the book and can be seen again.
 - Only tested: that such a page is read that way, that a book is saved and reads back, that the warning shows until the viewer presses OK, and that erasing asks first.
+
+**The zoom buttons and keys never replace a selection that's in view.**
+- They close in on that spot or back away from it, and so do Show all and the 0 key. It keeps its row and its ray, and nothing is collected. It stays where it is on the screen, unless it has to move to be whole and clear of the inspector.
+- With no selected spot in view they zoom on the middle, as the wheel and a pinch always zoom on the pointer. Those zooms select what's there as the view narrows past 30°.
+- The zenith is always on the window's middle line, so where the inspector comes near that line, a spot that's almost overhead may still be covered. At worst, in a window 641 pixels wide, that's above 85°, or above 79° if the window is also short. It stays selected.
+- All of this is only tested: on the page in four sizes of window, and on a grid of views and spots in ten.
 
 **Tracing stops at 20 million rays.**
 - Proved: the batches come to exactly that many, and a picture is due after the last.

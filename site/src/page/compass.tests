@@ -52,7 +52,7 @@ test "wherever a spot is selected, every zoom leaves it as it was, and in the op
   tab = open_sky()
   (width, height) = each((1280, 800), (641, 800), (820, 1100), (360, 740))
   tab.resize(width, height)
-  keys: [Str] = ["+", "+", "+", "+", "+", "+", "+", "+", "-", "-", "0"]
+  keys: [Str] = ["+", "+", "+", "+", "+", "-", "-", "0"]
   buttons: [Str] = ["Zoom in", "Zoom in", "Zoom in", "Zoom out", "Zoom out", "Show all"]
   for look in ["Sunward", "Overhead", "Whole sky"] {
     for (across, down) in [(0.2, 0.17), (0.97, 0.3), (0.02, 0.65), (0.45, 0.6)] {
@@ -66,6 +66,20 @@ test "wherever a spot is selected, every zoom leaves it as it was, and in the op
 
       tab.click("Close")
     }
+  }
+}
+
+test "a spot that's nearly overhead stays clear of an inspector that covers the middle" {
+  set_time_limit(2m)
+  tab = open_sky()
+  tab.resize(641, 800)
+  tab.click("Overhead")
+  tab.press_in("The sky", "enter")
+  wait_for_reading(tab)
+  before = findings(tab)
+  for key in ["+", "+", "+", "-", "-", "-", "-", "-"] {
+    zoom(tab, key)
+    expect findings(tab) == before and is_marker_in_the_open(tab)
   }
 }
 

@@ -2,6 +2,7 @@
 import extra/gestures { Motion }
 import ../light/vector { Vector }
 import ../scene/camera { Camera, Point }
+import ../scene/framing { Frame }
 import ./day
 
 const glide_milliseconds = 900.0
@@ -42,6 +43,11 @@ pub fn nudge(motion: Motion) {
   step = @camera.field / 30.0
   @camera =
     @camera.turned(-motion.dx.sign() * step, motion.dy.sign() * step).magnified(motion.scale)
+}
+
+pub fn zoom_on(direction: Vector, radius: F64, factor: F64) {
+  glide_to.stop()
+  @camera = Frame { width: @width, height: @height }.zoomed(@camera, direction, radius, factor)
 }
 
 pub fn turn(degrees: F64) {

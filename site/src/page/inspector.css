@@ -52,7 +52,7 @@ h3, small, .kind, .story, .unnamed { color: var(--mist) }
   .inspector { top: var(--edge); max-height: calc(100% - 2 * var(--edge)); background: #0a1226 }
 }
 
-/* gaze.stet knows these sizes too, so that it can keep the selected spot in view. */
+/* gaze.stet and scene/framing.stet know these sizes too, so that they can keep the selected spot in view. */
 @media (max-width: 640px) {
   .inspector { inset: auto 0 0; width: auto; max-height: 55%; border-radius: 16px 16px 0 0; background: #0a1226 }
   .turntable :global(svg) { max-height: 12rem }

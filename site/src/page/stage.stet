@@ -32,6 +32,14 @@ live names: List<labels.Label> = if @shows_names {
 live beacon = hunt.pointed_out.map(spot => gaze.lens.point(spot))
 live marks = @names.map(label => label.point) + [@beacon].filter_map(point => point)
 
+// The selected spot, while it's on the screen.
+live marked: Spot? = if selection.current is some(it)
+    and gaze.lens.shows(gaze.lens.point(it.spot.direction)) {
+  it.spot
+} else {
+  none
+}
+
 pub fn toggle_names() { @shows_names = not @shows_names }
 
 fn press(event: PointerEvent) {
@@ -66,8 +74,12 @@ fn follow(motion: Motion) {
   }
 }
 
-// Keys and buttons act on the middle of the view.
+// Keys and buttons zoom on the selected spot while it's in view. Otherwise they act on the middle.
 pub fn nudge(motion: Motion) {
+  if motion.scale != 1.0 and @marked is some(spot) {
+    return gaze.zoom_on(spot.direction, spot.radius, motion.scale)
+  }
+
   before = gaze.camera.field
   gaze.nudge(motion)
   if gaze.camera.field < closeup_field <= before { selection.select_at(gaze.lens.center, @marks) }
@@ -124,7 +136,7 @@ pub view Stage() {
     if @beacon is some(point) and gaze.lens.shows(point) {
       <div class="beacon" style.left="{point.x}px" style.top="{point.y}px"></div>
     }
-    if selection.current is some(current) { <Marker spot={current.spot}/> }
+    if @marked is some(spot) { <Marker spot={spot}/> }
     <p id="keys">
       "Arrows turn, + and − magnify, and Enter selects the middle. Shift with ← or → moves the sun."
     </p>
@@ -133,14 +145,12 @@ pub view Stage() {
 
 view Marker(spot: Spot) {
   live point = gaze.lens.point(spot.direction)
-  live size = 2.0 * spot.radius * gaze.lens.pixels_per_degree() + 8.0
+  live size = gaze.lens.ring_size(spot.radius)
 
-  if gaze.lens.shows(@point) {
-    <div
-      class="marker"
-      style.left="{@point.x}px"
-      style.top="{@point.y}px"
-      style.width="{@size}px"
-    ></div>
-  }
+  <div
+    class="marker"
+    style.left="{@point.x}px"
+    style.top="{@point.y}px"
+    style.width="{@size}px"
+  ></div>
 }

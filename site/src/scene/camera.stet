@@ -79,6 +79,9 @@ pub fn Lens.shows(self, point: Point) -> Bool {
 // This holds at the middle of the screen.
 pub fn Lens.pixels_per_degree(self) -> F64 { @scale * 0.5.to_radians() }
 
+// How many pixels wide the ring is that marks a spot with this radius.
+pub fn Lens.ring_size(self, radius: F64) -> F64 { 2.0 * radius * @pixels_per_degree() + 8.0 }
+
 // Turns so that `held` comes under `point`, as nearly as it can while the horizon stays level.
 pub fn Camera.holding(self, held: Vector, point: Point, width: F64, height: F64) -> Camera {
   var camera = self
@@ -97,4 +100,24 @@ pub fn Camera.holding(self, held: Vector, point: Point, width: F64, height: F64)
 // turning does little, or a drag across the zenith would spin the sky wildly.
 fn turn_along(motion: Vector, gap: Vector) -> F64 {
   (gap.dot(motion) / max(motion.dot(motion), 0.3)).to_degrees()
+}
+
+// Draws a direction at a point, wherever the camera was looking before. The zenith is always on the
+// screen's middle line, so a high direction may stop short of the point, in the same row.
+pub fn Camera.placing(self, direction: Vector, point: Point, width: F64, height: F64) -> Camera {
+  level = Camera(0.0, 0.0, @field).lens(width, height)
+  reach = level.reach(direction, point.y)
+  goal = Point { ..point, x: within(point.x, level.center.x - reach, level.center.x + reach) }
+  under = level.direction(goal)
+  rise = min(direction.z / under.y.hypot(under.z), 1.0).asin() - under.z.atan2(under.y)
+  tilted = Camera(0.0, rise.to_degrees(), @field)
+  tilted.turned(direction.bearing() - tilted.lens(width, height).direction(goal).bearing(), 0.0)
+}
+
+// How many pixels from the middle line a direction can be taken, in one row of the screen. That's
+// where the angle from the line is the direction's own angle from the zenith.
+fn Lens.reach(self, direction: Vector, row: F64) -> F64 {
+  (sine, y) = (direction.x.hypot(direction.y), (@center.y - row) / @scale)
+  stretch = 1.0 + y * y
+  @scale * sine * stretch / (1.0 + max(1.0 - sine * sine * stretch, 0.0).sqrt())
 }

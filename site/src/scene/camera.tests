@@ -36,3 +36,16 @@ test "a glide takes the short way round" {
   halfway = Camera(160.0, 10.0, 20.0).toward(Camera(-170.0, 30.0, 80.0), 0.5)
   expect halfway == Camera(175.0, 20.0, 40.0)
 }
+
+test "a direction is placed exactly, from any view and even high in the sky" {
+  (direction, point) =
+    (toward(each(-170.0, 25.0), each(0.0, 40.0, 84.0)), Point { x: 140.0, y: each(150.0, 400.0) })
+  camera = Camera(90.0, each(-45.0, 90.0), 12.0).placing(direction, point, 700.0, 800.0)
+  expect camera.field == 12.0
+    and camera.lens(700.0, 800.0).point(direction).distance_to(point) < 0.01
+}
+
+test "the zenith is placed as near as it can be" {
+  camera = Camera(0.0, 0.0, 12.0).placing(up, Point { x: 140.0, y: 300.0 }, 700.0, 800.0)
+  expect camera.lens(700.0, 800.0).point(up).distance_to(Point { x: 350.0, y: 300.0 }) < 1.0
+}

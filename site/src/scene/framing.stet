@@ -1,0 +1,39 @@
+// Zooms on a selected spot, and keeps it out from under the inspector.
+import ../light/vector { Vector }
+import ./camera { Camera, Point }
+
+// The window's size, in pixels.
+pub data Frame { width: F64, height: F64 }
+
+// The inspector never comes above or to the left of this. It's along the bottom of a narrow window,
+// and on the right of a wide one.
+fn Frame.inspector_corner(self) -> Point {
+  if @width <= 640.0 { return Point { x: 0.0, y: 0.45 * @height } }
+  Point { x: @width - 360.0, y: if @height <= 520.0 { 0.0 } else { 72.0 } }
+}
+
+// Whether all of the spot's ring is on the screen, and clear of the inspector.
+fn Frame.shows_ring(self, view: Camera, spot: Vector, radius: F64) -> Bool {
+  lens = view.lens(@width, @height)
+  (point, reach, corner) = (lens.point(spot), lens.ring_size(radius) / 2.0, @inspector_corner())
+  reach <= point.x <= @width - reach
+    and reach <= point.y <= @height - reach
+    and (point.x + reach < corner.x or point.y + reach < corner.y)
+}
+
+// The spot stays where it is on the screen, unless its ring would then be cut off or covered.
+pub fn Frame.zoomed(self, before: Camera, spot: Vector, radius: F64, factor: F64) -> Camera {
+  point = before.lens(@width, @height).point(spot)
+  held = before.magnified(factor).holding(spot, point, @width, @height)
+  if @shows_ring(held, spot, radius) { return held }
+
+  corner = @inspector_corner()
+  (across, down) = if corner.x > 0.0 { (corner.x, @height) } else { (@width, corner.y) }
+  middle = Point { x: across / 2.0, y: down / 2.0 }
+
+  // A high spot can get further from the middle line near the top, or may fit above the inspector.
+  top = held.lens(@width, @height).ring_size(radius) / 2.0 + 1.0
+  rows = [0.0, 0.25, 0.5, 0.75, 1.0].map(share => middle.y + (top - middle.y) * share)
+  views = rows.map(y => held.placing(spot, Point { ..middle, y }, @width, @height))
+  views.first_where(view => @shows_ring(view, spot, radius)) else views[0]
+}

@@ -1,0 +1,63 @@
+// This goes by the most room that inspector.css can take.
+fn is_in_the_open(frame: Frame, point: Point, reach: F64) -> Bool {
+  is_clear = if frame.width <= 640.0 {
+    point.y + reach <= 0.45 * frame.height
+  } else if frame.height <= 520.0 {
+    point.x + reach <= frame.width - 354.0
+  } else {
+    point.x + reach <= frame.width - 360.0 or point.y + reach <= 72.0
+  }
+
+  is_clear and reach <= point.x <= frame.width - reach and reach <= point.y <= frame.height - reach
+}
+
+// The directions of the sky at a grid of points, which includes the screen's edges.
+fn spots_in(frame: Frame, view: Camera) -> List<Vector> {
+  lens = view.lens(frame.width, frame.height)
+  List
+    .filled_by(49, i => lens.direction(Point {
+      x: frame.width * F64(i % 7) / 6.0,
+      y: frame.height * F64(i / 7) / 6.0,
+    }))
+    .filter(spot => spot.z >= 0.0)
+}
+
+// Each window has the height up to which there's room. Above that, a spot is too near the zenith to
+// be taken far enough from the middle line, and is only kept on the screen.
+test "from any view, a zoom leaves the spot's ring whole and clear of the inspector" {
+  set_time_limit(2m)
+  (width, height, highest) = each(
+    (1280.0, 800.0, 90.0),
+    (2560.0, 400.0, 90.0),
+    (1100.0, 480.0, 90.0),
+    (640.0, 360.0, 90.0),
+    (360.0, 740.0, 90.0),
+    (980.0, 700.0, 89.0),
+    (820.0, 1100.0, 88.0),
+    (641.0, 800.0, 85.0),
+    (641.0, 1400.0, 85.0),
+    (641.0, 500.0, 79.0),
+  )
+  frame = Frame { width, height }
+  for field in [12.0, 17.0, 26.0, 60.0, 104.0, 216.0] {
+    for tilt in [-45.0, 26.0, 60.0, 86.0, 90.0] {
+      before = Camera(30.0, tilt, field)
+      for spot in spots_in(frame, before) {
+        for (radius, factor) in [(1.0, 2.0), (2.5, 2.0), (1.0, 0.5), (2.5, 0.5), (2.5, 0.0)] {
+          after = frame.zoomed(before, spot, radius, factor)
+          lens = after.lens(width, height)
+          expect after.field == before.magnified(factor).field and lens.shows(lens.point(spot))
+          expect spot.height() > highest
+            or is_in_the_open(frame, lens.point(spot), lens.ring_size(radius) / 2.0)
+        }
+      }
+    }
+  }
+}
+
+test "a spot that has room stays where it is" {
+  (before, point) = (Camera(0.0, 26.0, 104.0), Point { x: 800.0, y: 430.0 })
+  spot = before.lens(1280.0, 800.0).direction(point)
+  after = Frame { width: 1280.0, height: 800.0 }.zoomed(before, spot, 1.0, each(2.0, 0.5))
+  expect after.lens(1280.0, 800.0).point(spot).distance_to(point) < 0.1
+}
