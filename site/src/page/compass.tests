@@ -113,3 +113,25 @@ test "the wheel selects what it closes in on, even with another spot in view" {
   marker = tab.bounding_box(css(".marker"))
   expect (marker.x + marker.width / 2.0).is_near(640.0, 1.0)
 }
+
+test "the inspector doesn't cover the zoom buttons in a window of middling width" {
+  set_time_limit(2m)
+  tab = open_sky()
+  select(tab, sun_dog)
+  for (width, height) in [(641, 800), (820, 1100), (980, 700)] {
+    tab.resize(width, height)
+    expect overlapping_zoom_buttons(tab) == []
+    for button in ["Zoom in", "Zoom out", "Show all", "Zoom in"] { tab.click(button) }
+    expect title(tab) == "Sun dog"
+  }
+}
+
+// The parts of the page that overlap a zoom button.
+fn overlapping_zoom_buttons(tab: BrowserTab) -> List<Text> {
+  buttons = tab.bounding_boxes(css(".magnifier button"))
+  parts: List<Text> = [".inspector", ".compass", ".dock .glass", "header button", "hgroup"]
+  parts.filter(
+    part => tab.is_visible(css(part))
+      and tab.bounding_boxes(css(part)).any(box => buttons.any(button => button.overlaps(box)))
+  )
+}
