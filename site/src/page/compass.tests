@@ -135,3 +135,23 @@ fn overlapping_zoom_buttons(tab: BrowserTab) -> List<Text> {
       and tab.bounding_boxes(css(part)).any(box => buttons.any(button => button.overlaps(box)))
   )
 }
+
+// These sizes are on both sides of each one at which the layout changes.
+test "in any window that shows them, the zoom buttons are on the screen and clear of all else" {
+  set_time_limit(5m)
+  tab = open_sky()
+  if each(false, true) { select(tab, sun_dog) }
+  if each(false, true) { tab.click("Mix clouds") }
+  var faults = List<Text>()
+  for width in [481, 640, 641, 768, 769, 980, 981, 1440, 1441] {
+    for height in [360, 520, 521, 700, 701, 1100] {
+      tab.resize(width, height)
+      for part in overlapping_zoom_buttons(tab) { faults.push("{part} at {width} by {height}") }
+      for box in tab.bounding_boxes(css(".magnifier button")) {
+        expect 0.0 <= box.x <= F64(width) - box.width and 0.0 <= box.y <= F64(height) - box.height
+      }
+    }
+  }
+
+  expect faults == []
+}
