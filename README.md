@@ -62,7 +62,7 @@ The proofs cover calls that return. None says that the code can't panic, or what
 - They close in on that spot or back away from it, and so do Show all and the 0 key. It keeps its row and its ray, and nothing is collected. It stays where it is on the screen, unless it has to move to be whole and clear of the inspector.
 - With no selected spot in view they zoom on the middle, as the wheel and a pinch always zoom on the pointer. Those zooms select what's there as the view narrows past 30°.
 - The zenith is always on the window's middle line, so where the inspector comes near that line, a spot that's almost overhead may still be covered. At worst, in a window 641 pixels wide, that's above 85°, or above 79° if the window is also short. It stays selected.
-- All of this is only tested: on the page in four sizes of window, and on a grid of views and spots in ten.
+- All of this is only tested: on the page in four sizes of window, and on a grid of views and spots in ten. So is that the buttons, which a window over 480 pixels wide has, are clear of the inspector and the other controls. That's tried at heights from 360 pixels up.
 
 **Tracing stops at 20 million rays.**
 - Proved: the batches come to exactly that many, and a picture is due after the last.

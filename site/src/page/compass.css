@@ -2,8 +2,19 @@
 .compass button { flex-direction: column; gap: 2px; height: auto; padding: 8px 6px; font-size: 0.72rem }
 .magnifier { position: absolute; right: 4px; bottom: 4px; width: 10rem; height: 0 }
 
-@media (max-width: 980px) {
-  .magnifier { top: 7.5rem; bottom: auto }
+/* Where the dock or the inspector could take that corner, they go beside the field book's button.
+   They never move as the inspector opens, since a zoom can open it between two presses. */
+@media (max-width: 980px), (max-height: 520px) {
+  .magnifier { top: calc(var(--edge) + 2.8rem); right: calc(var(--edge) + 10rem); bottom: auto }
+}
+
+@media (max-width: 768px) {
+  .magnifier { right: calc(var(--edge) + 5.5rem) }
+}
+
+/* In a short window, the inspector reaches the top. */
+@media (min-width: 641px) and (max-height: 520px) {
+  .magnifier { right: calc(var(--edge) + 21.25rem) }
 }
 
 @media (max-width: 640px), (max-height: 520px) {
