@@ -51,6 +51,19 @@ test "a hunt brings on the weather and points the way, but the viewer has to mak
   expect not tab.is_visible(css(".beacon")) and not tab.is_visible("Show me")
 }
 
+test "Enter on Hint puts the focus on Show me, and Enter again turns to the hint's point" {
+  set_time_limit(2m)
+  tab = open_sky()
+  tab.press_in("Hint", "enter")
+  expect tab.is_focused("Show me")
+  tab.press("enter")
+  box = tab.bounding_box(css(".beacon"))
+  expect Point { x: box.x + box.width / 2.0, y: box.y + box.height / 2.0 }.distance_to(Point {
+    x: 640.0,
+    y: 400.0,
+  }) < 1.0
+}
+
 test "a hunt is called off when the weather changes" {
   set_time_limit(2m)
   tab = open_sky()
