@@ -178,3 +178,44 @@ test "the view glides to where it's sent, unless a key interrupts it" {
   wait(1200ms)
   expect tab.bounding_box(css(".grip")) == start
 }
+
+// When a control goes, the page as a whole gets the focus unless something better is given it.
+test "no button loses the keyboard's place when it's pressed" {
+  set_time_limit(3m)
+  tab = open_sky()
+  tab.store(:local, "field-book", "spoiled", is_heard: false)
+  tab.reload()
+  let_rays_gather()
+  helpers.select(tab, sun_dog)
+  var lost = List<Text>()
+  for button in [
+    "Magnify this spot",
+    "Close",
+    "OK",
+    "Hint",
+    "Show me",
+    "Sunward",
+    "Overhead",
+    "Behind",
+    "Names",
+    "Whole sky",
+    "Zoom in",
+    "Zoom out",
+    "Zoom in",
+    "Show all",
+    "Field book",
+    "Close the book",
+    "Field book",
+    "See it again: Sun dog",
+    "Field book",
+    "Hunt for it: Kern arc",
+    "Odd rings",
+    "Mix clouds",
+    "Mix clouds",
+  ] {
+    tab.press_in(button, "enter")
+    if tab.count(css("main :focus")) == 0 { lost.push(button) }
+  }
+
+  expect lost == []
+}
