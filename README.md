@@ -5,7 +5,7 @@ A web page that traces 20 million rays of sunlight through raindrops and ice cry
 - **Look around.** Drag to turn, and scroll or pinch to magnify. Once the sky has the focus, the arrows, + and − do the same.
 - **Make the weather.** Drag the sun, pick a day, or mix seven kinds of cloud yourself. In the sky, Shift with ← or → moves the sun along the shore.
 - **Select a glow** by clicking it, zooming into it or pressing Enter. You see one of the rays that made it, in a crystal that you can turn.
-- **Fill the field book.** An arc goes in when you select it, and the book stays in your browser. For one that's missing, the book can bring on the right weather and say where to look.
+- **Fill the field book.** An arc goes in when you select it, and the book stays in your browser. For one that's missing, the book can bring on the right weather and say where to look. Hint names one that's in this sky, and puts the focus on "Show me", so that Enter turns to it.
 
 It's written in Stet, whose pages are experimental, and has been tried only in Chromium. These need Node 22.15 or later, and the tests need Chromium.
 

@@ -50,12 +50,18 @@ pub fn begin(arc: Arc) {
 
 fn give_hint(arc: Arc) {
   @quarry = Quarry { arc, weather: day.weather, is_hint: true }
+  Window.focus("show-me")
 }
 
 fn point_out(spot: Vector) {
   selection.clear()
   gaze.look_at(spot)
   if edit @quarry is some(it) { it.is_pointed_out = true }
+}
+
+fn dismiss_warning() {
+  finds.dismiss_warning()
+  Window.focus("advice")
 }
 
 fn advice() -> Text {
@@ -92,14 +98,16 @@ pub view Advice() {
   if finds.has_warning {
     <p class="advice glass">
       <span role="alert">"Some of your field book couldn't be confirmed, and is set aside."</span>
-      <button class="ghost small" on.click={finds.dismiss_warning()}>"OK"</button>
+      <button class="ghost small" on.click={dismiss_warning()}>"OK"</button>
     </p>
   }
-  <p class="advice glass">
+
+  // This also gets the focus from "Show me", if its hint is taken back.
+  <p id="advice" class="advice glass" tabindex="-1">
     <span>{advice()}</span>
     if @quarry is some(it) {
       if exposure.spots.get(it.arc) is some(spot) {
-        <button class="ghost small" on.click={point_out(spot)}>
+        <button id="show-me" class="ghost small" on.click={point_out(spot)}>
           <Icon name={icons.locate_fixed}/>"Show me"
         </button>
       }

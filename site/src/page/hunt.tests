@@ -85,7 +85,7 @@ test "a hint is taken back if more rays show that its arc is too faint" {
   tab.click("Hint")
   expect advice_in(tab).starts_with("Secondary rainbow") and tab.is_visible("Show me")
   let_rays_gather()
-  expect not tab.is_visible("Show me")
+  expect not tab.is_visible("Show me") and tab.is_focused(css("#advice"))
   tab.click("Hint")
   expect advice_in(tab).starts_with("Zero-order glow")
 }

@@ -15,10 +15,15 @@ import ./selection { Selection }
 // A strand with a smaller share of the light than this isn't worth a row.
 const least_listed_share = 0.02
 
+fn close() {
+  selection.clear()
+  Window.focus("stage")
+}
+
 pub view Inspector(shown: Selection) {
   live strand = shown.strands.get(shown.chosen)
 
-  <aside class="inspector glass" aria-label="Light path">
+  <aside class="inspector glass" aria-label="Light path" on.keydown.escape={close()}>
     <div class="tools">
       <button
         class="ghost icon"
@@ -28,7 +33,7 @@ pub view Inspector(shown: Selection) {
       >
         <Icon name={icons.zoom_in}/>
       </button>
-      <button class="ghost icon" aria-label="Close" on.click={selection.clear()}>
+      <button class="ghost icon" aria-label="Close" on.click={close()}>
         <Icon name={icons.x}/>
       </button>
     </div>

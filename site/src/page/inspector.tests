@@ -26,7 +26,7 @@ test "selecting a sun dog shows a plate, with a ray through sides 3 and 5" {
   tab.press_in("Turn the plate", "left")
   expect tab.attribute(css(".ray"), "d") != before
   tab.press("escape")
-  expect title(tab) == "" and tab.count(css(".marker")) == 0
+  expect title(tab) == "" and tab.count(css(".marker")) == 0 and tab.is_focused("The sky")
 }
 
 test "the halo that's drowned by a sun dog can be seen, but isn't named" {
