@@ -14,12 +14,6 @@ It's written in Stet, whose pages are experimental, and has been tried only in C
     stet test           # runs the tests
     stet release        # writes the site to site/dist
 
-## Questions for the owner
-
-- **Should the hills hide an arc from a click?** Today the light behind them can be selected and collected, down to the horizon.
-- **Should the plates vary in thickness?** They're all alike, so the classic Kern route, 1-3-5, never occurs, and that arc is shown with a longer one. Varying them would change the brightness of every plate arc.
-- **Can someone check the lists of faces and the notes on each arc's history** against a published source? Nobody has.
-
 ## The rules that it keeps
 
 The proofs cover calls that return. None says that the code can't panic, or what a view draws.
@@ -40,8 +34,8 @@ The proofs cover calls that return. None says that the code can't panic, or what
 - Only tested: that those symmetries are real ones, and that each route has the right name. The rays of each of the 89 named routes fit the geometry of its own arc and of no other, at all eight strengths of gust and nine heights of the sun from 1° to 90°. It's proved that no other route has a name. Three of the 89 can't occur in this sky's plates (1-3-5, 1-3-5-2 and 3-2-1-2-1-5), so they're tried in thicker and thinner ones, in just a few weathers.
 
 **Faint or unrecognized paths are never given a famous name.**
-- Proved: light is named exactly when its path is a known one, at least 40 rays brought it, its brightness is at least 0.12, and it's at least 15% of the light at its spot. Until the sky has 3 million rays it needs half as much again: a brightness of 0.18 and a share of 22.5%, with the same 40 rays. That goes for selections, labels, hints and new pages alike.
-- No reading is sure, so an arc that's very near a limit can still fall on either side.
+- Proved: light is named exactly when its path is a known one, at least 40 rays brought it, its brightness is at least 0.12, and it's at least 15% of the light at its spot. Until the sky has 3 million rays it needs half as much again: a brightness of 0.18 and a share of 22.5%, with the same 40 rays.
+- Selections, labels, hints and new pages all go by that rule. No reading is sure, so an arc that's very near a limit can still fall on either side.
 - A selected arc that meets the usual limits but not the early ones is *waiting*, and reads "Gathering rays…". It's named as soon as it meets the early ones, or else gets its verdict from the batch of rays that passes 3 million. If it's then named and its row is the chosen one, it goes in the book. The other rows don't wait, and keep their places, verdicts and numbers, so the shares may no longer add up to 100%.
 - Proved: a later reading changes only a row that's waiting, keeps its ray, and gives it only its own arc's verdict. One that isn't early, and has that arc, ends the wait. It's only tested that the page takes those readings, keeps the chosen row and collects it.
 - Proved: those numbers come only from that arc's rays that reached the spot's patches of sky, from above the horizon. The brightness has all of their light, and the share is of all the light there. The ray that's shown is one of those rays, or its mirror image.
@@ -55,6 +49,7 @@ The proofs cover calls that return. None says that the code can't panic, or what
 **The field book keeps what was honestly found.**
 - Proved: the book holds only light that earned its name. Adding a named sighting always leaves its arc in the book, and never loses or replaces an earlier one.
 - Proved: when a saved book is opened, an arc with a sound page is still found, whatever the other pages say. No page is thrown away. One that can't be read or no longer earns its name is set aside with a warning, and is tried again at each visit. Text that isn't a book at all is set aside whole.
+- A saved page whose ray now earns another name is set aside too. It isn't refiled, since its rays were counted for the old name.
 - A page that was saved before there were early limits is held only to the usual ones, so it stays in the book and can be seen again.
 - Only tested: that such a page is read that way, that a book is saved and reads back, that the warning shows until the viewer presses OK, and that erasing asks first.
 
@@ -75,6 +70,9 @@ It's also proved that the camera's angles stay within their limits, whatever num
 - Light is treated as rays, so there are no coronas, glories or supernumerary bows. Each ray meets just one crystal, and is followed for at most eight faces, or until less than about 0.4% of it is left.
 - The two sides of the sun mirror each other exactly. Grain is smoothed away, which can leave faint ripples beside a bright arc until more rays have come.
 - Brightness is shown on a logarithmic scale against a dark sky, so rare arcs are easier to see than they are outdoors.
+- The hills don't hide light from a click. What's behind them can be selected and collected, down to the horizon.
+- The plates all have one thickness. So the classic Kern route, 1-3-5, never occurs, and that arc is shown with a longer one. The three routes that can't occur in them stay listed.
+- The lists of faces and the notes on each arc's history are unchecked: nobody has compared them with a published source.
 - Some real arcs, such as the Tricker arc, aren't in the book. Their light is called unrecognized.
 
 ## The code
@@ -83,7 +81,7 @@ It's also proved that the camera's angles stay within their limits, whatever num
 |-|-|
 | light/ | Optics, crystals, the tracer, and the rules for names |
 | dome/ | Gathering rays into a picture, and a ledger of whose light is where. It runs as Wasm, in a worker |
-| scene/ | The camera, the painter, and the layout of labels and crystal drawings |
+| scene/ | The camera and its zoom on a spot, the painter, and the layout of labels and crystal drawings |
 | guide/ | The field book, the days, and what's said about each arc |
 | page/ | The vars and views |
 
