@@ -35,11 +35,11 @@ The proofs cover calls that return. None says that the code can't panic, or what
 
 **Faint or unrecognized paths are never given a famous name.**
 - Proved: light is named exactly when its path is a known one, at least 40 rays brought it, its brightness is at least 0.12, and it's at least 15% of the light at its spot. Until the sky has 3 million rays it needs half as much again: a brightness of 0.18 and a share of 22.5%, with the same 40 rays.
-- Selections, labels, hints and new pages all go by that rule. No reading is sure, so an arc that's very near a limit can still fall on either side.
-- A selected arc that meets the usual limits but not the early ones is *waiting*, and reads "Gathering rays…". It's named as soon as it meets the early ones, or else gets its verdict from the batch of rays that passes 3 million. If it's then named and its row is the chosen one, it goes in the book. The other rows don't wait, and keep their places, verdicts and numbers, so the shares may no longer add up to 100%.
-- Proved: a later reading changes only a row that's waiting, keeps its ray, and gives it only its own arc's verdict. One that isn't early, and has that arc, ends the wait. It's only tested that the page takes those readings, keeps the chosen row and collects it.
 - Proved: those numbers come only from that arc's rays that reached the spot's patches of sky, from above the horizon. The brightness has all of their light, and the share is of all the light there. The ray that's shown is one of those rays, or its mirror image.
 - Only tested: that a ray counts just once toward the 40, though parts of it may leave for the spot by several faces. It isn't counted again within 7° of an earlier part, so the parhelic circle's count may be a little low.
+- Selections, labels, hints and new pages all go by that rule. No reading is sure, so an arc that's very near a limit can still fall on either side.
+- A selected arc that meets the usual limits but not the early ones is *waiting*, and reads "Gathering rays…". It's named as soon as it meets the early ones, or else gets its verdict from the batch of rays that passes 3 million. If it's then named and its row is the chosen one, it goes in the book. The other rows don't wait, and keep their places, verdicts and numbers, so the shares may no longer add up to 100%.
+- Proved: a later reading changes only a row that's waiting, keeps its ray, and gives it only its own arc's verdict. One that isn't early, and has that arc, ends the wait. It's only tested that a name comes as soon as it's earned, and that the page takes those readings, keeps the chosen row and collects it.
 - Proved: a survey of the sky gives an arc a spot only where it earns its name, on both sides of the sun. Each label is placed on its own arc's spot.
 - Only tested: which patches make up a spot, the scale of brightness, and that the page shows these verdicts, labels and hints. In one finished sky, each hint and each label in view is followed to its arc, even in the widest view. It's also only tested that each arc can be found on the day that's suggested for it, and that a hint is taken back if its arc turns out too faint.
 - A survey can miss an arc that's below 3°, or that only just earns its name. That arc can still be selected, but has no hint or label.
@@ -55,7 +55,7 @@ The proofs cover calls that return. None says that the code can't panic, or what
 
 **The zoom buttons and keys never replace a selection that's in view.**
 - They close in on that spot or back away from it, and so do Show all and the 0 key. It keeps its row and its ray, and nothing is collected. It stays where it is on the screen, unless it has to move to be whole and clear of the inspector.
-- With no selected spot in view they zoom on the middle, as the wheel and a pinch always zoom on the pointer. Those zooms select what's there as the view narrows past 30°.
+- With no selected spot in view they zoom on the middle, and the wheel and a pinch always zoom on the pointer. Those zooms select what's there as the view narrows past 30°.
 - The zenith is always on the window's middle line, so where the inspector comes near that line, a spot that's almost overhead may still be covered. At worst, in a window 641 pixels wide, that's above 85°, or above 79° if the window is also short. It stays selected.
 - All of this is only tested: on the page in four sizes of window, and on a grid of views and spots in ten. So is that the buttons, which a window over 480 pixels wide has, are clear of the inspector and the other controls. That's tried at heights from 360 pixels up.
 
