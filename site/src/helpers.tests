@@ -84,3 +84,12 @@ pub fn labels_in(tab: BrowserTab) -> Map<Text, Point> {
 pub const finished = "20,000,000 rays traced"
 
 pub fn progress_of(tab: BrowserTab) -> Text { tab.texts(css(".progress")).join("") }
+
+// Changes the saved book behind the page's back, and opens the page again.
+pub fn reload_with(tab: BrowserTab, saved: Str) {
+  tab.store(:local, "field-book", saved, is_heard: false)
+  tab.reload()
+  let_rays_gather()
+}
+
+pub fn warnings(tab: BrowserTab) -> List<Text> { tab.texts(css(".advice [role=alert]")) }

@@ -13,10 +13,24 @@ expect identify(:tumbling, [3, 5]) == some(:halo_22)
 
 test "a route that only resembles a famous one has no name" {
   expect identify(:plates, [3, 2, 5]) is none
-  expect identify(:plates, [3, 5, 6, 7, 8, 3, 5]) is none
+  expect identify(:plates, [3, 5, 6, 7, 8, 3, 4]) is none
   expect identify(:plates, [2, 3]) is none
   expect identify(:tumbling, [3, 1, 5]) is none
   expect identify(:rain, [0, 0, 0, 0, 0]) is none
+}
+
+test "a route that turns light as a white arc's does belongs to that arc" {
+  expect identify(:parry, each([3, 4, 5], [1, 4, 2], [1, 5, 2], [4, 8, 6])) == some(:helic)
+  expect identify(:plates, [1, 2, 3, 1, 4, 2]) == some(:parhelion_120)
+  expect identify(:plates, [3, 5, 6, 7, 8, 3, 5]) == some(:parhelic)
+  expect identify(:columns, [1, 3, 4, 5, 6, 2]) == some(:subhelic)
+}
+
+test "the same faces in another cloud, or a turn that splits colors, don't make that arc" {
+  expect identify(:tumbling, [3, 4, 5]) is none and identify(:columns, [3, 4, 5]) is none
+  expect identify(:plates, [3, 4, 5]) == some(:parhelic)
+  expect identify(:lowitz, [1, 4, 2]) is none
+  expect identify(:parry, [4, 8, 7, 6]) is none
 }
 
 // The least that a prism of this angle bends light, in degrees.

@@ -1,5 +1,7 @@
 import test_tabs { BrowserTab, css }
-import ../helpers { let_rays_gather, on_screen, open_sky, select, sun_dog, sunward, title }
+import ../helpers {
+  let_rays_gather, on_screen, open_sky, reload_with, select, sun_dog, sunward, title, warnings,
+}
 
 with test_tabs
 
@@ -84,15 +86,7 @@ test "an arc that shares a spot with a brighter one is added once its own row is
 
 const warning = "Some of your field book couldn't be confirmed, and is set aside."
 
-// Changes the saved text behind the page's back, and opens the page again.
-fn reload_with(tab: BrowserTab, saved: Str) {
-  tab.store(:local, "field-book", saved, is_heard: false)
-  tab.reload()
-  let_rays_gather()
-}
-
 fn saved_text(tab: BrowserTab) -> Text { tab.stored(:local, "field-book") else "" }
-fn warnings(tab: BrowserTab) -> List<Text> { tab.texts(css(".advice [role=alert]")) }
 
 test "a page that no longer earns its name costs only that page, and the viewer is told" {
   set_time_limit(2m)

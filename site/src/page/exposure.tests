@@ -1,16 +1,20 @@
 import test_tabs { BrowserTab, becomes_true, css, wait }
 import ../helpers {
   behind, finished, green_at, labels_in, let_rays_gather, names_at, on_screen, open_sky,
-  progress_of, select, sun_dog, title,
+  progress_of, reload_with, select, sun_dog, sunward, title, warnings,
 }
-import ../scene/camera { Point }
+import ../scene/camera { Camera, Point }
 
 with test_tabs
 
 // This traces every one of the rays, which takes about half a minute.
-fn open_finished_sky() -> BrowserTab {
+fn finish_sky(tab: BrowserTab) { expect becomes_true(3s, () => progress_of(tab) == finished) }
+
+fn open_finished_sky(day: Str = "Diamond dust") -> BrowserTab {
   tab = open_sky()
-  expect becomes_true(3s, () => progress_of(tab) == finished)
+  tab.click(day)
+  let_rays_gather()
+  finish_sky(tab)
   tab
 }
 
@@ -21,7 +25,7 @@ test "a finished sky stops at 20 million rays, and can still be read and changed
   expect progress_of(tab) == finished and green_at(tab, sun_dog) > 220
   select(tab, sun_dog)
   expect title(tab) == "Sun dog" and tab.texts(css(".count")) == ["1/32"]
-  select(tab, on_screen(helpers.sunward, -21.0, 10.0))
+  select(tab, on_screen(sunward, -21.0, 10.0))
   wait(1s)
   expect title(tab) == "22° halo" and progress_of(tab) == finished
 
@@ -74,4 +78,77 @@ fn follow_labels(tab: BrowserTab, look: Str) {
     tab.click("Close")
     tab.click(look)
   }
+}
+
+// In each of these views, a spot has a radius of 1°.
+table Look | button: Str | camera: Camera {
+  ahead    | "Sunward"   | sunward
+  above    | "Overhead"  | Camera(0.0, 85.0, 90.0)
+  back     | "Behind"    | behind
+}
+
+fn select_spot(tab: BrowserTab, look: Look, bearing: F64, height: F64) {
+  tab.press("escape")
+  tab.click(look.button)
+  select(tab, on_screen(look.camera, bearing, height))
+}
+
+// Whether the chosen row has this title, and this share to within 6 points.
+fn reads(tab: BrowserTab, name: Str, percent: Int) -> Bool {
+  share = tab.texts(css(".strands [aria-pressed=true] > :last-child")).join("").cut('%').0
+  title(tab) == name and share.to_int() is some(shown) and (shown - percent).abs() <= 6
+}
+
+test "the white loop of the opening day is the helic arc, except where a halo drowns it" {
+  set_time_limit(8m)
+  tab = open_finished_sky()
+  select_spot(tab, :above, 129.8, 77.1)
+  expect reads(tab, "Helic arc", 69) and tab.is_visible("New in your field book")
+  select_spot(tab, :above, -129.8, 77.1)
+  expect reads(tab, "Helic arc", 69) and tab.texts(css(".count")) == ["1/32"]
+  select_spot(tab, :above, 67.8, 58.6)
+  expect reads(tab, "Helic arc", 64)
+
+  select_spot(tab, :ahead, 21.3, 32.7)
+  expect reads(tab, "22° halo", 89)
+  tab.click(css(".strands button:nth-child(2)"))
+  expect reads(tab, "Too faint to name", 5) and tab.has_text(css(".source"), "Parry columns")
+}
+
+test "the helic arc has nearly all of its loop's light at the South Pole" {
+  set_time_limit(8m)
+  tab = open_finished_sky(day: "South Pole")
+  select_spot(tab, :above, 124.1, 67.2)
+  expect reads(tab, "Helic arc", 93)
+}
+
+test "the 120° parhelion is named at a frosty sunset" {
+  set_time_limit(8m)
+  tab = open_finished_sky(day: "Frosty sunset")
+  select_spot(tab, :back, 120.0, 2.0)
+  row = tab.texts(css(".strands .name")).find("120° parhelion") else panic("it isn't named")
+  tab.click(css(".strands button:nth-child({row + 1})"))
+  expect reads(tab, "120° parhelion", 36)
+}
+
+test "a saved helic arc keeps its glancing ray when the loop is selected" {
+  set_time_limit(8m)
+  tab = open_sky()
+  saved = `{"pages":[["helic",{`
+    + `"weather":{"sun_height":12,"amounts":[0,1,8,4,1,0,0],"wobble":1},`
+    + `"strand":{"ray":{"cloud":"parry","wavelength":572,`
+    + `"pose":{"x":{"x":0.007,"y":0.004,"z":1},"y":{"x":0.974,"y":-0.224,"z":-0.006},`
+    + `"z":{"x":0.224,"y":0.975,"z":-0.006}},"arriving":{"x":0,"y":-0.979,"z":-0.204},`
+    + `"steps":[{"face":7,"point":{"x":-0.707,"y":-0.592,"z":-0.897},`
+    + `"leaving":{"x":-0.147,"y":-0.945,"z":-0.29},"strength":0.383}]},`
+    + `"rays":60,"brightness":1.062,"share":0.639,"is_early":true}}]],`
+    + `"set_aside":[],"has_warning":false}`
+  reload_with(tab, saved)
+  expect tab.texts(css(".count")) == ["1/32"] and warnings(tab) == []
+  finish_sky(tab)
+  select_spot(tab, :above, 129.8, 77.1)
+  expect title(tab) == "Helic arc" and not tab.is_visible("New in your field book")
+  tab.reload()
+  tab.click("Field book")
+  expect tab.texts(css(".found p")) == ["Parry columns, 5. Sun at 12°."] and warnings(tab) == []
 }
