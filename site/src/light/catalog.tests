@@ -2,9 +2,12 @@
 // gust tips an arc along with its crystal, so each ray is judged in a sky that's tipped to match.
 // That makes the formulas exact in any wind.
 import random
-import ./arcs { Arc, grazing_deviation, least_deviation, most_deviation, wedge_of }
+import ./arcs { grazing_deviation, least_deviation, most_deviation, wedge_of }
+import ../guide/days { Day }
 import ./crystal { Crystal }
+import ./pose { shape }
 import ./ray { Ray, Step }
+import ./route { numberings }
 import ./spectrum { refractive_index }
 import ./tracer { Tracer, retraced }
 import ./vector { Vector, up }
@@ -139,9 +142,9 @@ fn misnamed(findings: Findings) -> Findings {
   findings.filter((path, evidence) => evidence.arcs() != [identify(path.0, path.1)])
 }
 
-// These are in the books, but the sky's plates are too thin for the first two, and too thick for
-// the last.
-const out_of_reach: List<List<FaceNumber>> = [[1, 3, 5], [1, 3, 5, 2], [3, 2, 1, 2, 1, 5]]
+// These are in the books, but the sky's plates are too thick for the longest, and too thin for the
+// others.
+const out_of_reach: List<List<FaceNumber>> = [[1, 3, 5], [3, 2, 1, 2, 1, 5], [1, 3, 5, 2]]
 
 test "each route's rays fit its own arc and no other, in any wind and under any sun" {
   set_time_limit(3m)
@@ -161,7 +164,7 @@ test "each route's rays fit its own arc and no other, in any wind and under any 
 
   expect misnamed(findings) == Findings()
   for cloud in Cloud.all {
-    untaken = named_routes(cloud).filter(route => not findings.has((cloud, route)))
+    untaken = listed_routes(cloud).filter(route => not findings.has((cloud, route)))
     expect untaken == if cloud == :plates { out_of_reach } else { [] }
   }
 }
@@ -178,4 +181,67 @@ test "plates of other thicknesses take the remaining routes, which fit their arc
 
   expect misnamed(findings) == Findings()
   expect out_of_reach.filter(route => not findings.has((:plates, route))) == []
+}
+
+// The normals that a route's light bounces off, in each numbering that suits its cloud.
+fn mirrors_of(cloud: Cloud, model: [FaceNumber]) -> List<List<Vector>> {
+  faces = shape(cloud).faces
+  numberings(cloud, model).map(numbering => {
+    bounces = if model.size == 1 { numbering[..] } else { numbering[1..model.size - 1] }
+    bounces.map(face => faces[face - 1].normal)
+  })
+}
+
+// Something that a white arc's own route does to light.
+data Example { cloud: Cloud, arc: Arc, mirrors: List<Vector> }
+
+const examples: List<Example> = Cloud.all.flat_map(cloud => {
+  white_arcs.flat_map(arc => {
+    model_routes(cloud, arc)
+      .flat_map(model => mirrors_of(cloud, model))
+      .map(mirrors => Example { cloud, arc, mirrors })
+  })
+})
+
+// The white arc whose route would have sent this very light the same way. It never sees the faces
+// that the ray met.
+fn turned_like(ray: Ray, step: Step) -> Arc? {
+  (arriving, leaving) = (ray.pose.to_local(ray.arriving), ray.pose.to_local(step.leaving))
+  for example in examples {
+    if example.cloud != ray.cloud { continue }
+    var heading = arriving
+    for mirror in example.mirrors { heading -= mirror * (2.0 * heading.dot(mirror)) }
+    if (heading - leaving).length() < 1e-9 { return example.arc }
+  }
+
+  none
+}
+
+// Each route that's given a white arc's name without turning light as it does, or is denied it.
+fn misfiled(weather: Weather, rays: Int) -> Set<(Cloud, List<FaceNumber>)> {
+  var routes = Set<(Cloud, List<FaceNumber>)>()
+  if weather.is_clear() { return routes }
+  tracer = Tracer(weather)
+  for number in 0..rays {
+    ray = tracer.trace(number)
+    route = ray.route()
+    for i, step in ray.steps {
+      if not ray.scatters(step) { continue }
+      name = identify(ray.cloud, route[..=i])
+      white_name = if name is some(arc) and white_arcs.has(arc) { name } else { none }
+      if white_name != turned_like(ray, step) { routes.add((ray.cloud, route[..=i])) }
+    }
+  }
+
+  routes
+}
+
+test "light has a white arc's name just when it's turned as that arc's is" (weather: Weather) {
+  set_time_limit(2m)
+  expect misfiled(weather, 500).size == 0
+}
+
+test "none of a white arc's light goes unrecognized on any of the six days" {
+  set_time_limit(2m)
+  expect misfiled(each(Day.all).weather(), 20_000).size == 0
 }

@@ -16,7 +16,7 @@ const all_faces: List<FaceNumber> = crystal.Crystal(1.0, cap: 0.5).faces.map(fac
 type FacePlace = Int where 0 <= it < 20
 
 // Every other way to number the same faces, written out without the code's helpers.
-fn numberings(cloud: Cloud, faces: [FaceNumber]) -> List<List<FaceNumber>> {
+pub fn numberings(cloud: Cloud, faces: [FaceNumber]) -> List<List<FaceNumber>> {
   turns: List<Int> = match cloud {
     :parry => [0]
     :lowitz => [0, 3]
