@@ -109,25 +109,22 @@ test "a survey's spots are above the hills, name their arcs, and stay put while 
   expect sky.survey() == traced(Weather(12.0, [(:rain, 7)]), 60_000).survey()
 }
 
-// The helic arc is too faint where it stands out best. It only just earns its name at a spot that
+// The 20° halo is too faint where it stands out best. It only just earns its name at a spot that
 // an early survey comes upon.
 test "the early limits cost a later survey none of its arcs" {
   set_time_limit(5m)
-  var sky = Sky(Weather(36.0, [(:parry, 3), (:lowitz, 1), (:rain, 3)]))
+  var sky = Sky(Weather(53.0, [(:tumbling, 3), (:pyramids, 3), (:rain, 2)]))
   var so_far = Progress(), found = List<Arc>()
   while so_far.rays < 3_440_000 and so_far.after_batch() is some(next) {
     sky.gather(next.rays - so_far.rays)
     so_far = next
     if not next.is_developed() { continue }
     found = sky.survey().keys()
-    if next.rays == 2_840_000 { expect not found.has(:helic) }
+    if next.rays == 2_840_000 { expect not found.has(:halo_20) }
   }
 
   // This is what's found with the usual limits from the first ray on.
-  expect found == [
-    :primary_bow, :secondary_bow, :zero_order, :parhelic, :suncave_parry, :lower_parry, :tape,
-    :helic, :subhelic, :hastings,
-  ]
+  expect found == [:halo_22, :zero_order, :halo_46, :halo_9, :halo_18, :halo_20, :halo_24, :halo_35]
 }
 
 test "the light that glows is the light that's counted, patch by patch" {

@@ -124,17 +124,19 @@ test "a thin arc is still named at its label when the whole sky is in view" {
   set_time_limit(2m)
   tab = open_sky()
   tab.click("Field book")
-  tab.click("Hunt for it: Hastings arc")
+  tab.click("Hunt for it: 23° halo")
   let_rays_gather()
-  expect names_at(tab, on_screen(helpers.sunward, 20.0, 63.0)).has("Helic arc")
+  tab.click("Show me")
+  expect names_at(tab, Point { x: 640.0, y: 400.0 }) == ["22° halo", "23° halo"]
+  tab.click(css(".strands button:nth-child(2)"))
   tab.click("Close")
   tab.click("Whole sky")
-  label = labels_in(tab).get("Helic arc") else panic("it has no label")
-  expect names_at(tab, label).has("Helic arc")
+  label = labels_in(tab).get("23° halo") else panic("it has no label")
+  expect names_at(tab, label).has("23° halo")
 
   // A near miss will do, but the label doesn't take clicks from further off.
-  expect names_at(tab, label + Point { x: 4.0, y: -4.0 }).has("Helic arc")
-  expect names_at(tab, label + Point { x: 6.0, y: -6.0 }) == ["Upper suncave Parry arc"]
+  expect names_at(tab, label + Point { x: 4.0, y: -4.0 }).has("23° halo")
+  expect names_at(tab, label + Point { x: 6.0, y: -6.0 }) == ["18° halo", "20° halo"]
 }
 
 test "the advice waits for the last ray, and even then doesn't write off a low rainbow" {
