@@ -31,12 +31,17 @@ The proofs cover calls that return. None says that the code can't panic, or what
 **An arc is identified from its crystal's orientation, and the exact list of faces that its ray met.** The function that does it is given nothing else. That list, in its standard numbers, is the ray's *route*.
 - Proved: a route is the ray's own faces, renumbered by a symmetry of the falling crystal, and is the first in order of all such numberings. Paths that are alike share a route, and a face's number doesn't depend on later faces.
 - Proved: ice is never credited with a rainbow, nor rain with a halo. Tumbling crystals are credited only with rings, and no others are. Light that only glances off is never called a colored arc, and light that goes straight through two parallel faces gets no name.
-- Only tested: that those symmetries are real ones, and that each route has the right name. The rays of each of the 89 named routes fit the geometry of its own arc and of no other, at all eight strengths of gust and nine heights of the sun from 1° to 90°. It's proved that no other route has a name. Three of the 89 can't occur in this sky's plates (1-3-5, 1-3-5-2 and 3-2-1-2-1-5), so they're tried in thicker and thinner ones, in just a few weathers.
+- Only tested: that those symmetries are real ones, and that each route has the right name. The rays of each of the 89 listed routes, and of any other named route that they take, fit the geometry of its own arc and of no other, at all eight strengths of gust and nine heights of the sun from 1° to 90°. Three of the 89 can't occur in this sky's plates (1-3-5, 1-3-5-2 and 3-2-1-2-1-5), so they're tried in thicker and thinner ones, in just a few weathers.
+
+**Four white arcs take in every route that turns light as theirs do.** They're the helic and subhelic arcs, the 120° parhelion and the parhelic circle. A route belongs to one of them if it turns light exactly as one of that arc's listed routes in the same cloud does, for every pose and color. So a Parry column's 3-4-5 is the helic arc, like a glance off side 4. Its light counts toward the arc's brightness and share, and its ray may be shown and collected.
+- Proved: a route has one of these names just when it leaves at the slant at which it came in (or only glances off), and its bounces add up to those of a listed route of that arc, in some numbering that suits the cloud. Each of their listed routes has its arc's name. The other 28 arcs have only their listed routes.
+- Only tested: that this is how traced light behaves. In drawn weathers and on the six days, a ray has one of these names just when a listed route would have sent that very light the same way.
+- Rare routes may stay unrecognized, so long as they carry at most 5% of the light of any of these arcs that's named on one of the six days. None does, since the rule is worked out for each route, however long.
 
 **Faint or unrecognized paths are never given a famous name.**
 - Proved: light is named exactly when its path is a known one, at least 40 rays brought it, its brightness is at least 0.12, and it's at least 15% of the light at its spot. Until the sky has 3 million rays it needs half as much again: a brightness of 0.18 and a share of 22.5%, with the same 40 rays.
 - Proved: those numbers come only from that arc's rays that reached the spot's patches of sky, from above the horizon. The brightness has all of their light, and the share is of all the light there. The ray that's shown is one of those rays, or its mirror image.
-- Only tested: that a ray counts just once toward the 40, though parts of it may leave for the spot by several faces. It isn't counted again within 7° of an earlier part, so the parhelic circle's count may be a little low.
+- Only tested: that a ray counts just once toward the 40, though parts of it may leave for the spot by several faces. It isn't counted again within 7° of an earlier part, so a white arc's count may be a little low.
 - Selections, labels, hints and new pages all go by that rule. No reading is sure, so an arc that's very near a limit can still fall on either side.
 - A selected arc that meets the usual limits but not the early ones is *waiting*, and reads "Gathering rays…". It's named as soon as it meets the early ones, or else gets its verdict from the batch of rays that passes 3 million. If it's then named and its row is the chosen one, it goes in the book. The other rows don't wait, and keep their places, verdicts and numbers, so the shares may no longer add up to 100%.
 - Proved: a later reading changes only a row that's waiting, keeps its ray, and gives it only its own arc's verdict. One that isn't early, and has that arc, ends the wait. It's only tested that a name comes as soon as it's earned, and that the page takes those readings, keeps the chosen row and collects it.
@@ -73,7 +78,7 @@ It's also proved that the camera's angles stay within their limits, whatever num
 - The hills don't hide light from a click. What's behind them can be selected and collected, down to the horizon.
 - The plates all have one thickness. So the classic Kern route, 1-3-5, never occurs, and that arc is shown with a longer one. The three routes that can't occur in them stay listed.
 - The lists of faces and the notes on each arc's history are unchecked: nobody has compared them with a published source.
-- Some real arcs, such as the Tricker arc, aren't in the book. Their light is called unrecognized.
+- Some real arcs, such as the Tricker arc, aren't in the book. Their light is called unrecognized. So is light that's turned like the sun pillar's, a sun dog's or that of any arc but the four white ones, if its route isn't listed.
 
 ## The code
 
@@ -85,7 +90,7 @@ It's also proved that the camera's angles stay within their limits, whatever num
 | guide/ | The field book, the days, and what's said about each arc |
 | page/ | The vars and views |
 
-Four files are there only to say what's right: bending, symmetry and catalog in light/, and census in dome/. Keep them apart from the code that they check.
+Five files are there only to say what's right: bending, symmetry, mirrors and catalog in light/, and census in dome/. Keep them apart from the code that they check.
 
 If a correction to a route, or to what counts as faint, could cost a saved page its name, `stet check` says so. Confirm it with `stet accept site/src/app.stet site/src/guide/book.Book:same`. Viewers then have just those pages set aside.
 

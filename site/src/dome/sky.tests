@@ -177,16 +177,20 @@ test "a strand's numbers agree with a plain count of the rays around its spot" {
 // The numbers of the rays that each source has sent to each patch.
 type Arrivals = Map<(Arc?, Int), List<Int>>
 
-fn Sky.arrivals(self) -> Arrivals {
+// With `is_first_only`, a ray is listed just where it first sends light from each source.
+fn Sky.arrivals(self, is_first_only: Bool = false) -> Arrivals {
   var arrivals = Arrivals()
   if @weather.is_clear() { return arrivals }
   tracer = Tracer(@weather)
   for number in 0..@rays {
     ray = tracer.trace(number)
+    var sent = List<Arc?>()
     for i, step in ray.steps {
       if not ray.scatters(step) or step.seen_at().z < 0.0 { continue }
       patch = ledger.patches.cell(step.seen_at()) else panic("it's off the grid")
       source = identify(ray.cloud, ray.ending_at(i).route())
+      if is_first_only and sent.has(source) { continue }
+      sent.push(source)
       arrivals.get_or_insert((source, patch), []).push(number)
     }
   }
@@ -201,7 +205,7 @@ fn different_rays(arrivals: Arrivals, source: Arc?, near: [Int]) -> Int {
 test "a few rays don't earn a name by each leaving their crystal twice" {
   sky = traced(Weather(55.0, [(:tumbling, 2), (:plates, 4), (:columns, 3)]), 60_000)
   spot = toward(179.0, 57.5)
-  expect different_rays(sky.arrivals(), :parhelic, ledger.patches_near(spot, 1.0)) == 26
+  expect different_rays(sky.arrivals(), :parhelic, ledger.patches_near(spot, 1.0)) == 32
   expect sky.strands_at(spot, 1.0).all(strand => strand.verdict() != :named(:parhelic))
 }
 
@@ -209,6 +213,7 @@ test "no strand counts a ray twice, in any weather" (weather: Weather, is_wide: 
   set_time_limit(2m)
   sky = traced(weather, 400)
   (arrivals, radius) = (sky.arrivals(), if is_wide { most_radius } else { least_radius })
+  firsts = sky.arrivals(is_first_only: true)
   for (_, patch) in arrivals.keys().chunks(40).map(places => places[0]) {
     spot = ledger.patches.direction(patch)
     near = ledger.patches_near(spot, radius)
@@ -216,9 +221,10 @@ test "no strand counts a ray twice, in any weather" (weather: Weather, is_wide: 
       source = identify(strand.ray.cloud, strand.ray.route())
       rays = different_rays(arrivals, source, near)
 
-      // Only these two can send one ray to places a little apart, where it may count for just one.
-      expect if source is none | some(:parhelic) {
-        strand.rays <= rays
+      // Only these can send one ray to places a little apart, where it may count for just the
+      // first.
+      expect if source is none | some(:parhelic | :parhelion_120 | :helic) {
+        different_rays(firsts, source, near) <= strand.rays <= rays
       } else {
         strand.rays == rays
       }

@@ -2,6 +2,7 @@
 import json { Json }
 import ./crystal { FaceNumber }
 import ./weather { Cloud }
+import ./white { white_arc }
 
 pub table Arc      | title: Str {
   halo_22          | "22° halo"
@@ -61,9 +62,9 @@ pub fn identify(cloud: Cloud, route: [FaceNumber]) -> Arc? {
     :rain => through_drop(route)
     :tumbling => through_tumbling(route)
     :pyramids => through_pyramid(route)
-    :plates => through_plate(route)
-    :columns => through_column(route)
-    :parry => through_parry(route)
+    :plates => through_plate(route) else white_arc(cloud, route)
+    :columns => through_column(route) else white_arc(cloud, route)
+    :parry => through_parry(route) else white_arc(cloud, route)
     :lowitz => through_lowitz(route)
   }
 }
@@ -106,11 +107,6 @@ table through_plate(route: [FaceNumber]) -> Arc? {
   [1] or [2] or [1, 2, 1] or [2, 1, 2] or [3, 1, 6] or [3, 2, 6] => :pillar
   [1, 3] or [1, 2, 1, 3]                       => :circumzenithal
   [3, 2] or [3, 2, 1, 2]                       => :circumhorizontal
-  [3] or [1, 3, 2] or [3, 4, 5] or [3, 5, 7] or [3, 2, 5, 1, 7] => :parhelic
-  [3, 6, 3] or [3, 2, 6, 1, 3] or [3, 2, 1, 6, 2, 1, 3] => :parhelic
-  [3, 5, 6, 7, 3] or [3, 2, 5, 6, 7, 1, 3]     => :parhelic
-  [3, 2, 5, 6, 1, 7, 3] or [3, 5, 2, 6, 7, 1, 3] => :parhelic
-  [1, 3, 4, 2] or [1, 3, 5, 2]                 => :parhelion_120
   [3, 4, 5, 7] or [3, 5, 6, 7]                 => :liljequist
   [3, 2, 4, 5, 1, 7] or [3, 2, 5, 6, 1, 7]     => :liljequist
   [1, 3, 5] or [1, 3, 2, 1, 5] or [1, 2, 3, 1, 5] => :kern
@@ -118,31 +114,26 @@ table through_plate(route: [FaceNumber]) -> Arc? {
 }
 
 table through_column(route: [FaceNumber]) -> Arc? {
-  [3, 5]                       => :tangent
-  [3, 1]                       => :supralateral
-  [1, 3]                       => :infralateral
-  [1] or [3, 1, 6]             => :parhelic
-  [3, 1, 5]                    => :wegener
-  [1, 3, 4, 2] or [1, 3, 5, 2] => :subhelic
+  [3, 5]    => :tangent
+  [3, 1]    => :supralateral
+  [1, 3]    => :infralateral
+  [3, 1, 5] => :wegener
   [3, 1, 5, 7] or [3, 1, 5, 6, 7, 3] or [3, 5, 1, 6, 7, 3] => :diffuse
   [3, 5, 1, 7] or [3, 5, 6, 1, 7, 3] or [3, 5, 6, 7, 1, 3] => :diffuse
-  else                         => none
+  else      => none
 }
 
 // Side 3 is on top, 4 and 8 face upward, 5 and 7 face downward, and 6 is underneath.
 table through_parry(route: [FaceNumber]) -> Arc? {
-  [3, 5]                                       => :suncave_parry
-  [4, 8]                                       => :sunvex_parry
-  [4, 6] or [5, 7]                             => :lower_parry
-  [4, 1] or [1, 5]                             => :tape
-  [3, 1]                                       => :circumzenithal
-  [1, 6]                                       => :circumhorizontal
-  [4] or [5]                                   => :helic
-  [3] or [6]                                   => :pillar
-  [3, 1, 5]                                    => :hastings
-  [1] or [3, 1, 6] or [4, 1, 7] or [5, 1, 8]   => :parhelic
-  [1, 4, 5, 2] or [1, 5, 3, 2] or [1, 6, 4, 2] => :subhelic
-  else                                         => none
+  [3, 5]           => :suncave_parry
+  [4, 8]           => :sunvex_parry
+  [4, 6] or [5, 7] => :lower_parry
+  [4, 1] or [1, 5] => :tape
+  [3, 1]           => :circumzenithal
+  [1, 6]           => :circumhorizontal
+  [3] or [6]       => :pillar
+  [3, 1, 5]        => :hastings
+  else             => none
 }
 
 // The plate spins about the diagonal that's parallel to sides 3 and 6.

@@ -4,6 +4,9 @@ import ./arcs { Arc, identify }
 import ./crystal { FaceNumber }
 import ./mirrors { turn_alike }
 import ./weather { Cloud }
+import ./white { agrees_with_mirrors, white_arc }
+
+part proofs/catalog
 
 // These four take in every route that turns light as one of their own does.
 pub const white_arcs: List<Arc> = [:parhelic, :parhelion_120, :helic, :subhelic]
@@ -12,11 +15,28 @@ pub proof fn white_arcs_have_all_their_routes(cloud: Cloud, route: List<FaceNumb
   require white_arcs.has(arc)
   claim (identify(cloud, route) == arc)
     == any model in model_routes(cloud, arc) { turn_alike(cloud, route, model) }
+
+  tables_leave_white_routes(cloud, route, arc)
+  prove every model in model_routes(cloud, arc) {
+    turn_alike(cloud, route, model) == (white_arc(cloud, route) == arc)
+  } by {
+    models_have_their_names(cloud, arc)
+    tables_leave_white_routes(cloud, model, arc)
+    white.names_follow_turns(cloud, route, model)
+  }
+
+  if white_arc(cloud, route) == arc { has_a_model(cloud, route, arc) }
 }
 
 // So a page that was saved with one of these keeps its name.
 pub proof fn models_have_their_names(cloud: Cloud, arc: Arc) {
   claim every model in model_routes(cloud, arc) { identify(cloud, model) == arc }
+
+  models_turn_as_listed(cloud, arc)
+  prove every model in model_routes(cloud, arc) { identify(cloud, model) == arc } by {
+    agrees_with_mirrors(cloud, model)
+    tables_leave_white_routes(cloud, model, arc)
+  }
 }
 
 // No other arc gets a route without its being added here.

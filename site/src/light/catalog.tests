@@ -79,7 +79,8 @@ fn Sight.fits(self, arc: Arc) -> Bool {
   (is_plate, is_column, is_parry) = (@zenith.z == 1.0, @zenith.z == 0.0, @zenith.x == 1.0)
   (rolls, spins) = (is_column and not is_parry, @zenith.y == 0.0 and not is_plate and not is_parry)
   (keeps_slant, reverses_slant) = (agree(@seen.z, @sun.z), agree(@seen.z, -@sun.z))
-  is_refracted = keeps_slant and @crosses_60_degree_prism()
+  is_refracted = keeps_slant and @crosses_60_degree_prism() and not @is_mirror_image()
+  is_off_side = @is_mirror_image() and not agree(@turn_around(up), 0.0)
   (rise, gain) = (@gain_along(@zenith), @gain_along(up))
   is_hidden = @seen.dot(@zenith) < 0.0
   wedge = wedge_of(arc)
@@ -103,7 +104,7 @@ fn Sight.fits(self, arc: Arc) -> Bool {
     :supralateral => rolls and agree(gain, -1.0) and fits_wedge
     :infralateral => rolls and agree(gain, 1.0) and fits_wedge
     :wegener => rolls and reverses_slant and @crosses_60_degree_prism()
-    :diffuse => rolls and reverses_slant and @is_mirror_image() and (aside > 90.0 or is_hidden)
+    :diffuse => rolls and reverses_slant and is_off_side and (aside > 90.0 or is_hidden)
     :subhelic => is_column and keeps_slant and agree(@turn_around(up), 120.0)
     :sunvex_parry => is_parry and is_refracted and @is_near_slope(0.0)
     :suncave_parry => is_parry and is_refracted and @is_near_slope(60.0)
@@ -244,4 +245,16 @@ test "light has a white arc's name just when it's turned as that arc's is" (weat
 test "none of a white arc's light goes unrecognized on any of the six days" {
   set_time_limit(2m)
   expect misfiled(each(Day.all).weather(), 20_000).size == 0
+}
+
+// A ray isn't counted again near an earlier part of it that has the same name. So if this failed,
+// an arc's other routes could take rays from a spot that its listed ones would have named.
+test "no unlisted beginning of a listed route belongs to the same white arc" {
+  (cloud, arc) = (each(Cloud.all), each(white_arcs))
+  models = model_routes(cloud, arc)
+  for model in models {
+    for size in 1..model.size {
+      expect identify(cloud, model[..size]) != arc or models.has(model[..size])
+    }
+  }
 }

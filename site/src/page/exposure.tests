@@ -73,10 +73,22 @@ fn follow_labels(tab: BrowserTab, look: Str) {
   tab.click(look)
   labels = labels_in(tab)
   expect labels.size >= 6
-  for label, point in labels {
-    expect names_at(tab, point).has(label)
+  for label, _ in labels {
+    expect names_at(tab, uncovered(tab, label)).has(label)
     tab.click("Close")
     tab.click(look)
+  }
+}
+
+// A label can pass behind the compass, as any part of the sky can. Looking up brings it out.
+fn uncovered(tab: BrowserTab, label: Str) -> Point {
+  compass = tab.bounding_box(css(".compass"))
+  loop {
+    point = labels_in(tab).get(label) else panic("it has no label")
+    is_covered = compass.x <= point.x <= compass.x + compass.width
+      and compass.y <= point.y <= compass.y + compass.height
+    if not is_covered { return point }
+    tab.press_in("The sky", "up")
   }
 }
 
@@ -109,9 +121,15 @@ test "the white loop of the opening day is the helic arc, except where a halo dr
   select_spot(tab, :above, 67.8, 58.6)
   expect reads(tab, "Helic arc", 64)
 
+  // The listed routes alone are enough for these two.
+  for (name, bearing, height) in [("Helic arc", 16.4, 29.9), ("Subhelic arc", 69.5, 16.4)] {
+    select_spot(tab, :ahead, bearing, height)
+    expect tab.texts(css(".strands .name")).has(name)
+  }
+
   select_spot(tab, :ahead, 21.3, 32.7)
   expect reads(tab, "22° halo", 89)
-  tab.click(css(".strands button:nth-child(2)"))
+  tab.click(css(".strands button:nth-child(3)"))
   expect reads(tab, "Too faint to name", 5) and tab.has_text(css(".source"), "Parry columns")
 }
 
@@ -129,6 +147,7 @@ test "the 120° parhelion is named at a frosty sunset" {
   row = tab.texts(css(".strands .name")).find("120° parhelion") else panic("it isn't named")
   tab.click(css(".strands button:nth-child({row + 1})"))
   expect reads(tab, "120° parhelion", 36)
+  expect tab.texts(css(".strands .name")).has("Parhelic circle")
 }
 
 test "a saved helic arc keeps its glancing ray when the loop is selected" {
