@@ -34,12 +34,19 @@ pub fn route_of(cloud: Cloud, faces: [FaceNumber]) -> List<FaceNumber> {
   prove turn == turn_of(cloud, faces)
   prove is_mirrored == needs_mirror(faces, turn) and is_flipped == needs_flip(cloud, faces)
   proof uses_chosen(cloud, faces)
-  faces.map(face => {
-    var renumbered = turned(face, turn)
-    if is_mirrored { renumbered = mirrored(renumbered) }
-    if is_flipped { flipped(renumbered) } else { renumbered }
-  })
+  proof is_tabled(turn, is_mirrored, is_flipped)
+  numbers = renumberings[turn][Int(is_mirrored)][Int(is_flipped)]
+  faces.map(face => numbers[face])
 }
+
+// Every ray is renumbered, so each face's new numbers are worked out ahead of time.
+const renumberings = List.filled_by(7, turn => {
+  [false, true].map(is_mirrored => {
+    [false, true].map(
+      is_flipped => List.filled_by(29, face => moved(face, turn, is_mirrored, is_flipped))
+    )
+  })
+})
 
 // A route is the very path that the ray took, through a crystal that's falling in the same way.
 pub proof fn route_is_a_numbering(cloud: Cloud, faces: [FaceNumber]) {
@@ -105,6 +112,11 @@ fn side_of(face: FaceNumber) -> Int { face % 10 - 3 }
 
 fn on_side(face: FaceNumber, side: Int) -> FaceNumber {
   if is_around(face) { face - side_of(face) + side.floor_mod(6) } else { face }
+}
+
+fn moved(face: FaceNumber, turn: Int, is_mirrored: Bool, is_flipped: Bool) -> FaceNumber {
+  spun = if is_mirrored { mirrored(turned(face, turn)) } else { turned(face, turn) }
+  if is_flipped { flipped(spun) } else { spun }
 }
 
 fn turned(face: FaceNumber, sides: Int) -> FaceNumber { on_side(face, side_of(face) - sides) }

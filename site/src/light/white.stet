@@ -9,7 +9,7 @@ import ./weather { Cloud }
 
 part proofs/white
 
-pub fn white_arc(cloud: Cloud, route: [FaceNumber]) -> Arc? {
+pub inline fn white_arc(cloud: Cloud, route: [FaceNumber]) -> Arc? {
   arc_of(cloud, (try white_image(route)).turn())
 }
 

@@ -41,9 +41,16 @@ spec fn chosen(cloud: Cloud, faces: [FaceNumber]) -> Symmetry {
   symmetry_of(turn, needs_mirror(faces, turn), needs_flip(cloud, faces))
 }
 
-spec fn moved(face: FaceNumber, turn: Int, is_mirrored: Bool, is_flipped: Bool) -> Int {
-  spun = if is_mirrored { mirrored(turned(face, turn)) } else { turned(face, turn) }
-  if is_flipped { flipped(spun) } else { spun }
+proof fn is_tabled(turn: Int, is_mirrored: Bool, is_flipped: Bool) {
+  require 0 <= turn <= 6
+
+  numbers = renumberings[turn][Int(is_mirrored)][Int(is_flipped)]
+  claim numbers.size == 29
+  claim every face: FaceNumber { numbers[face] == moved(face, turn, is_mirrored, is_flipped) }
+
+  cases turn
+  cases is_mirrored
+  cases is_flipped
 }
 
 proof fn renumbers_one(face: FaceNumber, turn: Int, is_mirrored: Bool, is_flipped: Bool) {
