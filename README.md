@@ -37,6 +37,7 @@ The proofs cover calls that return. None says that the code can't panic, or what
 - Proved: a route has one of these names just when it leaves at the slant at which it came in (or only glances off), and its bounces add up to those of a listed route of that arc, in some numbering that suits the cloud. Each of their listed routes has its arc's name. The other 28 arcs have only their listed routes.
 - Only tested: that this is how traced light behaves. In drawn weathers and on the six days, a ray has one of these names just when a listed route would have sent that very light the same way.
 - Rare routes may stay unrecognized, so long as they carry at most 5% of the light of any of these arcs that's named on one of the six days. None does, since the rule is worked out for each route, however long.
+- An arc's story has to suit every ray that can be shown with it, so these four tell of the turn and not of the faces. No check can say that they do.
 
 **Faint or unrecognized paths are never given a famous name.**
 - Proved: light is named exactly when its path is a known one, at least 40 rays brought it, its brightness is at least 0.12, and it's at least 15% of the light at its spot. Until the sky has 3 million rays it needs half as much again: a brightness of 0.18 and a share of 22.5%, with the same 40 rays.

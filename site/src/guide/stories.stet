@@ -1,4 +1,5 @@
-// What a field guide would say about each arc.
+// What a field guide would say about each arc. A story is shown with any of its arc's rays, so a
+// white arc's tells of the turn that they share, and not of the faces that one of them meets.
 import ../light/arcs { Arc }
 
 pub table story(arc: Arc) -> Str {
@@ -8,14 +9,14 @@ pub table story(arc: Arc) -> Str {
   :primary_bow      => "Light that bounces once in a drop comes back within 42° of your shadow. It fills the bow, and piles up at the rim."
   :secondary_bow    => "A second bounce turns the colors inside out. Neither bow lights the gap between them, which is Alexander's dark band."
   :zero_order       => "Most of the light that meets a drop goes on through it. Nothing makes it pile up, so there's a glare and no bow."
-  :pillar           => "It isn't a beam. Tilted plates flash the sun at you, as ripples do in the glitter path on a lake."
+  :pillar           => "It isn't a beam. Tilted crystals flash the sun at you, as ripples do in the glitter path on a lake."
   :circumzenithal   => "Its colors hardly overlap, so they're purer than a rainbow's. It vanishes once the sun is above 32°."
-  :parhelic         => "Upright faces act as mirrors. They turn light to any side but keep its slope, so the ring stays at the sun's height."
+  :parhelic         => "The light leaves as if off an upright mirror. That turns it to any side but keeps its slope, so the ring stays at the sun's height."
   :circumhorizontal => "It needs a sun above 58°, so it's a sight of summer, and is never seen in the far north."
   :halo_46          => "An end and a side make a 90° prism. That spreads a little light over a very large ring."
   :supralateral     => "It's often taken for the 46° halo, but its colors are stronger, and its shape changes as the sun moves."
   :infralateral     => "Light goes in at the end of a level column. The two arcs slide together under the sun as it climbs."
-  :parhelion_120    => "Two bounces turn the light by just a third of a circle, however the plate is turned. The colors cancel, and leave white."
+  :parhelion_120    => "The bounces add up to just a third of a circle, however the plate is turned. The colors cancel, and leave white."
   :suncave_parry    => "William Parry drew it in 1820, while his ships were frozen into the Arctic ice. Its columns don't even roll."
   :sunvex_parry     => "This second V sits above that of the tangent arc. It fades away as the sun climbs."
   :lowitz           => "Tobias Lowitz sketched these in St. Petersburg in 1790. Many doubted them until they were photographed, two centuries later."
@@ -29,8 +30,8 @@ pub table story(arc: Arc) -> Str {
   :halo_35          => "Two slopes at the same end make an 80° prism, and the widest of the odd rings."
   :lower_parry      => "It takes columns that don't roll, and a sun that's high enough to lift it over the horizon."
   :tape             => "Columns that don't roll light only short pieces of the lateral arcs. They're named for the halo scholar Walter Tape."
-  :helic            => "The slanting sides of Parry columns are mirrors. Their white loop crosses itself at the sun."
-  :subhelic         => "Light spirals down a column from one end to the other, and comes out turned by a third of a circle."
+  :helic            => "The light leaves as if off a mirror, set like a slanting side of the Parry column. The white loop crosses itself at the sun."
+  :subhelic         => "Light bounces around inside a column, and comes out turned by a third of a circle around the column's axis."
   :liljequist       => "Gösta Liljequist noticed these bright stretches of the parhelic circle in Antarctica, in 1951."
   :hastings         => "It's the twin of the Wegener arc, made by columns that don't roll. Very few people have seen one."
   :kern             => "A bounce off a side carries the circumzenithal arc on around the zenith. It was reported in 1895, and not photographed until 2007."

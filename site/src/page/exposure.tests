@@ -137,7 +137,11 @@ test "the helic arc has nearly all of its loop's light at the South Pole" {
   set_time_limit(8m)
   tab = open_finished_sky(day: "South Pole")
   select_spot(tab, :above, 124.1, 67.2)
-  expect reads(tab, "Helic arc", 93)
+  expect reads(tab, "Helic arc", 93) and tab.texts(css(".face")) == ["3", "4", "5"]
+  expect tab.has_text(css(".story"), "The light leaves as if off a mirror")
+  tab.reload()
+  tab.click("Field book")
+  expect tab.texts(css(".found p")) == ["Parry columns, 3-4-5. Sun at 12°."]
 }
 
 test "the 120° parhelion is named at a frosty sunset" {
@@ -148,6 +152,7 @@ test "the 120° parhelion is named at a frosty sunset" {
   tab.click(css(".strands button:nth-child({row + 1})"))
   expect reads(tab, "120° parhelion", 36)
   expect tab.texts(css(".strands .name")).has("Parhelic circle")
+  expect tab.count(css(".face")) > 4 and tab.has_text(css(".story"), "The bounces add up")
 }
 
 test "a saved helic arc keeps its glancing ray when the loop is selected" {
