@@ -24,8 +24,6 @@ pub proof fn white_arcs_have_all_their_routes(cloud: Cloud, route: List<FaceNumb
     tables_leave_white_routes(cloud, model, arc)
     white.names_follow_turns(cloud, route, model)
   }
-
-  if white_arc(cloud, route) == arc { has_a_model(cloud, route, arc) }
 }
 
 // So a page that was saved with one of these keeps its name.
@@ -35,7 +33,6 @@ pub proof fn models_have_their_names(cloud: Cloud, arc: Arc) {
   models_turn_as_listed(cloud, arc)
   prove every model in model_routes(cloud, arc) { identify(cloud, model) == arc } by {
     agrees_with_mirrors(cloud, model)
-    tables_leave_white_routes(cloud, model, arc)
   }
 }
 

@@ -24,13 +24,9 @@ spec fn turn_as_listed(cloud: Cloud, arc: Arc) -> Bool {
 proof fn models_turn_as_listed(cloud: Cloud, arc: Arc) {
   claim turn_as_listed(cloud, arc)
 
+  // These are all the lists that aren't empty. Each is worked out once it's named.
   prove turn_as_listed(:plates, :parhelic) and turn_as_listed(:plates, :parhelion_120)
   prove turn_as_listed(:columns, :parhelic) and turn_as_listed(:columns, :subhelic)
   prove turn_as_listed(:parry, :parhelic) and turn_as_listed(:parry, :subhelic)
   prove turn_as_listed(:parry, :helic)
-}
-
-proof fn has_a_model(cloud: Cloud, route: List<FaceNumber>, arc: Arc) {
-  require white_arc(cloud, route) == arc
-  claim not model_routes(cloud, arc).is_empty()
 }

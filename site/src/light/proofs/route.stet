@@ -47,10 +47,6 @@ proof fn is_tabled(turn: Int, is_mirrored: Bool, is_flipped: Bool) {
   numbers = renumberings[turn][Int(is_mirrored)][Int(is_flipped)]
   claim numbers.size == 29
   claim every face: FaceNumber { numbers[face] == moved(face, turn, is_mirrored, is_flipped) }
-
-  cases turn
-  cases is_mirrored
-  cases is_flipped
 }
 
 proof fn renumbers_one(face: FaceNumber, turn: Int, is_mirrored: Bool, is_flipped: Bool) {

@@ -10,13 +10,7 @@ pub proof fn names_follow_turns(cloud: Cloud, route: [FaceNumber], model: [FaceN
 
   if white_image(route) is some(ours) and white_image(model) is some(theirs) {
     if arc_of(cloud, ours.turn()) == arc_of(cloud, theirs.turn()) {
-      way = way_between(cloud, ours, theirs)
       way_is_found(cloud, ours, theirs)
-      prove every face in 1..=8 {
-        after_route(way.number_for(face), route) == way.number_for(after_route(face, model))
-      } by {
-        stays_on_prism(way, face)
-      }
     } else {
       prove every way: Symmetry {
         not (way.suits(cloud) and every face in 1..=8 {
@@ -24,8 +18,6 @@ pub proof fn names_follow_turns(cloud: Cloud, route: [FaceNumber], model: [FaceN
         })
       } by {
         no_way_between(cloud, ours, theirs, way)
-        stays_on_prism(way, 1)
-        stays_on_prism(way, 3)
       }
     }
   }
@@ -57,11 +49,6 @@ proof fn no_way_between(cloud: Cloud, ours: Image, theirs: Image, way: Symmetry)
   require arc_of(cloud, theirs.turn()) is not none, way.suits(cloud)
   require arc_of(cloud, ours.turn()) != arc_of(cloud, theirs.turn())
   claim not (agree_at(1, way, ours, theirs) and agree_at(3, way, ours, theirs))
-}
-
-proof fn stays_on_prism(way: Symmetry, face: Int) {
-  require face is 1..=8
-  claim way.number_for(face) is 1..=8
 }
 
 pub spec fn arc_by_mirrors(cloud: Cloud, route: [FaceNumber]) -> Arc? {
