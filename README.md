@@ -5,6 +5,7 @@ A web page that traces 20 million rays of sunlight through raindrops and ice cry
 - **Look around.** Drag to turn, and scroll or pinch to magnify. Once the sky has the focus, the arrows, + and − do the same.
 - **Make the weather.** Drag the sun, pick a day, or mix seven kinds of cloud yourself. In the sky, Shift with ← or → moves the sun along the shore.
 - **Select a glow** by clicking it, zooming into it or pressing Enter. You see one of the rays that made it, in a crystal that you can turn.
+- **Take the sky apart.** "Show alone" leaves only the chosen row's light in the sky, and "Just this route" only the light that went the shown ray's way.
 - **Fill the field book.** An arc goes in when you select it, and the book stays in your browser. For one that's missing, the book can bring on the right weather and say where to look. Hint names one that's in this sky, and puts the focus on "Show me", so that Enter turns to it.
 
 It's written in Stet, whose pages are experimental, and has been tried only in Chromium. These need Node 22.15 or later, and the tests need Chromium.
@@ -58,6 +59,19 @@ The proofs cover calls that return. None says that the code can't panic, or what
 - A saved page whose ray now earns another name is set aside too. It isn't refiled, since its rays were counted for the old name.
 - A page that was saved before there were early limits is held only to the usual ones, so it stays in the book and can be seen again.
 - Only tested: that such a page is read that way, that a book is saved and reads back, that the warning shows until the viewer presses OK, and that erasing asks first.
+
+**What's shown alone is all of that light, and no other.** It's an arc by every cloud and route, or all unrecognized light, or one cloud's route. Before smoothing and brightening, the arcs and the unrecognized light add up to the full sky, and so do the routes.
+- It's made from the sky's own 20 million rays, and sharpens as a new sky does. The full sky goes on meanwhile, and the hints and the count of rays are its own.
+- Faint light is brightened by one whole factor for the whole sky, from 1 to 30.
+- It stays alone when the weather changes or the inspector is closed. "Show all light", "Show me", "Hunt for it", "See it again" and a reload bring back the full sky.
+- The caption gives the cloud and route that the viewer started from, or "Unrecognized light". It says whether other routes are included, gives any brightening, and says if no ray of that light has come from above the horizon.
+- The caption has an arc's name only while the whole arc is shown, is in the book, and is named in this sky, at the selected spot or its label's. Only that arc keeps its label, and a single route has none.
+
+**Showing light alone never changes a spot's names or shares, and never gives faint light a name or a page.**
+- A spot is read from the full sky. The shown light's row is the chosen one, is listed however small its share, and has one of the rays that are shown. It's collected only if it's named.
+- If none of that light has reached the spot, no row is chosen and nothing is collected. While more rays are to come, the inspector says "yet", and the first to arrive gets its row chosen.
+- Choosing another row shows all of that row's light alone, even if a single route was shown before.
+- "Show all light" leaves the selection as it is. If no row was chosen, none is until the viewer chooses one.
 
 **The zoom buttons and keys never replace a selection that's in view.**
 - They close in on that spot or back away from it, and so do Show all and the 0 key. It keeps its row and its ray, and nothing is collected. It stays where it is on the screen, unless it has to move to be whole and clear of the inspector.
