@@ -67,7 +67,7 @@ pub table where_to_look(arc: Arc) -> Str {
   :halo_35          => "for a ring that stands alone, beyond the thickest"
   :lower_parry      => "for a colored arc well below the sun"
   :tape             => "for a small bright hook of color, far to the side of the sun"
-  :helic            => "for a white line that slants up through the sun"
+  :helic            => "overhead, for a white loop that comes down to cross itself at the sun"
   :subhelic         => "far to the side, for a white arc that climbs as it goes"
   :liljequist       => "behind you and to one side, for a long white patch"
   :hastings         => "high on either side, for a faint streak that leads from the arc above the sun"

@@ -155,3 +155,12 @@ test "the advice waits for the last ray, and even then doesn't write off a low r
   select(tab, on_screen(behind, 180.0, 0.8))
   expect title(tab) == "Rainbow" and tab.texts(css(".count")) == ["3/32"]
 }
+
+test "the helic arc's hint speaks of its loop overhead" {
+  set_time_limit(2m)
+  tab = open_sky()
+  tab.click("Field book")
+  tab.click("Hunt for it: Helic arc")
+  expect advice_in(tab)
+    == "Helic arc: look overhead, for a white loop that comes down to cross itself at the sun."
+}
