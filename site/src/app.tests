@@ -71,6 +71,16 @@ test "dragging the sun moves it, and leaves the shore where it was" {
   expect tab.value("Sun height") == "1"
 }
 
+test "the hills are blue by day, and lose their blue at sunset" {
+  set_time_limit(2m)
+  tab = open_sky()
+  hill = on_screen(sunward, -70.0, 0.5)
+  by_day = tab.color_at(css("#sky"), hill.x, hill.y)
+  tab.type("Sun height", "2")
+  at_sunset = tab.color_at(css("#sky"), hill.x, hill.y)
+  expect by_day.b > 2 * by_day.r and at_sunset.b < at_sunset.r < 50
+}
+
 test "the keys can move the sun along the shore" {
   set_time_limit(2m)
   tab = open_sky()

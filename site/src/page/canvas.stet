@@ -97,6 +97,6 @@ fn draw_layer(
     }
   }
 
-  pen.fill_style = layer.color
+  pen.fill_style = layer.color(day.weather.sun_height)
   pen.fill()
 }

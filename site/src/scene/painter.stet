@@ -15,9 +15,12 @@ const dusk_zenith = Color { red: 0.02, green: 0.035, blue: 0.13 }
 const dusk_horizon = Color { red: 0.4, green: 0.24, blue: 0.29 }
 const deep_water = Color { red: 0.012, green: 0.028, blue: 0.06 }
 
+// How far the day's colors have turned to those of dusk, from 0 to 1.
+pub fn duskiness(sun_height: F64) -> F64 { (-sun_height / 7.0).exp() }
+
 // The backdrop from the horizon up to the zenith, by the sine of the height.
 fn backdrop(sun_height: F64) -> List<Color> {
-  dusk = (-sun_height / 7.0).exp()
+  dusk = duskiness(sun_height)
   (zenith, horizon) = (day_zenith.toward(dusk_zenith, dusk), day_horizon.toward(dusk_horizon, dusk))
   List.filled_by(shades + 1, i => zenith.toward(horizon, (-4.0 * F64(i) / F64(shades)).exp()))
 }

@@ -1,17 +1,27 @@
 // The far shore of the lake. It tells the eye where the horizon is, and how far the view has
 // turned.
 import random
+import ../light/spectrum { Color }
 import ../light/vector { Vector, toward }
+import ./painter { duskiness }
 
 // The outlines are narrow, so that those behind the viewer can be left out.
-pub data Layer { color: Text, outlines: List<List<Vector>> }
+pub data Layer { by_day: Color, at_dusk: Color, outlines: List<List<Vector>> }
+
+// The land turns to dusk along with the backdrop.
+pub fn Layer.color(self, sun_height: F64) -> Text {
+  color = @by_day.toward(@at_dusk, duskiness(sun_height))
+  "rgb({color.red.round()} {color.green.round()} {color.blue.round()})"
+}
+
+fn rgb(red: F64, green: F64, blue: F64) -> Color { Color { red, green, blue } }
 
 // They're in order from far to near.
 pub fn layers() -> List<Layer> {
   [
-    Layer { color: "#27345a", outlines: ridge(1, 4.2) },
-    Layer { color: "#17203c", outlines: ridge(2, 2.0) },
-    Layer { color: "#0a1222", outlines: forest() },
+    Layer { by_day: rgb(39.0, 52.0, 90.0), at_dusk: rgb(72.0, 38.0, 44.0), outlines: ridge(1, 4.2) },
+    Layer { by_day: rgb(23.0, 32.0, 60.0), at_dusk: rgb(44.0, 24.0, 28.0), outlines: ridge(2, 2.0) },
+    Layer { by_day: rgb(10.0, 18.0, 34.0), at_dusk: rgb(20.0, 11.0, 14.0), outlines: forest() },
   ]
 }
 
