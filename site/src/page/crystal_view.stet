@@ -1,23 +1,31 @@
 // Draws one crystal or drop with its ray.
 import ../guide/words
 import ../light/ray { Ray }
-import ../light/spectrum
+import ../light/spectrum { Color, Wavelength }
 import ../scene/camera { Point }
 import ../scene/diagram { Angle, Diagram, Facet, clearest_angle, height, radius, width }
+
+// A pure blue is lost against a card's blue, so there the ray has this much white in it, of 255.
+const white_on_card = 135.0
+
+fn ink_for(wavelength: Wavelength, white: F64) -> Color {
+  color = spectrum.hue(wavelength)
+  Color { red: white, green: white, blue: white } + color * ((255.0 - white) / color.strongest())
+}
 
 // `turn` is how far the viewer has turned it from the clearest angle.
 pub view CrystalView(ray: Ray, turn: Angle = Angle {}, is_labeled: Bool = true) {
   live start = clearest_angle(ray)
   live drawing = Diagram(ray, @start + turn)
   live inside = @drawing.touches.map(touch => touch.point)
-  live color = spectrum.hue(ray.wavelength)
-  live tint = @color * (190.0 / @color.strongest())
+  live ink = ink_for(ray.wavelength, if is_labeled { 65.0 } else { white_on_card })
 
   <svg
     viewBox="{-width / 2.0} {-height / 2.0} {width} {height}"
     role="img"
     aria-label="A ray and a {ray.cloud.particle}. {words.journey(ray.cloud, ray.route())}"
-    style.color="rgb({65.0 + @tint.red} {65.0 + @tint.green} {65.0 + @tint.blue})"
+    class.thumbnail={not is_labeled}
+    style.color="rgb({@ink.red} {@ink.green} {@ink.blue})"
   >
     if ray.cloud == :rain { <circle class="drop" r={radius}/> }
     <Facets facets={@drawing.facets.filter(facet => not facet.is_in_front)}/>
