@@ -34,6 +34,18 @@ fn face_name(cloud: Cloud, face: FaceNumber) -> Text {
   }
 }
 
+// A cloud and a route, in brief. A drop has just one face, so its routes differ only in length.
+pub fn path(cloud: Cloud, route: [FaceNumber]) -> Text {
+  way = match (cloud, route.size) {
+    (:rain, 1) => "glancing off"
+    (:rain, 2) => "no bounce"
+    (:rain, steps) => (steps - 2).with_noun("bounce", "bounces")
+    else => route.map(face => "{face}").join("-")
+  }
+
+  "{cloud.title}, {way}"
+}
+
 pub table color_name(wavelength: Wavelength) -> Str {
   400..=439 => "violet"
   440..=494 => "blue"
@@ -57,3 +69,7 @@ expect journey(:plates, [1, 3, 4, 2])
   == "It enters the top (1), bounces off side 3, then side 4, and leaves by the bottom (2)."
 
 expect [0.004, 0.126, 1.0].map(percent) == ["<1%", "13%", "100%"]
+expect path(:parry, [3, 4, 5]) == "Parry columns, 3-4-5"
+
+expect [1, 2, 3, 4].map(steps => path(:rain, List.filled(steps, 0)))
+  == ["Rain, glancing off", "Rain, no bounce", "Rain, 1 bounce", "Rain, 2 bounces"]

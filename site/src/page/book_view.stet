@@ -3,6 +3,7 @@ import icons { Icon }
 import widgets/dialog
 import ../guide/book { Sighting }
 import ../guide/hunting { Rarity, rarity, where_to_look }
+import ../guide/words
 import ../light/arcs { Arc }
 import ./crystal_view { CrystalView }
 import ./finds
@@ -53,16 +54,16 @@ fn ask_to_erase() {
 
 view Found(arc: Arc, sighting: Sighting, on.leave) {
   live ray = sighting.strand.ray
-  live faces = if @ray.cloud == :rain {
-    ""
+  live path: Text = if @ray.cloud == :rain {
+    @ray.cloud.title
   } else {
-    ", " + @ray.route().map(face => "{face}").join("-")
+    words.path(@ray.cloud, @ray.route())
   }
 
   <li class="found">
     <h4>{arc.title}</h4>
     <CrystalView ray={@ray} is_labeled={false}/>
-    <p>"{@ray.cloud.title}{@faces}. Sun at {sighting.weather.sun_height}°."</p>
+    <p>"{@path}. Sun at {sighting.weather.sun_height}°."</p>
     <button
       class="small"
       aria-label="See it again: {arc.title}"

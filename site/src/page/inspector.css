@@ -35,12 +35,13 @@ h3, small, .kind, .story, .unnamed { color: var(--mist) }
 @keyframes approach { from { scale: 0.05; opacity: 0 } }
 
 .strands { display: grid; gap: 3px }
-.strands button { position: relative; display: flex; justify-content: space-between; padding: 4px 8px; border-radius: 6px }
+.strands button { position: relative; display: flex; align-items: baseline; justify-content: space-between; padding: 4px 8px; border-radius: 6px }
 .strands button:hover { background: rgb(255 255 255 / 0.07) }
 .strands button[aria-pressed="true"] { box-shadow: inset 0 0 0 1px var(--gold) }
 .bar { position: absolute; inset: 0 auto 0 0; border-radius: 6px; background: rgb(140 180 255 / 0.18) }
 .unnamed { font-style: italic }
-.name { flex: 1; text-align: start }
+.name { flex: 1 0 auto; text-align: start }
+.path { margin-inline: 8px; font-size: 0.75rem; text-align: end }
 .add { margin-right: 10px; color: var(--gold) }
 .news { display: flex; align-items: center; gap: 6px; padding: 3px 10px; border-radius: 8px; background: var(--gold); color: #20180a; font-weight: 600 }
 

@@ -121,6 +121,9 @@ view Strands(strands: List<Strand>, chosen: Int) {
         <span class="name" class.unnamed={strand.verdict() is not :named(_)}>
           {strand.verdict().title()}
         </span>
+        if strand.verdict() == :faint {
+          <small class="path">{words.path(strand.ray.cloud, strand.ray.route())}</small>
+        }
         if strand.verdict() is :named(arc) and not finds.pages.has(arc) {
           <span class="add">"Add to book"</span>
         }

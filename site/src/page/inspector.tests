@@ -42,6 +42,15 @@ test "the halo that's drowned by a sun dog can be seen, but isn't named" {
   expect title(tab) == "22° halo" and tab.texts(css(".inspector .rarity")) == ["Common"]
 }
 
+test "rows that are too faint to name are told apart by their clouds and routes" {
+  set_time_limit(2m)
+  tab = open_sky()
+  wait(200ms)
+  select(tab, sun_dog)
+  expect tab.texts(css(".strands .name")) == ["Sun dog", "Too faint to name", "Too faint to name"]
+  expect tab.texts(css(".strands .path")) == ["Tumbling prisms, 3-5", "Parry columns, 4-1-7"]
+}
+
 test "the glow inside the halo has a path and no name" {
   set_time_limit(2m)
   tab = open_sky()

@@ -19,8 +19,16 @@ fn rgb(red: F64, green: F64, blue: F64) -> Color { Color { red, green, blue } }
 // They're in order from far to near.
 pub fn layers() -> List<Layer> {
   [
-    Layer { by_day: rgb(39.0, 52.0, 90.0), at_dusk: rgb(72.0, 38.0, 44.0), outlines: ridge(1, 4.2) },
-    Layer { by_day: rgb(23.0, 32.0, 60.0), at_dusk: rgb(44.0, 24.0, 28.0), outlines: ridge(2, 2.0) },
+    Layer {
+      by_day: rgb(39.0, 52.0, 90.0),
+      at_dusk: rgb(72.0, 38.0, 44.0),
+      outlines: ridge(1, 4.2),
+    },
+    Layer {
+      by_day: rgb(23.0, 32.0, 60.0),
+      at_dusk: rgb(44.0, 24.0, 28.0),
+      outlines: ridge(2, 2.0),
+    },
     Layer { by_day: rgb(10.0, 18.0, 34.0), at_dusk: rgb(20.0, 11.0, 14.0), outlines: forest() },
   ]
 }
