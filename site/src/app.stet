@@ -3,6 +3,7 @@ import widgets/dialog
 import widgets/tooltips
 import ./dome/film { Film }
 import ./dome/sky { Sky }
+import ./dome/solo { Solo }
 import ./page/book_view
 import ./page/compass { Compass }
 import ./page/dock { Dock }
@@ -12,10 +13,10 @@ import ./page/masthead { Masthead }
 import ./page/selection
 import ./page/stage { Stage }
 
-const config = site.Config { base: "./", wasm: ["site/src/dome/sky", "site/src/scene/painter"] }
+const config = site.Config { base: "./", wasm: ["site/src/dome/sky", "site/src/dome/solo", "site/src/scene/painter"] }
 
 // Only a traced ray puts light on the film.
-claim never uses Film.expose except [Sky.receive]
+claim never uses Film.expose except [Sky.receive, Solo.receive]
 
 // The field book is erased only after asking.
 claim never uses finds.erase except [book_view.ask_to_erase]

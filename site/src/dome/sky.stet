@@ -17,7 +17,7 @@ import ./picture { Picture }
 part proofs/sky
 
 // A cell is about a sixth of a degree across, or a third of the sun's width.
-const film_grid = Grid { width: 512 }
+pub const film_grid = Grid { width: 512 }
 
 // The limits of a selected spot's radius, in degrees. The smallest still covers several patches.
 pub const least_radius = 1.0
@@ -133,14 +133,20 @@ pub fn is_repeat(ray: Ray, route: [FaceNumber], at: Int) -> Bool {
 
 // Turns the light in a cell into a brightness. The thickest veil of one kind of ice would have a
 // brightness of 1, if it spread its light evenly.
-fn Sky.gain(self, cells: Grid) -> F64 {
-  F64(@weather.cover()) / F64(thickest) / F64(max(@rays, 1)) / cells.cell_share()
+pub fn gain(weather: Weather, rays: Int, cells: Grid) -> F64 {
+  F64(weather.cover()) / F64(thickest) / F64(max(rays, 1)) / cells.cell_share()
+}
+
+fn Sky.gain(self, cells: Grid) -> F64 { gain(@weather, @rays, cells) }
+
+pub fn developed(film: Film, rays: Int) -> Film {
+  // The first few rays can't fill a fine grid, and a coarse one keeps up with a moving sun.
+  factor = if rays < 150_000 { 4 } else if rays < 1_500_000 { 2 } else { 1 }
+  film.coarsened(factor).smoothed()
 }
 
 export fn Sky.picture(self) -> Picture {
-  // The first few rays can't fill a fine grid, and a coarse one keeps up with a moving sun.
-  factor = if @rays < 150_000 { 4 } else if @rays < 1_500_000 { 2 } else { 1 }
-  film = @film.coarsened(factor).smoothed()
+  film = developed(@film, @rays)
   Picture(film, @gain(film.grid))
 }
 

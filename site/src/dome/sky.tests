@@ -7,6 +7,8 @@ fn traced(weather: Weather, rays: Size) -> Sky {
   sky
 }
 
+pub fn full_film(weather: Weather, rays: Size) -> Film { traced(weather, rays).film }
+
 test "nothing glows without a cloud, or before a ray has been traced" {
   expect traced(Weather(20.0, []), 1000).picture().levels.all(level => level == 0)
   expect traced(Weather(20.0, [(:plates, 10)]), 0).picture().levels.all(level => level == 0)

@@ -1,0 +1,80 @@
+import ../light/arcs { Arc }
+import ../light/vector { toward }
+import ../light/weather { Cloud }
+import ./sky { Sky, full_film }
+
+fn traced(weather: Weather, filter: Filter, rays: Size) -> Solo {
+  var solo = Solo(weather, filter)
+  solo.gather(rays)
+  solo
+}
+
+// Whether the filters' films add up to the full sky's, in each color and in every cell.
+fn adds_up(weather: Weather, filters: [Filter], rays: Size) -> Bool {
+  full = full_film(weather, rays)
+  var rest = List.filled_by(film_grid.size(), at => full.color(at))
+  for filter in filters {
+    solo = traced(weather, filter, rays)
+    for at, edit color in rest { color -= solo.film.color(at) }
+  }
+
+  for at, color in rest {
+    if max(color.strongest(), (-color).strongest()) > 1e-5 * full.color(at).strongest() {
+      return false
+    }
+  }
+
+  true
+}
+
+const every_source: List<Filter> = [:source(none)] + Arc.all.map(arc => Filter.source(arc))
+
+test "the arcs and the unrecognized light add up to the full sky" {
+  set_time_limit(2m)
+  weather = Weather { sun_height: each(2.0, 60.0), amounts: [1; 7], wobble: 3 }
+  expect adds_up(weather, every_source, 5000)
+  expect not adds_up(weather, every_source[1..], 5000)
+}
+
+test "the routes add up to the full sky" {
+  set_time_limit(2m)
+  weather = Weather { sun_height: 25.0, amounts: [1; 7], wobble: 1 }
+  var routes = Set<Filter>()
+  for number in 0..40 {
+    ray = Tracer(weather).trace(number)
+    for i, _ in ray.steps { routes.add(Filter.for_route_of(ray.ending_at(i))) }
+  }
+
+  expect routes.size > 50 and adds_up(weather, routes.keys(), 40)
+}
+
+fn glows(solo: Solo, bearing: F64, height: F64) -> Bool {
+  solo.picture() is some(picture) and picture.glow(toward(bearing, height)).brightness() > 0.1
+}
+
+test "an arc alone has all of its clouds, and a route has just its own" {
+  weather = Weather(20.0, [(:tumbling, 4), (:plates, 3), (:parry, 3)])
+  dogs = traced(weather, :route(:plates, [3, 5]), 60_000)
+  expect glows(dogs, 25.5, 20.0) and not glows(dogs, 21.0, 10.0) and not glows(dogs, 0.0, 48.0)
+  expect glows(traced(weather, :route(:tumbling, [3, 5]), 60_000), 21.0, 10.0)
+  for cloud in [Cloud.plates, :parry] {
+    smile = traced(Weather(20.0, [(cloud, 5)]), :source(:circumzenithal), 60_000)
+    expect glows(smile, 0.0, 67.0) and not glows(smile, 25.5, 20.0)
+  }
+}
+
+test "light that's only below the horizon hasn't reached the sky, and nor has a clear sky's" {
+  bow: Filter = :source(:primary_bow)
+  expect traced(Weather(41.0, [(:rain, 7)]), bow, 20_000).picture() is not none
+  expect traced(Weather(43.5, [(:rain, 7)]), bow, 20_000).picture() is none
+  expect traced(Weather(20.0, []), :source(none), 1000).picture() is none
+}
+
+test "starting over leaves none of the old light" {
+  var solo = traced(Weather(20.0, [(:plates, 5)]), :source(:sun_dog), 2000)
+  solo.start_over(Weather(12.0, [(:rain, 7)]), :source(:primary_bow))
+  expect solo.picture() is none
+  solo.gather(2000)
+  expect solo.picture()
+    == traced(Weather(12.0, [(:rain, 7)]), :source(:primary_bow), 2000).picture()
+}
