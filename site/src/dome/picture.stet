@@ -2,7 +2,7 @@
 import ../light/spectrum { Color }
 import ../light/vector { Vector }
 import ./film { Film }
-import ./grid { Grid }
+import ./grid { Grid, is_above_horizon }
 
 // A sun dog is thousands of times as bright as a rare arc. So above the knee, levels go by the
 // logarithm of the brightness, as the eye's do.
@@ -25,6 +25,31 @@ pub fn Picture.new(film: Film, gain: F64) -> Picture {
   }
 
   Picture { grid: film.grid, levels }
+}
+
+const most_brightening = 30
+pub type Brightening = Int where 1 <= it <= most_brightening
+
+// A shape is plain to see at this brightness.
+const plain = 1.5
+
+// The least factor that makes half of the light above the horizon plain. Going by the brightest
+// part would leave a long arc dark for the sake of one knot in it.
+pub fn brightening_for(film: Film, gain: F64) -> Brightening {
+  var light_by_need = [0.0; most_brightening + 1]
+  for at in 0..film.grid.size() {
+    light = film.color(at).brightness() * gain
+    if light > 0.0 and is_above_horizon(film.grid.direction(at)) {
+      light_by_need[(plain / light).ceil().to_int_clamped(1, most_brightening)] += light
+    }
+  }
+
+  half = light_by_need.sum() / 2.0
+  for factor in 1..most_brightening {
+    if light_by_need[..=factor].sum() >= half { return factor }
+  }
+
+  most_brightening
 }
 
 // The three parts are scaled alike, so the hue is that of the rays.

@@ -9,7 +9,7 @@ import ../light/tracer { Tracer }
 import ../light/weather { Weather }
 import ./film { Film }
 import ./grid { is_above_horizon }
-import ./picture { Picture }
+import ./picture { Brightening, Picture, brightening_for }
 import ./sky { density, developed, film_grid, gain }
 
 pub unique type Solo {
@@ -50,10 +50,15 @@ fn Solo.receive(edit self, ray: Ray) {
   @rays += 1
 }
 
+// A picture that's brighter than the full sky's by one factor.
+pub data Portrait { picture: Picture, brightening: Brightening }
+
 // This is none until a ray has come from above the horizon. The film may have light from below it,
 // but smoothing would only spread that into a sky that has none.
-export fn Solo.picture(self) -> Picture? {
+export fn Solo.portrait(self) -> Portrait? {
   if not @has_arrived { return none }
   film = developed(@film, @rays)
-  Picture(film, gain(@weather, @rays, film.grid))
+  usual = gain(@weather, @rays, film.grid)
+  brightening = brightening_for(film, usual)
+  Portrait { picture: Picture(film, usual * F64(brightening)), brightening }
 }

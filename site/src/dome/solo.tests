@@ -49,7 +49,7 @@ test "the routes add up to the full sky" {
 }
 
 fn glows(solo: Solo, bearing: F64, height: F64) -> Bool {
-  solo.picture() is some(picture) and picture.glow(toward(bearing, height)).brightness() > 0.1
+  solo.portrait() is some(it) and it.picture.glow(toward(bearing, height)).brightness() > 0.1
 }
 
 test "an arc alone has all of its clouds, and a route has just its own" {
@@ -65,16 +65,46 @@ test "an arc alone has all of its clouds, and a route has just its own" {
 
 test "light that's only below the horizon hasn't reached the sky, and nor has a clear sky's" {
   bow: Filter = :source(:primary_bow)
-  expect traced(Weather(41.0, [(:rain, 7)]), bow, 20_000).picture() is not none
-  expect traced(Weather(43.5, [(:rain, 7)]), bow, 20_000).picture() is none
-  expect traced(Weather(20.0, []), :source(none), 1000).picture() is none
+  expect traced(Weather(41.0, [(:rain, 7)]), bow, 20_000).portrait() is not none
+  expect traced(Weather(43.5, [(:rain, 7)]), bow, 20_000).portrait() is none
+  expect traced(Weather(20.0, []), :source(none), 1000).portrait() is none
 }
 
 test "starting over leaves none of the old light" {
   var solo = traced(Weather(20.0, [(:plates, 5)]), :source(:sun_dog), 2000)
   solo.start_over(Weather(12.0, [(:rain, 7)]), :source(:primary_bow))
-  expect solo.picture() is none
+  expect solo.portrait() is none
   solo.gather(2000)
-  expect solo.picture()
-    == traced(Weather(12.0, [(:rain, 7)]), :source(:primary_bow), 2000).picture()
+  expect solo.portrait()
+    == traced(Weather(12.0, [(:rain, 7)]), :source(:primary_bow), 2000).portrait()
+}
+
+fn portrait_of(solo: Solo) -> Portrait { solo.portrait() else panic("no ray has arrived") }
+
+test "bright light isn't brightened, and fainter light is brightened more, up to 30 times" {
+  weather = Weather(20.0, [(:tumbling, 5), (:plates, 3), (:columns, 3), (:parry, 1)])
+  factors = [Arc.sun_dog, :halo_46, :kern].map(
+    arc => portrait_of(traced(weather, :source(arc), 60_000)).brightening
+  )
+  expect factors[0] == 1 and 3 <= factors[1] <= 6 and factors[2] == 30
+}
+
+// Thinner rain has the very same rays, so brightening just makes up for it.
+test "brightening is by the factor that's given, all over the sky and in every color" {
+  thick = portrait_of(traced(Weather(12.0, [(:rain, 8)]), :source(:primary_bow), 60_000))
+  thin = portrait_of(traced(Weather(12.0, [(:rain, 4)]), :source(:primary_bow), 60_000))
+  expect thick.brightening == 1 and thin.brightening == 2 and thin.picture == thick.picture
+}
+
+test "a light that has the sky to itself is as sharp and as bright as it is in the full sky" {
+  set_time_limit(3m)
+  (weather, rays) = (Weather(20.0, [(:plates, 10)]), each(60_000, 160_000, 1_500_000))
+  var sky = Sky(weather)
+  sky.gather(rays)
+  (full, alone) = (sky.picture(), portrait_of(traced(weather, :source(:circumzenithal), rays)))
+  expect alone.brightening == 1 and alone.picture.grid == full.grid
+  for tenths in 660..=675 {
+    direction = toward(0.0, F64(tenths) / 10.0)
+    expect alone.picture.glow(direction).strongest().is_near(full.glow(direction).strongest(), 0.03)
+  }
 }
