@@ -4,7 +4,9 @@ import widgets/tooltips
 import ./dome/film { Film }
 import ./dome/sky { Sky }
 import ./dome/solo { Solo }
+import ./page/alone
 import ./page/book_view
+import ./page/caption_view { Caption }
 import ./page/compass { Compass }
 import ./page/dock { Dock }
 import ./page/finds
@@ -13,7 +15,10 @@ import ./page/masthead { Masthead }
 import ./page/selection
 import ./page/stage { Stage }
 
-const config = site.Config { base: "./", wasm: ["site/src/dome/sky", "site/src/dome/solo", "site/src/scene/painter"] }
+const config = site.Config {
+  base: "./",
+  wasm: ["site/src/dome/sky", "site/src/dome/solo", "site/src/scene/painter"],
+}
 
 // Only a traced ray puts light on the film.
 claim never uses Film.expose except [Sky.receive, Solo.receive]
@@ -28,6 +33,7 @@ view Page() {
     <Compass/>
     <Dock/>
     if selection.current is some(shown) { <Inspector shown={shown}/> }
+    if alone.showing is some(showing) { <Caption showing={showing}/> }
     <dialog.ConfirmDialog/>
     <tooltips.Tooltips/>
   </main>

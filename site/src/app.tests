@@ -200,6 +200,9 @@ test "no button loses the keyboard's place when it's pressed" {
   var lost = List<Text>()
   for button in [
     "Magnify this spot",
+    "Show alone",
+    "Just this route",
+    "Show all light",
     "Close",
     "OK",
     "Hint",

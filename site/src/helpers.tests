@@ -93,3 +93,5 @@ pub fn reload_with(tab: BrowserTab, saved: Str) {
 }
 
 pub fn warnings(tab: BrowserTab) -> List<Text> { tab.texts(css(".advice [role=alert]")) }
+
+pub fn caption(tab: BrowserTab) -> Text { tab.texts(css(".caption p")).join("") }

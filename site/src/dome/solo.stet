@@ -26,9 +26,7 @@ export fn Solo.new(weather: Weather, filter: Filter) -> Solo {
 }
 
 // Unlike making a new Solo from the page, this frees the old one's memory at once.
-export fn Solo.start_over(edit self, weather: Weather, filter: Filter) {
-  self = Solo(weather, filter)
-}
+export fn Solo.start_over(edit self, weather: Weather) { self = Solo(weather, @filter) }
 
 // Traces `count` more of the sky's rays.
 export fn Solo.gather(edit self, count: Size) {

@@ -71,8 +71,8 @@ test "light that's only below the horizon hasn't reached the sky, and nor has a 
 }
 
 test "starting over leaves none of the old light" {
-  var solo = traced(Weather(20.0, [(:plates, 5)]), :source(:sun_dog), 2000)
-  solo.start_over(Weather(12.0, [(:rain, 7)]), :source(:primary_bow))
+  var solo = traced(Weather(30.0, [(:rain, 3)]), :source(:primary_bow), 2000)
+  solo.start_over(Weather(12.0, [(:rain, 7)]))
   expect solo.portrait() is none
   solo.gather(2000)
   expect solo.portrait()

@@ -1,10 +1,12 @@
 // Draws the sky, the sun and the shore on the canvas.
 import browser
 import math { tau }
+import ../dome/picture { Picture, dark }
 import ../light/vector { Vector }
 import ../scene/camera { Lens }
 import ../scene/painter
 import ../scene/shore { Layer }
+import ./alone
 import ./day
 import ./exposure
 import ./gaze
@@ -16,6 +18,11 @@ const pixels_in_motion = 140_000.0
 var is_moving = false
 
 live land = shore.layers()
+live edition = (alone.filter, if alone.filter is none { exposure.edition } else { alone.edition })
+
+fn shown_picture() -> Picture {
+  if alone.filter is none { exposure.picture } else { alone.portrait?.picture else dark }
+}
 
 task notice_motion {
   restart on gaze.camera, day.sun
@@ -27,7 +34,7 @@ task notice_motion {
 
 pub view SkyCanvas() {
   task draw_sky {
-    restart on exposure.edition, gaze.camera, gaze.window_size, day.sun, @is_moving
+    restart on @edition, gaze.camera, gaze.window_size, day.sun, @is_moving
 
     await next_draw()
     draw(document.element("canvas#sky"))
@@ -56,7 +63,7 @@ fn draw_glow(pen: CanvasRenderingContext2D, width: Int, height: Int) {
   shrink = min((most_pixels / F64(width * height)).sqrt(), 1.0)
   (across, down) = (scaled(width, shrink), scaled(height, shrink))
   lens = gaze.camera.lens(F64(across), F64(down))
-  bytes = painter.pixels(exposure.picture, day.weather.sun_height, lens, across, down)
+  bytes = painter.pixels(shown_picture(), day.weather.sun_height, lens, across, down)
   small = OffscreenCanvas(across, down)
   small_pen = small.get_context("2d") else return
   small_pen.put_image_data(ImageData(bytes, across, sh: down), 0, 0)

@@ -4,6 +4,7 @@ import ../guide/hunting { best_weather, where_to_look }
 import ../light/arcs { Arc }
 import ../light/vector { Vector }
 import ../light/weather { Weather }
+import ./alone
 import ./day
 import ./exposure
 import ./finds
@@ -43,6 +44,7 @@ task call_off {
 // Brings on the right weather, and leaves the finding to the viewer.
 pub fn begin(arc: Arc) {
   selection.clear()
+  alone.show_all()
   day.choose(best_weather(arc))
   gaze.look_sunward()
   @quarry = Quarry { arc, weather: day.weather }
@@ -55,6 +57,7 @@ fn give_hint(arc: Arc) {
 
 fn point_out(spot: Vector) {
   selection.clear()
+  alone.show_all()
   gaze.look_at(spot)
   if edit @quarry is some(it) { it.is_pointed_out = true }
 }

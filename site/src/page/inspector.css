@@ -34,6 +34,9 @@ h3, small, .kind, .story, .unnamed { color: var(--mist) }
 
 @keyframes approach { from { scale: 0.05; opacity: 0 } }
 
+.filters { display: grid; grid-template-columns: 1fr 1fr; gap: 6px; margin-top: 8px }
+.filters button[aria-pressed="true"] { background: var(--gold); color: #20180a }
+
 .strands { display: grid; gap: 3px }
 .strands button { position: relative; display: flex; align-items: baseline; justify-content: space-between; padding: 4px 8px; border-radius: 6px }
 .strands button:hover { background: rgb(255 255 255 / 0.07) }

@@ -4,9 +4,11 @@ import extra/gestures { Motion }
 import ../guide/hunting { rarity }
 import ../guide/stories { story }
 import ../guide/words
+import ../light/filter { Filter }
 import ../light/ray { Ray }
 import ../light/strand { Strand, Verdict }
 import ../scene/diagram { Angle }
+import ./alone
 import ./crystal_view { CrystalView }
 import ./finds
 import ./gaze
@@ -71,7 +73,17 @@ view Account(strand: Strand, is_new_find: Bool) {
     <strong>"One {words.color_name(@ray.wavelength)} ray, {@ray.wavelength} nm. "</strong>
     <span>{words.journey(@ray.cloud, @ray.route())}</span>
   </p>
+  <div class="filters">
+    <FilterButton label="Show alone" filter={Filter.for_source_of(@ray)} ray={@ray}/>
+    <FilterButton label="Just this route" filter={Filter.for_route_of(@ray)} ray={@ray}/>
+  </div>
   <p class="story">{explanation(strand.verdict())}</p>
+}
+
+view FilterButton(label: Str, filter: Filter, ray: Ray) {
+  <button class="small" aria-pressed={alone.filter == filter} on.click={alone.show(filter, ray)}>
+    {label}
+  </button>
 }
 
 fn explanation(verdict: Verdict) -> Text {

@@ -6,6 +6,7 @@ import ../light/vector { Vector }
 import ../light/weather { Weather }
 import ../scene/camera { Point }
 import ../scene/painter { in_sky }
+import ./alone
 import ./day
 import ./finds
 import ./gaze
@@ -90,6 +91,7 @@ pub fn revisit(sighting: Sighting) {
     radius: least_radius,
   }
 
+  alone.show_all()
   day.choose(spot.weather)
   gaze.inspect(spot.direction)
   @latest = Selection { spot, strands: [sighting.strand], is_settled: true }
