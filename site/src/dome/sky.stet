@@ -251,7 +251,7 @@ fn Sky.strand(self, source: Arc?, near: [Int], direction: Vector, all_light: F64
   }
 
   total = @total(source, near)
-  ray = @retrace(total.example, direction)
+  ray = retraced(@weather, total.example, direction)
   proof if total.light > 0.0 { example_was_counted(@area(near), source, total.example, ray) }
   Strand {
     ray,
@@ -263,10 +263,10 @@ fn Sky.strand(self, source: Arc?, near: [Int], direction: Vector, all_light: F64
 }
 
 // The dome is folded, so the ray may have to be mirrored onto the side where it was seen.
-fn Sky.retrace(self, id: RayId, seen_near: Vector) -> Ray {
-  claim is_traced(result, @weather, id)
+pub fn retraced(weather: Weather, id: RayId, seen_near: Vector) -> Ray {
+  claim is_traced(result, weather, id)
 
-  ray = Tracer(@weather).trace(id.number).ending_at(id.step)
+  ray = Tracer(weather).trace(id.number).ending_at(id.step)
   if ray.seen_at().x * seen_near.x < 0.0 { ray.mirrored() } else { ray }
 }
 

@@ -2,27 +2,41 @@
 //
 // A film for each of the thousands of routes would be too large to keep. So the sky's rays are
 // traced again by their numbers, and only the light that passes the filter is gathered.
+import random { Rng }
 import ../light/filter { Filter }
 import ../light/ray { Ray }
 import ../light/spectrum { Color }
 import ../light/tracer { Tracer }
+import ../light/vector { Vector }
 import ../light/weather { Weather }
 import ./film { Film }
 import ./grid { is_above_horizon }
+import ./ledger { RayId, patches }
 import ./picture { Brightening, Picture, brightening_for }
-import ./sky { density, developed, film_grid, gain }
+import ./sky { density, developed, film_grid, gain, least_radius, retraced }
+
+// Each exit draws a ticket, and the one with the highest stays as its patch's example.
+data Example { id: RayId, ticket: F64 }
 
 pub unique type Solo {
   weather: Weather,
   filter: Filter,
   sunlight: List<Color>,
   film: Film,
+  examples: List<Example?>,
+  lottery: Rng,
   rays: Int = 0,
-  has_arrived: Bool = false,
 }
 
 export fn Solo.new(weather: Weather, filter: Filter) -> Solo {
-  Solo { weather, filter, sunlight: spectrum.sunlight(weather.sun_height), film: Film(film_grid) }
+  Solo {
+    weather,
+    filter,
+    sunlight: spectrum.sunlight(weather.sun_height),
+    film: Film(film_grid),
+    examples: List.filled(patches.size(), none),
+    lottery: random.new(0),
+  }
 }
 
 // Unlike making a new Solo from the page, this frees the old one's memory at once.
@@ -42,7 +56,13 @@ fn Solo.receive(edit self, ray: Ray) {
     if not ray.scatters(step) or step.seen_at().z < grid.lowest { continue }
     if not @filter.passes(ray.cloud, route[..=i]) { continue }
     @film.expose(step.seen_at(), color * step.strength)
-    if is_above_horizon(step.seen_at()) { @has_arrived = true }
+    if not is_above_horizon(step.seen_at()) { continue }
+
+    // A brighter ray is likelier to be the one that's shown.
+    patch = patches.cell(step.seen_at()) else continue
+    ticket = color.brightness() * step.strength / (1.0 - @lottery.float())
+    if @examples[patch] is some(held) and held.ticket >= ticket { continue }
+    @examples[patch] = Example { id: RayId { number: u32(@rays), step: u8(i) }, ticket }
   }
 
   @rays += 1
@@ -54,9 +74,16 @@ pub data Portrait { picture: Picture, brightening: Brightening }
 // This is none until a ray has come from above the horizon. The film may have light from below it,
 // but smoothing would only spread that into a sky that has none.
 export fn Solo.portrait(self) -> Portrait? {
-  if not @has_arrived { return none }
+  if @examples.all(example => example is none) { return none }
   film = developed(@film, @rays)
   usual = gain(@weather, @rays, film.grid)
   brightening = brightening_for(film, usual)
   Portrait { picture: Picture(film, usual * F64(brightening)), brightening }
+}
+
+// One of this light's rays, from the patches that the full sky reads for the same spot.
+export fn Solo.ray_at(self, direction: Vector, radius: F64) -> Ray? {
+  near = ledger.patches_near(direction, max(radius, least_radius))
+  best = try near.filter_map(patch => @examples[patch]).max_by(example => example.ticket)
+  retraced(@weather, best.id, direction)
 }

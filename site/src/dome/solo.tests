@@ -108,3 +108,28 @@ test "a light that has the sky to itself is as sharp and as bright as it is in t
     expect alone.picture.glow(direction).strongest().is_near(full.glow(direction).strongest(), 0.03)
   }
 }
+
+test "a light has a ray just where the full sky has a row for it, and the ray is seen there" {
+  set_time_limit(2m)
+  weather = Weather(12.0, [(:plates, 1), (:columns, 8), (:parry, 4), (:lowitz, 1)])
+  filter = Filter.source(each(none, some(Arc.helic), some(Arc.tangent)))
+  var sky = Sky(weather), hits = 0
+  sky.gather(10_000)
+  solo = traced(weather, filter, 10_000)
+  for i in 0..120 {
+    (spot, radius) = (toward(F64(i * 77), F64(i % 30 * 3)), F64(i % 4))
+    ray = solo.ray_at(spot, radius)
+    expect (ray is not none) == sky.strands_at(spot, radius).any(strand => filter.shows(strand.ray))
+    found = ray else continue
+    expect filter.shows(found) and found.seen_at().angle_to(spot) < max(radius, 1.0) + 0.7
+    hits += 1
+  }
+
+  expect 0 < hits < 120
+}
+
+test "a route has rays on its own part of an arc, and none on the rest" {
+  solo = traced(Weather(12.0, [(:parry, 4)]), :route(:parry, [3, 4, 5]), 60_000)
+  expect solo.ray_at(toward(-86.5, 56.9), 1.0)?.route() == [3, 4, 5]
+  expect solo.ray_at(toward(25.2, 26.6), 1.0) is none
+}
