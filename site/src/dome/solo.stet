@@ -28,7 +28,7 @@ pub unique type Solo {
   rays: Int = 0,
 }
 
-export fn Solo.new(weather: Weather, filter: Filter) -> Solo {
+export fn Solo.new(weather: Weather, take filter: Filter) -> Solo {
   Solo {
     weather,
     filter,

@@ -26,7 +26,7 @@ pub Strand is Json
 
 pub type Verdict = named(Arc) | waiting | faint | unrecognized
 
-fn Strand.source(self) -> Arc? { identify(@ray.cloud, @ray.route()) }
+pub fn Strand.source(self) -> Arc? { identify(@ray.cloud, @ray.route()) }
 
 // Every name that the page gives to a glow comes from here.
 pub fn Strand.verdict(self) -> Verdict {

@@ -7,6 +7,7 @@ import ../light/filter { Filter }
 import ../light/ray { Ray }
 import ../light/weather { Weather }
 import ./day
+import ./selection
 
 // The viewer started from this ray, in this weather.
 pub data Showing { filter: Filter, ray: Ray, weather: Weather }
@@ -45,10 +46,18 @@ task trace_light {
   }
 
   loop {
-    await until not @is_complete
+    await until not @is_complete or selection.lacking_ray is not none
     if @traced != day.weather { await start_over(edit kept) }
+    await find_ray(edit kept)
     await trace_batch(edit kept)
   }
+}
+
+fn find_ray(edit kept: worker.Kept<Solo>) {
+  spot = selection.lacking_ray else return
+  if spot.weather != @traced { return }
+  ray = await kept.run(solo => solo.ray_at(spot.direction, spot.radius))
+  selection.receive_ray(spot, ray, @so_far.rays)
 }
 
 fn start_over(edit kept: worker.Kept<Solo>) {

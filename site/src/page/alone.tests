@@ -1,8 +1,9 @@
-import test_tabs { BrowserTab, css, wait }
+import sim { always }
+import test_tabs { BrowserTab, becomes_true, css, wait }
 import ../light/vector
 import ../helpers {
-  behind, caption, green_at, let_rays_gather, on_screen, open_sky, progress_of, select, sun_dog,
-  sunward, title,
+  behind, book_count, caption, chosen_rows, rows, green_at, let_rays_gather, on_screen, open_sky,
+  progress_of, select, sun_dog, sunward, title,
 }
 
 with test_tabs
@@ -120,4 +121,87 @@ test "on a phone, a shower has no sun dogs, and Enter on Show all light brings i
   expect green_at(tab, bow) < 50
   tab.press_in("Show all light", "enter")
   expect green_at(tab, bow) > 110 and caption(tab) == "" and tab.is_focused("The sky")
+}
+
+test "where the lone light isn't, nothing is chosen or collected until the viewer chooses a row" {
+  set_time_limit(2m)
+  tab = open_lone_dogs()
+  select(tab, halo)
+  expect title(tab) == "None of this light yet" and rows(tab)[0] == "22° halo"
+  expect chosen_rows(tab) == [] and book_count(tab) == "1/32" and not tab.is_visible("Show alone")
+  tab.press_in(css(".strands button:nth-child(1)"), "enter")
+  let_rays_gather()
+  expect title(tab) == "22° halo" and book_count(tab) == "2/32"
+  expect tab.is_focused(css(".strands button:nth-child(1)"))
+  expect caption(tab).contains("Tumbling prisms, 3-5 Other routes are included.")
+  expect green_at(tab, halo) > 130 and green_at(tab, sun_dog) < 200
+}
+
+test "Show all light collects nothing from a spot that has no chosen row" {
+  set_time_limit(2m)
+  tab = open_lone_dogs()
+  select(tab, halo)
+  before = tab.texts(css(".strands button"))
+  tab.click("Show all light")
+  let_rays_gather()
+  expect title(tab) == "No row is chosen" and tab.texts(css(".strands button")) == before
+  expect book_count(tab) == "1/32"
+  tab.click(css(".strands button:nth-child(1)"))
+  expect title(tab) == "22° halo" and book_count(tab) == "2/32" and caption(tab) == ""
+}
+
+test "the lone light's row is chosen however small it is, and the brighter row isn't collected" {
+  set_time_limit(2m)
+  tab = open_sky()
+  select(tab, on_screen(sunward, 8.0, 33.0))
+  tab.click("Show alone")
+  select(tab, sun_dog)
+  expect title(tab) == "Unrecognized light" and chosen_rows(tab) == ["Unrecognized light <1%"]
+  expect rows(tab)[0] == "Sun dog" and book_count(tab) == "0/32"
+}
+
+test "a route's row gets a ray of that route, and only another row ends the single route" {
+  set_time_limit(2m)
+  tab = open_sky()
+  select(tab, on_screen(sunward, 8.0, 33.0))
+  tab.click("Just this route")
+  (origin, journey) = (tab.texts(css(".origin")), tab.texts(css(".journey span")))
+  for (bearing, height) in [(-10.0, 30.0), (12.0, 10.0), (25.6, 20.0)] {
+    select(tab, on_screen(sunward, bearing, height))
+    expect becomes_true(1s, () => title(tab) == "Unrecognized light")
+    expect tab.texts(css(".journey span")) == journey
+  }
+
+  tab.click(css(".strands [aria-pressed=true]"))
+  expect tab.texts(css(".origin")) == origin and caption(tab).contains("No other routes")
+  tab.click(css(".strands button:nth-child(1)"))
+  expect caption(tab).contains("Plates, 3-5 Other routes are included.")
+}
+
+test "a light that reaches a spot only after it's read gets its row then, and the others stay" {
+  set_time_limit(3m)
+  tab = open_sky()
+  select(tab, halo)
+  tab.click("Show alone")
+  tab.type("Sun height", "21")
+  select(tab, on_screen(sunward, 49.0, 21.0))
+  before = tab.texts(css(".strands button"))
+  expect title(tab) == "None of this light yet"
+  expect becomes_true(1s, () => title(tab) == "Too faint to name")
+  expect tab.texts(css(".strands button"))
+    == before + ["Too faint to name Tumbling prisms, 3-5 <1%"]
+  expect book_count(tab) == "1/32"
+}
+
+test "a lone arc that's waiting for its name keeps its route, and is collected when it's named" {
+  set_time_limit(3m)
+  tab = selection.open_waiting_bow()
+  tab.click("Just this route")
+  always(
+    () => caption(tab).starts_with("Rain, 2 bounces No other routes"),
+    () => {
+      expect becomes_true(1s, () => title(tab) == "Secondary rainbow")
+    },
+  )
+  expect book_count(tab) == "1/32"
 }

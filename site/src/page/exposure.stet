@@ -44,7 +44,7 @@ fn read_selection(edit kept: worker.Kept<Sky>) {
   spot = selection.unread else return
   if spot.weather != @traced { return }
   strands = await kept.run(sky => sky.strands_at(spot.direction, spot.radius))
-  selection.receive(spot, strands, @rays >= fair_exposure)
+  selection.receive(spot, strands, @rays)
 }
 
 fn start_over(edit kept: worker.Kept<Sky>) {

@@ -1,6 +1,7 @@
 // Shows what made the light at the selected spot.
 import icons { Icon }
 import extra/gestures { Motion }
+import ../dome/progress { full_exposure }
 import ../guide/hunting { rarity }
 import ../guide/stories { story }
 import ../guide/words
@@ -14,7 +15,7 @@ import ./finds
 import ./gaze
 import ./selection { Selection }
 
-// A strand with a smaller share of the light than this isn't worth a row.
+// A strand with a smaller share of the light than this isn't worth a row, unless it's chosen.
 const least_listed_share = 0.02
 
 fn close() {
@@ -23,7 +24,7 @@ fn close() {
 }
 
 pub view Inspector(shown: Selection) {
-  live strand = shown.strands.get(shown.chosen)
+  live strand = shown.chosen.map(row => shown.strands[row])
 
   <aside class="inspector glass" aria-label="Light path" on.keydown.escape={close()}>
     <div class="tools">
@@ -39,19 +40,31 @@ pub view Inspector(shown: Selection) {
         <Icon name={icons.x}/>
       </button>
     </div>
-    <h2 aria-live="polite">
-      {
-        @strand?.verdict().title()
-          else if shown.is_settled { "Empty sky" } else { Verdict.waiting.title() }
-      }
-    </h2>
+    <h2 aria-live="polite">{@strand?.verdict().title() else blank(shown).title}</h2>
     if @strand is some(strand) {
       <Account strand={strand} is_new_find={shown.is_new_find}/>
-      <Strands strands={shown.strands} chosen={shown.chosen}/>
-    } else if shown.is_settled {
-      <p>"No ray has come this way."</p>
+    } else if blank(shown) != :unread {
+      <p>{blank(shown).detail}</p>
     }
+    if not shown.strands.is_empty() { <Strands strands={shown.strands} chosen={shown.chosen}/> }
   </aside>
+}
+
+// Why there's no ray to show.
+table Blank | title: Str | detail: Str {
+  unread | "Gathering rays…" | ""
+  empty | "Empty sky" | "No ray has come this way."
+  unchosen | "No row is chosen" | "Choose one to see its ray."
+  searching | "Gathering rays…" | "Looking for one that came here by this route."
+  none_yet | "None of this light yet" | "So far, none of the light that's shown alone is here. Choose a row to show its light instead."
+  none_at_all | "None of this light" | "None of the light that's shown alone is here. Choose a row to show its light instead."
+}
+
+fn blank(shown: Selection) -> Blank {
+  if shown.strands.is_empty() { return if shown.is_settled { :empty } else { :unread } }
+  if alone.filter is none { return :unchosen }
+  if shown.searched < shown.rays { return :searching }
+  if shown.searched < full_exposure { :none_yet } else { :none_at_all }
 }
 
 view Account(strand: Strand, is_new_find: Bool) {
@@ -123,12 +136,12 @@ view Turntable(ray: Ray) {
   </div>
 }
 
-view Strands(strands: List<Strand>, chosen: Int) {
+view Strands(strands: List<Strand>, chosen: Int?) {
   <h3>"The light at this spot"</h3>
   <div class="strands">
     for i, strand in strands key i {
-      if strand.share < least_listed_share { continue }
-      <button class="plain" aria-pressed={i == chosen} on.click={selection.choose(i)}>
+      if strand.share < least_listed_share and chosen != i { continue }
+      <button class="plain" aria-pressed={chosen == i} on.click={selection.choose(i)}>
         <span class="bar" style.width="{100.0 * strand.share}%"></span>
         <span class="name" class.unnamed={strand.verdict() is not :named(_)}>
           {strand.verdict().title()}

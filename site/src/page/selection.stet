@@ -1,7 +1,10 @@
 // The spot that the viewer has selected, and what its light turned out to be.
+import ../dome/progress { full_exposure }
 import ../dome/sky { least_radius, most_radius }
 import ../guide/book { Sighting }
-import ../light/strand { Strand, least_rays, least_share }
+import ../light/filter { Filter, with_ray }
+import ../light/ray { Ray }
+import ../light/strand { Strand, fair_exposure, least_rays, least_share }
 import ../light/vector { Vector }
 import ../light/weather { Weather }
 import ../scene/camera { Point }
@@ -16,11 +19,14 @@ const reach = 7.0
 
 pub data Spot { weather: Weather, direction: Vector, radius: F64 }
 
-// It's settled once there's no use in reading the spot again.
+// It's settled once no row is waiting for its verdict. The sky had `rays` rays when it was first
+// read. If no row is chosen, none of the first `searched` rays has brought the lone light here.
 pub data Selection {
   spot: Spot,
   strands: List<Strand> = [],
-  chosen: Int = 0,
+  chosen: Int? = none,
+  rays: Int = 0,
+  searched: Int = 0,
   is_settled: Bool = false,
   is_new_find: Bool = false,
 }
@@ -29,7 +35,33 @@ var latest: Selection? = none
 
 // A selection means nothing under another sky.
 pub live current: Selection? = if @latest?.spot.weather == day.weather { @latest } else { none }
-pub live unread: Spot? = if @current is some(it) and not it.is_settled { it.spot } else { none }
+
+// While a light is shown alone, the ray in the inspector is one of its own.
+tested claim if alone.filter is some(filter) and @current is some(it) and it.chosen is some(row) {
+  filter.shows(it.strands[row].ray)
+}
+
+// What a spot needs before the lone light's row can be chosen, while more rays could still bring
+// it. The full sky has the rows, but keeps only one ray for each, which may be of another route.
+type Lack = row | ray
+
+live lack: Lack? = if alone.filter is some(filter)
+    and @current is some(it)
+    and it.chosen is none
+    and not it.strands.is_empty()
+    and it.searched < full_exposure {
+  if it.strands.any(strand => filter.is_part_of(strand)) { :ray } else { :row }
+} else {
+  none
+}
+
+pub live unread: Spot? = if @current?.is_settled == false or @lack == :row {
+  @current?.spot
+} else {
+  none
+}
+
+pub live lacking_ray: Spot? = if @lack == :ray { @current?.spot } else { none }
 
 task forget_stale {
   run while @latest is not none and @current is none
@@ -56,27 +88,68 @@ fn select(point: Point, radius: F64) {
 pub fn clear() { @latest = none }
 
 // Takes the worker's answer, unless the viewer has moved on, or more rays could still change it.
-// One that `is_final` is judged as it stands, however few rays have reached the spot.
-pub fn receive(spot: Spot, strands: List<Strand>, is_final: Bool) {
+// After a fair exposure it's judged as it stands, however few rays have reached the spot.
+pub fn receive(spot: Spot, strands: List<Strand>, rays: Int) {
   if @unread != spot { return }
-  if @current is some(shown) and not shown.strands.is_empty() { return reconsider(shown, strands) }
+  if @current is some(shown) and not shown.strands.is_empty() {
+    return reconsider(shown, strands, rays)
+  }
+
   is_in_doubt = strands.is_empty()
     or strands.any(strand => strand.share >= least_share and strand.rays < least_rays)
-  if is_in_doubt and not is_final { return }
-  @latest = Selection { spot, strands, is_settled: not strands.any(is_waiting) }
-  choose(0)
+  if is_in_doubt and rays < fair_exposure { return }
+  @latest = Selection { spot, strands, rays, is_settled: not strands.any(is_waiting) }
+  if alone.filter is none { take_row(0) } else { seek_row(rays) }
 }
 
 // Each row stays in its place, even if the later reading ranks them differently.
-fn reconsider(shown: Selection, later: [Strand]) {
-  strands = shown.strands.map(strand => strand.reconsidered(later))
+fn reconsider(shown: Selection, later: [Strand], rays: Int) {
+  var strands = shown.strands.map(strand => strand.reconsidered(later))
+  if @lack == :row and alone.filter is some(filter) {
+    strands += later.filter(strand => filter.is_part_of(strand))
+  }
+
   @latest = Selection { ..shown, strands, is_settled: not strands.any(is_waiting) }
-  if is_waiting(shown.strands[shown.chosen]) { choose(shown.chosen) }
+  row = shown.chosen else return seek_row(rays)
+  if is_waiting(shown.strands[row]) { take_row(row) }
 }
 
 fn is_waiting(strand: Strand) -> Bool { strand.verdict() == :waiting }
 
+// Chooses the lone light's row, if the full sky's first `rays` rays have given it one of its own.
+fn seek_row(rays: Int) {
+  (filter, shown) = (alone.filter else return, @current else return)
+  if shown.strands.find_where(strand => filter.shows(strand.ray)) is some(row) {
+    take_row(row)
+  } else if @lack == :row {
+    @latest = Selection { ..shown, searched: rays }
+  }
+}
+
+// Takes what the lone light's worker has found at a spot, among its first `rays` rays.
+pub fn receive_ray(spot: Spot, found: Ray?, rays: Int) {
+  shown = @current else return
+  if @lacking_ray != spot { return }
+  if found is some(ray) {
+    @latest = Selection { ..shown, strands: with_ray(shown.strands, ray) }
+    seek_row(rays)
+  } else {
+    @latest = Selection { ..shown, searched: max(shown.searched, rays) }
+  }
+}
+
+// If a light is shown alone, another row's takes its place.
 pub fn choose(index: Int) {
+  shown = @current else return
+  strand = shown.strands.get(index) else return
+  if alone.filter is not none and shown.chosen != index {
+    alone.show(Filter.for_source_of(strand.ray), strand.ray)
+  }
+
+  take_row(index)
+}
+
+fn take_row(index: Int) {
   shown = @current else return
   strand = shown.strands.get(index) else return
   is_new_find = finds.record(Sighting { weather: shown.spot.weather, strand })
@@ -94,5 +167,5 @@ pub fn revisit(sighting: Sighting) {
   alone.show_all()
   day.choose(spot.weather)
   gaze.inspect(spot.direction)
-  @latest = Selection { spot, strands: [sighting.strand], is_settled: true }
+  @latest = Selection { spot, strands: [sighting.strand], chosen: 0, is_settled: true }
 }

@@ -1,15 +1,12 @@
 import sim { always }
 import test_tabs { BrowserTab, becomes_true, css, wait }
 import ../helpers {
-  behind, bring_thin_rain, click_sky, let_rays_gather, on_screen, open_sky, progress_of, sun_dog,
-  sunward, title,
+  behind, book_count, rows, bring_thin_rain, click_sky, let_rays_gather, on_screen, open_sky,
+  progress_of, sun_dog, sunward, title,
 }
 import ../scene/camera { Point }
 
 with test_tabs
-
-fn rows(tab: BrowserTab) -> List<Text> { tab.texts(css(".strands .name")) }
-fn book_count(tab: BrowserTab) -> Text { tab.texts(css(".count")).join("") }
 
 // After 60,000 rays its brightness is 0.126 by luck, and in the end it's 0.091.
 test "an arc that's too faint isn't named by a lucky first reading" {
@@ -27,7 +24,7 @@ test "an arc that's too faint isn't named by a lucky first reading" {
 }
 
 // Its brightness stays near 0.14, which is over the usual limit and under the early one.
-fn open_waiting_bow() -> BrowserTab {
+pub fn open_waiting_bow() -> BrowserTab {
   tab = open_sky()
   bring_thin_rain(tab, 3)
   expect becomes_true(1s, () => progress_of(tab) == "240,000 rays, and counting")
