@@ -35,7 +35,7 @@ test "the sun dogs alone leave the sun and the shore, and take the halo from the
   let_rays_gather()
   expect shows_dogs_alone(tab) and green_at(tab, halo_in_lake) < reflection - 30
   expect scenery.map(point => green_at(tab, point)) == before
-  expect caption(tab).ends_with("Plates, 3-5 Other routes are included. Sharpening…")
+  expect caption(tab) == "Sun dog · Plates, 3-5 Other routes are included. Sharpening…"
   tab.click("Just this route")
   let_rays_gather()
   expect shows_dogs_alone(tab)
@@ -204,4 +204,41 @@ test "a lone arc that's waiting for its name keeps its route, and is collected w
     },
   )
   expect book_count(tab) == "1/32"
+}
+
+test "only the whole arc keeps its label and its name, and a new book takes both" {
+  set_time_limit(2m)
+  tab = open_sky()
+  for point in [halo, sun_dog] { select(tab, point) }
+  expect tab.texts(css(".label")) == ["22° halo", "Sun dog"]
+  tab.click("Just this route")
+  expect tab.texts(css(".label")) == [] and not caption(tab).contains("Sun dog")
+  tab.click("Show alone")
+  tab.click("Close")
+  expect tab.texts(css(".label")) == ["Sun dog"] and caption(tab).starts_with("Sun dog")
+  tab.click("Field book")
+  for button in ["Start a new book", "Erase", "Close the book"] { tab.click(button) }
+  expect tab.texts(css(".label")) == [] and caption(tab).starts_with("Plates, 3-5")
+}
+
+test "the circumzenithal arc and its name go when the sun is too high for it, and come back" {
+  set_time_limit(8m)
+  tab = open_sky()
+  smile = on_screen(sunward, 0.0, 66.5)
+  select(tab, on_screen(sunward, 0.0, 65.7))
+  expect title(tab) == "Circumzenithal arc"
+  tab.click("Show alone")
+  tab.type("Sun height", "40")
+  let_rays_gather()
+  none_here = "Plates, 1-3 Other routes are included. This sky has none of that light"
+  expect caption(tab) == "{none_here} so far."
+  expect becomes_true(3s, () => caption(tab) == "{none_here}.")
+  for height in 46..66 {
+    expect green_at(tab, on_screen(sunward, 0.0, F64(height))) < 40
+  }
+
+  expect green_at(tab, smile) < 40
+  tab.type("Sun height", "20")
+  let_rays_gather()
+  expect green_at(tab, smile) > 150 and caption(tab).starts_with("Circumzenithal arc · Plates, 1-3")
 }

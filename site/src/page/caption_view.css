@@ -11,5 +11,6 @@
 
 p { flex: 1; margin: 0; color: var(--mist); font-size: 0.8rem; line-height: 1.3 }
 strong { display: block; color: #fff; font-size: 0.875rem }
-.trouble { color: var(--gold) }
+.origin { display: inline-block }
+.arc, .trouble { color: var(--gold) }
 button { flex: none }

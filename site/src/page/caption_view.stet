@@ -1,6 +1,10 @@
 // Says which light is shown alone, and offers the way back to the full sky.
+import ../guide/caption { named_arc }
 import ../guide/words
 import ./alone { Showing }
+import ./exposure
+import ./finds
+import ./selection
 
 fn show_all() {
   alone.show_all()
@@ -19,10 +23,15 @@ fn trouble() -> Text? {
 }
 
 pub view Caption(showing: Showing) {
+  live arc = named_arc(showing.filter, finds.pages.keys(), selection.current?.strands else [], exposure.spots.keys())
+
   <section class="caption glass" aria-label="Light shown alone">
     <p>
       <span role="status">
-        <strong class="origin">{origin(showing)}</strong>
+        <strong>
+          if @arc is some(arc) { <span class="arc">"{arc.title} · "</span> }
+          <span class="origin">{origin(showing)}</span>
+        </strong>
         if showing.filter is :route(_, _) {
           " No other routes are included."
         } else {

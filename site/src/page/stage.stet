@@ -2,6 +2,7 @@
 import extra/gestures { Motion }
 import ../scene/camera { Point }
 import ../scene/labels
+import ./alone
 import ./canvas { SkyCanvas }
 import ./day
 import ./gaze
@@ -24,7 +25,8 @@ pub var shows_names = true
 live sun_point = gaze.lens.point(day.sun)
 
 live names: List<labels.Label> = if @shows_names {
-  labels.placed(hunt.found_spots, gaze.lens)
+  shown = hunt.found_spots.filter(((arc, _)) => alone.filter is none or alone.filter == :source(arc))
+  labels.placed(shown, gaze.lens)
 } else {
   []
 }
