@@ -94,7 +94,7 @@ pub fn reload_with(tab: BrowserTab, saved: Str) {
 
 pub fn warnings(tab: BrowserTab) -> List<Text> { tab.texts(css(".advice [role=alert]")) }
 
-pub fn caption(tab: BrowserTab) -> Text { tab.texts(css(".caption p")).join("") }
+pub fn caption(tab: BrowserTab) -> Text { tab.texts(css(".caption strong, .caption p")).join(" ") }
 pub fn rows(tab: BrowserTab) -> List<Text> { tab.texts(css(".strands .name")) }
 pub fn book_count(tab: BrowserTab) -> Text { tab.texts(css(".count")).join("") }
 

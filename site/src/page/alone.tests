@@ -35,11 +35,11 @@ test "the sun dogs alone leave the sun and the shore, and take the halo from the
   let_rays_gather()
   expect shows_dogs_alone(tab) and green_at(tab, halo_in_lake) < reflection - 30
   expect scenery.map(point => green_at(tab, point)) == before
-  expect caption(tab) == "Sun dog · Plates, 3-5 Other routes are included. Sharpening…"
+  expect caption(tab) == "Sun dog · Plates, 3-5 Other routes included. Sharpening…"
   tab.click("Just this route")
   let_rays_gather()
   expect shows_dogs_alone(tab)
-  expect caption(tab) == "Plates, 3-5 No other routes are included. Sharpening…"
+  expect caption(tab) == "Plates, 3-5 No other routes included. Sharpening…"
 }
 
 test "the full sky goes on meanwhile, and comes back at once just as it would have been" {
@@ -79,7 +79,7 @@ test "a light stays alone when the inspector closes, the sun moves or the clouds
   let_rays_gather()
   expect green_at(tab, on_screen(sunward, 37.5, 40.0)) < 70
   expect caption(tab)
-    == "Plates, 3-5 Other routes are included. This sky has none of that light so far."
+    == "Plates, 3-5 Other routes included. This sky has none of that light so far."
 }
 
 test "Show me, Hunt for it, See it again and a reload each bring back the full sky" {
@@ -133,7 +133,7 @@ test "where the lone light isn't, nothing is chosen or collected until the viewe
   let_rays_gather()
   expect title(tab) == "22° halo" and book_count(tab) == "2/32"
   expect tab.is_focused(css(".strands button:nth-child(1)"))
-  expect caption(tab).contains("Tumbling prisms, 3-5 Other routes are included.")
+  expect caption(tab).contains("Tumbling prisms, 3-5 Other routes included.")
   expect green_at(tab, halo) > 130 and green_at(tab, sun_dog) < 200
 }
 
@@ -175,7 +175,7 @@ test "a route's row gets a ray of that route, and only another row ends the sing
   tab.click(css(".strands [aria-pressed=true]"))
   expect tab.texts(css(".origin")) == origin and caption(tab).contains("No other routes")
   tab.click(css(".strands button:nth-child(1)"))
-  expect caption(tab).contains("Plates, 3-5 Other routes are included.")
+  expect caption(tab).contains("Plates, 3-5 Other routes included.")
 }
 
 test "a light that reaches a spot only after it's read gets its row then, and the others stay" {
@@ -230,7 +230,7 @@ test "the circumzenithal arc and its name go when the sun is too high for it, an
   tab.click("Show alone")
   tab.type("Sun height", "40")
   let_rays_gather()
-  none_here = "Plates, 1-3 Other routes are included. This sky has none of that light"
+  none_here = "Plates, 1-3 Other routes included. This sky has none of that light"
   expect caption(tab) == "{none_here} so far."
   expect becomes_true(3s, () => caption(tab) == "{none_here}.")
   for height in 46..66 {

@@ -1,16 +1,37 @@
+/* Where there's room, it's between the compass and the inspector. */
 .caption {
   position: absolute;
   top: 5.5rem;
-  left: 6.3rem;
-  display: flex;
+  left: 6.2rem;
+  display: grid;
+  grid-template-columns: 1fr auto;
   align-items: center;
-  gap: 10px;
-  width: 22rem;
-  padding: 8px 10px 8px 14px;
+  gap: 2px 8px;
+  width: min(22rem, 100% - 29.2rem);
+  padding: 6px 6px 7px 12px;
+  line-height: 1.25;
 }
 
-p { flex: 1; margin: 0; color: var(--mist); font-size: 0.8rem; line-height: 1.3 }
-strong { display: block; color: #fff; font-size: 0.875rem }
+p { grid-column: 1 / -1; margin: 0; color: var(--mist); font-size: 0.8rem }
+button { grid-area: 1 / 2 }
 .origin { display: inline-block }
 .arc, .trouble { color: var(--gold) }
-button { flex: none }
+
+@media (641px <= width <= 780px) and (min-height: 701px) {
+  .caption { grid-template-columns: 1fr; padding-left: 8px }
+  button { grid-area: auto }
+}
+
+/* In a short window it's under the inspector. inspector.css and dock.css leave it that corner. */
+@media (min-width: 641px) and (max-height: 520px), (641px <= width <= 980px) and (max-height: 700px) {
+  .caption { inset: auto var(--edge) var(--edge) auto; width: 21.5rem }
+}
+
+/* On a phone it stands on the dock or the inspector, whichever is taller. */
+@media (max-width: 640px) {
+  .caption {
+    inset: auto var(--edge) 55%;
+    bottom: calc(max(anchor(--dock top), anchor(--inspector top, 0px)) + 4px);
+    width: auto;
+  }
+}

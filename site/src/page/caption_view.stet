@@ -23,26 +23,29 @@ fn trouble() -> Text? {
 }
 
 pub view Caption(showing: Showing) {
-  live arc = named_arc(showing.filter, finds.pages.keys(), selection.current?.strands else [], exposure.spots.keys())
+  live arc = named_arc(
+    showing.filter,
+    finds.pages.keys(),
+    selection.current?.strands else [],
+    exposure.spots.keys(),
+  )
 
   <section class="caption glass" aria-label="Light shown alone">
+    <strong aria-live="polite">
+      if @arc is some(arc) { <span class="arc">"{arc.title} · "</span> }
+      <span class="origin">{origin(showing)}</span>
+    </strong>
     <p>
       <span role="status">
-        <strong>
-          if @arc is some(arc) { <span class="arc">"{arc.title} · "</span> }
-          <span class="origin">{origin(showing)}</span>
-        </strong>
         if showing.filter is :route(_, _) {
-          " No other routes are included."
+          "No other routes included."
         } else {
-          " Other routes are included."
+          "Other routes included."
         }
         if trouble() is some(sentence) { <span class="trouble">" {sentence}"</span> }
       </span>
       // These change with each picture, so they aren't read out.
-      if alone.portrait is some(it) and it.brightening > 1 {
-        <span class="brightening">" Brightened {it.brightening}×."</span>
-      }
+      if alone.portrait is some(it) and it.brightening > 1 { " Brightened {it.brightening}×." }
       if trouble() is none and not alone.is_complete { " Sharpening…" }
     </p>
     <button class="small" on.click={show_all()}>"Show all light"</button>

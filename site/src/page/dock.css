@@ -4,6 +4,7 @@
   max-width: 43rem;
   margin-inline: auto;
   pointer-events: none;
+  anchor-name: --dock;
 }
 
 .glass { display: grid; grid-template-columns: minmax(0, 1fr); gap: 6px; padding: 8px 10px; pointer-events: auto }
@@ -43,4 +44,13 @@ input { flex: 1; min-width: 0; width: 100%; accent-color: var(--gold) }
 
 @media (641px <= width <= 1440px) and (max-height: 700px) {
   .crowded { right: 23rem }
+}
+
+/* It also leaves room for the caption: beside it in a short window, and above it on a phone. */
+@media (641px <= width <= 1440px) and (max-height: 520px), (641px <= width <= 980px) and (max-height: 700px) {
+  .captioned { right: 23rem }
+}
+
+@media (max-width: 640px) {
+  .captioned .mixer { max-height: clamp(3.5rem, 100dvh - 21rem, 45dvh) }
 }

@@ -2,6 +2,7 @@
 import icons { Icon }
 import ../guide/days { Day }
 import ../light/weather { Cloud, gustiest, highest_sun, lowest_sun, thickest }
+import ./alone
 import ./day
 import ./gaze
 import ./hunt { Advice }
@@ -21,6 +22,7 @@ pub view Dock() {
     class="dock"
     class.mixing={@is_mixing}
     class.crowded={selection.current is not none}
+    class.captioned={alone.filter is not none}
     aria-label="Weather"
   >
     if not @is_mixing { <Advice/> }

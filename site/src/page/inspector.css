@@ -6,6 +6,7 @@
   max-height: calc(100% - 11.5rem);
   padding: 14px 16px;
   overflow-y: auto;
+  anchor-name: --inspector;
 }
 
 .tools { float: right; display: flex; margin: -2px -8px 0 0 }
@@ -48,16 +49,28 @@ h3, small, .kind, .story, .unnamed { color: var(--mist) }
 .add { margin-right: 10px; color: var(--gold) }
 .news { display: flex; align-items: center; gap: 6px; padding: 3px 10px; border-radius: 8px; background: var(--gold); color: #20180a; font-weight: 600 }
 
+/* Here it would otherwise reach down over Hint. */
+@media (max-width: 1100px) {
+  .inspector { max-height: calc(100% - 13.5rem) }
+}
+
 @media (max-height: 700px) {
   .inspector { max-height: calc(100% - 8rem) }
 }
 
+/* The caption takes some of the inspector's room, wherever it has none of its own. */
+@media (max-width: 980px) and (max-height: 700px) {
+  .captioned { max-height: calc(100% - 12rem) }
+}
+
 @media (max-height: 520px) {
   .inspector { top: var(--edge); max-height: calc(100% - 2 * var(--edge)); background: #0a1226 }
+  .captioned { max-height: calc(100% - 7.25rem) }
 }
 
 /* gaze.stet and scene/framing.stet know these sizes too, so that they can keep the selected spot in view. */
 @media (max-width: 640px) {
   .inspector { inset: auto 0 0; width: auto; max-height: 55%; border-radius: 16px 16px 0 0; background: #0a1226 }
+  .captioned { max-height: calc(55% - 4.5rem) }
   .turntable :global(svg) { max-height: 12rem }
 }

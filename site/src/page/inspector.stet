@@ -26,7 +26,12 @@ fn close() {
 pub view Inspector(shown: Selection) {
   live strand = shown.chosen.map(row => shown.strands[row])
 
-  <aside class="inspector glass" aria-label="Light path" on.keydown.escape={close()}>
+  <aside
+    class="inspector glass"
+    class.captioned={alone.filter is not none}
+    aria-label="Light path"
+    on.keydown.escape={close()}
+  >
     <div class="tools">
       <button
         class="ghost icon"
@@ -51,17 +56,20 @@ pub view Inspector(shown: Selection) {
 }
 
 // Why there's no ray to show.
-table Blank | title: Str | detail: Str {
-  unread | "Gathering rays…" | ""
-  empty | "Empty sky" | "No ray has come this way."
-  unchosen | "No row is chosen" | "Choose one to see its ray."
-  searching | "Gathering rays…" | "Looking for one that came here by this route."
-  none_yet | "None of this light yet" | "So far, none of the light that's shown alone is here. Choose a row to show its light instead."
-  none_at_all | "None of this light" | "None of the light that's shown alone is here. Choose a row to show its light instead."
+table Blank   | title: Str               | detail: Str {
+  unread      | "Gathering rays…"        | ""
+  empty       | "Empty sky"              | "No ray has come this way."
+  unchosen    | "No row is chosen"       | "Choose one to see its ray."
+  searching   | "Gathering rays…"        | "Looking for one that came here by this route."
+  none_yet    | "None of this light yet" | "So far, none of the light that's shown alone is here. Choose a row to show its light instead."
+  none_at_all | "None of this light"     | "None of the light that's shown alone is here. Choose a row to show its light instead."
 }
 
 fn blank(shown: Selection) -> Blank {
-  if shown.strands.is_empty() { return if shown.is_settled { :empty } else { :unread } }
+  if shown.strands.is_empty() {
+    return if shown.is_settled { :empty } else { :unread }
+  }
+
   if alone.filter is none { return :unchosen }
   if shown.searched < shown.rays { return :searching }
   if shown.searched < full_exposure { :none_yet } else { :none_at_all }

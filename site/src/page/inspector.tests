@@ -155,6 +155,16 @@ test "in a short window, the dock makes room for the inspector" {
   expect not tab.bounding_box(css(".dock")).overlaps(tab.bounding_box(css(".inspector")))
 }
 
+test "in a window of middling width, a long inspector stops short of Hint" {
+  set_time_limit(2m)
+  tab = open_sky()
+  select(tab, on_screen(sunward, 36.0, 20.0))
+  for (width, height) in [(700, 800), (1024, 768)] {
+    tab.resize(width, height)
+    expect not tab.bounding_box("Hint").overlaps(tab.bounding_box(css(".inspector")))
+  }
+}
+
 test "a sky of nothing but plates gives its sun dog nearly all of the light" {
   set_time_limit(2m)
   tab = open_sky()

@@ -25,7 +25,8 @@ pub var shows_names = true
 live sun_point = gaze.lens.point(day.sun)
 
 live names: List<labels.Label> = if @shows_names {
-  shown = hunt.found_spots.filter(((arc, _)) => alone.filter is none or alone.filter == :source(arc))
+  shown =
+    hunt.found_spots.filter(((arc, _)) => alone.filter is none or alone.filter == :source(arc))
   labels.placed(shown, gaze.lens)
 } else {
   []
