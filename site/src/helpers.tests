@@ -1,5 +1,5 @@
 // Steps that the page tests share. The window is 1280 by 800, and a batch of rays takes 10 ms.
-import test_tabs { BrowserTab, css, open_blank_tab, wait }
+import test_tabs { BrowserTab, becomes_true, css, open_blank_tab, wait }
 import ./light/vector { toward }
 import ./scene/camera { Camera, Point }
 
@@ -99,3 +99,33 @@ pub fn rows(tab: BrowserTab) -> List<Text> { tab.texts(css(".strands .name")) }
 pub fn book_count(tab: BrowserTab) -> Text { tab.texts(css(".count")).join("") }
 
 pub fn chosen_rows(tab: BrowserTab) -> List<Text> { tab.texts(css(".strands [aria-pressed=true]")) }
+
+// This traces every one of the rays, which takes about half a minute.
+pub fn finish_sky(tab: BrowserTab) { expect becomes_true(3s, () => progress_of(tab) == finished) }
+
+pub fn open_finished_sky(day: Str = "Diamond dust") -> BrowserTab {
+  tab = open_sky()
+  tab.click(day)
+  let_rays_gather()
+  finish_sky(tab)
+  tab
+}
+
+// In each of these views, a spot has a radius of 1°.
+pub table Look | button: Str | camera: Camera {
+  ahead        | "Sunward"   | sunward
+  above        | "Overhead"  | Camera(0.0, 85.0, 90.0)
+  back         | "Behind"    | behind
+}
+
+pub fn select_spot(tab: BrowserTab, look: Look, bearing: F64, height: F64) {
+  tab.press("escape")
+  tab.click(look.button)
+  select(tab, on_screen(look.camera, bearing, height))
+}
+
+// Whether the chosen row has this title, and this share to within 6 points.
+pub fn reads(tab: BrowserTab, name: Str, percent: Int) -> Bool {
+  share = tab.texts(css(".strands [aria-pressed=true] > :last-child")).join("").cut('%').0
+  title(tab) == name and share.to_int() is some(shown) and (shown - percent).abs() <= 6
+}

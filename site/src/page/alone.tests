@@ -2,9 +2,11 @@ import sim { always }
 import test_tabs { BrowserTab, becomes_true, css, wait }
 import ../light/vector
 import ../helpers {
-  behind, book_count, caption, chosen_rows, rows, green_at, let_rays_gather, on_screen, open_sky,
-  progress_of, select, sun_dog, sunward, title,
+  Look, behind, book_count, finish_sky, open_finished_sky, reads, select_spot, caption, chosen_rows,
+  rows, green_at, let_rays_gather, on_screen, open_sky, progress_of, select, sun_dog, sunward,
+  title,
 }
+import ../scene/camera { Point }
 
 with test_tabs
 
@@ -241,4 +243,124 @@ test "the circumzenithal arc and its name go when the sun is too high for it, an
   tab.type("Sun height", "20")
   let_rays_gather()
   expect green_at(tab, smile) > 150 and caption(tab).starts_with("Circumzenithal arc · Plates, 1-3")
+}
+
+fn finish_light(tab: BrowserTab) {
+  expect becomes_true(3s, () => not caption(tab).ends_with("Sharpening…"))
+}
+
+// Whether each of these bearings and heights is well above the backdrop, whose green is under 55.
+fn glowing(tab: BrowserTab, look: Look, places: [(F64, F64)]) -> List<Bool> {
+  tab.click(look.button)
+  places.map(((bearing, height)) => green_at(tab, on_screen(look.camera, bearing, height)) > 75)
+}
+
+fn choose_row(tab: BrowserTab, name: Str) {
+  row = rows(tab).find(name) else panic("it isn't listed")
+  tab.click(css(".strands button:nth-child({row + 1})"))
+}
+
+fn shares(tab: BrowserTab) -> List<Text> { tab.texts(css(".strands button > :last-child")) }
+
+test "the Wegener arc alone is one brightened loop, and a sun dog's row takes its place" {
+  set_time_limit(12m)
+  tab = open_finished_sky()
+  points = List.filled_by(40, i => on_screen(sunward, F64(i), 20.0))
+  full = points.map(point => green_at(tab, point))
+  select_spot(tab, :above, 86.2, 43.5)
+  choose_row(tab, "Wegener arc")
+  expect reads(tab, "Wegener arc", 48)
+  before = (rows(tab), shares(tab))
+  tab.click("Show alone")
+  finish_light(tab)
+  expect caption(tab) == "Wegener arc · Columns, 3-1-5 Other routes included. Brightened 9×."
+  expect (rows(tab), shares(tab)) == before and progress_of(tab) == helpers.finished
+  expect glowing(tab, :above, [(86.2, 43.5), (-86.2, 43.5), (86.2, 55.0)]) == [true, true, false]
+  expect glowing(tab, :ahead, [(25.6, 20.0), (-21.0, 10.0), (0.0, 66.5)]) == [false, false, false]
+
+  select_spot(tab, :ahead, 25.2, 19.8)
+  expect title(tab) == "None of this light" and chosen_rows(tab) == [] and book_count(tab) == "1/32"
+  choose_row(tab, "Sun dog")
+  wait(200ms)
+  expect reads(tab, "Sun dog", 93) and book_count(tab) == "2/32" and shows_dogs_alone(tab)
+  expect caption(tab) == "Sun dog · Plates, 3-5 Other routes included. Sharpening…"
+  tab.click("Show all light")
+  expect points.map(point => green_at(tab, point)) == full and reads(tab, "Sun dog", 93)
+}
+
+test "the tangent arc closes into an oval under a high sun, and is chosen below a brighter arc" {
+  set_time_limit(12m)
+  tab = open_sky()
+  select_spot(tab, :ahead, 0.0, 42.1)
+  expect title(tab) == "Tangent arc"
+  tab.click("Show alone")
+  tab.type("Sun height", "66")
+  finish_sky(tab)
+  finish_light(tab)
+  expect glowing(tab, :above, [(0.0, 43.0), (0.0, 89.0), (55.0, 60.0), (0.0, 55.0), (180.0, 60.0)])
+    == [true, true, true, false, false]
+
+  // Under this sun, the middle of the sunward view is at a height of 44°.
+  tab.click("Sunward")
+  select(tab, Point { x: 640.0, y: 400.0 })
+  expect reads(tab, "Tangent arc", 43) and rows(tab)[..2] == ["Lower Parry arc", "Tangent arc"]
+  expect book_count(tab) == "1/32"
+}
+
+test "a faint loop alone has no name until it's selected where it earns one" {
+  set_time_limit(12m)
+  tab = open_finished_sky()
+  select_spot(tab, :ahead, 21.3, 32.7)
+  tab.click(css(".strands button:nth-child(3)"))
+  expect reads(tab, "Too faint to name", 5) and chosen_rows(tab)[0].contains("Parry columns, 5")
+  tab.click("Show alone")
+  finish_light(tab)
+  expect glowing(tab, :ahead, [(21.3, 32.7), (-21.3, 32.7), (0.0, 43.0)]) == [true, true, false]
+  expect glowing(tab, :above, [(129.8, 77.1)]) == [true]
+  expect caption(tab).starts_with("Parry columns, 5 Other") and not tab.screen().contains("Helic")
+  expect book_count(tab) == "1/32"
+
+  select_spot(tab, :above, 129.8, 77.1)
+  expect reads(tab, "Helic arc", 67) and book_count(tab) == "2/32"
+  expect caption(tab).starts_with("Helic arc · Parry columns, 5 Other")
+  select_spot(tab, :ahead, 21.3, 32.7)
+  expect reads(tab, "Too faint to name", 5) and caption(tab).starts_with("Helic arc")
+}
+
+test "one route of the helic arc is a horseshoe, and its spots show rays of that route" {
+  set_time_limit(12m)
+  tab = open_finished_sky(day: "South Pole")
+  select_spot(tab, :above, 86.5, 56.9)
+  expect tab.texts(css(".face")) == ["5"]
+  before = (rows(tab), shares(tab))
+  select_spot(tab, :above, 124.1, 67.2)
+  tab.click("Just this route")
+
+  // The route's first rays haven't been traced again, so it's too soon to say that there are none.
+  select_spot(tab, :ahead, 25.2, 26.6)
+  expect title(tab) == "Gathering rays…" and rows(tab).has("Helic arc")
+  finish_light(tab)
+  expect becomes_true(50ms, () => title(tab) == "None of this light") and chosen_rows(tab) == []
+  expect caption(tab).starts_with("Parry columns, 3-4-5 No other routes included.")
+  expect glowing(tab, :ahead, [(25.2, 26.6)]) == [false]
+  expect glowing(tab, :above, [(124.1, 67.2), (-86.5, 56.9)]) == [true, true]
+  select_spot(tab, :above, 86.5, 56.9)
+  expect reads(tab, "Helic arc", 91) and tab.texts(css(".face")) == ["3", "4", "5"]
+  expect (rows(tab), shares(tab)) == before and not caption(tab).contains("Helic")
+}
+
+test "unrecognized light alone is a haze, and one route of it surrounds a dark oval" {
+  set_time_limit(12m)
+  tab = open_finished_sky(day: "South Pole")
+  select_spot(tab, :above, 124.1, 67.2)
+  choose_row(tab, "Unrecognized light")
+  expect reads(tab, "Unrecognized light", 8) and tab.texts(css(".label")) == ["Helic arc"]
+  tab.click("Show alone")
+  finish_light(tab)
+  expect caption(tab).starts_with("Unrecognized light Other routes included. Brightened")
+  expect tab.texts(css(".label")) == [] and glowing(tab, :above, [(0.0, 70.0)]) == [true]
+  tab.click("Just this route")
+  finish_light(tab)
+  expect caption(tab) == "Lowitz plates, 1-4-2 No other routes included. Brightened 30×."
+  expect glowing(tab, :above, [(0.0, 70.0), (124.1, 67.2)]) == [false, true]
 }

@@ -1,22 +1,12 @@
-import test_tabs { BrowserTab, becomes_true, css, wait }
+import test_tabs { BrowserTab, css, wait }
 import ../helpers {
-  behind, finished, green_at, labels_in, let_rays_gather, names_at, on_screen, open_sky,
-  progress_of, reload_with, select, sun_dog, sunward, title, warnings,
+  behind, finish_sky, finished, green_at, labels_in, let_rays_gather, names_at, on_screen,
+  open_finished_sky, open_sky, progress_of, reads, reload_with, select, select_spot, sun_dog,
+  sunward, title, warnings,
 }
-import ../scene/camera { Camera, Point }
+import ../scene/camera { Point }
 
 with test_tabs
-
-// This traces every one of the rays, which takes about half a minute.
-fn finish_sky(tab: BrowserTab) { expect becomes_true(3s, () => progress_of(tab) == finished) }
-
-fn open_finished_sky(day: Str = "Diamond dust") -> BrowserTab {
-  tab = open_sky()
-  tab.click(day)
-  let_rays_gather()
-  finish_sky(tab)
-  tab
-}
 
 test "a finished sky stops at 20 million rays, and can still be read and changed" {
   set_time_limit(8m)
@@ -90,25 +80,6 @@ fn uncovered(tab: BrowserTab, label: Str) -> Point {
     if not is_covered { return point }
     tab.press_in("The sky", "up")
   }
-}
-
-// In each of these views, a spot has a radius of 1°.
-table Look | button: Str | camera: Camera {
-  ahead    | "Sunward"   | sunward
-  above    | "Overhead"  | Camera(0.0, 85.0, 90.0)
-  back     | "Behind"    | behind
-}
-
-fn select_spot(tab: BrowserTab, look: Look, bearing: F64, height: F64) {
-  tab.press("escape")
-  tab.click(look.button)
-  select(tab, on_screen(look.camera, bearing, height))
-}
-
-// Whether the chosen row has this title, and this share to within 6 points.
-fn reads(tab: BrowserTab, name: Str, percent: Int) -> Bool {
-  share = tab.texts(css(".strands [aria-pressed=true] > :last-child")).join("").cut('%').0
-  title(tab) == name and share.to_int() is some(shown) and (shown - percent).abs() <= 6
 }
 
 test "the white loop of the opening day is the helic arc, except where a halo drowns it" {
