@@ -1,9 +1,11 @@
 // Says whose light is where by tracing every ray afresh, and numbering each way out by itself. It
 // would be far too slow to run. The sky's claims compare its ledger with this.
 import ../light/arcs { Arc, identify }
+import ../light/filter { Filter }
 import ../light/ray { Ray, Step }
-import ../light/spectrum
+import ../light/spectrum { Color }
 import ../light/tracer { Tracer }
+import ../light/vector { Vector }
 import ../light/weather { Weather }
 import ./ledger { Ledger, RayId, Tally, patches }
 import ./sky { density, is_repeat }
@@ -125,4 +127,48 @@ pub spec fn is_traced(ray: Ray, weather: Weather, id: RayId) -> Bool {
     and id.step < whole.steps.size
     and (identical(ray, whole.ending_at(id.step))
       or identical(ray, whole.ending_at(id.step).mirrored()))
+}
+
+// Whether the light that leaves at this step goes on a film. The full sky's has no filter.
+pub spec fn is_exposed(ray: Ray, at: Int, filter: Filter?) -> Bool {
+  ray.steps.get(at) is some(step)
+    and ray.scatters(step)
+    and not (step.seen_at().z < -0.3)
+    and (if filter is some(it) { it.shows(ray.ending_at(at)) })
+}
+
+// How many of the ray's first `steps` do.
+pub spec fn exposures(ray: Ray, steps: Int, filter: Filter?) -> Int {
+  if steps <= 0 { return 0 }
+  exposures(ray, steps - 1, filter) + Int(is_exposed(ray, steps - 1, filter))
+}
+
+// Whether this is the ray's next light for the film, after `done` others, and is where it's seen.
+pub spec fn is_next_exposure(
+  weather: Weather,
+  ray: Ray,
+  filter: Filter?,
+  done: Int,
+  direction: Vector,
+  light: Color,
+) -> Bool {
+  own = spectrum.sunlight(weather.sun_height)[ray.wavelength - spectrum.shortest]
+    * density(ray.cloud)
+  any at, step in ray.steps {
+    is_exposed(ray, at, filter)
+      and exposures(ray, at, filter) == done
+      and identical(direction, step.seen_at())
+      and identical(light, own * step.strength)
+  }
+}
+
+// Whether this exit is some of the filter's light, and reaches this patch from above the horizon.
+pub spec fn brings(weather: Weather, filter: Filter, id: RayId, patch: Int) -> Bool {
+  opaque
+
+  ray_of(weather, id.number) is some(ray)
+    and ray.steps.get(id.step) is some(step)
+    and reaches_dome(ray, step)
+    and patches.cell(step.seen_at()) == patch
+    and filter.shows(ray.ending_at(id.step))
 }

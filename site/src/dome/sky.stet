@@ -89,6 +89,12 @@ fn Sky.receive(edit self, ray: Ray) {
     }
   }
 
+  // It gets all of that light, just once.
+  claim Film.expose.calls.size == census.exposures(ray, ray.steps.size, none)
+  claim before Film.expose(_, direction, light) {
+    census.is_next_exposure(old @weather, ray, none, Film.expose.calls.size, direction, light)
+  }
+
   number = u32(@rays)
   color = @sunlight[ray.wavelength - spectrum.shortest] * density(ray.cloud)
   route = ray.route()
@@ -96,6 +102,7 @@ fn Sky.receive(edit self, ray: Ray) {
   for i, step in ray.steps {
     // The ledger has all the earlier rays, and this one's steps so far.
     invariant is_partway(@ledger, @weather, @rays, ray, i)
+    invariant Film.expose.calls.size == census.exposures(ray, i, none)
 
     spec before = @ledger
     proof skips_step(before, @weather, @rays, ray, i)
