@@ -43,17 +43,6 @@ spec fn landing(filter: Filter, ray: Ray, i: Int) -> Int? {
   if is_seen { patches.cell(ray.steps[i].seen_at()) } else { none }
 }
 
-proof fn lands_once(weather: Weather, filter: Filter, rays: Int, ray: Ray, i: Int) {
-  require 0 <= i < ray.steps.size, identical(census.ray_of(weather, rays), some(ray))
-  claim every id: RayId {
-    every patch: Int {
-      if id.number == rays and id.step == i {
-        brings(weather, filter, id, patch) == (landing(filter, ray, i) == patch)
-      }
-    }
-  }
-}
-
 proof fn skips_step(
   examples: [Example?],
   weather: Weather,
@@ -65,8 +54,6 @@ proof fn skips_step(
   require 0 <= i < ray.steps.size, identical(census.ray_of(weather, rays), some(ray))
   require is_sampled(examples, weather, filter, rays, i)
   claim landing(filter, ray, i) is not none or is_sampled(examples, weather, filter, rays, i + 1)
-
-  lands_once(weather, filter, rays, ray, i)
 }
 
 proof fn samples_step(
@@ -86,20 +73,12 @@ proof fn samples_step(
   require examples[patch] is some(it)
     and (identical(examples[patch], before[patch]) or (it.id.number == rays and it.id.step == i))
   claim is_sampled(examples, weather, filter, rays, i + 1)
-
-  lands_once(weather, filter, rays, ray, i)
 }
 
 proof fn ends_ray(examples: [Example?], weather: Weather, filter: Filter, rays: Int, ray: Ray) {
   require identical(census.ray_of(weather, rays), some(ray))
   require is_sampled(examples, weather, filter, rays, ray.steps.size)
   claim is_sampled(examples, weather, filter, rays + 1, 0)
-
-  prove every id: RayId {
-    every patch: Int {
-      if id.number == rays and id.step >= ray.steps.size { not brings(weather, filter, id, patch) }
-    }
-  }
 }
 
 proof fn example_is_shown(weather: Weather, filter: Filter, id: RayId, ray: Ray) {
@@ -108,7 +87,6 @@ proof fn example_is_shown(weather: Weather, filter: Filter, id: RayId, ray: Ray)
     if brings(weather, filter, id, patch) { filter.shows(ray) }
   }
 
-  unfold is_traced(ray, weather, id)
   if census.ray_of(weather, id.number) is some(whole) {
     mirror_is_shown(filter, whole.ending_at(id.step))
   }
