@@ -234,7 +234,10 @@ test "the circumzenithal arc and its name go when the sun is too high for it, an
   let_rays_gather()
   none_here = "Plates, 1-3 Other routes included. This sky has none of that light"
   expect caption(tab) == "{none_here} so far."
+  select(tab, on_screen(sunward, 20.0, 40.0))
+  expect title(tab) == "None of this light yet"
   expect becomes_true(3s, () => caption(tab) == "{none_here}.")
+  expect becomes_true(1s, () => title(tab) == "None of this light")
   for height in 46..66 {
     expect green_at(tab, on_screen(sunward, 0.0, F64(height))) < 40
   }
@@ -243,6 +246,35 @@ test "the circumzenithal arc and its name go when the sun is too high for it, an
   tab.type("Sun height", "20")
   let_rays_gather()
   expect green_at(tab, smile) > 150 and caption(tab).starts_with("Circumzenithal arc · Plates, 1-3")
+}
+
+test "a picture that's on its way for one light is never shown for the next" {
+  set_time_limit(4m)
+  tab = open_sky()
+  select(tab, sun_dog)
+  tab.click("Show alone")
+  for delay in [0ms, 5ms, 10ms, 15ms, 25ms, 50ms] {
+    tab.click(css(".strands button:nth-child(2)"))
+    wait(delay)
+    tab.click(css(".strands button:nth-child(1)"))
+    always(() => green_at(tab, halo) < 70, () => let_rays_gather())
+    expect shows_dogs_alone(tab)
+  }
+}
+
+test "a ray that's on its way for a route is dropped if the viewer has moved on" {
+  set_time_limit(4m)
+  tab = open_sky()
+  for delay in [10ms, 15ms, 20ms, 25ms, 30ms, 40ms] {
+    select(tab, on_screen(sunward, 8.0, 33.0))
+    tab.click("Just this route")
+    helpers.click_sky(tab, sun_dog)
+    wait(delay)
+    if rows(tab).is_empty() { tab.click("Show all light") } else { choose_row(tab, "Sun dog") }
+    let_rays_gather()
+    expect title(tab) == "Sun dog" and tab.texts(css(".face")) == ["3", "5"]
+    if caption(tab) != "" { tab.click("Show all light") }
+  }
 }
 
 fn finish_light(tab: BrowserTab) {
