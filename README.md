@@ -42,7 +42,7 @@ The proofs cover calls that return. None says that the code can't panic, or what
 
 **Faint or unrecognized paths are never given a famous name.**
 - Proved: light is named exactly when its path is a known one, at least 40 rays brought it, its brightness is at least 0.12, and it's at least 15% of the light at its spot. Until the sky has 3 million rays it needs half as much again: a brightness of 0.18 and a share of 22.5%, with the same 40 rays.
-- Proved: those numbers come only from that arc's rays that reached the spot's patches of sky, from above the horizon. The brightness has all of their light, and the share is of all the light there. The ray that's shown is one of those rays, or its mirror image.
+- Proved: those numbers come only from that arc's rays that reached the spot's patches of sky, from above the horizon. The brightness has all of their light, and the share is of all the light there. The ray that's shown is one of those rays, or its mirror image, unless a single route is shown alone (see below).
 - Only tested: that a ray counts just once toward the 40, though parts of it may leave for the spot by several faces. It isn't counted again within 7° of an earlier part, so a white arc's count may be a little low.
 - Selections, labels, hints and new pages all go by that rule. No reading is sure, so an arc that's very near a limit can still fall on either side.
 - A selected arc that meets the usual limits but not the early ones is *waiting*, and reads "Gathering rays…". It's named as soon as it meets the early ones, or else gets its verdict from the batch of rays that passes 3 million. If it's then named and its row is the chosen one, it goes in the book. The other rows don't wait, and keep their places, verdicts and numbers, so the shares may no longer add up to 100%.
@@ -61,17 +61,24 @@ The proofs cover calls that return. None says that the code can't panic, or what
 - Only tested: that such a page is read that way, that a book is saved and reads back, that the warning shows until the viewer presses OK, and that erasing asks first.
 
 **What's shown alone is all of that light, and no other.** It's an arc by every cloud and route, or all unrecognized light, or one cloud's route. Before smoothing and brightening, the arcs and the unrecognized light add up to the full sky, and so do the routes.
-- It's made from the sky's own 20 million rays, and sharpens as a new sky does. The full sky goes on meanwhile, and the hints and the count of rays are its own.
-- Faint light is brightened by one whole factor for the whole sky, from 1 to 30.
+- Proved: the full sky's film gets each part of each ray just once. A lone light's film gets those of the same parts that are its own, in the same color, strength and direction, and no others. Each part belongs to just one route, and to just one arc or else to the unrecognized light.
+- Only tested: that the films then add up, cell by cell, and that the page develops and paints the right one.
+- The sky's own rays are traced again, in the same batches, by a second worker that runs only while a light is alone. The caption says "Sharpening…" until it has all 20 million. The full sky goes on meanwhile, and the hints and the count of rays are its own.
+- Faint light is brightened by the least whole factor, from 1 to 30, that brings half of its light above the horizon to a brightness of 1.5. The factor settles as the picture sharpens. That's only tested.
 - It stays alone when the weather changes or the inspector is closed. "Show all light", "Show me", "Hunt for it", "See it again" and a reload bring back the full sky.
-- The caption gives the cloud and route that the viewer started from, or "Unrecognized light". It says whether other routes are included, gives any brightening, and says if no ray of that light has come from above the horizon.
-- The caption has an arc's name only while the whole arc is shown, is in the book, and is named in this sky, at the selected spot or its label's. Only that arc keeps its label, and a single route has none.
+- The caption gives the cloud and route that the viewer started from, or "Unrecognized light". It says whether other routes are included, gives any brightening, and says if no ray of that light has come from above the horizon. It adds "so far" while more rays are to come.
+- Proved: a lone light has no picture just when none of the rays so far has brought it from above the horizon. What the caption makes of that is only tested.
+- The caption has an arc's name only while the whole arc is shown, is in the book, and is named in this sky, at the selected spot or its label's. That rule is proved, and it's only tested that the page gives it this sky's book, spot and labels.
+- Only that arc keeps its label, and a single route has none. A hidden label draws no clicks to its point, just as when Names is off.
 
 **Showing light alone never changes a spot's names or shares, and never gives faint light a name or a page.**
 - A spot is read from the full sky. The shown light's row is the chosen one, is listed however small its share, and has one of the rays that are shown. It's collected only if it's named.
-- If none of that light has reached the spot, no row is chosen and nothing is collected. While more rays are to come, the inspector says "yet", and the first to arrive gets its row chosen.
+- If none of that light has reached the spot, no row is chosen and nothing is collected. While more rays are to come, the inspector says "yet", and the first to arrive gets its row chosen. If that's a new row, it goes last and the others keep their numbers.
+- A single route's ray may have to come from the second worker. Until that finds one, or catches up with the full sky, the inspector lists the rows and reads "Gathering rays…". In an unfinished sky, the ray may be a later one than those that the row's numbers count.
+- Proved: that worker has a ray for a spot just when one that it has traced brought the lone light to the spot's patches, and gives one of those or its mirror image. Putting it in its row changes no row's verdict or numbers.
 - Choosing another row shows all of that row's light alone, even if a single route was shown before.
 - "Show all light" leaves the selection as it is. If no row was chosen, none is until the viewer chooses one.
+- Only tested: which row the page chooses and collects, and that the caption is clear of the inspector and the controls. That's tried in 57 sizes of window, from 320 pixels wide and from 360 high. On a phone it needs CSS anchor positioning, and without that it stands at a fixed height.
 
 **The zoom buttons and keys never replace a selection that's in view.**
 - They close in on that spot or back away from it, and so do Show all and the 0 key. It keeps its row and its ray, and nothing is collected. It stays where it is on the screen, unless it has to move to be whole and clear of the inspector.
@@ -99,8 +106,8 @@ It's also proved that the camera's angles stay within their limits, whatever num
 
 | In site/src | |
 |-|-|
-| light/ | Optics, crystals, the tracer, and the rules for names |
-| dome/ | Gathering rays into a picture, and a ledger of whose light is where. It runs as Wasm, in a worker |
+| light/ | Optics, crystals, the tracer, the rules for names, and the filter that picks out one light |
+| dome/ | Gathering rays into a picture, and a ledger of whose light is where. It runs as Wasm, in one worker for the full sky and another for a light that's alone |
 | scene/ | The camera and its zoom on a spot, the painter, and the layout of labels and crystal drawings |
 | guide/ | The field book, the days, and what's said about each arc |
 | page/ | The vars and views |
