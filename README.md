@@ -61,7 +61,7 @@ The proofs cover calls that return. None says that the code can't panic, or what
 - Only tested: that such a page is read that way, that a book is saved and reads back, that the warning shows until the viewer presses OK, and that erasing asks first.
 
 **What's shown alone is all of that light, and no other.** It's an arc by every cloud and route, or all unrecognized light, or one cloud's route. Before smoothing and brightening, the arcs and the unrecognized light add up to the full sky, and so do the routes.
-- Proved: the full sky's film gets each part of each ray just once. A lone light's film gets those of the same parts that are its own, in the same color, strength and direction, and no others. Each part belongs to just one route, and to just one arc or else to the unrecognized light.
+- Proved: each part of a ray that's scattered into the sky, or a little below it, goes on the full sky's film just once. A lone light's film gets those of the same parts that are its own, in the same color, strength and direction, and no others. Each part belongs to just one route, and to just one arc or else to the unrecognized light.
 - Only tested: that the films then add up, cell by cell, and that the page develops and paints the right one.
 - The sky's own rays are traced again, in the same batches, by a second worker that runs only while a light is alone. The caption says "Sharpening…" until it has all 20 million. The full sky goes on meanwhile, and the hints and the count of rays are its own.
 - Faint light is brightened by the least whole factor, from 1 to 30, that brings half of its light above the horizon to a brightness of 1.5. The factor settles as the picture sharpens. That's only tested.
