@@ -7,6 +7,7 @@ A web page that traces 20 million rays of sunlight through raindrops and ice cry
 - **Select a glow** by clicking it, zooming into it or pressing Enter. You see one of the rays that made it, in a crystal that you can turn.
 - **Take the sky apart.** "Show alone" leaves only the chosen row's light in the sky, and "Just this route" only the light that went the shown ray's way.
 - **Fill the field book.** An arc goes in when you select it, and the book stays in your browser. For one that's missing, the book can bring on the right weather and say where to look. Hint names one that's in this sky, and puts the focus on "Show me", so that Enter turns to it.
+- **Send a friend your sky.** "Copy link" gives a link to the weather, the view and the row that you've chosen, to send or bookmark.
 
 It's written in Stet, whose pages are experimental, and has been tried only in Chromium. These need Node 22.15 or later, and the tests need Chromium.
 
@@ -85,6 +86,20 @@ The proofs cover calls that return. None says that the code can't panic, or what
 - With no selected spot in view they zoom on the middle, and the wheel and a pinch always zoom on the pointer. Those zooms select what's there as the view narrows past 30°.
 - The zenith is always on the window's middle line, so where the inspector comes near that line, a spot that's almost overhead may still be covered. At worst, in a window 641 pixels wide, that's above 85°, or above 79° if the window is also short. It stays selected.
 - All of this is only tested: on the page in four sizes of window, and on a grid of views and spots in ten. So is that the buttons, which a window over 480 pixels wide has, are clear of the inspector and the other controls. That's tried at heights from 360 pixels up.
+
+**A link brings back exactly the weather that it was copied from.**
+- It also has the sun's place on the shore, the view and, if a row was chosen, that *find*: the spot, its size and whose light the row is. It has no book, and no light that's shown alone.
+- All of that follows the `#`, so no server is needed, and it adds at most 300 characters to the plain address.
+- Copying changes nothing else, not even the tab's address. If the browser refuses, a dialog shows the link. The button is clear of the inspector, the caption and the other controls.
+- A link opens when it's loaded, reloaded or pasted into an open tab, where it ends any selection and brings back the full sky. Going Back to the plain address opens the usual sky.
+- Anything else after the `#`, such as a link that's been cut short or mistyped, opens the usual sky. "This link couldn't be read." then shows until the viewer presses OK or opens another link.
+
+**Opening a link never loses or replaces a page of the book, and never gives light a name that it hasn't earned.**
+- A find is read from the friend's own rays, and collected like any row that she chooses. No other row is collected.
+- It appears as soon as a click would be answered and its row has the verdict that the sender's had. A row that was still waiting counts as named. Until then there's no ring and no inspector, and the advice says that rays are being gathered for it.
+- Failing that, it appears in the finished sky, with the verdict that it has there. If none of its light is there, no row is chosen.
+- If its spot is then out of the window or under the inspector, the view turns as it does after a click.
+- It's dropped if she first selects a spot, presses "See it again", changes the weather or opens another link. Nothing else drops it.
 
 **Tracing stops at 20 million rays.**
 - Proved: the batches come to exactly that many, and a picture is due after the last.
