@@ -21,6 +21,15 @@ pub fn Camera.new(bearing: F64, height: F64, field: F64) -> Camera {
   }
 }
 
+// This refuses numbers that `new` would change to fit.
+pub fn Camera.exactly(bearing: F64, height: F64, field: F64) -> Camera? {
+  if -180.0 <= bearing <= 180.0 and -45.0 <= height <= 90.0 and narrowest <= field <= widest {
+    Camera { bearing, height, field }
+  } else {
+    none
+  }
+}
+
 fn within(value: F64, low: F64, high: F64) -> F64 {
   value.max_ignoring_nan(low).min_ignoring_nan(high)
 }
