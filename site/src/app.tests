@@ -1,6 +1,6 @@
 import test_tabs { BrowserTab, css, wait }
 import ./helpers {
-  behind, drag_sky, green_at, let_rays_gather, on_screen, open_sky, sun_dog, sunward,
+  behind, drag_sky, green_at, let_rays_gather, on_screen, open_sky, shoreline, sun_dog, sunward,
 }
 import ./scene/camera { Camera, Point }
 
@@ -50,11 +50,6 @@ test "raising the sun takes the sun dogs up with it, and out from the halo" {
   let_rays_gather()
   expect tab.texts(css(".height")) == ["40°"] and tab.count(css(".days [aria-pressed=true]")) == 0
   expect green_at(tab, higher_dog) > 200 and green_at(tab, sun_dog) < 180
-}
-
-// Whether there's a tree at each of some places on the shore.
-fn shoreline(tab: BrowserTab) -> List<Bool> {
-  List.filled_by(16, i => green_at(tab, on_screen(sunward, -4.0 * F64(i), 0.3)) < 25)
 }
 
 test "dragging the sun moves it, and leaves the shore where it was" {

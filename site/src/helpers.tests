@@ -11,10 +11,15 @@ pub const sun_dog = on_screen(sunward, 25.6, 20.0)
 
 // The view jumps where it would glide, since each moment of waiting traces more rays.
 pub fn open_sky() -> BrowserTab {
-  tab = open_blank_tab()
-  tab.set_reduced_motion(true)
-  tab.visit("/")
+  tab = load("/")
   let_rays_gather()
+  tab
+}
+
+pub fn load(address: Str, browser: Str = "tab") -> BrowserTab {
+  tab = open_blank_tab(browser: browser)
+  tab.set_reduced_motion(true)
+  tab.visit(address)
   tab
 }
 
@@ -36,6 +41,11 @@ pub fn on_screen(camera: Camera, bearing: F64, height: F64) -> Point {
 
 pub fn green_at(tab: BrowserTab, point: Point) -> Int {
   tab.color_at(css("#sky"), point.x, point.y).g
+}
+
+// Whether there's a tree at each of some places on the shore.
+pub fn shoreline(tab: BrowserTab) -> List<Bool> {
+  List.filled_by(16, i => green_at(tab, on_screen(sunward, -4.0 * F64(i), 0.3)) < 25)
 }
 
 pub fn drag_sky(tab: BrowserTab, from: Point, to: Point) {

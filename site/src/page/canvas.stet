@@ -34,7 +34,7 @@ task notice_motion {
 
 pub view SkyCanvas() {
   task draw_sky {
-    restart on @edition, gaze.camera, gaze.window_size, day.sun, @is_moving
+    restart on @edition, gaze.camera, gaze.window_size, day.sun, day.sun_bearing, @is_moving
 
     await next_draw()
     draw(document.element("canvas#sky"))

@@ -10,6 +10,8 @@ import ./selection
 
 var is_mixing = false
 
+pub fn close_mixer() { @is_mixing = false }
+
 // Someone who was facing the sun goes on facing it, wherever the new day puts it.
 fn choose(preset: Day) {
   was_sunward = gaze.lens.axes.z.angle_to(day.sun) < 40.0 and gaze.camera.field < 150.0

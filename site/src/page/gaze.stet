@@ -7,8 +7,9 @@ import ./day
 
 const glide_milliseconds = 900.0
 const close_field = 50.0
+pub const opening_view = Camera(0.0, 26.0, 104.0)
 
-pub var camera = Camera(0.0, 26.0, 104.0)
+pub var camera = opening_view
 pub var window_size = Window.size()
 
 pub live width = F64(max(@window_size.0, 1))
@@ -53,6 +54,11 @@ pub fn zoom_on(direction: Vector, radius: F64, factor: F64) {
 pub fn turn(degrees: F64) {
   glide_to.stop()
   @camera = @camera.turned(degrees, 0.0)
+}
+
+pub fn jump_to(goal: Camera) {
+  glide_to.stop()
+  @camera = goal
 }
 
 // This keeps the horizon in view for as long as the sun's halos fit above it.

@@ -10,6 +10,7 @@ import ./exposure
 import ./finds
 import ./gaze
 import ./selection
+import ./sharing
 
 // A hint comes from the survey, and goes if more rays show that its arc is too faint after all.
 data Quarry { arc: Arc, weather: Weather, is_hint: Bool = false, is_pointed_out: Bool = false }
@@ -62,11 +63,6 @@ fn point_out(spot: Vector) {
   if edit @quarry is some(it) { it.is_pointed_out = true }
 }
 
-fn dismiss_warning() {
-  finds.dismiss_warning()
-  Window.focus("advice")
-}
-
 fn advice() -> Text {
   if exposure.has_failed {
     return "The ray tracer couldn't be loaded. Try reloading the page."
@@ -99,10 +95,14 @@ fn advice() -> Text {
 
 pub view Advice() {
   if finds.has_warning {
-    <p class="advice glass">
-      <span role="alert">"Some of your field book couldn't be confirmed, and is set aside."</span>
-      <button class="ghost small" on.click={dismiss_warning()}>"OK"</button>
-    </p>
+    <Warning
+      text="Some of your field book couldn't be confirmed, and is set aside."
+      on.dismiss={finds.dismiss_warning()}
+    />
+  }
+
+  if sharing.is_unreadable {
+    <Warning text="This link couldn't be read." on.dismiss={sharing.dismiss_unreadable()}/>
   }
 
   // This also gets the focus from "Show me", if its hint is taken back.
@@ -119,5 +119,17 @@ pub view Advice() {
         <Icon name={icons.lightbulb}/>"Hint"
       </button>
     }
+  </p>
+}
+
+view Warning(text: Str, on.dismiss) {
+  fn dismiss() {
+    on.dismiss()
+    Window.focus("advice")
+  }
+
+  <p class="advice glass">
+    <span role="alert">{text}</span>
+    <button class="ghost small" on.click={dismiss()}>"OK"</button>
   </p>
 }
