@@ -8,6 +8,7 @@ import ./page/alone
 import ./page/book_view
 import ./page/caption_view { Caption }
 import ./page/compass { Compass }
+import ./page/copy_link { BrowserCopier, Copier }
 import ./page/dock { Dock }
 import ./page/finds
 import ./page/inspector { Inspector }
@@ -19,6 +20,8 @@ const config = site.Config {
   base: "./",
   wasm: ["site/src/dome/sky", "site/src/dome/solo", "site/src/scene/painter"],
 }
+
+with Copier = BrowserCopier {}
 
 // Only a traced ray puts light on the film.
 claim never uses Film.expose except [Sky.receive, Solo.receive]

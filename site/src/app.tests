@@ -211,6 +211,7 @@ test "no button loses the keyboard's place when it's pressed" {
     "Zoom out",
     "Zoom in",
     "Show all",
+    "Copy link",
     "Field book",
     "Close the book",
     "Field book",

@@ -16,7 +16,7 @@ fn obstacles(tab: BrowserTab) -> List<Text> {
 }
 
 // These sizes are on both sides of each one at which the layout changes.
-const windows: List<(Int, Int)> = [(320, 568), (360, 640), (390, 800)]
+pub const windows: List<(Int, Int)> = [(320, 568), (360, 640), (390, 800)]
   + [481, 640, 641, 780, 781, 980, 981, 1440, 1441].flat_map(
     width => [360, 520, 521, 700, 701, 1100].map(height => (width, height))
   )

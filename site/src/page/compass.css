@@ -2,14 +2,14 @@
 .compass button { flex-direction: column; gap: 2px; height: auto; padding: 8px 6px; font-size: 0.72rem }
 .magnifier { position: absolute; right: 4px; bottom: 4px; width: 10rem; height: 0 }
 
-/* Where the dock or the inspector could take that corner, they go beside the field book's button.
+/* Where the dock or the inspector could take that corner, they go beside the header's buttons.
    They never move as the inspector opens, since a zoom can open it between two presses. */
 @media (max-width: 980px), (max-height: 520px) {
-  .magnifier { top: calc(var(--edge) + 2.8rem); right: calc(var(--edge) + 10rem); bottom: auto }
+  .magnifier { top: calc(var(--edge) + 2.8rem); right: calc(var(--edge) + 17.5rem); bottom: auto }
 }
 
 @media (max-width: 768px) {
-  .magnifier { right: calc(var(--edge) + 5.5rem) }
+  .magnifier { right: calc(var(--edge) + 8rem) }
 }
 
 /* In a short window, the inspector reaches the top. */
@@ -20,6 +20,11 @@
 @media (max-width: 640px), (max-height: 520px) {
   .compass { top: 4rem; display: flex; padding: 2px }
   .compass button { padding: 4px 6px; font-size: 0.65rem }
+}
+
+/* Here "Copy link" has to fit between the compass and the inspector. */
+@media (641px <= width <= 700px) and (max-height: 520px) {
+  .compass button { padding-inline: 2px }
 }
 
 /* There's no room for these on a phone, where a pinch does their job. */

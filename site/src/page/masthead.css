@@ -14,3 +14,8 @@ h1 { margin: 0; font-size: clamp(1.25rem, 3vw, 1.7rem); font-weight: 500 }
 button { height: 2.6rem; padding-inline: 14px; pointer-events: auto }
 button:hover { border-color: var(--gold) }
 .count { color: var(--gold) }
+
+/* The longest count of rays still has to fit on one line. */
+@media (max-width: 359px) {
+  button { padding-inline: 8px }
+}

@@ -1,7 +1,8 @@
-// The page's title, how far the tracing has got, and the way into the field book.
+// The page's title, how far the tracing has got, and the buttons for a link and the field book.
 import icons { Icon }
 import ../light/arcs { Arc }
 import ./book_view { FieldBook }
+import ./copy_link { CopyLink, RefusedLink }
 import ./day
 import ./exposure
 import ./finds
@@ -14,12 +15,14 @@ pub view Masthead() {
       <h1>"A Sky Full of Halos"</h1>
       <p class="progress">{progress()}</p>
     </hgroup>
+    <CopyLink/>
     <button class="glass" aria-label="Field book" on.click={@is_book_open = true}>
       <Icon name={icons.book_open}/>
       <span class="wide-only">"Field book"</span>
       <span class="count">"{finds.pages.size}/{Arc.all.size}"</span>
     </button>
   </header>
+  <RefusedLink/>
   if @is_book_open { <FieldBook on.close={@is_book_open = false}/> }
 }
 

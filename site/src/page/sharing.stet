@@ -1,4 +1,4 @@
-// Opens the sky that the page's address holds.
+// Puts the viewer's sky in a link, and opens the sky that the page's address holds.
 import ../guide/link { Link }
 import ./alone
 import ./day
@@ -11,6 +11,10 @@ const usual_sky = Link { weather: day.usual_weather, sun_bearing: 0.0, camera: g
 pub var is_unreadable = false
 
 pub fn dismiss_unreadable() { @is_unreadable = false }
+
+pub fn this_sky() -> Link {
+  Link { weather: day.weather, sun_bearing: day.sun_bearing, camera: gaze.camera }
+}
 
 // The browser reports a pasted link in this way even if the address already had it.
 task follow_address {

@@ -1,0 +1,100 @@
+import test_tabs { BrowserTab, css, role, wait }
+import ../guide/link
+import ../helpers {
+  caption, let_rays_gather, load, on_screen, open_sky, select, sun_dog, sunward, title,
+}
+import ./caption_view
+
+with test_tabs
+
+// All that the page shows, apart from what changes as time passes.
+fn state(tab: BrowserTab) -> (Text, List<Text>, Text?, Text?) {
+  (
+    tab.address(),
+    tab.texts(css(".inspector, .caption, .dock, .count")),
+    tab.attribute(css(".marker"), "style"),
+    tab.stored(:local, "field-book"),
+  )
+}
+
+test "Enter on Copy link copies the link, says so for a while, and changes nothing else" {
+  set_time_limit(2m)
+  tab = open_sky()
+  select(tab, sun_dog)
+  tab.click("Show alone")
+  before = state(tab)
+  expect not tab.is_visible("Link copied")
+  tab.press_in("Copy link", "enter")
+  expect tab.is_visible("Link copied") and tab.is_focused("Copy link") and state(tab) == before
+  (plain, fragment) = (tab.copied() else "").cut('#')
+  expect plain.starts_with("http") and plain.ends_with("/")
+  expect link.from_fragment(fragment else "")?.camera == sunward
+}
+
+test "the notice goes after a while, and a link has nothing of the address that was opened" {
+  set_time_limit(2m)
+  tab = load("/?from=mail#broken")
+  tab.click("Mix clouds")
+  for cloud in ["Tumbling prisms", "Plates", "Columns", "Parry columns"] { tab.type(cloud, "0") }
+  tab.click("Copy link")
+  (plain, fragment) = (tab.copied() else "").cut('#')
+  expect plain.ends_with("/") and link.from_fragment(fragment else "")?.weather.is_clear() == true
+  wait(2900ms)
+  expect tab.is_visible("Link copied")
+  wait(200ms)
+  expect not tab.is_visible("Link copied")
+}
+
+type Refuser {}
+
+Refuser is Copier {
+  fn write(self, _text: Str) -> Copier.write { :refused }
+}
+
+test "if the browser refuses, the link is shown to copy by hand" with Copier = Refuser {} {
+  set_time_limit(2m)
+  tab = open_sky()
+  select(tab, sun_dog)
+  tab.resize(320, 568)
+  tab.press_in("Copy link", "enter")
+  expect not tab.is_visible("Link copied") and tab.is_focused(css("#link"))
+  expect link.from_fragment(tab.value(css("#link")).cut('#').1 else "")?.camera == sunward
+  box = tab.bounding_box(role(:dialog))
+  expect 0.0 <= box.x <= 320.0 - box.width
+  if each(false, true) { tab.press("escape") } else { tab.click("Done") }
+  expect not tab.is_visible(css("#link")) and tab.is_focused("Copy link")
+  expect title(tab) == "Sun dog"
+}
+
+// What the button or its notice overlaps, or "edge" if some of it is off the screen.
+fn obstacles(tab: BrowserTab) -> List<Text> {
+  (boxes, sky) = (tab.bounding_boxes(css(".copier button, .copied")), tab.bounding_box("The sky"))
+  if not boxes.all(box => 0.0 <= box.x <= sky.width - box.width and 0.0 <= box.y) {
+    return ["edge"]
+  }
+
+  parts = ".inspector, .caption, .compass, .dock .glass, .magnifier button, header > button"
+  others = tab.bounding_boxes(css(parts))
+  hits = others.filter(other => boxes.any(box => other.overlaps(box)))
+  if tab.bounding_box(css("hgroup")).overlaps(tab.bounding_box("Copy link")) { return ["title"] }
+  hits.map(box => "something at {box.x}, {box.y}")
+}
+
+test "in any window, the button and its notice are on the screen and clear of all else" {
+  set_time_limit(8m)
+  tab = open_sky()
+  shown = each("nothing", "inspector", "caption")
+  if shown != "nothing" { select(tab, on_screen(sunward, 0.0, 48.5)) }
+  if shown == "caption" { tab.click("Show alone") }
+  if each(false, true) { tab.click("Mix clouds") }
+  tab.click("Copy link")
+  expect tab.is_visible("Link copied") and (caption(tab) != "") == (shown == "caption")
+  var faults = List<Text>()
+  extra = [700, 701, 768, 769].flat_map(width => [360, 521].map(height => (width, height)))
+  for (width, height) in caption_view.windows + extra {
+    tab.resize(width, height)
+    for part in obstacles(tab) { faults.push("{part} at {width} by {height}") }
+  }
+
+  expect faults == []
+}
