@@ -3,19 +3,13 @@ import codec
 import crc
 import ../light/arcs { Arc }
 import ../light/weather { Amount, SunHeight, Weather, Wobble }
-import ../dome/sky { least_radius, most_radius }
 import ../scene/camera { Camera }
+import ./find { Bearing, Find, Height, Radius }
 
 // Links are kept as bookmarks, so another layout would need another prefix.
 const prefix = "sky="
 
 pub type Degrees = F64 where it.is_finite()
-pub type Bearing = F64 where -180.0 <= it <= 180.0
-pub type Height = F64 where -90.0 <= it <= 90.0
-pub type Radius = F64 where least_radius <= it <= most_radius
-
-// The row that the sender had chosen, and its spot. Unrecognized light has no source.
-pub data Find { bearing: Bearing, height: Height, radius: Radius, source: Arc?, is_faint: Bool }
 
 pub data Link { weather: Weather, sun_bearing: Degrees, camera: Camera, find: Find? = none }
 

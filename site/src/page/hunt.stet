@@ -73,6 +73,7 @@ fn advice() -> Text {
   }
 
   if @quarry is some(it) { return "{it.arc.title}: look {where_to_look(it.arc)}." }
+  if selection.is_awaiting_find { return "Gathering rays for the find in this link…" }
   if finds.pages.size == Arc.all.size {
     return "Your field book is full. Now go outside, and look up."
   }

@@ -2,6 +2,7 @@
 import ../dome/progress { full_exposure }
 import ../dome/sky { least_radius, most_radius }
 import ../guide/book { Sighting }
+import ../guide/find { Find }
 import ../light/filter { Filter, with_ray }
 import ../light/ray { Ray }
 import ../light/strand { Strand, fair_exposure, least_rays, least_share }
@@ -36,6 +37,16 @@ var latest: Selection? = none
 // A selection means nothing under another sky.
 pub live current: Selection? = if @latest?.spot.weather == day.weather { @latest } else { none }
 
+// A link's find that hasn't appeared yet.
+data Awaited { spot: Spot, find: Find }
+
+var sent: Awaited? = none
+live awaited: Awaited? = if @sent?.spot.weather == day.weather { @sent } else { none }
+pub live is_awaiting_find = @awaited is not none
+
+// A find never takes the place of something that the viewer has selected.
+tested claim if @is_awaiting_find { @current is none and alone.filter is none }
+
 // While a light is shown alone, the ray in the inspector is one of its own.
 tested claim if alone.filter is some(filter) and @current is some(it) and it.chosen is some(row) {
   filter.shows(it.strands[row].ray)
@@ -58,7 +69,7 @@ live lack: Lack? = if alone.filter is some(filter)
 pub live unread: Spot? = if @current?.is_settled == false or @lack == :row {
   @current?.spot
 } else {
-  none
+  @awaited?.spot
 }
 
 pub live lacking_ray: Spot? = if @lack == :ray { @current?.spot } else { none }
@@ -67,6 +78,26 @@ task forget_stale {
   run while @latest is not none and @current is none
 
   clear()
+}
+
+task drop_stale_find {
+  run while @sent is not none and @awaited is none
+
+  @sent = none
+}
+
+// Ends the selection. If there's a find, it's selected once the day's sky shows it.
+pub fn await_find(find: Find?) {
+  clear()
+  @sent = find.map(it => {
+    spot = Spot { weather: day.weather, direction: it.direction(), radius: it.radius }
+    Awaited { spot, find: it }
+  })
+}
+
+pub fn chosen_find() -> Find? {
+  shown = try @current
+  Find(shown.spot.direction, shown.spot.radius, shown.strands[try shown.chosen])
 }
 
 // `marks` are the points of labels and hints. One that's within reach is read just as the survey
@@ -82,7 +113,7 @@ pub fn select_at(point: Point, marks: [Point]) {
 
 fn select(point: Point, radius: F64) {
   spot = Spot { weather: day.weather, direction: in_sky(gaze.lens.direction(point)), radius }
-  @latest = Selection { spot }
+  (@latest, @sent) = (Selection { spot }, none)
 }
 
 pub fn clear() { @latest = none }
@@ -98,8 +129,18 @@ pub fn receive(spot: Spot, strands: List<Strand>, rays: Int) {
   is_in_doubt = strands.is_empty()
     or strands.any(strand => strand.share >= least_share and strand.rays < least_rays)
   if is_in_doubt and rays < fair_exposure { return }
-  @latest = Selection { spot, strands, rays, is_settled: not strands.any(is_waiting) }
+  first = Selection { spot, strands, rays, is_settled: not strands.any(is_waiting) }
+  if @awaited is some(it) { return show_find(it.find, first) }
+  @latest = first
   if alone.filter is none { take_row(0) } else { seek_row(rays) }
+}
+
+// A find waits for the sender's verdict, but has to make do with that of the finished sky.
+fn show_find(find: Find, reading: Selection) {
+  if not find.is_seen_in(reading.strands) and reading.rays < full_exposure { return }
+  (@latest, @sent) = (reading, none)
+  if find.row_in(reading.strands) is some(row) { take_row(row) }
+  gaze.keep_in_view(reading.spot.direction)
 }
 
 // Each row stays in its place, even if the later reading ranks them differently.
@@ -168,4 +209,5 @@ pub fn revisit(sighting: Sighting) {
   day.choose(spot.weather)
   gaze.inspect(spot.direction)
   @latest = Selection { spot, strands: [sighting.strand], chosen: 0, is_settled: true }
+  @sent = none
 }

@@ -13,7 +13,12 @@ pub var is_unreadable = false
 pub fn dismiss_unreadable() { @is_unreadable = false }
 
 pub fn this_sky() -> Link {
-  Link { weather: day.weather, sun_bearing: day.sun_bearing, camera: gaze.camera }
+  Link {
+    weather: day.weather,
+    sun_bearing: day.sun_bearing,
+    camera: gaze.camera,
+    find: selection.chosen_find(),
+  }
 }
 
 // The browser reports a pasted link in this way even if the address already had it.
@@ -34,9 +39,9 @@ fn open(fragment: Str) {
 }
 
 fn show(sky: Link) {
-  selection.clear()
   alone.show_all()
   day.choose(sky.weather)
   day.set_sun_bearing(sky.sun_bearing)
   gaze.jump_to(sky.camera)
+  selection.await_find(sky.find)
 }

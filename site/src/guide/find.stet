@@ -1,0 +1,42 @@
+// The row that a link's sender had chosen, and how to know it in a friend's own sky.
+import ../dome/sky { least_radius, most_radius }
+import ../light/arcs { Arc }
+import ../light/strand { Strand, Verdict }
+import ../light/vector { Vector, toward }
+
+pub type Bearing = F64 where -180.0 <= it <= 180.0
+pub type Height = F64 where -90.0 <= it <= 90.0
+pub type Radius = F64 where least_radius <= it <= most_radius
+
+// Unrecognized light has no source.
+pub data Find { bearing: Bearing, height: Height, radius: Radius, source: Arc?, is_faint: Bool }
+
+pub fn Find.new(direction: Vector, radius: Radius, row: Strand) -> Find {
+  Find {
+    bearing: direction.bearing(),
+    height: direction.height(),
+    radius,
+    source: row.source(),
+    is_faint: row.verdict() == :faint,
+  }
+}
+
+pub fn Find.direction(self) -> Vector { toward(@bearing, @height) }
+
+// Rows change places as more rays come, so a find is known by whose light it is.
+pub fn Find.row_in(self, strands: [Strand]) -> Int? {
+  strands.find_where(strand => strand.source() == @source)
+}
+
+// Whether the friend would see what the sender did. A dim arc needs many rays to earn its name, and
+// a faint one could earn it for a while by luck.
+pub fn Find.is_seen_in(self, strands: [Strand]) -> Bool {
+  row = @row_in(strands) else return false
+  strands[row].verdict() == @verdict()
+}
+
+// A row that was still waiting for its name counts as named.
+fn Find.verdict(self) -> Verdict {
+  arc = @source else return :unrecognized
+  if @is_faint { :faint } else { :named(arc) }
+}
