@@ -110,6 +110,11 @@ pub fn book_count(tab: BrowserTab) -> Text { tab.texts(css(".count")).join("") }
 
 pub fn chosen_rows(tab: BrowserTab) -> List<Text> { tab.texts(css(".strands [aria-pressed=true]")) }
 
+pub fn choose_row(tab: BrowserTab, name: Str) {
+  row = rows(tab).find(name) else panic("it isn't listed")
+  tab.click(css(".strands button:nth-child({row + 1})"))
+}
+
 // This traces every one of the rays, which takes about half a minute.
 pub fn finish_sky(tab: BrowserTab) { expect becomes_true(3s, () => progress_of(tab) == finished) }
 

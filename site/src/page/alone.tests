@@ -2,7 +2,7 @@ import sim { always }
 import test_tabs { BrowserTab, becomes_true, css, wait }
 import ../light/vector
 import ../helpers {
-  Look, behind, book_count, finish_sky, open_finished_sky, reads, select_spot, caption, chosen_rows,
+  Look, behind, book_count, finish_sky, open_finished_sky, reads, select_spot, caption, choose_row, chosen_rows,
   rows, green_at, let_rays_gather, on_screen, open_sky, progress_of, select, sun_dog, sunward,
   title,
 }
@@ -285,11 +285,6 @@ fn finish_light(tab: BrowserTab) {
 fn glowing(tab: BrowserTab, look: Look, places: [(F64, F64)]) -> List<Bool> {
   tab.click(look.button)
   places.map(((bearing, height)) => green_at(tab, on_screen(look.camera, bearing, height)) > 75)
-}
-
-fn choose_row(tab: BrowserTab, name: Str) {
-  row = rows(tab).find(name) else panic("it isn't listed")
-  tab.click(css(".strands button:nth-child({row + 1})"))
 }
 
 fn shares(tab: BrowserTab) -> List<Text> { tab.texts(css(".strands button > :last-child")) }

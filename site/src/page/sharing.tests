@@ -3,11 +3,12 @@ import test_tabs { BrowserTab, becomes_true, css, wait }
 import ../guide/days { Day }
 import ../guide/find { Find }
 import ../helpers {
-  chosen_rows, click_sky, progress_of, rows, behind, book_count, caption, green_at, let_rays_gather,
-  load, on_screen, open_sky, select, shoreline, sun_dog, sunward, title, warnings,
+  behind, book_count, caption, choose_row, chosen_rows, click_sky, finish_sky, green_at,
+  let_rays_gather, load, on_screen, open_finished_sky, open_sky, progress_of, reads, rows, select,
+  select_spot, shoreline, sun_dog, sunward, title, warnings,
 }
-import ../light/weather { Weather }
-import ../scene/camera { Camera }
+import ../light/weather { Cloud, Weather }
+import ../scene/camera { Camera, Point }
 
 with test_tabs
 
@@ -157,12 +158,18 @@ test "a find is dropped if the friend first selects, revisits a page or opens an
   expect book_count(tab) == "1/32"
 }
 
+fn copied_address(sender: BrowserTab) -> Text {
+  sender.click("Copy link")
+  fragment = (sender.copied() else "").cut('#').1 else panic("no link was copied")
+  expect fragment.size < 300
+  "/#{fragment}"
+}
+
 // Opens what the sender copies in another browser.
 fn send(sender: BrowserTab) -> BrowserTab {
-  sender.click("Copy link")
-  address = (sender.copied() else "").cut('#').1 else ""
+  address = copied_address(sender)
   sender.close()
-  load("/#{address}", browser: "friend")
+  load(address, browser: "friend")
 }
 
 test "a find in a wide view keeps its spot and its size, and a faint row stays faint" {
@@ -170,8 +177,7 @@ test "a find in a wide view keeps its spot and its size, and a faint row stays f
   sender = open_sky()
   sender.click("Whole sky")
   select(sender, on_screen(Camera(0.0, 78.0, 216.0), 25.6, 20.0))
-  row = rows(sender).find("Too faint to name") else panic("no row is faint")
-  sender.click(css(".strands button:nth-child({row + 1})"))
+  choose_row(sender, "Too faint to name")
   ring = sender.bounding_box(css(".marker"))
   friend = send(sender)
   expect becomes_true(1s, () => title(friend) == "Too faint to name")
@@ -198,10 +204,155 @@ test "a link can't give light a name or a page, and its find appears in the fini
   bow = Find { ..dog, bearing: 178.15, height: 12.68, source: :secondary_bow }
   thin_rain = Link { ..shower, weather: Weather(40.0, [(:rain, 2)]), find: bow }
   tab = load(address_of(thin_rain))
-  always(() => book_count(tab) == "0/32", () => helpers.finish_sky(tab))
+  always(() => book_count(tab) == "0/32", () => finish_sky(tab))
   expect becomes_true(50ms, () => title(tab) == "Too faint to name") and book_count(tab) == "0/32"
 
   // There's no such light here at all.
   tab.visit(address_of(Link { ..thin_rain, find: Find { ..bow, height: 1.0, source: :kern } }))
   expect becomes_true(50ms, () => title(tab) == "No row is chosen") and book_count(tab) == "0/32"
+}
+
+// Colors from all over the window, and from the shore.
+fn picture(tab: BrowserTab) -> List<test_tabs.TestColor> {
+  List.filled_by(120, i => {
+    (x, y) = (F64(i * 211 % 1280), if i < 60 { F64(i * 13) } else { F64(540 + i) })
+    tab.color_at(css("#sky"), x, y)
+  })
+}
+
+fn sliders(tab: BrowserTab) -> List<Text> {
+  (Cloud.all.map(cloud => cloud.title) + ["Gusts", "Sun height"]).map(name => tab.value(name))
+}
+
+test "a mix of one's own comes back with the same sliders, and as the same picture" {
+  set_time_limit(12m)
+  sender = load("/")
+  sender.click("Mix clouds")
+  for cloud in ["Tumbling prisms", "Columns", "Parry columns"] { sender.type(cloud, "0") }
+  for (name, value) in [("Plates", "6"), ("Rain", "4"), ("Gusts", "3"), ("Sun height", "33.5")] {
+    sender.type(name, value)
+  }
+
+  for _ in 0..3 { sender.press_in("The sky", "shift+right") }
+  for button in ["Behind", "Zoom in"] { sender.click(button) }
+  friend = load(copied_address(sender), browser: "friend")
+  friend.click("Mix clouds")
+  expect sliders(friend) == ["0", "6", "0", "0", "0", "0", "4", "3", "33.5"]
+  for tab in [sender, friend] { finish_sky(tab) }
+  expect pressed_days(friend) == [] and shows_nothing_found(friend)
+  expect picture(friend) == picture(sender)
+}
+
+fn cards(tab: BrowserTab) -> List<Text> {
+  tab.click("Field book")
+  found = tab.texts(css("li.found h4, li.found p"))
+  tab.click("Close the book")
+  found
+}
+
+fn has_ring_at(tab: BrowserTab, point: Point) -> Bool {
+  ring = tab.bounding_box(css(".marker"))
+  middle = Point { x: ring.x + ring.width / 2.0, y: ring.y + ring.height / 2.0 }
+  middle.distance_to(point) < 1.5
+}
+
+test "a friend gets a sun dog at once, again at a reload, and keeps her own if she has one" {
+  set_time_limit(12m)
+  sender = open_finished_sky()
+  select_spot(sender, :ahead, 25.2, 19.8)
+  address = copied_address(sender)
+
+  friend = load(address, browser: "friend")
+  expect becomes_true(50ms, () => title(friend) == "Sun dog")
+  expect progress_of(friend) == "60,000 rays, and counting" and book_count(friend) == "1/32"
+  expect friend.is_visible("New in your field book")
+  expect has_ring_at(friend, on_screen(sunward, 25.2, 19.8))
+  friend.click("Odd rings")
+  friend.reload()
+  expect becomes_true(50ms, () => title(friend) == "Sun dog")
+  expect pressed_days(friend) == ["Diamond dust"] and book_count(friend) == "1/32"
+  friend.close()
+
+  collector = load("/", browser: "collector")
+  collector.click("Frosty sunset")
+  select(collector, on_screen(Camera(0.0, 16.0, 104.0), 22.7, 2.0))
+  (book, pages) = (collector.stored(:local, "field-book"), cards(collector))
+  expect pages == ["Sun dog", "Plates, 3-5. Sun at 2°."]
+  collector.visit(address)
+  expect becomes_true(50ms, () => title(collector) == "Sun dog")
+  expect pressed_days(collector) == ["Diamond dust"]
+  expect not collector.is_visible("New in your field book")
+  expect cards(collector) == pages and collector.stored(:local, "field-book") == book
+}
+
+test "a Wegener arc that's shown alone is sent in the full sky, unless the friend moves on" {
+  set_time_limit(12m)
+  sender = open_finished_sky()
+  select_spot(sender, :above, 86.2, 43.5)
+  choose_row(sender, "Wegener arc")
+  expect reads(sender, "Wegener arc", 48) and rows(sender)[0] == "Unrecognized light"
+  sender.click("Show alone")
+  address = copied_address(sender)
+  expect caption(sender).starts_with("Wegener arc")
+  sender.close()
+
+  friend = load(address, browser: "friend")
+  expect becomes_true(200ms, () => title(friend) == "Wegener arc")
+  expect caption(friend) == ""
+    and cards(friend)[0] == "Wegener arc"
+    and book_count(friend) == "1/32"
+  friend.close()
+
+  hasty = load(address, browser: "hasty")
+  wait(20ms)
+  hasty.click("Passing shower")
+  always(() => shows_nothing_found(hasty), () => wait_for_rays(hasty, "1,440,000"))
+  expect pressed_days(hasty) == ["Passing shower"]
+}
+
+test "unrecognized light is sent without the helic arc above it, and a cut link changes no book" {
+  set_time_limit(12m)
+  sender = open_finished_sky(day: "South Pole")
+  select_spot(sender, :above, 124.1, 67.2)
+  choose_row(sender, "Unrecognized light")
+  expect reads(sender, "Unrecognized light", 8)
+  (address, ring) = (copied_address(sender), sender.bounding_box(css(".marker")))
+
+  friend = load(address, browser: "friend")
+  expect becomes_true(200ms, () => title(friend) == "Unrecognized light")
+  let_rays_gather()
+  expect friend.texts(css(".strands button"))[0].starts_with("Helic arc Add to book")
+  expect book_count(friend) == "0/32"
+  choose_row(friend, "Helic arc")
+  book = friend.stored(:local, "field-book")
+  expect book_count(friend) == "1/32"
+  friend.close()
+
+  again = load(address[..address.size - 10], browser: "friend")
+  let_rays_gather()
+  expect shows_usual_sky(again) and warnings(again) == ["This link couldn't be read."]
+  expect again.stored(:local, "field-book") == book
+  select(again, sun_dog)
+  expect title(again) == "Sun dog" and book_count(again) == "2/32"
+
+  again.visit(address)
+  expect becomes_true(200ms, () => title(again) == "Unrecognized light")
+  expect pressed_days(again) == ["South Pole"] and again.bounding_box(css(".marker")) == ring
+}
+
+test "on a phone, the view turns to bring a sent rainbow out from under the inspector" {
+  set_time_limit(12m)
+  sender = open_finished_sky(day: "Passing shower")
+  select_spot(sender, :back, 180.0, 29.5)
+  address = copied_address(sender)
+
+  friend = test_tabs.open_blank_tab(browser: "friend")
+  friend.resize(390, 800)
+  friend.set_reduced_motion(true)
+  friend.visit(address)
+  expect becomes_true(200ms, () => title(friend) == "Rainbow")
+  (ring, inspector) = (friend.bounding_box(css(".marker")), friend.bounding_box(css(".inspector")))
+  expect 0.0 <= ring.x <= 390.0 - ring.width and 0.0 <= ring.y <= inspector.y - ring.height
+  friend.press_in("Copy link", "enter")
+  expect friend.is_visible("Link copied")
 }
