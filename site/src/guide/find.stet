@@ -12,6 +12,9 @@ pub type Radius = F64 where least_radius <= it <= most_radius
 pub data Find { bearing: Bearing, height: Height, radius: Radius, source: Arc?, is_faint: Bool }
 
 pub fn Find.new(direction: Vector, radius: Radius, row: Strand) -> Find {
+  // A reading like the sender's own is enough to show her find.
+  claim if row.verdict() != :waiting { result.is_seen_in([row]) }
+
   Find {
     bearing: direction.bearing(),
     height: direction.height(),
@@ -25,12 +28,21 @@ pub fn Find.direction(self) -> Vector { toward(@bearing, @height) }
 
 // Rows change places as more rays come, so a find is known by whose light it is.
 pub fn Find.row_in(self, strands: [Strand]) -> Int? {
+  // The friend is never given another light's row in its place.
+  claim if result is some(row) { strands[row].source() == @source }
+  claim (result is none) == strands.all(strand => strand.source() != @source)
+
   strands.find_where(strand => strand.source() == @source)
 }
 
 // Whether the friend would see what the sender did. A dim arc needs many rays to earn its name, and
 // a faint one could earn it for a while by luck.
 pub fn Find.is_seen_in(self, strands: [Strand]) -> Bool {
+  // An arc that the sender saw under its name isn't shown without it, and faint light isn't named.
+  claim if result and @source is some(arc) {
+    @row_in(strands) is some(row) and (strands[row].verdict() == :named(arc)) == not @is_faint
+  }
+
   row = @row_in(strands) else return false
   strands[row].verdict() == @verdict()
 }
