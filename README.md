@@ -91,7 +91,7 @@ The proofs cover calls that return. None says that the code can't panic, or what
 - It also has the sun's place on the shore, the view and, if a row was chosen, that *find*: the spot, its size and whose light the row is. It has no book, and no light that's shown alone.
 - All of that follows the `#`, so no server is needed, and it adds at most 300 characters to the plain address.
 - Copying changes nothing else, not even the tab's address. If the browser refuses, a dialog shows the link. The button is clear of the inspector, the caption and the other controls.
-- A link opens when it's loaded, reloaded or pasted into an open tab, where it ends any selection and brings back the full sky. Going Back to the plain address opens the usual sky.
+- A link opens when it's loaded, reloaded or pasted into an open tab, where it ends any selection, closes the book and brings back the full sky. Going Back to the plain address opens the usual sky.
 - Anything else after the `#`, such as a link that's been cut short or mistyped, opens the usual sky. "This link couldn't be read." then shows until the viewer presses OK or opens another link.
 
 **Opening a link never loses or replaces a page of the book, and never gives light a name that it hasn't earned.**

@@ -7,9 +7,11 @@ import ./day
 import ./exposure
 import ./finds
 
-pub view Masthead() {
-  var is_book_open = false
+var is_book_open = false
 
+pub fn close_book() { @is_book_open = false }
+
+pub view Masthead() {
   <header>
     <hgroup>
       <h1>"A Sky Full of Halos"</h1>
@@ -23,7 +25,7 @@ pub view Masthead() {
     </button>
   </header>
   <RefusedLink/>
-  if @is_book_open { <FieldBook on.close={@is_book_open = false}/> }
+  if @is_book_open { <FieldBook on.close={close_book()}/> }
 }
 
 fn progress() -> Text {

@@ -4,6 +4,7 @@ import ./alone
 import ./day
 import ./dock
 import ./gaze
+import ./masthead
 import ./selection
 
 const usual_sky = Link { weather: day.usual_weather, sun_bearing: 0.0, camera: gaze.opening_view }
@@ -39,6 +40,7 @@ fn open(fragment: Str) {
 }
 
 fn show(sky: Link) {
+  masthead.close_book()
   alone.show_all()
   day.choose(sky.weather)
   day.set_sun_bearing(sky.sun_bearing)

@@ -52,6 +52,15 @@ test "a pasted link ends a selection and a lone light, and is undone by Back" {
   expect shows_usual_sky(tab) and warnings(tab) == [] and book_count(tab) == "1/32"
 }
 
+test "a pasted link closes the field book, which would hide its sky" {
+  set_time_limit(2m)
+  tab = load("/")
+  tab.click("Field book")
+  expect tab.is_visible("Close the book")
+  tab.visit(address_of(shower))
+  expect not tab.is_visible("Close the book") and pressed_days(tab) == ["Passing shower"]
+}
+
 test "a link that's pasted into a tab that already has its address opens again" {
   set_time_limit(2m)
   tab = load(address_of(shower))
