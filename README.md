@@ -89,17 +89,22 @@ The proofs cover calls that return. None says that the code can't panic, or what
 
 **A link brings back exactly the weather that it was copied from.**
 - It also has the sun's place on the shore, the view and, if a row was chosen, that *find*: the spot, its size and whose light the row is. It has no book, and no light that's shown alone.
-- All of that follows the `#`, so no server is needed, and it adds at most 300 characters to the plain address.
-- Copying changes nothing else, not even the tab's address. If the browser refuses, a dialog shows the link. The button is clear of the inspector, the caption and the other controls.
+- Proved: every link that's written can be read, and gives back exactly the weather, the sun's place, the view and the find that went into it. They all follow the `#`, and add at most 300 characters to the plain address.
+- Only tested: that the page puts its own sky in the link and shows the one that it reads, and the rest of these points.
+- Copying changes nothing else, not even the tab's address. The link leaves out any query that the address had. If the browser refuses to copy it, a dialog shows it.
+- The button and its "Link copied" are clear of the inspector, the caption and the other controls. That's tried in 65 sizes of window, from 320 pixels wide and from 360 high. Up to 768 pixels wide, the button is only an icon.
 - A link opens when it's loaded, reloaded or pasted into an open tab, where it ends any selection, closes the book and brings back the full sky. Going Back to the plain address opens the usual sky.
-- Anything else after the `#`, such as a link that's been cut short or mistyped, opens the usual sky. "This link couldn't be read." then shows until the viewer presses OK or opens another link.
+- Anything else after the `#` opens the usual sky. A checksum tells if a link has been cut short or mistyped. "This link couldn't be read." then shows until the viewer presses OK or opens another link.
 
 **Opening a link never loses or replaces a page of the book, and never gives light a name that it hasn't earned.**
-- A find is read from the friend's own rays, and collected like any row that she chooses. No other row is collected.
+- A find is read from the friend's own rays, and collected like any row that she chooses, so the proofs above about names and the book hold for it too. No other row is collected.
 - It appears as soon as a click would be answered and its row has the verdict that the sender's had. A row that was still waiting counts as named. Until then there's no ring and no inspector, and the advice says that rays are being gathered for it.
 - Failing that, it appears in the finished sky, with the verdict that it has there. If none of its light is there, no row is chosen.
 - If its spot is then out of the window or under the inspector, the view turns as it does after a click.
-- It's dropped if she first selects a spot, presses "See it again", changes the weather or opens another link. Nothing else drops it.
+- It's dropped if she first selects a spot, presses "See it again", changes the weather or opens another link. Looking around, Escape and moving the sun along the shore don't drop it.
+- After "See it again", the selected spot is the 1° around the saved ray, since the book doesn't keep the first one. An arc that only just earned its name may not earn it there, and a friend then gets "Too faint to name".
+- Proved: the row that's picked for a find has the sender's light, and there's none just when no row does. A reading is taken to show a named find only if it names that arc, and a faint one only if it doesn't.
+- Only tested: that the page goes by those two rules, when a find appears or is dropped, and the turn of the view.
 
 **Tracing stops at 20 million rays.**
 - Proved: the batches come to exactly that many, and a picture is due after the last.
@@ -124,7 +129,7 @@ It's also proved that the camera's angles stay within their limits, whatever num
 | light/ | Optics, crystals, the tracer, the rules for names, and the filter that picks out one light |
 | dome/ | Gathering rays into a picture, and a ledger of whose light is where. It runs as Wasm, in one worker for the full sky and another for a light that's alone |
 | scene/ | The camera and its zoom on a spot, the painter, and the layout of labels and crystal drawings |
-| guide/ | The field book, the days, and what's said about each arc |
+| guide/ | The field book, the days, links, and what's said about each arc |
 | page/ | The vars and views |
 
 Five files are there only to say what's right: bending, symmetry, mirrors and catalog in light/, and census in dome/. Keep them apart from the code that they check.
@@ -133,6 +138,6 @@ If a correction to a route, or to what counts as faint, could cost a saved page 
 
 The page uses Stet's look, icons, dialog, tooltips, gestures and zoom buttons. It leaves out these parts:
 - Zoomable's frame is for a flat picture with edges, and a dome has none.
-- Toasts were tried, but they covered arcs and took clicks meant for them. A find is announced beside its crystal instead.
+- Toasts were tried, but they covered arcs and took clicks meant for them. A find is announced beside its crystal instead, and a copied link in the header.
 - Shortcuts would add nothing, since the keys are those of gestures, with Enter and Escape.
 - Tabs and data_table don't suit the field book, which is one gallery of cards. The list of a spot's light is a few buttons.
