@@ -94,7 +94,7 @@ The proofs cover calls that return. None says that the code can't panic, or what
 - Copying changes nothing else, not even the tab's address. The link leaves out any query that the address had. If the browser refuses to copy it, a dialog shows it.
 - The button and its "Link copied" are clear of the inspector, the caption and the other controls. That's tried in 65 sizes of window, from 320 pixels wide and from 360 high. Up to 768 pixels wide, the button is only an icon.
 - A link opens when it's loaded, reloaded or pasted into an open tab, where it ends any selection, closes the book and brings back the full sky. Going Back to the plain address opens the usual sky.
-- Anything else after the `#` opens the usual sky. A checksum tells if a link has been cut short or mistyped. "This link couldn't be read." then shows until the viewer presses OK or opens another link.
+- Anything else after the `#` opens the usual sky, with "This link couldn't be read." until the viewer presses OK or opens another link. A checksum tells if a link has been cut short or mistyped.
 
 **Opening a link never loses or replaces a page of the book, and never gives light a name that it hasn't earned.**
 - A find is read from the friend's own rays, and collected like any row that she chooses, so the proofs above about names and the book hold for it too. No other row is collected.

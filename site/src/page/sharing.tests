@@ -130,8 +130,8 @@ test "a dim find shows nothing until it has its name, and is then chosen below a
   always(() => shows_nothing_found(tab), () => wait_for_rays(tab, "840,000"))
   expect tab.is_visible(gathering)
 
-  // Looking around doesn't drop it.
-  tab.press_in("The sky", "escape")
+  // None of these selects anything or changes the weather.
+  for key in ["escape", "shift+left"] { tab.press_in("The sky", key) }
   tab.click("Behind")
   expect becomes_true(50ms, () => title(tab) == "Wegener arc")
   expect rows(tab) == ["Unrecognized light", "Wegener arc"] and book_count(tab) == "1/32"
