@@ -2,9 +2,9 @@ import sim { always }
 import test_tabs { BrowserTab, becomes_true, css, wait }
 import ../light/vector
 import ../helpers {
-  Look, behind, book_count, finish_sky, open_finished_sky, reads, select_spot, caption, choose_row, chosen_rows,
-  rows, green_at, let_rays_gather, on_screen, open_sky, progress_of, select, sun_dog, sunward,
-  title,
+  Look, behind, book_count, finish_sky, open_finished_sky, reads, select_spot, caption, choose_row,
+  chosen_rows, rows, green_at, let_rays_gather, on_screen, open_sky, progress_of, select, sun_dog,
+  sunward, title,
 }
 import ../scene/camera { Point }
 
