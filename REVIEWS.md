@@ -16,7 +16,7 @@ I tried links at the limits of the weather and the view, damaged links, links pa
 
 - Right: the book has both. The ticket says that a find goes into her book, and that "Opening a link never loses or replaces a page of her book."
 - Seen: both tabs say "New in your field book", but the book has 1/32, with no warning. The saved book held the rainbow, and 10 ms later held only the sun dog. The rainbow's row goes back to "Add to book".
-- It happened in 15 of 35 tries with two links, and in 30 of 35 with four, where up to two pages went. With the tabs opened 0.3 s apart it didn't happen in 20 tries. The lost page was always one of the links' own finds.
+- It happened in 15 of 35 tries with two links, and in 30 of 35 with four, where up to two pages went. With the tabs opened 0.3 s apart it didn't happen in 20 tries. In 10 more tries, a page that was in the book beforehand always stayed, though a new one was lost in 7.
 
 **2. A spot goes on reading "Empty sky" after rays have reached it.**
 - Input: mix plates 5 and no other cloud, with gusts 1 and the sun at 20°. Select 120°, 14° before the sky has 3 million rays, and let it finish. Select that spot again and press "Show alone". Move the sun away and back, select the spot as early as before, and let the sky finish.
