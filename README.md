@@ -18,65 +18,69 @@ It's written in Stet, whose pages are experimental, and has been tried only in C
 
 ## The rules that it keeps
 
-The proofs cover calls that return. None says that the code can't panic, or what a view draws.
+The proofs are about the code that traces, counts, names and records light. That the page gives that code the right sky, and shows and saves its answers, is only tested. No proof says that the code can't panic. REVIEWS.md has the bugs that are known.
+
+Below, the *film* is what the sky's light is gathered on. A *spot* is a small circle of sky, and the inspector has a *row* for each light there. A row's *verdict* is an arc's name, too faint, unrecognized or still waiting. A *survey* searches the sky for the spots that get labels and hints.
 
 **Every glow comes from traced rays.** The only things that are simply painted are a plain backdrop, the sun's disk and the shore. The lake mirrors the sky.
-- Proved: the film is exposed only to traced rays, each in its own color and strength, and in the direction where it's seen.
+- Proved: only traced rays put light on the film, each in its own color and strength, and in the direction where it's seen.
 - Only tested: developing and painting the film. With no rays or no cloud nothing glows, a glow is painted where its rays arrived, and above the horizon the film has the same light that's counted for names.
 
 **Each color is bent by its own amount.**
 - Proved: of any two wavelengths, the bluer has the higher refractive index, in ice and in water.
-- Proved: at each face that a traced ray meets, it's split at that face's own slope, by the index of its own color and material.
+- Proved: at each face that a ray meets, it's split into a reflected and a bent part, by that face's slope and the index of the ray's own color and material.
 - Proved: given directions of length 1, a split keeps Snell's law and the law of reflection, to within a millionth.
 - Only tested: that the tracer's directions have that length, which face a ray meets next, and how much light gets through. The line through a ray's points keeps Snell's law at every face, and reds and violets come out at the known angles of both rainbows and the 22° halo.
 
 **An arc is identified from its crystal's orientation, and the exact list of faces that its ray met.** The function that does it is given nothing else. That list, in its standard numbers, is the ray's *route*.
-- Proved: a route is the ray's own faces, renumbered by a symmetry of the falling crystal, and is the first in order of all such numberings. Paths that are alike share a route, and a face's number doesn't depend on later faces.
-- Proved: ice is never credited with a rainbow, nor rain with a halo. Tumbling crystals are credited only with rings, and no others are. Light that only glances off is never called a colored arc, and light that goes straight through two parallel faces gets no name.
+- Proved: a route is the ray's own faces, given the lowest numbers that the falling crystal's symmetry allows. So paths that are alike share a route, as 6-8 and 5-3 through a plate share 3-5. A face's number doesn't depend on later faces.
+- Proved: ice is never credited with a rainbow, nor rain with a halo. Tumbling prisms and pyramids are credited only with rings, and no other cloud is credited with a ring. Light that only glances off is never called a colored arc, and light that goes straight through two parallel faces gets no name.
 - Only tested: that those symmetries are real ones, and that each route has the right name. The rays of each of the 89 listed routes, and of any other named route that they take, fit the geometry of its own arc and of no other, at all eight strengths of gust and nine heights of the sun from 1° to 90°. Three of the 89 can't occur in this sky's plates (1-3-5, 1-3-5-2 and 3-2-1-2-1-5), so they're tried in thicker and thinner ones, in just a few weathers.
 
 **Four white arcs take in every route that turns light as theirs do.** They're the helic and subhelic arcs, the 120° parhelion and the parhelic circle. A route belongs to one of them if it turns light exactly as one of that arc's listed routes in the same cloud does, for every pose and color. So a Parry column's 3-4-5 is the helic arc, like a glance off side 4. Its light counts toward the arc's brightness and share, and its ray may be shown and collected.
-- Proved: a route has one of these names just when it leaves at the slant at which it came in (or only glances off), and its bounces add up to those of a listed route of that arc, in some numbering that suits the cloud. Each of their listed routes has its arc's name. The other 28 arcs have only their listed routes.
+- Proved: a route has one of these names exactly when two things hold. Its light stays white, because it only glances off or leaves at the slant at which it came in. And its bounces add up to the same turn as one of that arc's listed routes, allowing for the crystal's symmetry.
+- Proved: each listed route of these four has its arc's name, and the other 28 arcs have only their listed routes.
 - Only tested: that this is how traced light behaves. In drawn weathers and on the six days, a ray has one of these names just when a listed route would have sent that very light the same way.
 - Rare routes may stay unrecognized, so long as they carry at most 5% of the light of any of these arcs that's named on one of the six days. None does, since the rule is worked out for each route, however long.
 - An arc's story has to suit every ray that can be shown with it, so these four tell of the turn and not of the faces. No check can say that they do.
 
 **Faint or unrecognized paths are never given a famous name.**
 - Proved: light is named exactly when its path is a known one, at least 40 rays brought it, its brightness is at least 0.12, and it's at least 15% of the light at its spot. Until the sky has 3 million rays it needs half as much again: a brightness of 0.18 and a share of 22.5%, with the same 40 rays.
-- Proved: those numbers come only from that arc's rays that reached the spot's patches of sky, from above the horizon. The brightness has all of their light, and the share is of all the light there. The ray that's shown is one of those rays, or its mirror image, unless a single route is shown alone (see below).
+- Proved: those numbers come only from that arc's rays that have reached the spot so far, from above the horizon. The brightness counts all of their light, and the share is of all the light there. The ray that's shown is one of those rays, or its mirror image, unless a single route is shown alone (see below).
 - Only tested: that a ray counts just once toward the 40, though parts of it may leave for the spot by several faces. It isn't counted again within 7° of an earlier part, so a white arc's count may be a little low.
-- Selections, labels, hints and new pages all go by that rule. No reading is sure, so an arc that's very near a limit can still fall on either side.
+- Selections, labels, hints and new pages all go by that rule. It judges the rays so far, so the finished sky may disagree. That's mostly near a limit, but a click in a sky's first moments has named light whose final brightness was 0.074. Such a page stays in the book.
 - A selected arc that meets the usual limits but not the early ones is *waiting*, and reads "Gathering rays…". It's named as soon as it meets the early ones, or else gets its verdict from the batch of rays that passes 3 million. If it's then named and its row is the chosen one, it goes in the book. The other rows don't wait, and keep their places, verdicts and numbers, so the shares may no longer add up to 100%.
-- Proved: a later reading changes only a row that's waiting, keeps its ray, and gives it only its own arc's verdict. One that isn't early, and has that arc, ends the wait. It's only tested that a name comes as soon as it's earned, and that the page takes those readings, keeps the chosen row and collects it.
+- Proved: when a spot is read again, only a waiting row can change. It keeps its ray, and takes its own arc's new verdict and no other's. Once the sky has 3 million rays, a reading that has that arc ends the wait. It's only tested that a name comes as soon as it's earned.
 - Proved: a survey of the sky gives an arc a spot only where it earns its name, on both sides of the sun. Each label is placed on its own arc's spot.
-- Only tested: which patches make up a spot, the scale of brightness, and that the page shows these verdicts, labels and hints. In one finished sky, each hint and each label in view is followed to its arc, even in the widest view. It's also only tested that each arc can be found on the day that's suggested for it, and that a hint is taken back if its arc turns out too faint.
+- Only tested: just where a spot's edge falls, and the scale of brightness. In one finished sky, each hint and each label in view is followed to its arc, even in the widest view. It's also only tested that each arc can be found on the day that's suggested for it, and that a hint is taken back if its arc turns out too faint.
 - A survey can miss an arc that's below 3°, or that only just earns its name. That arc can still be selected, but has no hint or label.
 - Only tested: that the early limits cost a later survey none of its arcs. A survey follows each arc by the usual limits, even while it can't yet list it.
 - A survey judges a spot with a radius of 1°, and may lack the latest sixth of the rays until the sky is finished. A selection in a wide view takes in up to 2.5°. So a selection within 7 pixels of a label's or a hint's point reads the survey's own spot instead.
 
 **The field book keeps what was honestly found.**
 - Proved: the book holds only light that earned its name. Adding a named sighting always leaves its arc in the book, and never loses or replaces an earlier one.
-- Proved: when a saved book is opened, an arc with a sound page is still found, whatever the other pages say. No page is thrown away. One that can't be read or no longer earns its name is set aside with a warning, and is tried again at each visit. Text that isn't a book at all is set aside whole.
+- That proof is about one tab's copy of the book. If two tabs add a page at the same moment, as when several links are opened together, one of the new pages can be lost with no warning.
+- Proved: opening a saved book throws no page away, and one bad page doesn't spoil the others. A page that can't be read or no longer earns its name is set aside with a warning, and is tried again at each visit. Text that isn't a book at all is set aside whole.
 - A saved page whose ray now earns another name is set aside too. It isn't refiled, since its rays were counted for the old name.
 - A page that was saved before there were early limits is held only to the usual ones, so it stays in the book and can be seen again.
-- Only tested: that such a page is read that way, that a book is saved and reads back, that the warning shows until the viewer presses OK, and that erasing asks first.
+- Only tested: that such a page is read that way, that a good page is saved and can be read back, that the warning shows until the viewer presses OK, and that erasing asks first.
 
 **What's shown alone is all of that light, and no other.** It's an arc by every cloud and route, or all unrecognized light, or one cloud's route. Before smoothing and brightening, the arcs and the unrecognized light add up to the full sky, and so do the routes.
-- Proved: each part of a ray that's scattered into the sky, or a little below it, goes on the full sky's film just once. A lone light's film gets those of the same parts that are its own, in the same color, strength and direction, and no others. Each part belongs to just one route, and to just one arc or else to the unrecognized light.
-- Only tested: that the films then add up, cell by cell, and that the page develops and paints the right one.
+- Proved: all the light that a ray scatters into the sky, or a little below it, goes on the full sky's film just once. A light that's alone has its own film, which gets all of that light, unchanged, and no other. Each bit of light belongs to just one route, and to just one arc or else to the unrecognized light.
+- Only tested: that the films then add up, cell by cell.
 - The sky's own rays are traced again, in the same batches, by a second worker that runs only while a light is alone. The caption says "Sharpening…" until it has all 20 million. The full sky goes on meanwhile, and the hints and the count of rays are its own.
 - Faint light is brightened by the least whole factor, from 1 to 30, that brings half of its light above the horizon to a brightness of 1.5. The factor settles as the picture sharpens. That's only tested.
 - It stays alone when the weather changes or the inspector is closed. "Show all light", "Show me", "Hunt for it", "See it again" and a reload bring back the full sky.
 - The caption gives the cloud and route that the viewer started from, or "Unrecognized light". It says whether other routes are included, gives any brightening, and says if no ray of that light has come from above the horizon. It adds "so far" while more rays are to come.
-- Proved: a lone light has no picture just when none of the rays so far has brought it from above the horizon. What the caption makes of that is only tested.
-- The caption has an arc's name only while the whole arc is shown, is in the book, and is named in this sky, at the selected spot or its label's. That rule is proved, and it's only tested that the page gives it this sky's book, spot and labels.
+- Proved: a light that's alone has a picture exactly when some ray so far has brought it from above the horizon.
+- Proved: the caption has an arc's name only while the whole arc is shown, is in the book, and is named at the selected spot or its label's.
 - Only that arc keeps its label, and a single route has none. A hidden label draws no clicks to its point, just as when Names is off.
 
 **Showing light alone never changes a spot's names or shares, and never gives faint light a name or a page.**
 - A spot is read from the full sky. The shown light's row is the chosen one, is listed however small its share, and has one of the rays that are shown. It's collected only if it's named.
 - If none of that light has reached the spot, no row is chosen and nothing is collected. While more rays are to come, the inspector says "yet", and the first to arrive gets its row chosen. If that's a new row, it goes last and the others keep their numbers.
 - A single route's ray may have to come from the second worker. Until that finds one, or catches up with the full sky, the inspector lists the rows and reads "Gathering rays…". In an unfinished sky, the ray may be a later one than those that the row's numbers count.
-- Proved: that worker has a ray for a spot just when one that it has traced brought the lone light to the spot's patches, and gives one of those or its mirror image. Putting it in its row changes no row's verdict or numbers.
+- Proved: that worker finds a ray exactly when it has traced one that brought the shown light to the spot, and gives one of those or its mirror image. Showing that ray changes no row's verdict or numbers.
 - Choosing another row shows all of that row's light alone, even if a single route was shown before.
 - "Show all light" leaves the selection as it is. If no row was chosen, none is until the viewer chooses one.
 - Only tested: which row the page chooses and collects, and that the caption is clear of the inspector and the controls. That's tried in 57 sizes of window, from 320 pixels wide and from 360 high. On a phone it needs CSS anchor positioning, and without that it stands at a fixed height.
@@ -89,22 +93,22 @@ The proofs cover calls that return. None says that the code can't panic, or what
 
 **A link brings back exactly the weather that it was copied from.**
 - It also has the sun's place on the shore, the view and, if a row was chosen, that *find*: the spot, its size and whose light the row is. It has no book, and no light that's shown alone.
-- Proved: every link that's written can be read, and gives back exactly the weather, the sun's place, the view and the find that went into it. They all follow the `#`, and add at most 300 characters to the plain address.
-- Only tested: that the page puts its own sky in the link and shows the one that it reads, and the rest of these points.
+- Proved: every link that's written can be read, and gives back exactly the weather, the sun's place, the view and the find that went into it. The part from the `#` on, which holds them all, is at most 300 characters.
+- The rest of these points are only tested.
 - Copying changes nothing else, not even the tab's address. The link leaves out any query that the address had. If the browser refuses to copy it, a dialog shows it.
 - The button and its "Link copied" are clear of the inspector, the caption and the other controls. That's tried in 65 sizes of window, from 320 pixels wide and from 360 high. Up to 768 pixels wide, the button is only an icon.
 - A link opens when it's loaded, reloaded or pasted into an open tab, where it ends any selection, closes the book and brings back the full sky. Going Back to the plain address opens the usual sky.
 - Anything else after the `#` opens the usual sky, with "This link couldn't be read." until the viewer presses OK or opens another link. A checksum tells if a link has been cut short or mistyped.
 
 **Opening a link never loses or replaces a page of the book, and never gives light a name that it hasn't earned.**
-- A find is read from the friend's own rays, and collected like any row that she chooses, so the proofs above about names and the book hold for it too. No other row is collected.
+- A find is read from the friend's own rays, and collected like any row that she chooses, so the proofs above about names and the book hold for it too. So does their gap: links that are opened together can lose each other's new pages. No other row is collected.
 - It appears as soon as a click would be answered and its row has the verdict that the sender's had. A row that was still waiting counts as named. Until then there's no ring and no inspector, and the advice says that rays are being gathered for it.
 - Failing that, it appears in the finished sky, with the verdict that it has there. If none of its light is there, no row is chosen.
 - If its spot is then out of the window or under the inspector, the view turns as it does after a click.
 - It's dropped if she first selects a spot, presses "See it again", changes the weather or opens another link. Looking around, Escape and moving the sun along the shore don't drop it.
-- After "See it again", the selected spot is the 1° around the saved ray, since the book doesn't keep the first one. An arc that only just earned its name may not earn it there, and a friend then gets "Too faint to name".
-- Proved: the row that's picked for a find has the sender's light, and there's none just when no row does. A reading is taken to show a named find only if it names that arc, and a faint one only if it doesn't.
-- Only tested: that the page goes by those two rules, when a find appears or is dropped, and the turn of the view.
+- After "See it again", the selected spot is the 1° around the saved ray, since the book doesn't keep the first one. The arc may not earn its name there, even if it did so easily at first, and a friend then gets "Too faint to name".
+- Proved: the friend's chosen row is the light that the link asks for, if her spot has any, and is never another. Her verdict counts as the sender's only if both name the arc, or neither does.
+- Only tested: when a find appears or is dropped, and the turn of the view.
 
 **Tracing stops at 20 million rays.**
 - Proved: the batches come to exactly that many, and a picture is due after the last.
