@@ -35,3 +35,40 @@ I tried links at the limits of the weather and the view, damaged links, links pa
 - It's rare: four neighboring spots of some 2,700 that are named early on that day. A click after 0.4 s got the right verdict, and the subhelic arc does earn its name elsewhere in that sky.
 
 **On a phone on its side, a find that's almost overhead stays under the inspector.** In a window 667 by 375, a link to South Pole's 90°, 87° in the Overhead view leaves the whole ring covered. README.md names this gap only for zooming.
+
+## 2027-01-08, second review, of commit 0e28232
+
+I read the program and ran its release in Chromium, at 1280 by 800 unless I say otherwise. The code is the same as in the review above, so its bugs are still open, and I didn't try them again. I looked at the controls, the hunts, the saved book and the browser's settings instead.
+
+These went as they should:
+- Hunting for all 32 arcs, here and at 360 by 640, then a reload and "See it again" on each page.
+- A saved book that's cut short or has bad pages, blocked storage, erasing with a second tab open, a frozen tab, and Back with and without the browser's cache of pages.
+- A tracer that fails to load, and "Show alone" while the server is away and again once it's back.
+- Memory, which stayed under 340 MB through 240 changes of the lone light and 900 of the sun.
+- The sun at 1° and 90°, dragging it past the zenith and into the lake, shaky taps, and a drag that ends over a panel.
+
+I found no wrong name and no new way to lose a page.
+
+### Bugs, worst first
+
+**1. While a spot is selected, dragging a slider up throws it to its lowest value.**
+- Input: select the left sun dog, press "Mix clouds", and drag the knob of Plates 20 pixels to the right. Or, in a laptop's window of 1366 by 650, select it and drag the sun's slider 20 pixels to the right, with the mixer closed.
+- Right: Plates goes from 3 to 5, and the sun from 20° to 24°, as they do with nothing selected.
+- Seen: Plates goes 3, 4, 0, which takes the sun dogs' cloud away. The sun goes 20°, 20.5°, 1°. At the first step the inspector closes, and the slider jumps 176 pixels to the right while it's held.
+- It happened in each of six tries, which include 1024 by 768 and 1440 by 790 with the mixer open, and a finger at 844 by 390. It didn't at 1920 by 950, nor at 1280 by 800 with the mixer closed.
+
+**2. On a small phone on its side, "Show me" puts the arc behind its own advice.**
+- Input: in a window 640 by 360, open the book, press "Hunt for it" on the sun dog and then "Show me", and tap the middle of the dashed ring.
+- Right: the sun dog is in sight, and the tap selects it, as at 667 by 375. README.md says that the book says where to look, and that "Show me" turns to the arc.
+- Seen: the advice covers the sun dog and nearly all of the ring, and the tap does nothing. A tap on the sliver of ring above the advice selects the 22° halo. She has to drag the sky to get at the arc.
+- All 32 hunts end this way at that size, and Hint's ring is covered too. The sun dog's hunt also fails at 568 by 320 and 640 by 400.
+
+**3. With larger text in the browser, a selected spot stays under the inspector.**
+- Input: set Chromium's font size to Large (20 pixels), and click pixel 880, 410 of the opening sky. Or open a link to the parhelic circle at 37°, 19.8° in the opening view.
+- Right: the ticket says that if the spot is "under the inspector, the view turns to it, as after a click". README.md says that the zoom buttons keep it "whole and clear of the inspector".
+- Seen: the inspector begins at 834 and covers the whole ring, and the view doesn't turn. The clicked spot is still covered after two presses of +. At Very large (24 pixels), the dock also covers the + button, which README.md says is clear of the other controls.
+
+### Small things, for the owner to decide
+
+- **Two stories deny the arc that they're shown with, in gusty air.** On Frosty sunset with the sun at 36°, the spot 0°, 84° is "Circumzenithal arc", over "It vanishes once the sun is above 32°." With the sun at 53°, the spot 0°, 5° is "Circumhorizontal arc", over "It needs a sun above 58°". The names fit the routes.
+- **The shore stops short in a very wide window.** At 3840 by 1000, in the widest view and facing the horizon 90° to the sun's right, the hills end in an upright edge, with none in the leftmost 560 pixels.
