@@ -91,6 +91,10 @@ Below, the *film* is what the sky's light is gathered on. A *spot* is a small ci
 - The zenith is always on the window's middle line, so where the inspector comes near that line, a spot that's almost overhead may still be covered. At worst, in a window 641 pixels wide, that's above 85°, or above 79° if the window is also short. It stays selected.
 - All of this is only tested: on the page in four sizes of window, and on a grid of views and spots in ten. So is that the buttons, which a window over 480 pixels wide has, are clear of the inspector and the other controls. That's tried at heights from 360 pixels up.
 
+**A slider that's held keeps its place and size.**
+- The weather controls make room for the inspector and the caption, but not until every finger or mouse has let go of their sliders. A change of weather still ends the selection at once.
+- That's only tested, by mouse and by finger, in seven sizes of window.
+
 **A link brings back exactly the weather that it was copied from.**
 - It also has the sun's place on the shore, the view and, if a row was chosen, that *find*: the spot, its size and whose light the row is. It has no book, and no light that's shown alone.
 - Proved: every link that's written can be read, and gives back exactly the weather, the sun's place, the view and the find that went into it. The part from the `#` on, which holds them all, is at most 300 characters.

@@ -1,4 +1,5 @@
 // The controls for the sun and the clouds.
+import browser
 import icons { Icon }
 import ../guide/days { Day }
 import ../light/weather { Cloud, gustiest, highest_sun, lowest_sun, thickest }
@@ -9,6 +10,37 @@ import ./hunt { Advice }
 import ./selection
 
 var is_mixing = false
+
+// All that decides where the sliders are.
+data Layout { is_mixing: Bool, is_crowded: Bool, is_captioned: Bool }
+
+// The layout waits while any pointer is on a slider, since one that moved would take another value.
+data Grip { layout: Layout, pointers: List<Int> }
+
+var grip: Grip? = none
+
+live layout = @grip?.layout else Layout {
+  is_mixing: @is_mixing,
+  is_crowded: selection.current is not none,
+  is_captioned: alone.filter is not none,
+}
+
+fn take_hold(event: PointerEvent) {
+  if event.button != 0 { return }
+  @grip = Grip { layout: @layout, pointers: (@grip?.pointers else []) + [event.id] }
+}
+
+fn let_go(pointer: Int) {
+  held = @grip else return
+  pointers = held.pointers.filter(other => other != pointer)
+  @grip = if pointers.is_empty() { none } else { Grip { ..held, pointers } }
+}
+
+// A pointer may be anywhere by the time that it's lifted.
+fn watch_pointers() {
+  window.on_pointerup(event => let_go(event.pointer_id))
+  window.on_pointercancel(event => let_go(event.pointer_id))
+}
 
 pub fn close_mixer() { @is_mixing = false }
 
@@ -22,14 +54,15 @@ fn choose(preset: Day) {
 pub view Dock() {
   <section
     class="dock"
-    class.mixing={@is_mixing}
-    class.crowded={selection.current is not none}
-    class.captioned={alone.filter is not none}
+    class.mixing={@layout.is_mixing}
+    class.crowded={@layout.is_crowded}
+    class.captioned={@layout.is_captioned}
     aria-label="Weather"
+    on.mount={watch_pointers()}
   >
-    if not @is_mixing { <Advice/> }
+    if not @layout.is_mixing { <Advice/> }
     <div class="glass">
-      if @is_mixing { <Mixer/> }
+      if @layout.is_mixing { <Mixer/> }
       <div class="days" role="group" aria-label="Days">
         for preset in Day.all {
           <button class="ghost small" aria-pressed={day.preset == preset} on.click={choose(preset)}>
@@ -46,6 +79,7 @@ pub view Dock() {
           max={highest_sun}
           step="0.5"
           value={day.weather.sun_height}
+          on.pointerdown={take_hold(event)}
           on.input={day.set_sun_height(value)}
         />
         <span class="height">"{day.weather.sun_height}°"</span>
@@ -68,6 +102,7 @@ view Mixer() {
           min="0"
           max={thickest}
           value={day.weather.amount(cloud)}
+          on.pointerdown={take_hold(event)}
           on.input={day.set_amount(cloud, value)}
         />
       </label>
@@ -80,6 +115,7 @@ view Mixer() {
         min="1"
         max={gustiest}
         value={day.weather.wobble}
+        on.pointerdown={take_hold(event)}
         on.input={day.set_wobble(value)}
       />
     </label>

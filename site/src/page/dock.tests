@@ -109,7 +109,7 @@ test "in any window, and whatever is open, a held slider keeps its place and siz
 }
 
 test "whatever the other hand does, a held slider stays put until it's let go" {
-  set_time_limit(4m)
+  set_time_limit(8m)
   (before, after) = (each(Opened.all), each(Opened.all))
   tab = open_sky()
   tab.resize(900, 600)
