@@ -95,6 +95,12 @@ pub const finished = "20,000,000 rays traced"
 
 pub fn progress_of(tab: BrowserTab) -> Text { tab.texts(css(".progress")).join("") }
 
+// All that the browser has saved of the book, under whatever keys.
+pub fn saved_book(tab: BrowserTab) -> Map<Text, Text> {
+  keys = tab.stored_keys(:local).filter(key => key.starts_with("field-book"))
+  Map.of(keys, key => (key, tab.stored(:local, key) else ""))
+}
+
 // Changes the saved book behind the page's back, and opens the page again.
 pub fn reload_with(tab: BrowserTab, saved: Str) {
   tab.store(:local, "field-book", saved, is_heard: false)
