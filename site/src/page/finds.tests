@@ -74,3 +74,75 @@ test "links that are opened together both go in the book, and erasing it empties
   expect book_count(dog) == "0/32" and book_count(third) == "0/32" and title(dog) == "Sun dog"
   expect book_count(load("/", browser: "dog")) == "0/32"
 }
+
+// The page saved this while it kept the whole book under one key. The numbers have been rounded.
+const older_book = `{"pages":[["sun_dog",{"weather":{"sun_height":20,`
+  + `"amounts":[5,3,3,1,0,0,0],"wobble":1},"strand":{"ray":{"cloud":"plates","wavelength":424,`
+  + `"pose":{"x":{"x":-0.761,"y":-0.649,"z":-0.013},"y":{"x":-0.649,"y":0.761,"z":-0.011},`
+  + `"z":{"x":-0.017,"y":0.001,"z":1}},"arriving":{"x":-0.002,"y":-0.94,"z":-0.34},`
+  + `"steps":[{"face":6,"point":{"x":-0.866,"y":0.028,"z":0.051},"leaving":{"x":0.935,"y":-0.14,`
+  + `"z":-0.324},"strength":0.032},{"face":8,"point":{"x":0.357,"y":-0.794,"z":-0.342},`
+  + `"leaving":{"x":-0.407,"y":-0.845,"z":-0.347},"strength":0.874}]},"rays":892,`
+  + `"brightness":104.969,"share":0.929,`
+  + `"is_early":true}}],["wegener",{"weather":{"sun_height":20,"amounts":[5,3,3,1,0,0,0],`
+  + `"wobble":1},"strand":{"ray":{"cloud":"columns","wavelength":447,"pose":{"x":{"x":0.388,`
+  + `"y":0.536,"z":-0.75},"y":{"x":0.444,"y":0.605,"z":0.662},"z":{"x":-0.808,"y":0.589,`
+  + `"z":0.003}},"arriving":{"x":0,"y":-0.939,"z":-0.343},"steps":[{"face":5,"point":{"x":-0.682,`
+  + `"y":0.606,"z":-1.732},"leaving":{"x":0.215,"y":-0.651,"z":0.728},`
+  + `"strength":0.046},{"face":2,"point":{"x":-0.69,"y":0.03,"z":-2},"leaving":{"x":-0.748,`
+  + `"y":-0.306,"z":-0.589},"strength":0},{"face":7,"point":{"x":-0.699,"y":-0.596,"z":-1.709},`
+  + `"leaving":{"x":-0.725,"y":-0.049,"z":-0.686},"strength":1.002}]},"rays":44,`
+  + `"brightness":0.262,"share":0.443,"is_early":true}}]],`
+  + `"set_aside":[["kern",{"weather":{"sun_height":20,"amounts":[5,3,3,1,0,0,0],"wobble":1},`
+  + `"strand":{"ray":{"cloud":"tumbling","wavelength":586,"pose":{"x":{"x":-0.031,"y":-0.867,`
+  + `"z":-0.497},"y":{"x":0.934,"y":-0.202,"z":0.295},"z":{"x":-0.356,"y":-0.455,"z":0.816}},`
+  + `"arriving":{"x":-0.004,"y":-0.939,"z":-0.343},"steps":[{"face":7,"point":{"x":-0.407,`
+  + `"y":-0.765,"z":-0.695},"leaving":{"x":-0.903,"y":-0.25,"z":-0.351},`
+  + `"strength":0.041},{"face":3,"point":{"x":0.866,"y":-0.265,"z":-0.538},"leaving":{"x":0.365,`
+  + `"y":-0.916,"z":-0.169},"strength":0.947}]},"rays":48,"brightness":5.033,"share":0.92,`
+  + `"is_early":true}}]],"has_warning":true}`
+
+fn keeps_set_aside_page(tab: BrowserTab) -> Bool {
+  saved_book(tab).any((_, text) => text.contains(`["kern",{"weather"`))
+}
+
+// The two tabs find the halo in different places, so that their pages differ.
+type Deed = find_halo | find_rainbow | dismiss_warning | erase
+
+fn carry_out(tab: BrowserTab, deed: Deed, halo_bearing: F64) {
+  match deed {
+    :find_halo => select(tab, on_screen(sunward, halo_bearing, 10.0))
+    :find_rainbow => open_find(tab, rainbow_link)
+    :dismiss_warning => tab.click("OK")
+    :erase => erase_book(tab)
+  }
+}
+
+test "whatever two tabs do at once, they agree on a book that has lost and regained nothing" {
+  set_time_limit(8m)
+  deeds = [each(Deed.all), each(Deed.all)]
+  before = Map.of([older_book], text => (Text("field-book"), Text(text)))
+  tabs = [open_apart("one", before), open_apart("other", before)]
+  older = cards(tabs[0])
+  for i, tab in tabs { carry_out(tab, deeds[i], halo_bearing: [-21.0, 21.0][i]) }
+  own = tabs.map(cards)
+  deliver(tabs, before)
+
+  book = cards(tabs[0])
+  expect cards(tabs[1]) == book
+  tabs[0].visit("/")
+  tabs[0].reload()
+  expect cards(tabs[0]) == book
+
+  // Each page is one that a tab had, and only erasing takes any away.
+  expect book.all((name, card) => own.any(pages => pages.get(name) == card))
+  if deeds.has(:erase) {
+    expect older.all((name, _) => not book.has(name)) and not keeps_set_aside_page(tabs[0])
+  } else {
+    expect own.all(pages => pages.all((name, _) => book.has(name)))
+    expect older.all((name, card) => book.get(name) == card) and keeps_set_aside_page(tabs[0])
+  }
+
+  is_warned = not deeds.has(:erase) and not deeds.has(:dismiss_warning)
+  expect tabs.all(tab => helpers.warnings(tab).size == Int(is_warned))
+}
