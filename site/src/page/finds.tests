@@ -146,3 +146,62 @@ test "whatever two tabs do at once, they agree on a book that has lost and regai
   is_warned = not deeds.has(:erase) and not deeds.has(:dismiss_warning)
   expect tabs.all(tab => helpers.warnings(tab).size == Int(is_warned))
 }
+
+fn journey_of(tab: BrowserTab, name: Str) -> Text {
+  for button in ["Field book", "See it again: {name}"] { tab.click(button) }
+  expect title(tab) == name
+  tab.texts(css(".journey")).join("")
+}
+
+test "a book that was saved under one key opens whole, and keeps its set-aside page" {
+  set_time_limit(3m)
+  tab = load("/")
+  helpers.reload_with(tab, older_book)
+  expect book_count(tab) == "2/32"
+  expect journey_of(tab, "Sun dog")
+    == "One violet ray, 424 nm. It enters side 3 and leaves by side 5."
+  expect journey_of(tab, "Wegener arc")
+    == "One blue ray, 447 nm. It enters side 3, bounces off end 1, and leaves by side 5."
+  open_find(tab, rainbow_link)
+  tab.visit("/")
+  tab.reload()
+  expect book_count(tab) == "3/32" and keeps_set_aside_page(tab)
+}
+
+const failure = "Your changes couldn't be saved on this device."
+
+test "if storage is full the viewer is told, and her page is saved with the next one" {
+  set_time_limit(3m)
+  tab = open_sky()
+  tab.set_storage_full(true)
+  select(tab, helpers.sun_dog)
+  expect book_count(tab) == "1/32" and tab.is_visible(failure)
+  tab.set_storage_full(false)
+  select(tab, on_screen(sunward, -21.0, 10.0))
+  expect not tab.is_visible(failure)
+  tab.reload()
+  expect book_count(tab) == "2/32"
+}
+
+test "a page that couldn't be saved is erased with the rest, from any tab" {
+  set_time_limit(3m)
+  tab = open_sky()
+  select(tab, helpers.sun_dog)
+  tab.set_storage_full(true)
+  select(tab, on_screen(sunward, -21.0, 10.0))
+  tab.set_storage_full(false)
+  expect book_count(tab) == "2/32"
+  erase_book(if each(false, true) { tab } else { load("/") })
+  expect book_count(tab) == "0/32"
+  open_find(tab, rainbow_link)
+  expect book_count(tab) == "1/32" and book_count(load("/")) == "1/32"
+}
+
+test "a tab that has missed another's page doesn't replace it" {
+  set_time_limit(3m)
+  tab = open_sky()
+  tab.store(:local, "field-book", older_book, is_heard: false)
+  select(tab, helpers.sun_dog)
+  expect book_count(tab) == "2/32"
+  expect journey_of(tab, "Sun dog").starts_with("One violet ray, 424 nm.")
+}
