@@ -59,11 +59,17 @@ Below, the *film* is what the sky's light is gathered on. A *spot* is a small ci
 
 **The field book keeps what was honestly found.**
 - Proved: the book holds only light that earned its name. Adding a named sighting always leaves its arc in the book, and never loses or replaces an earlier one.
-- That proof is about one tab's copy of the book. If two tabs add a page at the same moment, as when several links are opened together, one of the new pages can be lost with no warning.
 - Proved: opening a saved book throws no page away, and one bad page doesn't spoil the others. A page that can't be read or no longer earns its name is set aside with a warning, and is tried again at each visit. Text that isn't a book at all is set aside whole.
 - A saved page whose ray now earns another name is set aside too. It isn't refiled, since its rays were counted for the old name.
 - A page that was saved before there were early limits is held only to the usual ones, so it stays in the book and can be seen again.
 - Only tested: that such a page is read that way, that a good page is saved and can be read back, that the warning shows until the viewer presses OK, and that erasing asks first.
+
+**Tabs share one book, and never write over each other's pages.**
+- Each page is saved once, under a key of its own, and only erasing removes it. A book that was saved whole under one key is read along with them, and is left as it is.
+- Proved: a sighting gets a key exactly when it's named and its arc is new to the book. That key is neither one that the tab knows to be in use nor one that another arc could get. The book has every arc and every set-aside page that any of its keys holds.
+- If two tabs add the same arc before they've heard of each other, both end up with the same one of the two pages. A page that's added in the very moment when another tab erases the book may stay, but no earlier one does.
+- If the browser can't save a page, the viewer is told. It stays in that tab, and is tried again at the next save.
+- Only tested: those last two points, that the page saves, reads and erases those keys, and that an arc keeps the page that it has. That's tried for every pair of things that two tabs can do at once, and on drawn histories of three.
 
 **What's shown alone is all of that light, and no other.** It's an arc by every cloud and route, or all unrecognized light, or one cloud's route. Before smoothing and brightening, the arcs and the unrecognized light add up to the full sky, and so do the routes.
 - Proved: all the light that a ray scatters into the sky, or a little below it, goes on the full sky's film just once. A light that's alone has its own film, which gets all of that light, unchanged, and no other. Each bit of light belongs to just one route, and to just one arc or else to the unrecognized light.
@@ -105,7 +111,7 @@ Below, the *film* is what the sky's light is gathered on. A *spot* is a small ci
 - Anything else after the `#` opens the usual sky, with "This link couldn't be read." until the viewer presses OK or opens another link. A checksum tells if a link has been cut short or mistyped.
 
 **Opening a link never loses or replaces a page of the book, and never gives light a name that it hasn't earned.**
-- A find is read from the friend's own rays, and collected like any row that she chooses, so the proofs above about names and the book hold for it too. So does their gap: links that are opened together can lose each other's new pages. No other row is collected.
+- A find is read from the friend's own rays, and collected like any row that she chooses, so the proofs above about names and the book hold for it too. No other row is collected.
 - It appears as soon as a click would be answered and its row has the verdict that the sender's had. A row that was still waiting counts as named. Until then there's no ring and no inspector, and the advice says that rays are being gathered for it.
 - Failing that, it appears in the finished sky, with the verdict that it has there. If none of its light is there, no row is chosen.
 - If its spot is then out of the window or under the inspector, the view turns as it does after a click.
@@ -137,7 +143,7 @@ It's also proved that the camera's angles stay within their limits, whatever num
 | light/ | Optics, crystals, the tracer, the rules for names, and the filter that picks out one light |
 | dome/ | Gathering rays into a picture, and a ledger of whose light is where. It runs as Wasm, in one worker for the full sky and another for a light that's alone |
 | scene/ | The camera and its zoom on a spot, the painter, and the layout of labels and crystal drawings |
-| guide/ | The field book, the days, links, and what's said about each arc |
+| guide/ | The field book and how it's saved, the days, links, and what's said about each arc |
 | page/ | The vars and views |
 
 Five files are there only to say what's right: bending, symmetry, mirrors and catalog in light/, and census in dome/. Keep them apart from the code that they check.

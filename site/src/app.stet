@@ -29,6 +29,9 @@ claim never uses Film.expose except [Sky.receive, Solo.receive]
 // The field book is erased only after asking.
 claim never uses finds.erase except [book_view.ask_to_erase]
 
+// Nothing else writes to the storage that tabs share.
+claim never uses Storage.set except [finds.save, finds.erase]
+
 view Page() {
   <main class="dark" on.keydown.escape={selection.clear()}>
     <Stage/>

@@ -46,6 +46,31 @@ pub fn Book.dismiss_warning(edit self) {
   @has_warning = false
 }
 
+// One book with all that's in these. If several have an arc, it has the first one's page.
+pub fn bound(books: [Book]) -> Book {
+  claim every part in books { result.covers(part) }
+  claim result.has_warning == books.any(part => part.has_warning)
+
+  // No page is made up.
+  claim every arc, sighting in result.pages {
+    any part in books { identical(part.pages.get(arc), some(sighting)) }
+  }
+
+  var whole = Book()
+  for part in books {
+    for _, sighting in part.pages { _ = whole.add(sighting) }
+    whole.set_aside += part.set_aside
+    whole.has_warning = whole.has_warning or part.has_warning
+  }
+
+  whole
+}
+
+pub spec fn Book.covers(self, part: Book) -> Bool {
+  (every arc, _ in part.pages { @pages.has(arc) })
+    and every page in part.set_aside { @set_aside.has(page) }
+}
+
 // A Book as it's saved, with its pages still unread, so that one of them can't spoil the others.
 data SavedBook { pages: List<RawJson>, set_aside: List<RawJson> = [], has_warning: Bool = false }
 SavedBook is Json

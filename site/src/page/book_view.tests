@@ -1,6 +1,7 @@
 import test_tabs { BrowserTab, css }
 import ../helpers {
-  let_rays_gather, on_screen, open_sky, reload_with, select, sun_dog, sunward, title, warnings,
+  let_rays_gather, on_screen, open_sky, reload_with, saved_book, select, sun_dog, sunward, title,
+  warnings,
 }
 
 with test_tabs
@@ -86,7 +87,7 @@ test "an arc that shares a spot with a brighter one is added once its own row is
 
 const warning = "Some of your field book couldn't be confirmed, and is set aside."
 
-fn saved_text(tab: BrowserTab) -> Text { tab.stored(:local, "field-book") else "" }
+fn saved_text(tab: BrowserTab) -> Text { saved_book(tab).values().join("") }
 
 test "a page that no longer earns its name costs only that page, and the viewer is told" {
   set_time_limit(2m)
@@ -95,9 +96,14 @@ test "a page that no longer earns its name costs only that page, and the viewer 
     select(tab, point)
   }
 
-  reload_with(tab, saved_text(tab))
+  tab.reload()
   expect found(tab) == ["22° halo", "Sun dog", "Tangent arc"] and warnings(tab) == []
-  reload_with(tab, saved_text(tab).replace("sun_dog", "kern"))
+  for key, text in saved_book(tab) {
+    tab.store(:local, key, text.replace("sun_dog", "kern"), is_heard: false)
+  }
+
+  tab.reload()
+  let_rays_gather()
   expect found(tab) == ["22° halo", "Tangent arc"] and warnings(tab) == [warning]
 
   // The warning outlasts a save and a reload, and the page outlasts the warning.
@@ -143,7 +149,7 @@ test "a page that was found before there were early limits stays, and can be see
 
   // It also outlasts being saved again.
   select(tab, sun_dog)
-  reload_with(tab, saved_text(tab))
+  tab.reload()
   expect found(tab) == ["Sun dog", "Secondary rainbow"] and warnings(tab) == []
   tab.click("Field book")
   tab.click("See it again: Secondary rainbow")

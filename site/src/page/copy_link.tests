@@ -1,19 +1,19 @@
 import test_tabs { BrowserTab, css, role, wait }
 import ../guide/link
 import ../helpers {
-  caption, let_rays_gather, load, on_screen, open_sky, select, sun_dog, sunward, title,
+  caption, let_rays_gather, load, on_screen, open_sky, saved_book, select, sun_dog, sunward, title,
 }
 import ./caption_view
 
 with test_tabs
 
 // All that the page shows, apart from what changes as time passes.
-fn state(tab: BrowserTab) -> (Text, List<Text>, Text?, Text?) {
+fn state(tab: BrowserTab) -> (Text, List<Text>, Text?, Map<Text, Text>) {
   (
     tab.address(),
     tab.texts(css(".inspector, .caption, .dock, .count")),
     tab.attribute(css(".marker"), "style"),
-    tab.stored(:local, "field-book"),
+    saved_book(tab),
   )
 }
 

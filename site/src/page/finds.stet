@@ -1,14 +1,65 @@
 // The viewer's field book, which is kept in her browser.
+import calls { CallError }
+import notices
 import storage
-import ../guide/book { Book, Sighting }
+import ../guide/book { Sighting }
+import ../guide/shelf { Entry, Shelf, first_key, is_on_shelf }
 
-live saved = storage.slot("field-book", Book(), from_text: text => book.from_text(text))
+const unsaved_notice = "Your changes couldn't be saved on this device."
 
-pub live pages = @saved.value.pages
-pub live has_warning = @saved.value.has_warning
+var saved = stored_texts()
+
+// What the browser had no room for stays in this tab, and is tried again at the next save.
+var unsaved = Map<Text, Text>()
+
+live known = Shelf { texts: Map.of_pairs(@saved.into_list() + @unsaved.into_list()) }
+live whole = @known.book()
+live other_tabs = storage.watch(first_key, on.outside_change: read_again())
+
+pub live pages = @whole.pages
+pub live has_warning = @whole.has_warning
 
 // Returns true if it's of an arc that's new to the book.
-pub fn record(sighting: Sighting) -> Bool { @saved.change(it => it.add(sighting)) }
+pub fn record(sighting: Sighting) -> Bool {
+  read_again()
+  save(@known.entry_for(sighting) else return false)
+  true
+}
 
-pub fn erase() { @saved.set(Book()) }
-pub fn dismiss_warning() { @saved.change(it => it.dismiss_warning()) }
+pub fn dismiss_warning() { save(@known.dismissal()) }
+
+pub fn erase() {
+  for key, _ in stored_texts() { _ = Storage.set(:local, key, none) }
+  (@saved, @unsaved) = (stored_texts(), Map())
+}
+
+fn save(entry: Entry) {
+  @unsaved[entry.name] = entry.text
+  @unsaved.retain((key, text) => not Storage.set(:local, key, text))
+  @saved = stored_texts()
+  for notice in notices.all {
+    if notice.text == unsaved_notice { notice.choose(:dismiss) }
+  }
+
+  if not @unsaved.is_empty() { report_unsaved() }
+}
+
+action report_unsaved() { fail CallError { kind: :failed, message: unsaved_notice } }
+
+fn read_again() {
+  latest = stored_texts()
+
+  // Only erasing takes a key away.
+  was_erased = @saved.any((key, _) => not latest.has(key))
+  @unsaved.retain((key, _) => not was_erased and not latest.has(key))
+  @saved = latest
+}
+
+fn stored_texts() -> Map<Text, Text> {
+  var texts = Map<Text, Text>()
+  for key in Storage.keys(:local) {
+    if is_on_shelf(key) and Storage.get(:local, key) is some(text) { texts[key] = text }
+  }
+
+  texts
+}

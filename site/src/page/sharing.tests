@@ -4,7 +4,7 @@ import ../guide/days { Day }
 import ../guide/find { Find }
 import ../helpers {
   behind, book_count, caption, choose_row, chosen_rows, click_sky, finish_sky, green_at,
-  let_rays_gather, load, on_screen, open_finished_sky, open_sky, progress_of, reads, rows, select,
+  let_rays_gather, load, on_screen, open_finished_sky, open_sky, progress_of, reads, rows, saved_book, select,
   select_spot, shoreline, sun_dog, sunward, title, warnings,
 }
 import ../light/weather { Cloud, Weather }
@@ -285,13 +285,13 @@ test "a friend gets a sun dog at once, again at a reload, and keeps her own if s
   collector = load("/", browser: "collector")
   collector.click("Frosty sunset")
   select(collector, on_screen(Camera(0.0, 16.0, 104.0), 22.7, 2.0))
-  (book, pages) = (collector.stored(:local, "field-book"), cards(collector))
+  (book, pages) = (saved_book(collector), cards(collector))
   expect pages == ["Sun dog", "Plates, 3-5. Sun at 2°."]
   collector.visit(address)
   expect becomes_true(50ms, () => title(collector) == "Sun dog")
   expect pressed_days(collector) == ["Diamond dust"]
   expect not collector.is_visible("New in your field book")
-  expect cards(collector) == pages and collector.stored(:local, "field-book") == book
+  expect cards(collector) == pages and saved_book(collector) == book
 }
 
 test "a Wegener arc that's shown alone is sent in the full sky, unless the friend moves on" {
@@ -333,14 +333,14 @@ test "unrecognized light is sent without the helic arc above it, and a cut link 
   expect friend.texts(css(".strands button"))[0].starts_with("Helic arc Add to book")
   expect book_count(friend) == "0/32"
   choose_row(friend, "Helic arc")
-  book = friend.stored(:local, "field-book")
+  book = saved_book(friend)
   expect book_count(friend) == "1/32"
   friend.close()
 
   again = load(address[..address.size - 10], browser: "friend")
   let_rays_gather()
   expect shows_usual_sky(again) and warnings(again) == ["This link couldn't be read."]
-  expect again.stored(:local, "field-book") == book
+  expect saved_book(again) == book
   select(again, sun_dog)
   expect title(again) == "Sun dog" and book_count(again) == "2/32"
 

@@ -1,0 +1,77 @@
+// The field book as the browser keeps it. Tabs can't take turns at their storage, so a saved page
+// is never written again. Each goes under a new key, as a book of its own, and the viewer sees them
+// all bound together.
+import crc
+import json { RawJson }
+import ../light/arcs { Arc }
+import ./book { Book, Sighting }
+
+// The page once kept the whole book under this key, and the later ones begin with it.
+pub const first_key = "field-book"
+
+// This has a checksum of each set-aside page that the viewer has been warned of.
+const warned_key = "field-book-warned"
+
+pub data Shelf { texts: Map<Text, Text> = Map() }
+pub data Entry { name: Text, text: Text }
+
+pub fn is_on_shelf(key: Str) -> Bool { holds_pages(key) or key == warned_key }
+
+fn holds_pages(key: Str) -> Bool { key == first_key or key.starts_with("{first_key}/") }
+
+pub fn Shelf.book(self) -> Book {
+  // Whatever else is on the shelf, each saved arc is in the book, and each set-aside page is kept.
+  claim every key, text in @texts {
+    if holds_pages(key) { result.covers(book.from_text(text)) }
+  }
+
+  // An arc's latest page is first. An earlier one had been set aside when she found it again.
+  keys = @texts.keys().filter(key => holds_pages(key)).sorted().reversed()
+  books = keys.map(key => book.from_text(@texts[key]))
+  prove every key, _ in @texts { if holds_pages(key) { keys.has(key) } }
+  var whole = book.bound(books)
+  prove every key in keys { whole.covers(book.from_text(@texts[key])) }
+  if @warned() is some(seen) and whole.set_aside.all(page => seen.has(checksum(page))) {
+    whole.dismiss_warning()
+  }
+
+  whole
+}
+
+// What to save for a sighting, if it's of an arc that's new to the book.
+pub fn Shelf.entry_for(self, sighting: Sighting) -> Entry? {
+  claim (result is not none)
+    == (sighting.strand.verdict() is :named(arc) and not @book().pages.has(arc))
+
+  // It's saved over nothing that this tab knows of, nor over another tab's page for another arc.
+  claim if result is some(entry) and sighting.strand.verdict() is :named(arc) {
+    not @texts.has(entry.name) and entry.name.starts_with(place_of(arc))
+  }
+
+  :named(arc) = sighting.strand.verdict() else return none
+  if @book().pages.has(arc) { return none }
+  var alone = Book(), name = place_of(arc)
+  _ = alone.add(sighting)
+  while @texts.has(name) { name += "+" }
+  Entry { name, text: json.encode(alone) }
+}
+
+fn place_of(arc: Arc) -> Text { "{first_key}/{arc.name}/" }
+
+// No two arcs' keys can be the same.
+claim every arc: Arc {
+  every other: Arc {
+    arc == other or not place_of(arc).starts_with(place_of(other))
+  }
+}
+
+// What to save once the viewer has seen the warning.
+pub fn Shelf.dismissal(self) -> Entry {
+  claim not holds_pages(result.name)
+
+  Entry { name: warned_key, text: json.encode(@book().set_aside.map(checksum)) }
+}
+
+fn Shelf.warned(self) -> List<u32>? { json.try_decode<List<u32>>(try @texts.get(warned_key)) }
+
+fn checksum(page: RawJson) -> u32 { crc.crc32(0, page.text()) }
