@@ -164,3 +164,45 @@ test "the helic arc's hint speaks of its loop overhead" {
   expect advice_in(tab)
     == "Helic arc: look overhead, for a white loop that comes down to cross itself at the sun."
 }
+
+fn open_screen(is_touch: Bool) -> BrowserTab {
+  tab = test_tabs.open_blank_tab()
+  if is_touch { tab.add_touch_screen() }
+  tab.set_reduced_motion(true)
+  tab.visit("/")
+  tab
+}
+
+fn hunt_for(tab: BrowserTab, name: Str) {
+  for button in ["Field book", "Hunt for it: {name}"] { tab.press_in(button, "enter") }
+  expect becomes_true(1s, () => tab.is_visible("Show me"))
+}
+
+// What the hint's ring overlaps, or "edge" if some of it is off the screen.
+fn obstacles(tab: BrowserTab) -> List<Text> {
+  if not tab.is_visible(css(".beacon")) { return ["edge"] }
+  (ring, sky) = (tab.bounding_box(css(".beacon")), tab.bounding_box("The sky"))
+  if not (0.0 <= ring.x <= sky.width - ring.width and 0.0 <= ring.y <= sky.height - ring.height) {
+    return ["edge"]
+  }
+
+  parts: List<Text> = [".advice", ".glass:not(.advice)", ".magnifier button", "hgroup"]
+  parts.filter(
+    part => tab.is_visible(css(part))
+      and tab.bounding_boxes(css(part)).any(box => box.overlaps(ring))
+  )
+}
+
+test "on a phone on its side, Show me leaves the sun dog where it can be tapped" {
+  set_time_limit(2m)
+  tab = open_screen(is_touch: true)
+  tab.resize(640, each(360, 400))
+  hunt_for(tab, "Sun dog")
+  tab.tap("Show me")
+  expect obstacles(tab) == []
+  ring = tab.bounding_box(css(".beacon"))
+  tab.finger_down("The sky", ring.x + ring.width / 2.0, ring.y + ring.height / 2.0)
+  tab.finger_up()
+  helpers.wait_for_reading(tab)
+  expect title(tab) == "Sun dog" and helpers.book_count(tab) == "1/32"
+}
