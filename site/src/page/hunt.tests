@@ -206,3 +206,63 @@ test "on a phone on its side, Show me leaves the sun dog where it can be tapped"
   helpers.wait_for_reading(tab)
   expect title(tab) == "Sun dog" and helpers.book_count(tab) == "1/32"
 }
+
+fn faults_of_show_me(tab: BrowserTab, windows: [(Int, Int)]) -> List<Text> {
+  windows.flat_map(((width, height)) => {
+    tab.resize(width, height)
+    tab.press_in("Show me", "enter")
+    obstacles(tab).map(part => "{part} at {width} by {height}")
+  })
+}
+
+test "Show me leaves every arc's ring in the open, even in the smallest windows" {
+  set_time_limit(10m)
+  tab = open_screen(is_touch: each(true, false))
+  var faults = List<Text>()
+  for arc in Arc.all {
+    hunt_for(tab, arc.title)
+    for fault in faults_of_show_me(tab, [(320, 360), (641, 360), (320, 521)]) {
+      faults.push("{arc.title}: {fault}")
+    }
+  }
+
+  expect faults == []
+}
+
+// The Hastings arc has the longest advice, and the Kern arc is the nearest to the zenith.
+test "in any window, Show me leaves the ring in the open, after a hunt or a hint or under warnings" {
+  set_time_limit(8m)
+  tab = open_screen(is_touch: each(true, false))
+  match each("hunt", "hint", "warnings") {
+    "hunt" => hunt_for(tab, "Hastings arc")
+    "hint" => {
+      let_rays_gather()
+      tab.click("Hint")
+    }
+    else => {
+      tab.visit("/#broken")
+      helpers.reload_with(tab, "spoiled")
+      expect helpers.warnings(tab).size == 2
+      hunt_for(tab, "Kern arc")
+    }
+  }
+
+  windows = [320, 481, 640, 641, 700, 769, 981].flat_map(
+    width => [360, 440, 520, 521, 701].map(height => (width, height))
+  )
+  expect faults_of_show_me(tab, windows) == []
+}
+
+// The 23° halo stands out best in one place among the first rays, and then in another.
+test "the ring stays in the open when more rays move it, unless the viewer has looked elsewhere" {
+  set_time_limit(3m)
+  tab = open_screen(is_touch: false)
+  hunt_for(tab, "23° halo")
+  tab.click("Show me")
+  has_turned = each(false, true)
+  if has_turned { tab.click("Sunward") }
+  sun = tab.bounding_box(css(".grip"))
+  wait(100ms)
+  expect tab.is_visible("Show me") and obstacles(tab) == []
+  expect (tab.bounding_box(css(".grip")) == sun) == has_turned
+}
