@@ -97,6 +97,12 @@ Below, the *film* is what the sky's light is gathered on. A *spot* is a small ci
 - The zenith is always on the window's middle line, so where the inspector comes near that line, a spot that's almost overhead may still be covered. At worst, in a window 641 pixels wide, that's above 85°, or above 79° if the window is also short. It stays selected.
 - All of this is only tested: on the page in four sizes of window, and on a grid of views and spots in ten. So is that the buttons, which a window over 480 pixels wide has, are clear of the inspector and the other controls. That's tried at heights from 360 pixels up.
 
+**After "Show me", the whole ring is in the window and clear of the advice and the controls.**
+- It's in the middle of the window if that's free, and otherwise halfway between the advice and the controls above.
+- While the ring is shown, the weather controls leave it room. In a window that's both narrow and short, the advice is smaller and the days are one row that scrolls. Warnings scroll if they don't fit.
+- If more rays move the ring or the window changes size, the view follows, unless the viewer has since turned, zoomed or selected a spot.
+- All of this is only tested, with a mouse and with a touch screen: for every arc in three of the smallest windows, and for three arcs in 35 sizes, from 320 pixels wide and from 360 high.
+
 **A slider that's held keeps its place and size.**
 - The weather controls make room for the inspector and the caption, but not until every finger or mouse has let go of their sliders. A change of weather still ends the selection at once.
 - That's only tested, by mouse and by finger, in seven sizes of window.

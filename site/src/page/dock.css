@@ -54,3 +54,14 @@ input { flex: 1; min-width: 0; width: 100%; accent-color: var(--gold) }
 @media (max-width: 640px) {
   .captioned .mixer { max-height: clamp(3.5rem, 100dvh - 21rem, 45dvh) }
 }
+
+/* While a hint's ring is shown, the dock leaves it 64 pixels under the compass. Warnings may scroll. */
+.pointing { display: flex; flex-direction: column; max-height: calc(100% - var(--edge) - 7.25rem - 64px) }
+.pointing .messages { overflow-y: auto }
+
+@media (max-width: 640px) and (max-height: 520px) {
+  .pointing .days { display: flex }
+  .pointing .days button { padding-inline: 8px }
+  .pointing :global(.advice) { padding-inline: 10px; font-size: 0.8rem; line-height: 1.25 }
+  .pointing :global(.advice svg) { display: none }
+}

@@ -12,7 +12,7 @@ import ./selection
 var is_mixing = false
 
 // All that decides where the sliders are.
-data Layout { is_mixing: Bool, is_crowded: Bool, is_captioned: Bool }
+data Layout { is_mixing: Bool, is_crowded: Bool, is_captioned: Bool, is_pointing: Bool }
 
 // The layout waits while any pointer is on a slider, since one that moved would take another value.
 data Grip { layout: Layout, pointers: List<Int> }
@@ -23,6 +23,7 @@ live layout = @grip?.layout else Layout {
   is_mixing: @is_mixing,
   is_crowded: selection.current is not none,
   is_captioned: alone.filter is not none,
+  is_pointing: hunt.pointed_out is not none and not @is_mixing,
 }
 
 fn take_hold(event: PointerEvent) {
@@ -57,10 +58,11 @@ pub view Dock() {
     class.mixing={@layout.is_mixing}
     class.crowded={@layout.is_crowded}
     class.captioned={@layout.is_captioned}
+    class.pointing={@layout.is_pointing}
     aria-label="Weather"
     on.mount={watch_pointers()}
   >
-    if not @layout.is_mixing { <Advice/> }
+    if not @layout.is_mixing { <div class="messages"><Advice/></div> }
     <div class="glass">
       if @layout.is_mixing { <Mixer/> }
       <div class="days" role="group" aria-label="Days">

@@ -136,3 +136,13 @@ fn close_all(tab: BrowserTab) {
   if tab.is_visible("Show all light") { tab.press_in("Show all light", "enter") }
   tab.press_in("The sky", "escape")
 }
+
+test "a held slider stays put as the hint that it ends is taken away" {
+  set_time_limit(2m)
+  tab = open_sky()
+  tab.resize(320, 360)
+  for button in ["Hint", "Show me"] { tab.click(button) }
+  box = tab.bounding_box("Sun height")
+  hold(tab, "Sun height", box, is_finger: false)
+  expect not tab.is_visible("Show me") and tab.bounding_box("Sun height") == box
+}

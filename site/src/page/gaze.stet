@@ -1,5 +1,7 @@
 // Where the viewer is looking.
+import browser
 import extra/gestures { Motion }
+import page { Rect }
 import ../light/vector { Vector }
 import ../scene/camera { Camera, Point }
 import ../scene/framing { Frame }
@@ -11,6 +13,10 @@ pub const opening_view = Camera(0.0, 26.0, 104.0)
 
 pub var camera = opening_view
 pub var window_size = Window.size()
+var glide_goal = opening_view
+
+// The view, once it has come to rest.
+pub live destination = if glide_to.running { @glide_goal } else { @camera }
 
 pub live width = F64(max(@window_size.0, 1))
 pub live height = F64(max(@window_size.1, 1))
@@ -67,8 +73,19 @@ pub fn look_sunward() {
   glide_to(Camera(0.0, max(min(sun_height + 14.0, 26.0), sun_height - 22.0), 104.0))
 }
 
-pub fn look_at(direction: Vector) {
-  glide_to(Camera(direction.bearing(), direction.height(), close_field))
+// The view that has a hint's ring at this direction in the open, as the page is now laid out.
+pub fn view_of_beacon(direction: Vector) -> Camera {
+  upper_controls = boxes_of("hgroup, header button, .compass, .magnifier button")
+  dock_top = page.rect(".dock")?.y else @height
+  point = Frame { width: @width, height: @height }.beacon_point(upper_controls, dock_top)
+  Camera(0.0, 0.0, close_field).placing(direction, point, @width, @height)
+}
+
+fn boxes_of(selector: Str) -> List<Rect> {
+  document.query_selector_all(selector).list().map(element => {
+    box = element.get_bounding_client_rect()
+    Rect { x: box.x, y: box.y, width: box.width, height: box.height }
+  })
 }
 
 // Puts a direction in the middle of the part of the window that the inspector leaves free.
@@ -87,6 +104,7 @@ pub fn keep_in_view(direction: Vector) {
 pub action glide_to(goal: Camera) {
   restart if running
 
+  @glide_goal = goal
   if not Window.matches_media("(prefers-reduced-motion: reduce)") {
     start = @camera
     began = await Window.next_frame()

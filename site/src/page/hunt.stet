@@ -4,6 +4,7 @@ import ../guide/hunting { best_weather, where_to_look }
 import ../light/arcs { Arc }
 import ../light/vector { Vector }
 import ../light/weather { Weather }
+import ../scene/camera { Camera }
 import ./alone
 import ./day
 import ./exposure
@@ -16,6 +17,9 @@ import ./sharing
 data Quarry { arc: Arc, weather: Weather, is_hint: Bool = false, is_pointed_out: Bool = false }
 
 var quarry: Quarry? = none
+
+// The view that "Show me" last turned to.
+var shown_view: Camera? = none
 
 // She's sent after an arc only where it can be named, or on the day that's known to bring it.
 tested claim if @quarry is some(it) {
@@ -56,11 +60,28 @@ fn give_hint(arc: Arc) {
   Window.focus("show-me")
 }
 
-fn point_out(spot: Vector) {
+fn point_out() {
   selection.clear()
   alone.show_all()
-  gaze.look_at(spot)
   if edit @quarry is some(it) { it.is_pointed_out = true }
+  turn_to_ring()
+}
+
+action turn_to_ring() {
+  restart if running
+
+  // The dock may first have to make room.
+  await next_draw()
+  goal = gaze.view_of_beacon(@pointed_out else return)
+  gaze.glide_to(goal)
+  @shown_view = goal
+}
+
+// A later survey can move the ring. The view goes with it, unless the viewer has moved on.
+task follow_ring {
+  restart on @pointed_out, gaze.window_size
+
+  if @shown_view == gaze.destination and selection.current is none { turn_to_ring() }
 }
 
 fn advice() -> Text {
@@ -110,8 +131,8 @@ pub view Advice() {
   <p id="advice" class="advice glass" tabindex="-1">
     <span>{advice()}</span>
     if @quarry is some(it) {
-      if exposure.spots.get(it.arc) is some(spot) {
-        <button id="show-me" class="ghost small" on.click={point_out(spot)}>
+      if exposure.spots.has(it.arc) {
+        <button id="show-me" class="ghost small" on.click={point_out()}>
           <Icon name={icons.locate_fixed}/>"Show me"
         </button>
       }

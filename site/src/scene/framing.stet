@@ -1,6 +1,10 @@
-// Zooms on a selected spot, and keeps it out from under the inspector.
+// Keeps a selected spot out from under the inspector, and a hint's ring clear of the controls.
+import page { Rect }
 import ../light/vector { Vector }
 import ./camera { Camera, Point }
+
+// A hint's ring is 56 pixels wide in stage.css, and this leaves a little room around it.
+const beacon_reach = 32.0
 
 // The window's size, in pixels.
 pub data Frame { width: F64, height: F64 }
@@ -36,4 +40,14 @@ pub fn Frame.zoomed(self, before: Camera, spot: Vector, radius: F64, factor: F64
   rows = [0.0, 0.25, 0.5, 0.75, 1.0].map(share => middle.y + (top - middle.y) * share)
   views = rows.map(y => held.placing(spot, Point { ..middle, y }, @width, @height))
   views.first_where(view => @shows_ring(view, spot, radius)) else views[0]
+}
+
+// Where to put a hint's ring. That's the window's middle if it's free, or else halfway between the
+// dock and the controls above. It stays on the middle line, which even the zenith can be brought to.
+pub fn Frame.beacon_point(self, upper_controls: [Rect], dock_top: F64) -> Point {
+  middle = Point { x: @width / 2.0, y: @height / 2.0 }
+  column = Rect { x: middle.x - beacon_reach, y: 0.0, width: 2.0 * beacon_reach, height: @height }
+  top = upper_controls.filter(it => it.overlaps(column)).map(it => it.y + it.height).max() else 0.0
+  if top + beacon_reach <= middle.y <= dock_top - beacon_reach { return middle }
+  Point { ..middle, y: (top + dock_top) / 2.0 }
 }
