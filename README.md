@@ -9,11 +9,11 @@ A web page that traces 20 million rays of sunlight through raindrops and ice cry
 - **Fill the field book.** An arc goes in when you select it, and the book stays in your browser. For one that's missing, the book can bring on the right weather and say where to look. Hint names one that's in this sky, and puts the focus on "Show me", so that Enter turns to it.
 - **Send a friend your sky.** "Copy link" gives a link to the weather, the view and the row that you've chosen, to send or bookmark.
 
-It's written in Stet, whose pages are experimental, and has been tried only in Chromium. These need Node 22.15 or later, and the tests need Chromium.
+It's written in Stet, whose pages are experimental, and has been tried only in Chromium. These need Node 22.15 or later, and the tests need Chromium. The script in test/ also needs Python 3.
 
     stet run --watch    # serves it at http://127.0.0.1:8080
     stet prove          # proves the claims
-    stet test           # runs the tests
+    stet test           # runs the tests, and with --scripts the one of larger text
     stet release        # writes the site to site/dist
 
 ## The rules that it keeps
@@ -94,14 +94,20 @@ Below, the *film* is what the sky's light is gathered on. A *spot* is a small ci
 **The zoom buttons and keys never replace a selection that's in view.**
 - They close in on that spot or back away from it, and so do Show all and the 0 key. It keeps its row and its ray, and nothing is collected. It stays where it is on the screen, unless it has to move to be whole and clear of the inspector.
 - With no selected spot in view they zoom on the middle, and the wheel and a pinch always zoom on the pointer. Those zooms select what's there as the view narrows past 30°.
-- The zenith is always on the window's middle line, so where the inspector comes near that line, a spot that's almost overhead may still be covered. At worst, in a window 641 pixels wide, that's above 85°, or above 79° if the window is also short. It stays selected.
-- All of this is only tested: on the page in four sizes of window, and on a grid of views and spots in ten. So is that the buttons, which a window over 480 pixels wide has, are clear of the inspector and the other controls. That's tried at heights from 360 pixels up.
+- The zenith is always on the window's middle line, so where the inspector comes near that line, a spot that's almost overhead may still be covered. At worst, in a window 641 pixels wide, that's above 84°, or above 79° if the window is also short, which falls to 76° at 360 pixels high. It stays selected.
+- All of this is only tested: on the page in four sizes of window, and on a grid of views and spots in ten. The same grid tests the turn that brings a clicked spot out from under the inspector. So is that the buttons, which a window over 480 pixels wide has, are clear of the inspector and the other controls. That's tried at heights from 360 pixels up.
 
 **After "Show me", the whole ring is in the window and clear of the advice and the controls.**
 - It's in the middle of the window if that's free, and otherwise halfway between the advice and the controls above.
 - While the ring is shown, the weather controls leave it room. In a window that's both narrow and short, the advice is smaller and the days are one row that scrolls. Warnings scroll if they don't fit.
 - If more rays move the ring or the window changes size, the view follows, unless the viewer has since turned, zoomed or selected a spot.
 - All of this is only tested, with a mouse and with a touch screen: for every arc in three of the smallest windows, and for three arcs in 35 sizes, from 320 pixels wide and from 360 high.
+
+**Larger text doesn't hide a spot or a control.**
+- The text and the panels grow with the browser's font size, and the layout changes with them. The sizes of window that are given here are for a font of 16 pixels.
+- At fonts from 16 to 24 pixels, in windows from 1024 by 600 up, the rules hold that keep a selected spot, a hint's ring, the zoom buttons, the caption and "Copy link" clear.
+- The exception for a spot that's almost overhead stays. At worst, with a font of 24 pixels in a window of 1024 by 600, it's for spots above 85°.
+- All of this is only tested. test/large_text.py sets the font to 18, 20 and 24 pixels, and tries the controls in 24 sizes of window and the rings in a few. The grid of views and spots is tried in five more windows, at 20 and 24 pixels.
 
 **A slider that's held keeps its place and size.**
 - The weather controls make room for the inspector and the caption, but not until every finger or mouse has let go of their sliders. A change of weather still ends the selection at once.

@@ -11,7 +11,8 @@
   --font-heading: "Iowan Old Style", "Palatino Linotype", Palatino, Georgia, serif;
 }
 
-@media (max-width: 640px), (max-height: 520px) {
+/* The panels grow with the browser's font size, so the sizes at which the layout changes are in em. */
+@media (width <= 40em), (height <= 32.5em) {
   :root { --edge: 10px }
 }
 

@@ -1,6 +1,7 @@
 #!/usr/bin/env python3
 """With a larger font in the browser's settings, spots and controls are still in the open."""
 import sys
+from concurrent.futures import ThreadPoolExecutor
 
 sys.dont_write_bytecode = True
 from chromium import Tab
@@ -40,8 +41,7 @@ def controls_are_clear(tab, when):
     for _ in range(2):
         for window in WINDOWS:
             tab.resize(*window)
-            expect_clear(tab, ".magnifier button", PANELS, when)
-            expect_clear(tab, ".copier button", PANELS, when)
+            expect_clear(tab, ".magnifier button, header button", PANELS, when)
             if tab.text(".caption"):
                 expect_clear(tab, ".caption", PANELS, when)
         tab.press("Mix clouds")
@@ -87,11 +87,17 @@ def all_is_clear(tab, font_size, is_touch):
     hinted_ring_is_clear(tab, when)
 
 
-with Tab() as tab:
-    for font_size in [20, 24]:
-        clicked_sun_dog_is_clear(tab, font_size)
-    for font_size, is_touch in [(18, False), (20, True), (24, False), (24, True)]:
-        all_is_clear(tab, font_size, is_touch)
+def run(check, *settings):
+    with Tab() as tab:
+        check(tab, *settings)
+
+
+with ThreadPoolExecutor(4) as pool:
+    runs = [pool.submit(run, all_is_clear, *settings)
+            for settings in [(18, False), (20, True), (24, False), (24, True)]]
+    runs += [pool.submit(run, clicked_sun_dog_is_clear, font_size) for font_size in [20, 24]]
+    for each_run in runs:
+        each_run.result()
 
 if faults:
     sys.exit(f"{len(faults)} faults:\n" + "\n".join(faults))

@@ -17,18 +17,18 @@ button { grid-area: 1 / 2 }
 .origin { display: inline-block }
 .arc, .trouble { color: var(--gold) }
 
-@media (641px <= width <= 780px) and (min-height: 701px) {
+@media (40em < width <= 48.75em) and (height > 43.75em) {
   .caption { grid-template-columns: 1fr; padding-left: 8px }
   button { grid-area: auto }
 }
 
 /* In a short window it's under the inspector. inspector.css and dock.css leave it that corner. */
-@media (min-width: 641px) and (max-height: 520px), (641px <= width <= 980px) and (max-height: 700px) {
+@media (width > 40em) and (height <= 32.5em), (40em < width <= 61.25em) and (height <= 43.75em) {
   .caption { inset: auto var(--edge) var(--edge) auto; width: 21.5rem }
 }
 
 /* On a phone it stands on the dock or the inspector, whichever is taller. */
-@media (max-width: 640px) {
+@media (width <= 40em) {
   .caption {
     inset: auto var(--edge) 55%;
     bottom: calc(max(anchor(--dock top), anchor(--inspector top, 0px)) + 4px);

@@ -4,26 +4,26 @@
 
 /* Where the dock or the inspector could take that corner, they go beside the header's buttons.
    They never move as the inspector opens, since a zoom can open it between two presses. */
-@media (max-width: 980px), (max-height: 520px) {
+@media (width <= 61.25em), (height <= 32.5em) {
   .magnifier { top: calc(var(--edge) + 2.8rem); right: calc(var(--edge) + 17.5rem); bottom: auto }
 }
 
-@media (max-width: 768px) {
+@media (width <= 48em) {
   .magnifier { right: calc(var(--edge) + 8rem) }
 }
 
 /* In a short window, the inspector reaches the top. */
-@media (min-width: 641px) and (max-height: 520px) {
+@media (width > 40em) and (height <= 32.5em) {
   .magnifier { right: calc(var(--edge) + 21.25rem) }
 }
 
-@media (max-width: 640px), (max-height: 520px) {
+@media (width <= 40em), (height <= 32.5em) {
   .compass { top: 4rem; display: flex; padding: 2px }
   .compass button { padding: 4px 6px; font-size: 0.65rem }
 }
 
 /* Here "Copy link" has to fit between the compass and the inspector. */
-@media (641px <= width <= 700px) and (max-height: 520px) {
+@media (40em < width <= 43.75em) and (height <= 32.5em) {
   .compass button { padding-inline: 2px }
 }
 

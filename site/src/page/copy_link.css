@@ -10,17 +10,17 @@ p { margin: 0 }
 .refusal button { margin-top: 12px }
 
 /* Where the zoom buttons or the title would be in its way, the notice stands in for the count of rays. */
-@media (max-width: 980px), (max-height: 520px) {
+@media (width <= 61.25em), (height <= 32.5em) {
   .copier { gap: 0 }
   .copied { position: absolute; bottom: 0; left: 0; padding-block: 0 }
   :global(header:has(.copied) .progress) { opacity: 0 }
 }
 
-@media (max-width: 768px) {
+@media (width <= 48em) {
   .copier button { width: 2.25rem; padding-inline: 0 }
 }
 
 /* In a short window the inspector takes that corner, so the button goes under the zoom buttons. */
-@media (min-width: 641px) and (max-height: 520px) {
+@media (width > 40em) and (height <= 32.5em) {
   .copier button { position: absolute; top: calc(4rem - var(--edge)); right: 21.75rem; height: 2.25rem }
 }

@@ -32,26 +32,26 @@ input { flex: 1; min-width: 0; width: 100%; accent-color: var(--gold) }
 .mixer label { gap: 0; line-height: 1.25 }
 .mixer small { display: block; font-weight: 400; font-size: 0.72rem; color: var(--mist) }
 
-@media (max-width: 640px) {
+@media (width <= 40em) {
   .days { display: grid; grid-template-columns: repeat(3, 1fr) }
   .days button { padding-inline: 0 }
 }
 
 /* The dock moves over wherever the inspector would reach it. */
-@media (641px <= width <= 1440px) {
+@media (40em < width <= 90em) {
   .crowded.mixing { right: 23rem }
 }
 
-@media (641px <= width <= 1440px) and (max-height: 700px) {
+@media (40em < width <= 90em) and (height <= 43.75em) {
   .crowded { right: 23rem }
 }
 
 /* It also leaves room for the caption: beside it in a short window, and above it on a phone. */
-@media (641px <= width <= 1440px) and (max-height: 520px), (641px <= width <= 980px) and (max-height: 700px) {
+@media (40em < width <= 90em) and (height <= 32.5em), (40em < width <= 61.25em) and (height <= 43.75em) {
   .captioned { right: 23rem }
 }
 
-@media (max-width: 640px) {
+@media (width <= 40em) {
   .captioned .mixer { max-height: clamp(3.5rem, 100dvh - 21rem, 45dvh) }
 }
 
@@ -59,7 +59,7 @@ input { flex: 1; min-width: 0; width: 100%; accent-color: var(--gold) }
 .pointing { display: flex; flex-direction: column; max-height: calc(100% - var(--edge) - 7.25rem - 64px) }
 .pointing .messages { overflow-y: auto }
 
-@media (max-width: 640px) and (max-height: 520px) {
+@media (width <= 40em) and (height <= 32.5em) {
   .pointing .days { display: flex }
   .pointing .days button { padding-inline: 8px }
   .pointing :global(.advice) { padding-inline: 10px; font-size: 0.8rem; line-height: 1.25 }

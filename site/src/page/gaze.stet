@@ -22,11 +22,12 @@ pub live width = F64(max(@window_size.0, 1))
 pub live height = F64(max(@window_size.1, 1))
 pub live lens = @camera.lens(@width, @height)
 
-// The inspector is along the bottom of a narrow window, and on the right of a wide one.
-live free_corner = if @width <= 640.0 {
-  Point { x: @width, y: 0.42 * @height }
-} else {
-  Point { x: @width - 375.0, y: @height }
+// No event tells of a new font size, so it's read each time.
+fn frame() -> Frame {
+  root: HTMLElement = document.element("html")
+  font_size = window.get_computed_style(root).get_property_value("font-size")
+  rem = font_size.strip_suffix("px")?.to_float() else panic("a computed size is in pixels")
+  Frame { width: @width, height: @height, rem }
 }
 
 task follow_window {
@@ -54,7 +55,7 @@ pub fn nudge(motion: Motion) {
 
 pub fn zoom_on(direction: Vector, radius: F64, factor: F64) {
   glide_to.stop()
-  @camera = Frame { width: @width, height: @height }.zoomed(@camera, direction, radius, factor)
+  @camera = frame().zoomed(@camera, direction, radius, factor)
 }
 
 pub fn turn(degrees: F64) {
@@ -77,7 +78,7 @@ pub fn look_sunward() {
 pub fn view_of_beacon(direction: Vector) -> Camera {
   upper_controls = boxes_of("hgroup, header button, .compass, .magnifier button")
   dock_top = page.rect(".dock")?.y else @height
-  point = Frame { width: @width, height: @height }.beacon_point(upper_controls, dock_top)
+  point = frame().beacon_point(upper_controls, dock_top)
   Camera(0.0, 0.0, close_field).placing(direction, point, @width, @height)
 }
 
@@ -88,17 +89,12 @@ fn boxes_of(selector: Str) -> List<Rect> {
   })
 }
 
-// Puts a direction in the middle of the part of the window that the inspector leaves free.
-pub fn inspect(direction: Vector, field: F64 = close_field) {
-  goal = Camera(direction.bearing(), direction.height(), field)
-  glide_to(goal.holding(direction, @free_corner * 0.55, @width, @height))
+pub fn inspect(direction: Vector, radius: F64, field: F64 = close_field) {
+  glide_to(frame().inspecting(direction, radius, field))
 }
 
-pub fn keep_in_view(direction: Vector) {
-  point = @lens.point(direction)
-  if not @lens.shows(point) or point.x > @free_corner.x or point.y > @free_corner.y {
-    inspect(direction, field: @camera.field)
-  }
+pub fn keep_in_view(direction: Vector, radius: F64) {
+  if frame().hides(@camera, direction, radius) { inspect(direction, radius, field: @camera.field) }
 }
 
 pub action glide_to(goal: Camera) {

@@ -16,6 +16,6 @@ button:hover { border-color: var(--gold) }
 .count { color: var(--gold) }
 
 /* The longest count of rays still has to fit on one line. */
-@media (max-width: 359px) {
+@media (width < 22.5em) {
   button { padding-inline: 8px }
 }

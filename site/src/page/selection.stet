@@ -140,7 +140,7 @@ fn show_find(find: Find, reading: Selection) {
   if not find.is_seen_in(reading.strands) and reading.rays < full_exposure { return }
   (@latest, @sent) = (reading, none)
   if find.row_in(reading.strands) is some(row) { take_row(row) }
-  gaze.keep_in_view(reading.spot.direction)
+  gaze.keep_in_view(reading.spot.direction, reading.spot.radius)
 }
 
 // Each row stays in its place, even if the later reading ranks them differently.
@@ -207,7 +207,7 @@ pub fn revisit(sighting: Sighting) {
 
   alone.show_all()
   day.choose(spot.weather)
-  gaze.inspect(spot.direction)
+  gaze.inspect(spot.direction, spot.radius)
   @latest = Selection { spot, strands: [sighting.strand], chosen: 0, is_settled: true }
   @sent = none
 }

@@ -66,7 +66,7 @@ fn lift(event: PointerEvent) {
 // A zoom selects too, but without this turn, which would pull the sky from under the pointer.
 fn pick(point: Point) {
   selection.select_at(point, @marks)
-  if selection.current is some(current) { gaze.keep_in_view(current.spot.direction) }
+  if selection.current is some(it) { gaze.keep_in_view(it.spot.direction, it.spot.radius) }
 }
 
 fn follow(motion: Motion) {

@@ -6,29 +6,62 @@ import ./camera { Camera, Point }
 // A hint's ring is 56 pixels wide in stage.css, and this leaves a little room around it.
 const beacon_reach = 32.0
 
-// The window's size, in pixels.
-pub data Frame { width: F64, height: F64 }
+// The window's size and the browser's font size, in pixels.
+pub data Frame { width: F64, height: F64, rem: F64 }
+
+fn Frame.is_narrow(self) -> Bool { @width <= 40.0 * @rem }
 
 // The inspector never comes above or to the left of this. It's along the bottom of a narrow window,
 // and on the right of a wide one.
 fn Frame.inspector_corner(self) -> Point {
-  if @width <= 640.0 { return Point { x: 0.0, y: 0.45 * @height } }
-  Point { x: @width - 360.0, y: if @height <= 520.0 { 0.0 } else { 72.0 } }
+  if @is_narrow() { return Point { x: 0.0, y: 0.45 * @height } }
+  (edge, top) = if @height <= 32.5 * @rem { (10.0, 0.0) } else { (16.0, 4.5 * @rem) }
+  Point { x: @width - edge - 21.5 * @rem, y: top }
+}
+
+// The far corner of the part of the window that's well away from the inspector.
+fn Frame.free_corner(self) -> Point {
+  if @is_narrow() { return Point { x: @width, y: 0.42 * @height } }
+  Point { x: @inspector_corner().x - 15.0, y: @height }
+}
+
+// Whether a spot that has just been selected is out of the window, or too near the inspector.
+pub fn Frame.hides(self, view: Camera, spot: Vector, radius: F64) -> Bool {
+  lens = view.lens(@width, @height)
+  (point, free) = (lens.point(spot), @free_corner())
+  not lens.shows(point)
+    or point.x > free.x
+    or point.y > free.y
+    or @covers(point, lens.ring_size(radius) / 2.0)
+}
+
+fn Frame.covers(self, point: Point, reach: F64) -> Bool {
+  corner = @inspector_corner()
+  point.x + reach >= corner.x and point.y + reach >= corner.y
 }
 
 // Whether all of the spot's ring is on the screen, and clear of the inspector.
 fn Frame.shows_ring(self, view: Camera, spot: Vector, radius: F64) -> Bool {
   lens = view.lens(@width, @height)
-  (point, reach, corner) = (lens.point(spot), lens.ring_size(radius) / 2.0, @inspector_corner())
+  (point, reach) = (lens.point(spot), lens.ring_size(radius) / 2.0)
   reach <= point.x <= @width - reach
     and reach <= point.y <= @height - reach
-    and (point.x + reach < corner.x or point.y + reach < corner.y)
+    and not @covers(point, reach)
+}
+
+// Puts a spot in the middle of the part of the window that the inspector leaves free.
+pub fn Frame.inspecting(self, spot: Vector, radius: F64, field: F64) -> Camera {
+  facing = Camera(spot.bearing(), spot.height(), field)
+  @uncovered(facing.holding(spot, @free_corner() * 0.55, @width, @height), spot, radius)
 }
 
 // The spot stays where it is on the screen, unless its ring would then be cut off or covered.
 pub fn Frame.zoomed(self, before: Camera, spot: Vector, radius: F64, factor: F64) -> Camera {
   point = before.lens(@width, @height).point(spot)
-  held = before.magnified(factor).holding(spot, point, @width, @height)
+  @uncovered(before.magnified(factor).holding(spot, point, @width, @height), spot, radius)
+}
+
+fn Frame.uncovered(self, held: Camera, spot: Vector, radius: F64) -> Camera {
   if @shows_ring(held, spot, radius) { return held }
 
   corner = @inspector_corner()
@@ -43,7 +76,8 @@ pub fn Frame.zoomed(self, before: Camera, spot: Vector, radius: F64, factor: F64
 }
 
 // Where to put a hint's ring. That's the window's middle if it's free, or else halfway between the
-// dock and the controls above. It stays on the middle line, which even the zenith can be brought to.
+// dock and the controls above. It stays on the middle line, which even the zenith can be brought
+// to.
 pub fn Frame.beacon_point(self, upper_controls: [Rect], dock_top: F64) -> Point {
   middle = Point { x: @width / 2.0, y: @height / 2.0 }
   column = Rect { x: middle.x - beacon_reach, y: 0.0, width: 2.0 * beacon_reach, height: @height }
