@@ -4,8 +4,8 @@ import ../guide/days { Day }
 import ../guide/find { Find }
 import ../helpers {
   behind, book_count, caption, choose_row, chosen_rows, click_sky, finish_sky, green_at,
-  let_rays_gather, load, on_screen, open_finished_sky, open_sky, progress_of, reads, rows, saved_book, select,
-  select_spot, shoreline, sun_dog, sunward, title, warnings,
+  let_rays_gather, load, on_screen, open_finished_sky, open_sky, progress_of, reads, rows,
+  saved_book, select, select_spot, shoreline, sun_dog, sunward, title, warnings,
 }
 import ../light/weather { Cloud, Weather }
 import ../scene/camera { Camera, Point }
@@ -364,4 +364,30 @@ test "on a phone, the view turns to bring a sent rainbow out from under the insp
   expect 0.0 <= ring.x <= 390.0 - ring.width and 0.0 <= ring.y <= inspector.y - ring.height
   friend.press_in("Copy link", "enter")
   expect friend.is_visible("Link copied")
+}
+
+fn see_again(tab: BrowserTab, name: Str) {
+  tab.click("Odd rings")
+  tab.reload()
+  for button in ["Field book", "See it again: {name}"] { tab.click(button) }
+}
+
+fn sky_in(address: Str) -> Link {
+  link.from_fragment(address[2..]) else panic("it can't be read")
+}
+
+test "a Lowitz arc that's sent from the book is the one that was found, and has its name" {
+  set_time_limit(12m)
+  sender = open_finished_sky(day: "South Pole")
+  select_spot(sender, :ahead, 26.0, 14.0)
+  expect reads(sender, "Lowitz arc", 61)
+  see_again(sender, "Lowitz arc")
+  address = copied_address(sender)
+  is_ring_there = has_ring_at(sender, on_screen(sky_in(address).camera, 26.0, 14.0))
+  sender.close()
+
+  friend = load(address, browser: "friend")
+  expect becomes_true(3s, () => title(friend) != "")
+  expect title(friend) == "Lowitz arc" and book_count(friend) == "1/32"
+  expect is_ring_there
 }
