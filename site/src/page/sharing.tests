@@ -391,3 +391,37 @@ test "a Lowitz arc that's sent from the book is the one that was found, and has 
   expect title(friend) == "Lowitz arc" and book_count(friend) == "1/32"
   expect is_ring_there
 }
+
+// The selected spot and its size, as a link has them, and the ray that's shown.
+fn selected(tab: BrowserTab) -> (Find?, Text?) {
+  (sky_in(copied_address(tab)).find, tab.attribute(css(".inspector .ray"), "d"))
+}
+
+test "however a page was found, See it again selects that very spot, at its size and with its ray" {
+  set_time_limit(6m)
+  tab = open_sky()
+  match each("click", "lake", "wide view", "second row", "link") {
+    "click" => select(tab, on_screen(sunward, -21.0, 10.0))
+    "lake" => select(tab, on_screen(sunward, -20.0, -10.0))
+    "wide view" => {
+      tab.click("Whole sky")
+      select(tab, on_screen(Camera(0.0, 78.0, 216.0), 25.6, 20.0))
+    }
+    "second row" => {
+      select(tab, on_screen(sunward, 36.0, 20.0))
+      choose_row(tab, "Parhelic circle")
+    }
+    else => {
+      tab.visit(address_of(Link { ..usual_sky, find: Find { ..dog, radius: 1.7 } }))
+      expect becomes_true(50ms, () => title(tab) == "Sun dog")
+    }
+  }
+
+  expect tab.is_visible("New in your field book")
+  (name, found) = (title(tab), selected(tab))
+
+  // Selecting the arc somewhere else doesn't move its page.
+  select_spot(tab, :ahead, -25.6, 20.0)
+  see_again(tab, name)
+  expect title(tab) == name and selected(tab) == found
+}
