@@ -128,7 +128,8 @@ Below, the *film* is what the sky's light is gathered on. A *spot* is a small ci
 - Failing that, it appears in the finished sky, with the verdict that it has there. If none of its light is there, no row is chosen.
 - If its spot is then out of the window or under the inspector, the view turns as it does after a click.
 - It's dropped if she first selects a spot, presses "See it again", changes the weather or opens another link. Looking around, Escape and moving the sun along the shore don't drop it.
-- After "See it again", the selected spot is the 1° around the saved ray, since the book doesn't keep the first one. The arc may not earn its name there, even if it did so easily at first, and a friend then gets "Too faint to name".
+- "See it again" selects the very spot where a page was found, at the same size and with the same ray. So a link that's copied then has the same find as one that was copied at first.
+- An older page, which was saved before the book kept spots, gets the 1° around its ray instead. The arc may not earn its name there, even if it did so easily at first, and a friend then gets "Too faint to name".
 - Proved: the friend's chosen row is the light that the link asks for, if her spot has any, and is never another. Her verdict counts as the sender's only if both name the arc, or neither does.
 - Only tested: when a find appears or is dropped, and the turn of the view.
 

@@ -2,9 +2,16 @@
 import json { Json, RawJson }
 import ../light/arcs { Arc }
 import ../light/strand { Strand }
+import ../light/vector { Vector }
 import ../light/weather { Weather }
+import ./find { Radius }
 
-pub data Sighting { weather: Weather, strand: Strand }
+// The spot that a strand was read from.
+pub data Place { direction: Vector, radius: Radius }
+pub Place is Json
+
+// An older page has no place.
+pub data Sighting { weather: Weather, strand: Strand, place: Place? = none }
 pub Sighting is Json
 
 // A saved page that can't go in the book is set aside as it was written, since a later correction

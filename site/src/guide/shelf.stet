@@ -28,7 +28,10 @@ pub fn Shelf.book(self) -> Book {
   // An arc's latest page is first. An earlier one had been set aside when she found it again.
   keys = @texts.keys().filter(key => holds_pages(key)).sorted().reversed()
   books = keys.map(key => book.from_text(@texts[key]))
-  prove every key, _ in @texts { if holds_pages(key) { keys.has(key) } }
+  prove every key, _ in @texts {
+    if holds_pages(key) { keys.has(key) }
+  }
+
   var whole = book.bound(books)
   prove every key in keys { whole.covers(book.from_text(@texts[key])) }
   if @warned() is some(seen) and whole.set_aside.all(page => seen.has(checksum(page))) {

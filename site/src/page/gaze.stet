@@ -1,7 +1,7 @@
 // Where the viewer is looking.
 import browser
-import extra/gestures { Motion }
 import page { Rect }
+import extra/gestures { Motion }
 import ../light/vector { Vector }
 import ../scene/camera { Camera, Point }
 import ../scene/framing { Frame }

@@ -1,7 +1,7 @@
 // The spot that the viewer has selected, and what its light turned out to be.
 import ../dome/progress { full_exposure }
 import ../dome/sky { least_radius, most_radius }
-import ../guide/book { Sighting }
+import ../guide/book { Place, Sighting }
 import ../guide/find { Find }
 import ../light/filter { Filter, with_ray }
 import ../light/ray { Ray }
@@ -193,17 +193,16 @@ pub fn choose(index: Int) {
 fn take_row(index: Int) {
   shown = @current else return
   strand = shown.strands.get(index) else return
-  is_new_find = finds.record(Sighting { weather: shown.spot.weather, strand })
+  place = Place { direction: shown.spot.direction, radius: shown.spot.radius }
+  is_new_find = finds.record(Sighting { weather: shown.spot.weather, strand, place })
   @latest = Selection { ..shown, chosen: index, is_new_find }
 }
 
 // Goes back to the day and the place of a sighting, and shows the same ray.
 pub fn revisit(sighting: Sighting) {
-  spot = Spot {
-    weather: sighting.weather,
-    direction: sighting.strand.ray.seen_at(),
-    radius: least_radius,
-  }
+  place = sighting.place
+    else Place { direction: sighting.strand.ray.seen_at(), radius: least_radius }
+  spot = Spot { weather: sighting.weather, direction: place.direction, radius: place.radius }
 
   alone.show_all()
   day.choose(spot.weather)

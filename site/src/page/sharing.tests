@@ -402,7 +402,7 @@ test "however a page was found, See it again selects that very spot, at its size
   tab = open_sky()
   match each("click", "lake", "wide view", "second row", "link") {
     "click" => select(tab, on_screen(sunward, -21.0, 10.0))
-    "lake" => select(tab, on_screen(sunward, -20.0, -10.0))
+    "lake" => select(tab, on_screen(sunward, -19.5, -8.0))
     "wide view" => {
       tab.click("Whole sky")
       select(tab, on_screen(Camera(0.0, 78.0, 216.0), 25.6, 20.0))
