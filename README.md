@@ -18,7 +18,7 @@ It's written in Stet, whose pages are experimental, and has been tried only in C
 
 ## The rules that it keeps
 
-The proofs are about the code that traces, counts, names and records light. That the page gives that code the right sky, and shows and saves its answers, is only tested. No proof says that the code can't panic. REVIEWS.md has the bugs that are known.
+The proofs are about the code that traces, counts, names and records light. That the page gives that code the right sky, and shows and saves its answers, is only tested. No proof says that the code can't panic. REVIEWS.md has the bugs that are known, and says which have been fixed.
 
 Below, the *film* is what the sky's light is gathered on. A *spot* is a small circle of sky, and the inspector has a *row* for each light there. A row's *verdict* is an arc's name, too faint, unrecognized or still waiting. A *survey* searches the sky for the spots that get labels and hints.
 
@@ -58,17 +58,17 @@ Below, the *film* is what the sky's light is gathered on. A *spot* is a small ci
 - A survey judges a spot with a radius of 1°, and may lack the latest sixth of the rays until the sky is finished. A selection in a wide view takes in up to 2.5°. So a selection within 7 pixels of a label's or a hint's point reads the survey's own spot instead.
 
 **The field book keeps what was honestly found.**
-- Proved: the book holds only light that earned its name. Adding a named sighting always leaves its arc in the book, and never loses or replaces an earlier one.
+- Proved: the book holds only light that earned its name. Adding a named sighting to a book in memory always leaves its arc there, and never loses or replaces an earlier one. The next rule says how much of that is proved of the saved book.
 - Proved: opening a saved book throws no page away, and one bad page doesn't spoil the others. A page that can't be read or no longer earns its name is set aside with a warning, and is tried again at each visit. Text that isn't a book at all is set aside whole.
 - A saved page whose ray now earns another name is set aside too. It isn't refiled, since its rays were counted for the old name.
 - A page that was saved before there were early limits is held only to the usual ones, so it stays in the book and can be seen again.
 - Only tested: that such a page is read that way, that a good page is saved and can be read back, that the warning shows until the viewer presses OK, and that erasing asks first.
 
-**Tabs share one book, and never write over each other's pages.**
-- Each page is saved once, under a key of its own, and only erasing removes it. A book that was saved whole under one key is read along with them, and is left as it is.
+**Tabs share one book, and it gets every arc that any of them adds.**
+- Each page is saved once, under a key of its own, and only erasing removes it. A book that was saved whole under one key is read along with them, and is left as it is. A tab that's still running that older version of the page sees and erases only that part.
 - Proved: a sighting gets a key exactly when it's named and its arc is new to the book. That key is neither one that the tab knows to be in use nor one that another arc could get. The book has every arc and every set-aside page that any of its keys holds.
 - If two tabs add the same arc before they've heard of each other, both end up with the same one of the two pages. A page that's added in the very moment when another tab erases the book may stay, but no earlier one does.
-- If the browser can't save a page, the viewer is told. It stays in that tab, and is tried again at the next save.
+- If the browser can't save a page, the viewer is told until she next presses a button. The page stays in that tab, and is tried again at the next save.
 - Only tested: those last two points, that the page saves, reads and erases those keys, and that an arc keeps the page that it has. That's tried for every pair of things that two tabs can do at once, and on drawn histories of three.
 
 **What's shown alone is all of that light, and no other.** It's an arc by every cloud and route, or all unrecognized light, or one cloud's route. Before smoothing and brightening, the arcs and the unrecognized light add up to the full sky, and so do the routes.
@@ -95,7 +95,8 @@ Below, the *film* is what the sky's light is gathered on. A *spot* is a small ci
 - They close in on that spot or back away from it, and so do Show all and the 0 key. It keeps its row and its ray, and nothing is collected. It stays where it is on the screen, unless it has to move to be whole and clear of the inspector.
 - With no selected spot in view they zoom on the middle, and the wheel and a pinch always zoom on the pointer. Those zooms select what's there as the view narrows past 30°.
 - The zenith is always on the window's middle line, so where the inspector comes near that line, a spot that's almost overhead may still be covered. At worst, in a window 641 pixels wide, that's above 84°, or above 79° if the window is also short, which falls to 76° at 360 pixels high. It stays selected.
-- All of this is only tested: on the page in four sizes of window, and on a grid of views and spots in ten. The same grid tests the turn that brings a clicked spot out from under the inspector. So is that the buttons, which a window over 480 pixels wide has, are clear of the inspector and the other controls. That's tried at heights from 360 pixels up.
+- All of this is only tested: on the page in four sizes of window, and on a grid of views and spots in ten. So is that the buttons, which a window over 480 pixels wide has, are clear of the inspector and the other controls. That's tried at heights from 360 pixels up.
+- After a click, the view turns if the inspector would cover any of the spot's ring, with the same exception. That's only tested too, on such a grid.
 
 **After "Show me", the whole ring is in the window and clear of the advice and the controls.**
 - It's in the middle of the window if that's free, and otherwise halfway between the advice and the controls above.
@@ -103,14 +104,14 @@ Below, the *film* is what the sky's light is gathered on. A *spot* is a small ci
 - If more rays move the ring or the window changes size, the view follows, unless the viewer has since turned, zoomed or selected a spot.
 - All of this is only tested, with a mouse and with a touch screen: for every arc in three of the smallest windows, and for three arcs in 35 sizes, from 320 pixels wide and from 360 high.
 
-**Larger text doesn't hide a spot or a control.**
+**What's kept clear stays clear with larger text.**
 - The text and the panels grow with the browser's font size, and the layout changes with them. The sizes of window that are given here are for a font of 16 pixels.
 - At fonts from 16 to 24 pixels, in windows from 1024 by 600 up, the rules hold that keep a selected spot, a hint's ring, the zoom buttons, the caption and "Copy link" clear.
 - The exception for a spot that's almost overhead stays. At worst, with a font of 24 pixels in a window of 1024 by 600, it's for spots above 85°.
 - All of this is only tested. test/large_text.py sets the font to 18, 20 and 24 pixels, and tries the controls in 24 sizes of window and the rings in a few. The grid of views and spots is tried in five more windows, at 20 and 24 pixels.
 
 **A slider that's held keeps its place and size.**
-- The weather controls make room for the inspector and the caption, but not until every finger or mouse has let go of their sliders. A change of weather still ends the selection at once.
+- The weather controls make room for the inspector, the caption and a hint's ring, but not until every finger or mouse has let go of their sliders. A change of weather still ends the selection at once.
 - That's only tested, by mouse and by finger, in seven sizes of window.
 
 **A link brings back exactly the weather that it was copied from.**

@@ -1,5 +1,7 @@
 # Reviews
 
+These have been fixed since: the first review's bug 1, its gap about "See it again" for any page that's added now, and the second review's three bugs. The other findings are still open.
+
 ## 2027-01-08, of commit 31239f5
 
 I read the program and ran its build in Chromium, at 1280 by 800 unless I say otherwise. A spot is its bearing from the sun and its height.
