@@ -1,6 +1,7 @@
 import test_tabs { BrowserTab, css, wait }
 import ./helpers {
-  behind, drag_sky, green_at, let_rays_gather, on_screen, open_sky, shoreline, sun_dog, sunward,
+  behind, clear_the_sky, drag_sky, green_at, let_rays_gather, on_screen, open_sky, reload_with,
+  select, shoreline, sun_dog, sunward, title,
 }
 import ./scene/camera { Camera, Point }
 
@@ -122,25 +123,19 @@ test "a shower has a rainbow behind the viewer" {
     > green_at(tab, on_screen(behind, 180.0, 34.0)) + 60
 }
 
-fn clear_the_sky(tab: BrowserTab) {
-  tab.click("Mix clouds")
-  expect tab.value("Plates") == "3"
-  for cloud in ["Tumbling prisms", "Plates", "Columns", "Parry columns"] { tab.type(cloud, "0") }
-  tab.click("Mix clouds")
-}
-
 test "with every cloud taken away, nothing glows" {
   set_time_limit(2m)
   tab = open_sky()
   clear_the_sky(tab)
+  tab.click("Mix clouds")
   let_rays_gather()
   tab.click("Behind")
   away = green_at(tab, sun_dog)
   tab.click("Sunward")
   expect green_at(tab, sun_dog) == away
   expect tab.is_visible("With no ice or rain to bend the light, there are no halos.")
-  helpers.select(tab, sun_dog)
-  expect helpers.title(tab) == "Empty sky"
+  select(tab, sun_dog)
+  expect title(tab) == "Empty sky"
 }
 
 test "gusts smear the sun dogs up and down" {
@@ -169,6 +164,7 @@ test "the view glides to where it's sent, unless a key interrupts it" {
   set_time_limit(2m)
   tab = open_sky()
   clear_the_sky(tab)
+  tab.click("Mix clouds")
   tab.set_reduced_motion(false)
   tab.set_frame_rate(10)
   start = tab.bounding_box(css(".grip"))
@@ -188,10 +184,8 @@ test "the view glides to where it's sent, unless a key interrupts it" {
 test "no button loses the keyboard's place when it's pressed" {
   set_time_limit(3m)
   tab = open_sky()
-  tab.store(:local, "field-book", "spoiled", is_heard: false)
-  tab.reload()
-  let_rays_gather()
-  helpers.select(tab, sun_dog)
+  reload_with(tab, "spoiled")
+  select(tab, sun_dog)
   var lost = List<Text>()
   for button in [
     "Magnify this spot",

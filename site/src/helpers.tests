@@ -16,14 +16,31 @@ pub fn open_sky() -> BrowserTab {
   tab
 }
 
-pub fn load(address: Str, browser: Str = "tab") -> BrowserTab {
+// `saved` is what the browser has in its storage beforehand.
+pub fn load(
+  address: Str,
+  browser: Str = "tab",
+  window: (Int, Int)? = none,
+  is_touch: Bool = false,
+  saved: Map<Text, Text> = Map(),
+) -> BrowserTab {
   tab = open_blank_tab(browser: browser)
+  if window is some((width, height)) { tab.resize(width, height) }
+  if is_touch { tab.add_touch_screen() }
+  for key, text in saved { tab.store(:local, key, text) }
   tab.set_reduced_motion(true)
   tab.visit(address)
   tab
 }
 
 pub fn let_rays_gather() { wait(50ms) }
+
+// Takes all of the opening sky's clouds away, and leaves the mixer open.
+pub fn clear_the_sky(tab: BrowserTab) {
+  tab.click("Mix clouds")
+  expect tab.value("Plates") == "3"
+  for cloud in ["Tumbling prisms", "Plates", "Columns", "Parry columns"] { tab.type(cloud, "0") }
+}
 
 // Rain alone, with the sun at 40° and the viewer's back to it. No ray has been traced yet.
 pub fn bring_thin_rain(tab: BrowserTab, amount: Int) {
@@ -37,6 +54,11 @@ pub fn bring_thin_rain(tab: BrowserTab, amount: Int) {
 
 pub fn on_screen(camera: Camera, bearing: F64, height: F64) -> Point {
   camera.lens(1280.0, 800.0).point(toward(bearing, height))
+}
+
+pub fn middle_of(tab: BrowserTab, selector: Str) -> Point {
+  box = tab.bounding_box(css(selector))
+  Point { x: box.x + box.width / 2.0, y: box.y + box.height / 2.0 }
 }
 
 pub fn green_at(tab: BrowserTab, point: Point) -> Int {
@@ -108,6 +130,30 @@ pub fn reload_with(tab: BrowserTab, saved: Str) {
   let_rays_gather()
 }
 
+pub data Card { words: Text, drawing: Text? }
+
+// The card of each arc that's in the book, by its name.
+pub fn cards(tab: BrowserTab) -> Map<Text, Card> {
+  tab.click("Field book")
+  found = Map.of(tab.texts(css(".found h4")), name => {
+    card = ".found:has([aria-label=\"See it again: {name}\"])"
+    words = tab.texts(css("{card} p")).join("")
+    (name, Card { words, drawing: tab.attribute(css("{card} .ray"), "d") })
+  })
+
+  tab.click("Close the book")
+  found
+}
+
+pub fn see_again(tab: BrowserTab, name: Str) {
+  for button in ["Field book", "See it again: {name}"] { tab.click(button) }
+}
+
+pub fn erase_book(tab: BrowserTab) {
+  for button in ["Field book", "Start a new book", "Erase", "Close the book"] { tab.click(button) }
+}
+
+pub fn advice_in(tab: BrowserTab) -> Text { tab.texts(css(".advice span")).join("") }
 pub fn warnings(tab: BrowserTab) -> List<Text> { tab.texts(css(".advice [role=alert]")) }
 
 pub fn caption(tab: BrowserTab) -> Text { tab.texts(css(".caption strong, .caption p")).join(" ") }
@@ -116,9 +162,12 @@ pub fn book_count(tab: BrowserTab) -> Text { tab.texts(css(".count")).join("") }
 
 pub fn chosen_rows(tab: BrowserTab) -> List<Text> { tab.texts(css(".strands [aria-pressed=true]")) }
 
+// The top row is number 1.
+pub fn row_button(number: Int) -> Text { css(".strands button:nth-child({number})") }
+
 pub fn choose_row(tab: BrowserTab, name: Str) {
   row = rows(tab).find(name) else panic("it isn't listed")
-  tab.click(css(".strands button:nth-child({row + 1})"))
+  tab.click(row_button(row + 1))
 }
 
 // This traces every one of the rays, which takes about half a minute.

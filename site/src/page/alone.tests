@@ -2,9 +2,9 @@ import sim { always }
 import test_tabs { BrowserTab, becomes_true, css, wait }
 import ../light/vector
 import ../helpers {
-  Look, behind, book_count, finish_sky, open_finished_sky, reads, select_spot, caption, choose_row,
-  chosen_rows, rows, green_at, let_rays_gather, on_screen, open_sky, progress_of, select, sun_dog,
-  sunward, title,
+  Look, behind, book_count, caption, choose_row, chosen_rows, click_sky, erase_book, finish_sky,
+  finished, green_at, let_rays_gather, on_screen, open_finished_sky, open_sky, progress_of, reads,
+  row_button, rows, select, select_spot, sun_dog, sunward, title,
 }
 import ../scene/camera { Point }
 
@@ -62,7 +62,7 @@ test "the full sky goes on meanwhile, and comes back at once just as it would ha
 }
 
 fn click_both(tab: BrowserTab, other: BrowserTab) {
-  for each_tab in [tab, other] { helpers.click_sky(each_tab, on_screen(sunward, 0.0, 34.5)) }
+  for each_tab in [tab, other] { click_sky(each_tab, on_screen(sunward, 0.0, 34.5)) }
   let_rays_gather()
 }
 
@@ -131,10 +131,10 @@ test "where the lone light isn't, nothing is chosen or collected until the viewe
   select(tab, halo)
   expect title(tab) == "None of this light yet" and rows(tab)[0] == "22° halo"
   expect chosen_rows(tab) == [] and book_count(tab) == "1/32" and not tab.is_visible("Show alone")
-  tab.press_in(css(".strands button:nth-child(1)"), "enter")
+  tab.press_in(row_button(1), "enter")
   let_rays_gather()
   expect title(tab) == "22° halo" and book_count(tab) == "2/32"
-  expect tab.is_focused(css(".strands button:nth-child(1)"))
+  expect tab.is_focused(row_button(1))
   expect caption(tab).contains("Tumbling prisms, 3-5 Other routes included.")
   expect green_at(tab, halo) > 130 and green_at(tab, sun_dog) < 200
 }
@@ -148,7 +148,7 @@ test "Show all light collects nothing from a spot that has no chosen row" {
   let_rays_gather()
   expect title(tab) == "No row is chosen" and tab.texts(css(".strands button")) == before
   expect book_count(tab) == "1/32"
-  tab.click(css(".strands button:nth-child(1)"))
+  tab.click(row_button(1))
   expect title(tab) == "22° halo" and book_count(tab) == "2/32" and caption(tab) == ""
 }
 
@@ -176,7 +176,7 @@ test "a route's row gets a ray of that route, and only another row ends the sing
 
   tab.click(css(".strands [aria-pressed=true]"))
   expect tab.texts(css(".origin")) == origin and caption(tab).contains("No other routes")
-  tab.click(css(".strands button:nth-child(1)"))
+  tab.click(row_button(1))
   expect caption(tab).contains("Plates, 3-5 Other routes included.")
 }
 
@@ -218,8 +218,7 @@ test "only the whole arc keeps its label and its name, and a new book takes both
   tab.click("Show alone")
   tab.click("Close")
   expect tab.texts(css(".label")) == ["Sun dog"] and caption(tab).starts_with("Sun dog")
-  tab.click("Field book")
-  for button in ["Start a new book", "Erase", "Close the book"] { tab.click(button) }
+  erase_book(tab)
   expect tab.texts(css(".label")) == [] and caption(tab).starts_with("Plates, 3-5")
 }
 
@@ -254,9 +253,9 @@ test "a picture that's on its way for one light is never shown for the next" {
   select(tab, sun_dog)
   tab.click("Show alone")
   for delay in [0ms, 5ms, 10ms, 15ms, 25ms, 50ms] {
-    tab.click(css(".strands button:nth-child(2)"))
+    tab.click(row_button(2))
     wait(delay)
-    tab.click(css(".strands button:nth-child(1)"))
+    tab.click(row_button(1))
     always(() => green_at(tab, halo) < 70, () => let_rays_gather())
     expect shows_dogs_alone(tab)
   }
@@ -268,7 +267,7 @@ test "a ray that's on its way for a route is dropped if the viewer has moved on"
   for delay in [10ms, 15ms, 20ms, 25ms, 30ms, 40ms] {
     select(tab, on_screen(sunward, 8.0, 33.0))
     tab.click("Just this route")
-    helpers.click_sky(tab, sun_dog)
+    click_sky(tab, sun_dog)
     wait(delay)
     if rows(tab).is_empty() { tab.click("Show all light") } else { choose_row(tab, "Sun dog") }
     let_rays_gather()
@@ -301,7 +300,7 @@ test "the Wegener arc alone is one brightened loop, and a sun dog's row takes it
   tab.click("Show alone")
   finish_light(tab)
   expect caption(tab) == "Wegener arc · Columns, 3-1-5 Other routes included. Brightened 9×."
-  expect (rows(tab), shares(tab)) == before and progress_of(tab) == helpers.finished
+  expect (rows(tab), shares(tab)) == before and progress_of(tab) == finished
   expect glowing(tab, :above, [(86.2, 43.5), (-86.2, 43.5), (86.2, 55.0)]) == [true, true, false]
   expect glowing(tab, :ahead, [(25.6, 20.0), (-21.0, 10.0), (0.0, 66.5)]) == [false, false, false]
 
@@ -338,7 +337,7 @@ test "a faint loop alone has no name until it's selected where it earns one" {
   set_time_limit(12m)
   tab = open_finished_sky()
   select_spot(tab, :ahead, 21.3, 32.7)
-  tab.click(css(".strands button:nth-child(3)"))
+  tab.click(row_button(3))
   expect reads(tab, "Too faint to name", 5) and chosen_rows(tab)[0].contains("Parry columns, 5")
   tab.click("Show alone")
   finish_light(tab)

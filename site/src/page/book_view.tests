@@ -1,29 +1,22 @@
 import test_tabs { BrowserTab, css }
 import ../helpers {
-  let_rays_gather, on_screen, open_sky, reload_with, saved_book, select, sun_dog, sunward, title,
-  warnings,
+  book_count, cards, let_rays_gather, on_screen, open_sky, reload_with, row_button, saved_book,
+  see_again, select, sun_dog, sunward, title, warnings,
 }
 
 with test_tabs
 
-fn found(tab: BrowserTab) -> List<Text> {
-  tab.click("Field book")
-  names = tab.texts(css(".found h4"))
-  tab.click("Close the book")
-  names
-}
-
 test "a named arc goes in the book once, and is still there after a reload" {
   set_time_limit(2m)
   tab = open_sky()
-  expect found(tab) == []
+  expect cards(tab).keys() == []
   select(tab, sun_dog)
   expect tab.is_visible("New in your field book")
   select(tab, on_screen(sunward, -25.6, 20.0))
   expect title(tab) == "Sun dog" and not tab.is_visible("New in your field book")
   select(tab, on_screen(sunward, -21.0, 10.0))
   tab.reload()
-  expect found(tab) == ["22° halo", "Sun dog"] and tab.texts(css(".count")) == ["2/32"]
+  expect cards(tab).keys() == ["22° halo", "Sun dog"] and book_count(tab) == "2/32"
   tab.click("Field book")
   expect tab.texts(css(".found p"))
     == ["Tumbling prisms, 3-5. Sun at 20°.", "Plates, 3-5. Sun at 20°."]
@@ -34,9 +27,9 @@ test "faint and unrecognized light stay out of the book" {
   set_time_limit(2m)
   tab = open_sky()
   select(tab, sun_dog)
-  tab.click(css(".strands button:nth-child(2)"))
+  tab.click(row_button(2))
   select(tab, on_screen(sunward, 8.0, 33.0))
-  expect found(tab) == ["Sun dog"]
+  expect cards(tab).keys() == ["Sun dog"]
 }
 
 test "a sighting can be seen again, on its own day and with its own ray" {
@@ -46,8 +39,7 @@ test "a sighting can be seen again, on its own day and with its own ray" {
   journey = tab.texts(css(".journey"))
   tab.click("Passing shower")
   tab.click("Behind")
-  tab.click("Field book")
-  tab.click("See it again: Sun dog")
+  see_again(tab, "Sun dog")
   expect title(tab) == "Sun dog" and tab.texts(css(".journey")) == journey
   expect tab.value("Sun height") == "20" and tab.is_visible(css(".marker"))
 }
@@ -72,17 +64,18 @@ test "two tabs fill one book" {
   (first, second) = (open_sky(), open_sky())
   select(first, sun_dog)
   select(second, on_screen(sunward, -21.0, 10.0))
-  expect found(first) == ["22° halo", "Sun dog"] and found(second) == found(first)
+  expect cards(first).keys() == ["22° halo", "Sun dog"]
+    and cards(second).keys() == cards(first).keys()
 }
 
 test "an arc that shares a spot with a brighter one is added once its own row is chosen" {
   set_time_limit(2m)
   tab = open_sky()
   select(tab, on_screen(sunward, 36.0, 20.0))
-  rows = tab.texts(css(".strands .name:not(.unnamed)"))
-  expect rows == ["Sun dog", "Parhelic circle"] and found(tab) == ["Sun dog"]
+  named = tab.texts(css(".strands .name:not(.unnamed)"))
+  expect named == ["Sun dog", "Parhelic circle"] and cards(tab).keys() == ["Sun dog"]
   tab.click(css(".add"))
-  expect title(tab) == "Parhelic circle" and found(tab) == rows
+  expect title(tab) == "Parhelic circle" and cards(tab).keys() == named
 }
 
 const warning = "Some of your field book couldn't be confirmed, and is set aside."
@@ -97,14 +90,14 @@ test "a page that no longer earns its name costs only that page, and the viewer 
   }
 
   tab.reload()
-  expect found(tab) == ["22° halo", "Sun dog", "Tangent arc"] and warnings(tab) == []
+  expect cards(tab).keys() == ["22° halo", "Sun dog", "Tangent arc"] and warnings(tab) == []
   for key, text in saved_book(tab) {
     tab.store(:local, key, text.replace("sun_dog", "kern"), is_heard: false)
   }
 
   tab.reload()
   let_rays_gather()
-  expect found(tab) == ["22° halo", "Tangent arc"] and warnings(tab) == [warning]
+  expect cards(tab).keys() == ["22° halo", "Tangent arc"] and warnings(tab) == [warning]
 
   // The warning outlasts a save and a reload, and the page outlasts the warning.
   select(tab, sun_dog)
@@ -112,7 +105,7 @@ test "a page that no longer earns its name costs only that page, and the viewer 
   expect warnings(tab) == [warning]
   tab.click("OK")
   tab.reload()
-  expect found(tab) == ["22° halo", "Sun dog", "Tangent arc"] and warnings(tab) == []
+  expect cards(tab).keys() == ["22° halo", "Sun dog", "Tangent arc"] and warnings(tab) == []
   expect saved_text(tab).contains("kern")
 }
 
@@ -124,7 +117,7 @@ test "the viewer is told if her book can't be read at all, and its text is kept"
   tab.click("OK")
   expect warnings(tab) == []
   select(tab, sun_dog)
-  expect found(tab) == ["Sun dog"] and saved_text(tab).contains("circumzen")
+  expect cards(tab).keys() == ["Sun dog"] and saved_text(tab).contains("circumzen")
 }
 
 test "a page that was found before there were early limits stays, and can be seen again" {
@@ -145,14 +138,13 @@ test "a page that was found before there were early limits stays, and can be see
     + `"leaving":{"x":-0.023,"y":0.977,"z":-0.21},"strength":0.028}]},`
     + `"rays":57,"brightness":0.126,"share":0.888}}]],"set_aside":[],"has_warning":false}`
   reload_with(tab, saved)
-  expect found(tab) == ["Secondary rainbow"] and warnings(tab) == []
+  expect cards(tab).keys() == ["Secondary rainbow"] and warnings(tab) == []
 
   // It also outlasts being saved again.
   select(tab, sun_dog)
   tab.reload()
-  expect found(tab) == ["Sun dog", "Secondary rainbow"] and warnings(tab) == []
-  tab.click("Field book")
-  tab.click("See it again: Secondary rainbow")
+  expect cards(tab).keys() == ["Sun dog", "Secondary rainbow"] and warnings(tab) == []
+  see_again(tab, "Secondary rainbow")
   let_rays_gather()
   expect title(tab) == "Secondary rainbow"
   expect tab.texts(css(".journey")) == ["One green ray, 505 nm. It bounces twice inside the drop."]

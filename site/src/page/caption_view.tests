@@ -1,5 +1,5 @@
 import test_tabs { BrowserTab, css }
-import ../helpers { caption, let_rays_gather, on_screen, open_sky, select, sunward }
+import ../helpers { caption, let_rays_gather, on_screen, open_sky, select, sun_dog, sunward }
 
 with test_tabs
 
@@ -35,7 +35,7 @@ test "in any window, a long caption is on the screen and clear of all else" {
     expect caption(tab).contains("none of that light")
   }
 
-  if state == "unchosen" { select(tab, helpers.sun_dog) }
+  if state == "unchosen" { select(tab, sun_dog) }
   expect tab.is_visible(css(".inspector")) == (state != "closed")
   if each(false, true) { tab.click("Mix clouds") }
   var faults = List<Text>()

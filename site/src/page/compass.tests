@@ -1,5 +1,7 @@
 import test_tabs { BrowserTab, css }
-import ../helpers { drag_sky, open_sky, select, sun_dog, title, wait_for_reading }
+import ../helpers {
+  book_count, drag_sky, middle_of, open_sky, select, sun_dog, title, wait_for_reading,
+}
 import ../scene/camera { Point }
 
 with test_tabs
@@ -30,7 +32,7 @@ test "zooming all the way in and back keeps the selected sun dog" {
   tab = open_sky()
   select(tab, sun_dog)
   (before, small) = (findings(tab), tab.bounding_box(css(".marker")))
-  expect title(tab) == "Sun dog" and tab.texts(css(".count")) == ["1/32"]
+  expect title(tab) == "Sun dog" and book_count(tab) == "1/32"
   while not tab.is_disabled("Zoom in") {
     zoom(tab, closer)
     expect findings(tab) == before and is_marker_in_the_open(tab)
@@ -101,8 +103,7 @@ test "with the selected spot out of view, a zoom selects the middle" {
   tab.click("Behind")
   for _ in 0..2 { zoom(tab, "Zoom in") }
   wait_for_reading(tab)
-  marker = tab.bounding_box(css(".marker"))
-  expect title(tab) != "Sun dog" and (marker.x + marker.width / 2.0).is_near(640.0, 1.0)
+  expect title(tab) != "Sun dog" and middle_of(tab, ".marker").x.is_near(640.0, 1.0)
 }
 
 test "the wheel selects what it closes in on, even with another spot in view" {
@@ -110,8 +111,7 @@ test "the wheel selects what it closes in on, even with another spot in view" {
   tab = open_sky()
   select(tab, Point { x: 660.0, y: 400.0 })
   for _ in 0..8 { tab.scroll_by("The sky", 0.0, -120.0) }
-  marker = tab.bounding_box(css(".marker"))
-  expect (marker.x + marker.width / 2.0).is_near(640.0, 1.0)
+  expect middle_of(tab, ".marker").x.is_near(640.0, 1.0)
 }
 
 test "the inspector doesn't cover the zoom buttons in a window of middling width" {

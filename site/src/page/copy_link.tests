@@ -1,7 +1,7 @@
 import test_tabs { BrowserTab, css, role, wait }
 import ../guide/link
 import ../helpers {
-  caption, let_rays_gather, load, on_screen, open_sky, saved_book, select, sun_dog, sunward, title,
+  caption, clear_the_sky, load, on_screen, open_sky, saved_book, select, sun_dog, sunward, title,
 }
 import ./caption_view
 
@@ -34,8 +34,7 @@ test "Enter on Copy link copies the link, says so for a while, and changes nothi
 test "the notice goes after a while, and a link has nothing of the address that was opened" {
   set_time_limit(2m)
   tab = load("/?from=mail#broken")
-  tab.click("Mix clouds")
-  for cloud in ["Tumbling prisms", "Plates", "Columns", "Parry columns"] { tab.type(cloud, "0") }
+  clear_the_sky(tab)
   tab.click("Copy link")
   (plain, fragment) = (tab.copied() else "").cut('#')
   expect plain.ends_with("/") and link.from_fragment(fragment else "")?.weather.is_clear() == true

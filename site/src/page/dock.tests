@@ -1,5 +1,5 @@
 import test_tabs { BrowserTab, css }
-import ../helpers { open_sky, select, sunward, title }
+import ../helpers { clear_the_sky, open_sky, select, sunward, title, wait_for_reading }
 import ../light/vector { toward }
 
 with test_tabs
@@ -53,7 +53,7 @@ type Opened = nothing | inspector | caption | both
 fn open(tab: BrowserTab, opened: Opened) {
   if opened == :nothing { return }
   tab.press_in("The sky", "enter")
-  helpers.wait_for_reading(tab)
+  wait_for_reading(tab)
   if opened != :inspector { tab.press_in("Show alone", "enter") }
   if opened == :caption { tab.press_in("The sky", "escape") }
 }
@@ -83,8 +83,7 @@ test "in any window, and whatever is open, a held slider keeps its place and siz
   if opened is :caption | :both { open(tab, :caption) }
 
   // With no cloud there's nothing to trace, so the drags are quick.
-  tab.click("Mix clouds")
-  for cloud in ["Tumbling prisms", "Plates", "Columns", "Parry columns"] { tab.type(cloud, "0") }
+  clear_the_sky(tab)
   var faults = List<Text>()
   for slider in ["Gusts", "Sun height"] {
     for (width, height) in windows {

@@ -1,8 +1,8 @@
 import test_tabs { BrowserTab, css, wait }
 import ../helpers {
-  behind, finish_sky, finished, green_at, labels_in, let_rays_gather, names_at, on_screen,
-  open_finished_sky, open_sky, progress_of, reads, reload_with, select, select_spot, sun_dog,
-  sunward, title, warnings,
+  advice_in, behind, book_count, cards, choose_row, finish_sky, finished, green_at, labels_in,
+  let_rays_gather, middle_of, names_at, on_screen, open_finished_sky, open_sky, progress_of, reads,
+  reload_with, row_button, rows, select, select_spot, sun_dog, sunward, title, warnings,
 }
 import ../scene/camera { Point }
 
@@ -14,7 +14,7 @@ test "a finished sky stops at 20 million rays, and can still be read and changed
   wait(1s)
   expect progress_of(tab) == finished and green_at(tab, sun_dog) > 220
   select(tab, sun_dog)
-  expect title(tab) == "Sun dog" and tab.texts(css(".count")) == ["1/32"]
+  expect title(tab) == "Sun dog" and book_count(tab) == "1/32"
   select(tab, on_screen(sunward, -21.0, 10.0))
   wait(1s)
   expect title(tab) == "22° halo" and progress_of(tab) == finished
@@ -35,17 +35,15 @@ test "in a finished sky, every hint and every label leads to its own arc, in any
   var hinted = List<Text>()
   while tab.is_visible("Hint") {
     tab.click("Hint")
-    name = Text(tab.texts(css(".advice span"))[0].cut(':').0)
+    name = Text(advice_in(tab).cut(':').0)
     tab.click("Show me")
-    box = tab.bounding_box(css(".beacon"))
-    beacon = Point { x: box.x + box.width / 2.0, y: box.y + box.height / 2.0 }
+    beacon = middle_of(tab, ".beacon")
     tab.click("Show all")
     expect names_at(tab, beacon).has(name)
     for _ in 0..2 { tab.click("Zoom in") }
     expect names_at(tab, beacon).has(name)
     expect not hinted.has(name)
-    row = tab.texts(css(".strands .name")).find(name) else panic("it isn't listed")
-    tab.click(css(".strands button:nth-child({row + 1})"))
+    choose_row(tab, name)
     hinted.push(name)
   }
 
@@ -88,19 +86,19 @@ test "the white loop of the opening day is the helic arc, except where a halo dr
   select_spot(tab, :above, 129.8, 77.1)
   expect reads(tab, "Helic arc", 69) and tab.is_visible("New in your field book")
   select_spot(tab, :above, -129.8, 77.1)
-  expect reads(tab, "Helic arc", 69) and tab.texts(css(".count")) == ["1/32"]
+  expect reads(tab, "Helic arc", 69) and book_count(tab) == "1/32"
   select_spot(tab, :above, 67.8, 58.6)
   expect reads(tab, "Helic arc", 64)
 
   // The listed routes alone are enough for these two.
   for (name, bearing, height) in [("Helic arc", 16.4, 29.9), ("Subhelic arc", 69.5, 16.4)] {
     select_spot(tab, :ahead, bearing, height)
-    expect tab.texts(css(".strands .name")).has(name)
+    expect rows(tab).has(name)
   }
 
   select_spot(tab, :ahead, 21.3, 32.7)
   expect reads(tab, "22° halo", 89)
-  tab.click(css(".strands button:nth-child(3)"))
+  tab.click(row_button(3))
   expect reads(tab, "Too faint to name", 5) and tab.has_text(css(".source"), "Parry columns")
 }
 
@@ -111,18 +109,16 @@ test "the helic arc has nearly all of its loop's light at the South Pole" {
   expect reads(tab, "Helic arc", 93) and tab.texts(css(".face")) == ["3", "4", "5"]
   expect tab.has_text(css(".story"), "The light leaves as if off a mirror")
   tab.reload()
-  tab.click("Field book")
-  expect tab.texts(css(".found p")) == ["Parry columns, 3-4-5. Sun at 12°."]
+  expect cards(tab).values().map(card => card.words) == ["Parry columns, 3-4-5. Sun at 12°."]
 }
 
 test "the 120° parhelion is named at a frosty sunset" {
   set_time_limit(8m)
   tab = open_finished_sky(day: "Frosty sunset")
   select_spot(tab, :back, 120.0, 2.0)
-  row = tab.texts(css(".strands .name")).find("120° parhelion") else panic("it isn't named")
-  tab.click(css(".strands button:nth-child({row + 1})"))
+  choose_row(tab, "120° parhelion")
   expect reads(tab, "120° parhelion", 36)
-  expect tab.texts(css(".strands .name")).has("Parhelic circle")
+  expect rows(tab).has("Parhelic circle")
   expect tab.count(css(".face")) > 4 and tab.has_text(css(".story"), "The bounces add up")
 }
 
@@ -139,11 +135,11 @@ test "a saved helic arc keeps its glancing ray when the loop is selected" {
     + `"rays":60,"brightness":1.062,"share":0.639,"is_early":true}}]],`
     + `"set_aside":[],"has_warning":false}`
   reload_with(tab, saved)
-  expect tab.texts(css(".count")) == ["1/32"] and warnings(tab) == []
+  expect book_count(tab) == "1/32" and warnings(tab) == []
   finish_sky(tab)
   select_spot(tab, :above, 129.8, 77.1)
   expect title(tab) == "Helic arc" and not tab.is_visible("New in your field book")
   tab.reload()
-  tab.click("Field book")
-  expect tab.texts(css(".found p")) == ["Parry columns, 5. Sun at 12°."] and warnings(tab) == []
+  expect cards(tab).values().map(card => card.words) == ["Parry columns, 5. Sun at 12°."]
+    and warnings(tab) == []
 }

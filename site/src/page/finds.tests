@@ -1,5 +1,8 @@
-import test_tabs { BrowserTab, becomes_true, css, open_blank_tab }
-import ../helpers { book_count, load, on_screen, open_sky, saved_book, select, sunward, title }
+import test_tabs { BrowserTab, becomes_true, css }
+import ../helpers {
+  book_count, cards, erase_book, let_rays_gather, load, on_screen, open_sky, reload_with,
+  saved_book, see_again, select, sun_dog, sunward, title, warnings,
+}
 
 with test_tabs
 
@@ -16,33 +19,9 @@ fn open_find(tab: BrowserTab, address: Str) {
   expect becomes_true(100ms, () => tab.is_visible("New in your field book"))
 }
 
-fn erase_book(tab: BrowserTab) {
-  for button in ["Field book", "Start a new book", "Erase", "Close the book"] { tab.click(button) }
-}
-
-// Each card's name, words and drawing.
-fn cards(tab: BrowserTab) -> Map<Text, (Text, Text?)> {
-  tab.click("Field book")
-  found = Map.of(tab.texts(css(".found h4")), name => {
-    card = ".found:has([aria-label=\"See it again: {name}\"])"
-    (name, (tab.texts(css("{card} p")).join(""), tab.attribute(css("{card} .ray"), "d")))
-  })
-
-  tab.click("Close the book")
-  found
-}
-
-// A real tab hears of another's writes a few milliseconds late. To hold that moment open, each of
-// these has a browser of its own, until `deliver` gives it the others' writes.
-fn open_apart(browser: Str, saved: Map<Text, Text>) -> BrowserTab {
-  tab = open_blank_tab(browser: browser)
-  for key, text in saved { tab.store(:local, key, text) }
-  tab.set_reduced_motion(true)
-  tab.visit("/")
-  tab
-}
-
-// Every tab gets the writes in the same order, as it does in a browser.
+// A real tab hears of another's writes a few milliseconds late. To hold that moment open, each tab
+// has a browser of its own, until this gives it the others' writes. Every tab gets them in the same
+// order, as it does in a browser.
 fn deliver(tabs: [BrowserTab], before: Map<Text, Text>) {
   for after in tabs.map(saved_book) {
     for key in Set.of(before.keys() + after.keys()) {
@@ -59,7 +38,7 @@ test "links that are opened together both go in the book, and erasing it empties
   (before, halo) = (saved_book(first), cards(first)["22° halo"])
   first.close()
 
-  (dog, bow) = (open_apart("dog", before), open_apart("bow", before))
+  (dog, bow) = (load("/", browser: "dog", saved: before), load("/", browser: "bow", saved: before))
   open_find(dog, sun_dog_link)
   open_find(bow, rainbow_link)
   deliver([dog, bow], before)
@@ -70,7 +49,7 @@ test "links that are opened together both go in the book, and erasing it empties
   bow.close()
   third = load("/", browser: "dog")
   erase_book(third)
-  helpers.let_rays_gather()
+  let_rays_gather()
   expect book_count(dog) == "0/32" and book_count(third) == "0/32" and title(dog) == "Sun dog"
   expect book_count(load("/", browser: "dog")) == "0/32"
 }
@@ -122,7 +101,7 @@ test "whatever two tabs do at once, they agree on a book that has lost and regai
   set_time_limit(8m)
   deeds = [each(Deed.all), each(Deed.all)]
   before = Map.of([older_book], text => (Text("field-book"), Text(text)))
-  tabs = [open_apart("one", before), open_apart("other", before)]
+  tabs = [load("/", browser: "one", saved: before), load("/", browser: "other", saved: before)]
   older = cards(tabs[0])
   for i, tab in tabs { carry_out(tab, deeds[i], halo_bearing: [-21.0, 21.0][i]) }
   own = tabs.map(cards)
@@ -144,11 +123,11 @@ test "whatever two tabs do at once, they agree on a book that has lost and regai
   }
 
   is_warned = not deeds.has(:erase) and not deeds.has(:dismiss_warning)
-  expect tabs.all(tab => helpers.warnings(tab).size == Int(is_warned))
+  expect tabs.all(tab => warnings(tab).size == Int(is_warned))
 }
 
 fn journey_of(tab: BrowserTab, name: Str) -> Text {
-  for button in ["Field book", "See it again: {name}"] { tab.click(button) }
+  see_again(tab, name)
   expect title(tab) == name
   tab.texts(css(".journey")).join("")
 }
@@ -156,7 +135,7 @@ fn journey_of(tab: BrowserTab, name: Str) -> Text {
 test "a book that was saved under one key opens whole, and keeps its set-aside page" {
   set_time_limit(3m)
   tab = load("/")
-  helpers.reload_with(tab, older_book)
+  reload_with(tab, older_book)
   expect book_count(tab) == "2/32"
   expect journey_of(tab, "Sun dog")
     == "One violet ray, 424 nm. It enters side 3 and leaves by side 5."
@@ -174,7 +153,7 @@ test "if storage is full the viewer is told, and her page is saved with the next
   set_time_limit(3m)
   tab = open_sky()
   tab.set_storage_full(true)
-  select(tab, helpers.sun_dog)
+  select(tab, sun_dog)
   expect book_count(tab) == "1/32" and tab.is_visible(failure)
   tab.set_storage_full(false)
   select(tab, on_screen(sunward, -21.0, 10.0))
@@ -186,7 +165,7 @@ test "if storage is full the viewer is told, and her page is saved with the next
 test "a page that couldn't be saved is erased with the rest, from any tab" {
   set_time_limit(3m)
   tab = open_sky()
-  select(tab, helpers.sun_dog)
+  select(tab, sun_dog)
   tab.set_storage_full(true)
   select(tab, on_screen(sunward, -21.0, 10.0))
   tab.set_storage_full(false)
@@ -201,7 +180,7 @@ test "a tab that has missed another's page doesn't replace it" {
   set_time_limit(3m)
   tab = open_sky()
   tab.store(:local, "field-book", older_book, is_heard: false)
-  select(tab, helpers.sun_dog)
+  select(tab, sun_dog)
   expect book_count(tab) == "2/32"
   expect journey_of(tab, "Sun dog").starts_with("One violet ray, 424 nm.")
 }

@@ -1,14 +1,13 @@
 import sim { always }
 import test_tabs { BrowserTab, becomes_true, css, wait }
 import ../helpers {
-  behind, bring_thin_rain, finished, labels_in, let_rays_gather, names_at, on_screen, open_sky,
-  progress_of, select, sun_dog, title,
+  advice_in, behind, book_count, bring_thin_rain, finished, labels_in, let_rays_gather, load,
+  middle_of, names_at, on_screen, open_sky, progress_of, reload_with, row_button, select, sun_dog,
+  title, wait_for_reading, warnings,
 }
 import ../scene/camera { Point }
 
 with test_tabs
-
-fn advice_in(tab: BrowserTab) -> Text { tab.texts(css(".advice span")).join("") }
 
 test "the advice counts down a shower's three arcs, and those that are found get labels" {
   set_time_limit(3m)
@@ -45,9 +44,9 @@ test "a hunt brings on the weather and points the way, but the viewer has to mak
   let_rays_gather()
   expect tab.value("Sun height") == "66"
   tab.click("Show me")
-  expect tab.is_visible(css(".beacon")) and tab.texts(css(".count")) == ["0/32"]
+  expect tab.is_visible(css(".beacon")) and book_count(tab) == "0/32"
   select(tab, Point { x: 640.0, y: 400.0 })
-  expect title(tab) == "Circumhorizontal arc" and tab.texts(css(".count")) == ["1/32"]
+  expect title(tab) == "Circumhorizontal arc" and book_count(tab) == "1/32"
   expect not tab.is_visible(css(".beacon")) and not tab.is_visible("Show me")
 }
 
@@ -57,11 +56,7 @@ test "Enter on Hint puts the focus on Show me, and Enter again turns to the hint
   tab.press_in("Hint", "enter")
   expect tab.is_focused("Show me")
   tab.press("enter")
-  box = tab.bounding_box(css(".beacon"))
-  expect Point { x: box.x + box.width / 2.0, y: box.y + box.height / 2.0 }.distance_to(Point {
-    x: 640.0,
-    y: 400.0,
-  }) < 1.0
+  expect middle_of(tab, ".beacon").distance_to(Point { x: 640.0, y: 400.0 }) < 1.0
 }
 
 test "a hunt is called off when the weather changes" {
@@ -128,7 +123,7 @@ test "a thin arc is still named at its label when the whole sky is in view" {
   let_rays_gather()
   tab.click("Show me")
   expect names_at(tab, Point { x: 640.0, y: 400.0 }) == ["22° halo", "23° halo"]
-  tab.click(css(".strands button:nth-child(2)"))
+  tab.click(row_button(2))
   tab.click("Close")
   tab.click("Whole sky")
   label = labels_in(tab).get("23° halo") else panic("it has no label")
@@ -153,7 +148,7 @@ test "the advice waits for the last ray, and even then doesn't write off a low r
   )
   expect advice_in(tab) == "There are no more hints for this sky. Move the sun, or try another day."
   select(tab, on_screen(behind, 180.0, 0.8))
-  expect title(tab) == "Rainbow" and tab.texts(css(".count")) == ["3/32"]
+  expect title(tab) == "Rainbow" and book_count(tab) == "3/32"
 }
 
 test "the helic arc's hint speaks of its loop overhead" {
@@ -163,14 +158,6 @@ test "the helic arc's hint speaks of its loop overhead" {
   tab.click("Hunt for it: Helic arc")
   expect advice_in(tab)
     == "Helic arc: look overhead, for a white loop that comes down to cross itself at the sun."
-}
-
-fn open_screen(is_touch: Bool) -> BrowserTab {
-  tab = test_tabs.open_blank_tab()
-  if is_touch { tab.add_touch_screen() }
-  tab.set_reduced_motion(true)
-  tab.visit("/")
-  tab
 }
 
 fn hunt_for(tab: BrowserTab, name: Str) {
@@ -195,16 +182,16 @@ fn obstacles(tab: BrowserTab) -> List<Text> {
 
 test "on a phone on its side, Show me leaves the sun dog where it can be tapped" {
   set_time_limit(2m)
-  tab = open_screen(is_touch: true)
+  tab = load("/", is_touch: true)
   tab.resize(640, each(360, 400))
   hunt_for(tab, "Sun dog")
   tab.tap("Show me")
   expect obstacles(tab) == []
-  ring = tab.bounding_box(css(".beacon"))
-  tab.finger_down("The sky", ring.x + ring.width / 2.0, ring.y + ring.height / 2.0)
+  ring = middle_of(tab, ".beacon")
+  tab.finger_down("The sky", ring.x, ring.y)
   tab.finger_up()
-  helpers.wait_for_reading(tab)
-  expect title(tab) == "Sun dog" and helpers.book_count(tab) == "1/32"
+  wait_for_reading(tab)
+  expect title(tab) == "Sun dog" and book_count(tab) == "1/32"
 }
 
 fn faults_of_show_me(tab: BrowserTab, windows: [(Int, Int)]) -> List<Text> {
@@ -217,7 +204,7 @@ fn faults_of_show_me(tab: BrowserTab, windows: [(Int, Int)]) -> List<Text> {
 
 test "Show me leaves every arc's ring in the open, even in the smallest windows" {
   set_time_limit(10m)
-  tab = open_screen(is_touch: each(true, false))
+  tab = load("/", is_touch: each(true, false))
   var faults = List<Text>()
   for arc in Arc.all {
     hunt_for(tab, arc.title)
@@ -232,7 +219,7 @@ test "Show me leaves every arc's ring in the open, even in the smallest windows"
 // The Hastings arc has the longest advice, and the Kern arc is the nearest to the zenith.
 test "in any window, Show me leaves the ring in the open, after a hunt or a hint or under warnings" {
   set_time_limit(8m)
-  tab = open_screen(is_touch: each(true, false))
+  tab = load("/", is_touch: each(true, false))
   match each("hunt", "hint", "warnings") {
     "hunt" => hunt_for(tab, "Hastings arc")
     "hint" => {
@@ -241,8 +228,8 @@ test "in any window, Show me leaves the ring in the open, after a hunt or a hint
     }
     else => {
       tab.visit("/#broken")
-      helpers.reload_with(tab, "spoiled")
-      expect helpers.warnings(tab).size == 2
+      reload_with(tab, "spoiled")
+      expect warnings(tab).size == 2
       hunt_for(tab, "Kern arc")
     }
   }
@@ -256,7 +243,7 @@ test "in any window, Show me leaves the ring in the open, after a hunt or a hint
 // The 23° halo stands out best in one place among the first rays, and then in another.
 test "the ring stays in the open when more rays move it, unless the viewer has looked elsewhere" {
   set_time_limit(3m)
-  tab = open_screen(is_touch: false)
+  tab = load("/")
   hunt_for(tab, "23° halo")
   tab.click("Show me")
   has_turned = each(false, true)

@@ -1,6 +1,7 @@
 import test_tabs { css, wait }
 import ../helpers {
-  drag_sky, let_rays_gather, on_screen, open_sky, select, sun_dog, sunward, title, wait_for_reading,
+  click_sky, drag_sky, let_rays_gather, middle_of, on_screen, open_sky, row_button, rows, select,
+  sun_dog, sunward, title, wait_for_reading,
 }
 import ../light/vector { toward }
 import ../scene/camera { Camera, Point }
@@ -19,8 +20,7 @@ test "selecting a sun dog shows a plate, with a ray through sides 3 and 5" {
   expect tab.count(css(".facet")) == 8 and tab.count(css(".facet.met")) == 2
   expect tab.bounding_box(css("text", text: "sun")).x
     < tab.bounding_box(css("text", text: "you")).x - 50.0
-  marker = tab.bounding_box(css(".marker"))
-  expect (marker.x + marker.width / 2.0).is_near(sun_dog.x, 1.0)
+  expect middle_of(tab, ".marker").x.is_near(sun_dog.x, 1.0)
 
   before = tab.attribute(css(".ray"), "d")
   tab.press_in("Turn the plate", "left")
@@ -33,7 +33,7 @@ test "the halo that's drowned by a sun dog can be seen, but isn't named" {
   set_time_limit(2m)
   tab = open_sky()
   select(tab, sun_dog)
-  tab.click(css(".strands button:nth-child(2)"))
+  tab.click(row_button(2))
   expect title(tab) == "Too faint to name" and tab.has_text(css(".source"), "Tumbling prisms")
   expect tab.texts(css(".face")) == ["3", "5"]
   expect not tab.has_text(css(".inspector"), "22° halo")
@@ -47,7 +47,7 @@ test "rows that are too faint to name are told apart by their clouds and routes"
   tab = open_sky()
   wait(200ms)
   select(tab, sun_dog)
-  expect tab.texts(css(".strands .name")) == ["Sun dog", "Too faint to name", "Too faint to name"]
+  expect rows(tab) == ["Sun dog", "Too faint to name", "Too faint to name"]
   expect tab.texts(css(".strands .path")) == ["Tumbling prisms, 3-5", "Parry columns, 4-1-7"]
 }
 
@@ -90,9 +90,7 @@ test "a drag selects nothing, but zooming in does, and so does Enter" {
 test "a change of weather drops a selection, even one that's still being read" {
   set_time_limit(2m)
   tab = open_sky()
-  tab.point_at("The sky", sun_dog.x, sun_dog.y)
-  tab.pointer_down()
-  tab.pointer_up()
+  click_sky(tab, sun_dog)
   expect title(tab) == "Gathering rays…"
   tab.click("Passing shower")
   let_rays_gather()
@@ -178,9 +176,7 @@ test "an answer that comes after the inspector is closed doesn't open it again" 
   set_time_limit(3m)
   tab = open_sky()
   for delay in [5ms, 10ms, 15ms] {
-    tab.point_at("The sky", sun_dog.x, sun_dog.y)
-    tab.pointer_down()
-    tab.pointer_up()
+    click_sky(tab, sun_dog)
     wait(delay)
     tab.press("escape")
     wait(20ms)

@@ -1,8 +1,8 @@
 import sim { always }
 import test_tabs { BrowserTab, becomes_true, css, wait }
 import ../helpers {
-  behind, book_count, rows, bring_thin_rain, click_sky, let_rays_gather, on_screen, open_sky,
-  progress_of, sun_dog, sunward, title,
+  behind, book_count, bring_thin_rain, click_sky, let_rays_gather, on_screen, open_sky, progress_of,
+  row_button, rows, sun_dog, sunward, title,
 }
 import ../scene/camera { Point }
 
@@ -63,10 +63,10 @@ test "a change of weather ends the wait, and nothing is collected" {
 test "an arc isn't collected at the end of its wait if another row has been chosen" {
   set_time_limit(3m)
   tab = open_waiting_bow()
-  tab.click(css(".strands button:nth-child(2)"))
+  tab.click(row_button(2))
   expect becomes_true(1s, () => rows(tab) == ["Secondary rainbow", "Unrecognized light"])
   expect title(tab) == "Unrecognized light" and book_count(tab) == "0/32"
-  tab.click(css(".strands button:nth-child(1)"))
+  tab.click(row_button(1))
   expect title(tab) == "Secondary rainbow" and book_count(tab) == "1/32"
 }
 
@@ -102,7 +102,7 @@ test "an arc doesn't wait for another at its spot, and isn't disturbed by that o
 test "a lower row that's chosen while it waits is collected once it's named" {
   set_time_limit(3m)
   tab = select_at_once(on_screen(sunward, 31.0, 20.0))
-  tab.click(css(".strands button:nth-child(2)"))
+  tab.click(row_button(2))
   expect title(tab) == "Gathering rays…" and book_count(tab) == "1/32"
   expect becomes_true(1s, () => title(tab) == "Parhelic circle")
   expect book_count(tab) == "2/32"

@@ -3,9 +3,9 @@ import test_tabs { BrowserTab, becomes_true, css, wait }
 import ../guide/days { Day }
 import ../guide/find { Find }
 import ../helpers {
-  behind, book_count, caption, choose_row, chosen_rows, click_sky, finish_sky, green_at,
-  let_rays_gather, load, on_screen, open_finished_sky, open_sky, progress_of, reads, rows,
-  saved_book, select, select_spot, shoreline, sun_dog, sunward, title, warnings,
+  behind, book_count, caption, cards, choose_row, chosen_rows, click_sky, finish_sky, green_at,
+  let_rays_gather, load, middle_of, on_screen, open_finished_sky, open_sky, progress_of, reads,
+  rows, saved_book, see_again, select, select_spot, shoreline, sun_dog, sunward, title, warnings,
 }
 import ../light/weather { Cloud, Weather }
 import ../scene/camera { Camera, Point }
@@ -158,7 +158,7 @@ test "a find is dropped if the friend first selects, revisits a page or opens an
   tab.reload()
   match each("select", "revisit", "link") {
     "select" => click_sky(tab, sun_dog)
-    "revisit" => for button in ["Field book", "See it again: Sun dog"] { tab.click(button) }
+    "revisit" => see_again(tab, "Sun dog")
     else => tab.visit(address_of(usual_sky))
   }
 
@@ -252,17 +252,8 @@ test "a mix of one's own comes back with the same sliders, and as the same pictu
   expect picture(friend) == picture(sender)
 }
 
-fn cards(tab: BrowserTab) -> List<Text> {
-  tab.click("Field book")
-  found = tab.texts(css("li.found h4, li.found p"))
-  tab.click("Close the book")
-  found
-}
-
 fn has_ring_at(tab: BrowserTab, point: Point) -> Bool {
-  ring = tab.bounding_box(css(".marker"))
-  middle = Point { x: ring.x + ring.width / 2.0, y: ring.y + ring.height / 2.0 }
-  middle.distance_to(point) < 1.5
+  middle_of(tab, ".marker").distance_to(point) < 1.5
 }
 
 test "a friend gets a sun dog at once, again at a reload, and keeps her own if she has one" {
@@ -286,7 +277,7 @@ test "a friend gets a sun dog at once, again at a reload, and keeps her own if s
   collector.click("Frosty sunset")
   select(collector, on_screen(Camera(0.0, 16.0, 104.0), 22.7, 2.0))
   (book, pages) = (saved_book(collector), cards(collector))
-  expect pages == ["Sun dog", "Plates, 3-5. Sun at 2°."]
+  expect pages.keys() == ["Sun dog"] and pages["Sun dog"].words == "Plates, 3-5. Sun at 2°."
   collector.visit(address)
   expect becomes_true(50ms, () => title(collector) == "Sun dog")
   expect pressed_days(collector) == ["Diamond dust"]
@@ -308,7 +299,7 @@ test "a Wegener arc that's shown alone is sent in the full sky, unless the frien
   friend = load(address, browser: "friend")
   expect becomes_true(200ms, () => title(friend) == "Wegener arc")
   expect caption(friend) == ""
-    and cards(friend)[0] == "Wegener arc"
+    and cards(friend).keys()[0] == "Wegener arc"
     and book_count(friend) == "1/32"
   friend.close()
 
@@ -355,21 +346,12 @@ test "on a phone, the view turns to bring a sent rainbow out from under the insp
   select_spot(sender, :back, 180.0, 29.5)
   address = copied_address(sender)
 
-  friend = test_tabs.open_blank_tab(browser: "friend")
-  friend.resize(390, 800)
-  friend.set_reduced_motion(true)
-  friend.visit(address)
+  friend = load(address, browser: "friend", window: (390, 800))
   expect becomes_true(200ms, () => title(friend) == "Rainbow")
   (ring, inspector) = (friend.bounding_box(css(".marker")), friend.bounding_box(css(".inspector")))
   expect 0.0 <= ring.x <= 390.0 - ring.width and 0.0 <= ring.y <= inspector.y - ring.height
   friend.press_in("Copy link", "enter")
   expect friend.is_visible("Link copied")
-}
-
-fn see_again(tab: BrowserTab, name: Str) {
-  tab.click("Odd rings")
-  tab.reload()
-  for button in ["Field book", "See it again: {name}"] { tab.click(button) }
 }
 
 fn sky_in(address: Str) -> Link {
@@ -381,6 +363,8 @@ test "a Lowitz arc that's sent from the book is the one that was found, and has 
   sender = open_finished_sky(day: "South Pole")
   select_spot(sender, :ahead, 26.0, 14.0)
   expect reads(sender, "Lowitz arc", 61)
+  sender.click("Odd rings")
+  sender.reload()
   see_again(sender, "Lowitz arc")
   address = copied_address(sender)
   is_ring_there = has_ring_at(sender, on_screen(sky_in(address).camera, 26.0, 14.0))
@@ -422,6 +406,8 @@ test "however a page was found, See it again selects that very spot, at its size
 
   // Selecting the arc somewhere else doesn't move its page.
   select_spot(tab, :ahead, -25.6, 20.0)
+  tab.click("Odd rings")
+  tab.reload()
   see_again(tab, name)
   expect title(tab) == name and selected(tab) == found
 }
