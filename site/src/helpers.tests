@@ -199,3 +199,45 @@ pub fn reads(tab: BrowserTab, name: Str, percent: Int) -> Bool {
   share = tab.texts(css(".strands [aria-pressed=true] > :last-child")).join("").cut('%').0
   title(tab) == name and share.to_int() is some(shown) and (shown - percent).abs() <= 6
 }
+
+// All that floats over the sky. The box of `.copier` has the button and its notice.
+const panels: List<Text> = [
+  ".inspector", ".caption", ".compass", ".magnifier button", ".dock .glass", "hgroup",
+  "header > button", ".copier", ".copier button",
+]
+
+// The other panels that a part of the page overlaps, or "edge" unless all of it is in the window.
+pub fn obstacles(tab: BrowserTab, part: Str, except: [Str] = []) -> List<Text> {
+  if not tab.is_visible(css(part)) { return ["edge"] }
+  (boxes, sky) = (tab.bounding_boxes(css(part)), tab.bounding_box("The sky"))
+  is_whole = boxes.all(
+    box => 0.0 <= box.x <= sky.width - box.width and 0.0 <= box.y <= sky.height - box.height
+  )
+  if not is_whole { return ["edge"] }
+
+  // Each question is a trip to the browser, so it's first asked about all of them at once.
+  others = panels.filter(panel => panel != part and not except.has(panel))
+  if not meets(tab, others.join(", "), boxes) { return [] }
+  others.filter(panel => meets(tab, panel, boxes))
+}
+
+fn meets(tab: BrowserTab, selector: Str, boxes: [test_tabs.BoundingBox]) -> Bool {
+  tab.is_visible(css(selector))
+    and tab.bounding_boxes(css(selector)).any(other => boxes.any(box => box.overlaps(other)))
+}
+
+// Tries each window in turn, and says in which one each fault was found.
+pub fn faults_in(tab: BrowserTab, windows: [(Int, Int)], find: fn() -> List<Text>) -> List<Text> {
+  windows.flat_map(((width, height)) => {
+    tab.resize(width, height)
+    find().map(fault => "{fault} at {width} by {height}")
+  })
+}
+
+pub fn windows_of(widths: [Int], heights: [Int]) -> List<(Int, Int)> {
+  widths.flat_map(width => heights.map(height => (width, height)))
+}
+
+// These sizes are on both sides of each one at which the caption's place changes.
+pub const caption_windows: List<(Int, Int)> = [(320, 568), (360, 640), (390, 800)]
+  + windows_of([481, 640, 641, 780, 781, 980, 981, 1440, 1441], [360, 520, 521, 700, 701, 1100])

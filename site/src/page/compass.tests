@@ -1,6 +1,7 @@
 import test_tabs { BrowserTab, css }
 import ../helpers {
-  book_count, drag_sky, middle_of, open_sky, select, sun_dog, title, wait_for_reading,
+  book_count, drag_sky, faults_in, middle_of, obstacles, open_sky, select, sun_dog, title,
+  wait_for_reading, windows_of,
 }
 import ../scene/camera { Point }
 
@@ -120,20 +121,10 @@ test "the inspector doesn't cover the zoom buttons in a window of middling width
   select(tab, sun_dog)
   for (width, height) in [(641, 800), (820, 1100), (980, 700)] {
     tab.resize(width, height)
-    expect overlapping_zoom_buttons(tab) == []
+    expect obstacles(tab, ".magnifier button") == []
     for button in ["Zoom in", "Zoom out", "Show all", "Zoom in"] { tab.click(button) }
     expect title(tab) == "Sun dog"
   }
-}
-
-// The parts of the page that overlap a zoom button.
-fn overlapping_zoom_buttons(tab: BrowserTab) -> List<Text> {
-  buttons = tab.bounding_boxes(css(".magnifier button"))
-  parts: List<Text> = [".inspector", ".compass", ".dock .glass", "header button", "hgroup"]
-  parts.filter(
-    part => tab.is_visible(css(part))
-      and tab.bounding_boxes(css(part)).any(box => buttons.any(button => button.overlaps(box)))
-  )
 }
 
 // These sizes are on both sides of each one at which the layout changes.
@@ -142,16 +133,7 @@ test "in any window that shows them, the zoom buttons are on the screen and clea
   tab = open_sky()
   if each(false, true) { select(tab, sun_dog) }
   if each(false, true) { tab.click("Mix clouds") }
-  var faults = List<Text>()
-  for width in [481, 640, 641, 768, 769, 980, 981, 1440, 1441] {
-    for height in [360, 520, 521, 700, 701, 1100] {
-      tab.resize(width, height)
-      for part in overlapping_zoom_buttons(tab) { faults.push("{part} at {width} by {height}") }
-      for box in tab.bounding_boxes(css(".magnifier button")) {
-        expect 0.0 <= box.x <= F64(width) - box.width and 0.0 <= box.y <= F64(height) - box.height
-      }
-    }
-  }
-
-  expect faults == []
+  windows =
+    windows_of([481, 640, 641, 768, 769, 980, 981, 1440, 1441], [360, 520, 521, 700, 701, 1100])
+  expect faults_in(tab, windows, () => obstacles(tab, ".magnifier button")) == []
 }

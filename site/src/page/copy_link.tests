@@ -1,9 +1,9 @@
 import test_tabs { BrowserTab, css, role, wait }
 import ../guide/link
 import ../helpers {
-  caption, clear_the_sky, load, on_screen, open_sky, saved_book, select, sun_dog, sunward, title,
+  caption, caption_windows, clear_the_sky, faults_in, load, obstacles, on_screen, open_sky,
+  saved_book, select, sun_dog, sunward, title, windows_of,
 }
-import ./caption_view
 
 with test_tabs
 
@@ -65,20 +65,6 @@ test "if the browser refuses, the link is shown to copy by hand" with Copier = R
   expect title(tab) == "Sun dog"
 }
 
-// What the button or its notice overlaps, or "edge" if some of it is off the screen.
-fn obstacles(tab: BrowserTab) -> List<Text> {
-  (boxes, sky) = (tab.bounding_boxes(css(".copier button, .copied")), tab.bounding_box("The sky"))
-  if not boxes.all(box => 0.0 <= box.x <= sky.width - box.width and 0.0 <= box.y) {
-    return ["edge"]
-  }
-
-  parts = ".inspector, .caption, .compass, .dock .glass, .magnifier button, header > button"
-  others = tab.bounding_boxes(css(parts))
-  hits = others.filter(other => boxes.any(box => other.overlaps(box)))
-  if tab.bounding_box(css("hgroup")).overlaps(tab.bounding_box("Copy link")) { return ["title"] }
-  hits.map(box => "something at {box.x}, {box.y}")
-}
-
 test "in any window, the button and its notice are on the screen and clear of all else" {
   set_time_limit(8m)
   tab = open_sky()
@@ -88,12 +74,13 @@ test "in any window, the button and its notice are on the screen and clear of al
   if each(false, true) { tab.click("Mix clouds") }
   tab.click("Copy link")
   expect tab.is_visible("Link copied") and (caption(tab) != "") == (shown == "caption")
-  var faults = List<Text>()
-  extra = [700, 701, 768, 769].flat_map(width => [360, 521].map(height => (width, height)))
-  for (width, height) in caption_view.windows + extra {
-    tab.resize(width, height)
-    for part in obstacles(tab) { faults.push("{part} at {width} by {height}") }
-  }
+
+  // In a small window, the notice stands in for the count of rays.
+  windows = caption_windows + windows_of([700, 701, 768, 769], [360, 521])
+  faults = faults_in(tab, windows, () => {
+    obstacles(tab, ".copier button", except: [".copier"])
+      + obstacles(tab, ".copied", except: [".copier", "hgroup"])
+  })
 
   expect faults == []
 }

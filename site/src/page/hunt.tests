@@ -1,9 +1,9 @@
 import sim { always }
 import test_tabs { BrowserTab, becomes_true, css, wait }
 import ../helpers {
-  advice_in, behind, book_count, bring_thin_rain, finished, labels_in, let_rays_gather, load,
-  middle_of, names_at, on_screen, open_sky, progress_of, reload_with, row_button, select, sun_dog,
-  title, wait_for_reading, warnings,
+  advice_in, behind, book_count, bring_thin_rain, faults_in, finished, labels_in, let_rays_gather,
+  load, middle_of, names_at, obstacles, on_screen, open_sky, progress_of, reload_with, row_button,
+  select, sun_dog, title, wait_for_reading, warnings, windows_of,
 }
 import ../scene/camera { Point }
 
@@ -165,28 +165,13 @@ fn hunt_for(tab: BrowserTab, name: Str) {
   expect becomes_true(1s, () => tab.is_visible("Show me"))
 }
 
-// What the hint's ring overlaps, or "edge" if some of it is off the screen.
-fn obstacles(tab: BrowserTab) -> List<Text> {
-  if not tab.is_visible(css(".beacon")) { return ["edge"] }
-  (ring, sky) = (tab.bounding_box(css(".beacon")), tab.bounding_box("The sky"))
-  if not (0.0 <= ring.x <= sky.width - ring.width and 0.0 <= ring.y <= sky.height - ring.height) {
-    return ["edge"]
-  }
-
-  parts: List<Text> = [".advice", ".glass:not(.advice)", ".magnifier button", "hgroup"]
-  parts.filter(
-    part => tab.is_visible(css(part))
-      and tab.bounding_boxes(css(part)).any(box => box.overlaps(ring))
-  )
-}
-
 test "on a phone on its side, Show me leaves the sun dog where it can be tapped" {
   set_time_limit(2m)
   tab = load("/", is_touch: true)
   tab.resize(640, each(360, 400))
   hunt_for(tab, "Sun dog")
   tab.tap("Show me")
-  expect obstacles(tab) == []
+  expect obstacles(tab, ".beacon") == []
   ring = middle_of(tab, ".beacon")
   tab.finger_down("The sky", ring.x, ring.y)
   tab.finger_up()
@@ -195,10 +180,9 @@ test "on a phone on its side, Show me leaves the sun dog where it can be tapped"
 }
 
 fn faults_of_show_me(tab: BrowserTab, windows: [(Int, Int)]) -> List<Text> {
-  windows.flat_map(((width, height)) => {
-    tab.resize(width, height)
+  faults_in(tab, windows, () => {
     tab.press_in("Show me", "enter")
-    obstacles(tab).map(part => "{part} at {width} by {height}")
+    obstacles(tab, ".beacon")
   })
 }
 
@@ -234,9 +218,7 @@ test "in any window, Show me leaves the ring in the open, after a hunt or a hint
     }
   }
 
-  windows = [320, 481, 640, 641, 700, 769, 981].flat_map(
-    width => [360, 440, 520, 521, 701].map(height => (width, height))
-  )
+  windows = windows_of([320, 481, 640, 641, 700, 769, 981], [360, 440, 520, 521, 701])
   expect faults_of_show_me(tab, windows) == []
 }
 
@@ -250,6 +232,6 @@ test "the ring stays in the open when more rays move it, unless the viewer has l
   if has_turned { tab.click("Sunward") }
   sun = tab.bounding_box(css(".grip"))
   wait(100ms)
-  expect tab.is_visible("Show me") and obstacles(tab) == []
+  expect tab.is_visible("Show me") and obstacles(tab, ".beacon") == []
   expect (tab.bounding_box(css(".grip")) == sun) == has_turned
 }
