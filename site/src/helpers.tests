@@ -1,5 +1,6 @@
 // Steps that the page tests share. The window is 1280 by 800, and a batch of rays takes 10 ms.
 import test_tabs { BrowserTab, becomes_true, css, open_blank_tab, wait }
+import ./guide/link { Link }
 import ./light/vector { toward }
 import ./scene/camera { Camera, Point }
 
@@ -241,3 +242,16 @@ pub fn windows_of(widths: [Int], heights: [Int]) -> List<(Int, Int)> {
 // These sizes are on both sides of each one at which the caption's place changes.
 pub const caption_windows: List<(Int, Int)> = [(320, 568), (360, 640), (390, 800)]
   + windows_of([481, 640, 641, 780, 781, 980, 981, 1440, 1441], [360, 520, 521, 700, 701, 1100])
+
+pub fn address_of(sky: Link) -> Text { "/#{sky.fragment()}" }
+
+pub fn sky_in(address: Str) -> Link {
+  link.from_fragment(address[2..]) else panic("it can't be read")
+}
+
+pub fn copied_address(sender: BrowserTab) -> Text {
+  sender.click("Copy link")
+  fragment = (sender.copied() else "").cut('#').1 else panic("no link was copied")
+  expect fragment.size < 300
+  "/#{fragment}"
+}

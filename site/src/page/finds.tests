@@ -1,7 +1,7 @@
 import test_tabs { BrowserTab, becomes_true, css }
 import ../helpers {
-  book_count, cards, erase_book, let_rays_gather, load, on_screen, open_sky, reload_with,
-  saved_book, see_again, select, sun_dog, sunward, title, warnings,
+  book_count, cards, erase_book, finish_sky, let_rays_gather, load, on_screen, open_sky,
+  reload_with, saved_book, see_again, select, select_spot, sun_dog, sunward, title, warnings,
 }
 
 with test_tabs
@@ -183,4 +183,107 @@ test "a tab that has missed another's page doesn't replace it" {
   select(tab, sun_dog)
   expect book_count(tab) == "2/32"
   expect journey_of(tab, "Sun dog").starts_with("One violet ray, 424 nm.")
+}
+
+test "two tabs fill one book" {
+  set_time_limit(2m)
+  (first, second) = (open_sky(), open_sky())
+  select(first, sun_dog)
+  select(second, on_screen(sunward, -21.0, 10.0))
+  expect cards(first).keys() == ["22° halo", "Sun dog"]
+    and cards(second).keys() == cards(first).keys()
+}
+
+const warning = "Some of your field book couldn't be confirmed, and is set aside."
+
+fn saved_text(tab: BrowserTab) -> Text { saved_book(tab).values().join("") }
+
+test "a page that no longer earns its name costs only that page, and the viewer is told" {
+  set_time_limit(2m)
+  tab = open_sky()
+  for point in [sun_dog, on_screen(sunward, -21.0, 10.0), on_screen(sunward, 0.0, 43.0)] {
+    select(tab, point)
+  }
+
+  tab.reload()
+  expect cards(tab).keys() == ["22° halo", "Sun dog", "Tangent arc"] and warnings(tab) == []
+  for key, text in saved_book(tab) {
+    tab.store(:local, key, text.replace("sun_dog", "kern"), is_heard: false)
+  }
+
+  tab.reload()
+  let_rays_gather()
+  expect cards(tab).keys() == ["22° halo", "Tangent arc"] and warnings(tab) == [warning]
+
+  // The warning outlasts a save and a reload, and the page outlasts the warning.
+  select(tab, sun_dog)
+  tab.reload()
+  expect warnings(tab) == [warning]
+  tab.click("OK")
+  tab.reload()
+  expect cards(tab).keys() == ["22° halo", "Sun dog", "Tangent arc"] and warnings(tab) == []
+  expect saved_text(tab).contains("kern")
+}
+
+test "the viewer is told if her book can't be read at all, and its text is kept" {
+  set_time_limit(2m)
+  tab = open_sky()
+  reload_with(tab, `{"pages":[["circumzen`)
+  expect warnings(tab) == [warning]
+  tab.click("OK")
+  expect warnings(tab) == []
+  select(tab, sun_dog)
+  expect cards(tab).keys() == ["Sun dog"] and saved_text(tab).contains("circumzen")
+}
+
+test "a page that was found before there were early limits stays, and can be seen again" {
+  set_time_limit(2m)
+  tab = open_sky()
+  older = `{"pages":[["secondary_bow",{`
+    + `"weather":{"sun_height":40,"amounts":[0,0,0,0,0,0,2],"wobble":1},`
+    + `"strand":{"ray":{"cloud":"rain","wavelength":505,`
+    + `"pose":{"x":{"x":-0.273,"y":0.962,"z":-0.008},"y":{"x":-0.8,"y":-0.231,"z":-0.554},`
+    + `"z":{"x":0.535,"y":0.145,"z":-0.832}},"arriving":{"x":0.001,"y":-0.765,"z":-0.644},`
+    + `"steps":[{"face":0,"point":{"x":0.801,"y":0.149,"z":0.58},`
+    + `"leaving":{"x":-0.013,"y":-0.339,"z":-0.941},"strength":0.213},`
+    + `{"face":0,"point":{"x":-0.505,"y":0.598,"z":0.622},`
+    + `"leaving":{"x":0.024,"y":-0.955,"z":0.297},"strength":0.62},`
+    + `{"face":0,"point":{"x":-0.846,"y":-0.095,"z":-0.524},`
+    + `"leaving":{"x":0.015,"y":0.254,"z":0.967},"strength":0.132},`
+    + `{"face":0,"point":{"x":0.429,"y":-0.606,"z":-0.669},`
+    + `"leaving":{"x":-0.023,"y":0.977,"z":-0.21},"strength":0.028}]},`
+    + `"rays":57,"brightness":0.126,"share":0.888}}]],"set_aside":[],"has_warning":false}`
+  reload_with(tab, older)
+  expect cards(tab).keys() == ["Secondary rainbow"] and warnings(tab) == []
+
+  // It also outlasts being saved again.
+  select(tab, sun_dog)
+  tab.reload()
+  expect cards(tab).keys() == ["Sun dog", "Secondary rainbow"] and warnings(tab) == []
+  see_again(tab, "Secondary rainbow")
+  let_rays_gather()
+  expect title(tab) == "Secondary rainbow"
+  expect tab.texts(css(".journey")) == ["One green ray, 505 nm. It bounces twice inside the drop."]
+}
+
+test "a saved helic arc keeps its glancing ray when the loop is selected" {
+  set_time_limit(8m)
+  tab = open_sky()
+  older = `{"pages":[["helic",{`
+    + `"weather":{"sun_height":12,"amounts":[0,1,8,4,1,0,0],"wobble":1},`
+    + `"strand":{"ray":{"cloud":"parry","wavelength":572,`
+    + `"pose":{"x":{"x":0.007,"y":0.004,"z":1},"y":{"x":0.974,"y":-0.224,"z":-0.006},`
+    + `"z":{"x":0.224,"y":0.975,"z":-0.006}},"arriving":{"x":0,"y":-0.979,"z":-0.204},`
+    + `"steps":[{"face":7,"point":{"x":-0.707,"y":-0.592,"z":-0.897},`
+    + `"leaving":{"x":-0.147,"y":-0.945,"z":-0.29},"strength":0.383}]},`
+    + `"rays":60,"brightness":1.062,"share":0.639,"is_early":true}}]],`
+    + `"set_aside":[],"has_warning":false}`
+  reload_with(tab, older)
+  expect book_count(tab) == "1/32" and warnings(tab) == []
+  finish_sky(tab)
+  select_spot(tab, :above, 129.8, 77.1)
+  expect title(tab) == "Helic arc" and not tab.is_visible("New in your field book")
+  tab.reload()
+  expect cards(tab).values().map(card => card.words) == ["Parry columns, 5. Sun at 12°."]
+    and warnings(tab) == []
 }

@@ -1,9 +1,10 @@
 import sim { always }
 import test_tabs { BrowserTab, becomes_true, css, wait }
 import ../helpers {
-  advice_in, behind, book_count, bring_thin_rain, faults_in, finished, labels_in, let_rays_gather,
-  load, middle_of, names_at, obstacles, on_screen, open_sky, progress_of, reload_with, row_button,
-  select, sun_dog, title, wait_for_reading, warnings, windows_of,
+  advice_in, behind, book_count, bring_thin_rain, choose_row, faults_in, finished, labels_in,
+  let_rays_gather, load, middle_of, names_at, obstacles, on_screen, open_finished_sky, open_sky,
+  progress_of, reload_with, row_button, select, sun_dog, title, wait_for_reading, warnings,
+  windows_of,
 }
 import ../scene/camera { Point }
 
@@ -234,4 +235,55 @@ test "the ring stays in the open when more rays move it, unless the viewer has l
   wait(100ms)
   expect tab.is_visible("Show me") and obstacles(tab, ".beacon") == []
   expect (tab.bounding_box(css(".grip")) == sun) == has_turned
+}
+
+test "in a finished sky, every hint and every label leads to its own arc, in any view" {
+  set_time_limit(8m)
+  tab = open_finished_sky()
+  var hinted = List<Text>()
+  while tab.is_visible("Hint") {
+    tab.click("Hint")
+    name = Text(advice_in(tab).cut(':').0)
+    tab.click("Show me")
+    beacon = middle_of(tab, ".beacon")
+    tab.click("Show all")
+    expect names_at(tab, beacon).has(name)
+    for _ in 0..2 { tab.click("Zoom in") }
+    expect names_at(tab, beacon).has(name)
+    expect not hinted.has(name)
+    choose_row(tab, name)
+    hinted.push(name)
+  }
+
+  expect ["22° halo", "Sun dog", "Circumzenithal arc", "120° parhelion"].all(
+    name => hinted.has(name)
+  )
+  tab.click("Close")
+  for (width, height) in [(1280, 800), (360, 740)] {
+    tab.resize(width, height)
+    for look in ["Sunward", "Whole sky"] { follow_labels(tab, look) }
+  }
+}
+
+fn follow_labels(tab: BrowserTab, look: Str) {
+  tab.click(look)
+  labels = labels_in(tab)
+  expect labels.size >= 6
+  for label, _ in labels {
+    expect names_at(tab, uncovered(tab, label)).has(label)
+    tab.click("Close")
+    tab.click(look)
+  }
+}
+
+// A label can pass behind the compass, as any part of the sky can. Looking up brings it out.
+fn uncovered(tab: BrowserTab, label: Str) -> Point {
+  compass = tab.bounding_box(css(".compass"))
+  loop {
+    point = labels_in(tab).get(label) else panic("it has no label")
+    is_covered = compass.x <= point.x <= compass.x + compass.width
+      and compass.y <= point.y <= compass.y + compass.height
+    if not is_covered { return point }
+    tab.press_in("The sky", "up")
+  }
 }

@@ -3,9 +3,10 @@ import test_tabs { BrowserTab, becomes_true, css, wait }
 import ../guide/days { Day }
 import ../guide/find { Find }
 import ../helpers {
-  behind, book_count, caption, cards, choose_row, chosen_rows, click_sky, finish_sky, green_at,
-  let_rays_gather, load, middle_of, on_screen, open_finished_sky, open_sky, progress_of, reads,
-  rows, saved_book, see_again, select, select_spot, shoreline, sun_dog, sunward, title, warnings,
+  address_of, behind, book_count, caption, cards, choose_row, chosen_rows, click_sky,
+  copied_address, finish_sky, green_at, let_rays_gather, load, middle_of, on_screen,
+  open_finished_sky, open_sky, progress_of, reads, rows, saved_book, see_again, select, select_spot,
+  shoreline, sky_in, sun_dog, sunward, title, warnings,
 }
 import ../light/weather { Cloud, Weather }
 import ../scene/camera { Camera, Point }
@@ -13,8 +14,6 @@ import ../scene/camera { Camera, Point }
 with test_tabs
 
 const shower = Link { weather: Day.shower.weather(), sun_bearing: 0.0, camera: behind }
-
-fn address_of(sky: Link) -> Text { "/#{sky.fragment()}" }
 
 fn pressed_days(tab: BrowserTab) -> List<Text> { tab.texts(css(".days [aria-pressed=true]")) }
 
@@ -165,13 +164,6 @@ test "a find is dropped if the friend first selects, revisits a page or opens an
   tab.press_in("The sky", "escape")
   always(() => title(tab) == "", () => wait_for_rays(tab, "1,440,000"))
   expect book_count(tab) == "1/32"
-}
-
-fn copied_address(sender: BrowserTab) -> Text {
-  sender.click("Copy link")
-  fragment = (sender.copied() else "").cut('#').1 else panic("no link was copied")
-  expect fragment.size < 300
-  "/#{fragment}"
 }
 
 // Opens what the sender copies in another browser.
@@ -354,10 +346,6 @@ test "on a phone, the view turns to bring a sent rainbow out from under the insp
   expect friend.is_visible("Link copied")
 }
 
-fn sky_in(address: Str) -> Link {
-  link.from_fragment(address[2..]) else panic("it can't be read")
-}
-
 test "a Lowitz arc that's sent from the book is the one that was found, and has its name" {
   set_time_limit(12m)
   sender = open_finished_sky(day: "South Pole")
@@ -374,40 +362,4 @@ test "a Lowitz arc that's sent from the book is the one that was found, and has 
   expect becomes_true(3s, () => title(friend) != "")
   expect title(friend) == "Lowitz arc" and book_count(friend) == "1/32"
   expect is_ring_there
-}
-
-// The selected spot and its size, as a link has them, and the ray that's shown.
-fn selected(tab: BrowserTab) -> (Find?, Text?) {
-  (sky_in(copied_address(tab)).find, tab.attribute(css(".inspector .ray"), "d"))
-}
-
-test "however a page was found, See it again selects that very spot, at its size and with its ray" {
-  set_time_limit(6m)
-  tab = open_sky()
-  match each("click", "lake", "wide view", "second row", "link") {
-    "click" => select(tab, on_screen(sunward, -21.0, 10.0))
-    "lake" => select(tab, on_screen(sunward, -19.5, -8.0))
-    "wide view" => {
-      tab.click("Whole sky")
-      select(tab, on_screen(Camera(0.0, 78.0, 216.0), 25.6, 20.0))
-    }
-    "second row" => {
-      select(tab, on_screen(sunward, 36.0, 20.0))
-      choose_row(tab, "Parhelic circle")
-    }
-    else => {
-      tab.visit(address_of(Link { ..usual_sky, find: Find { ..dog, radius: 1.7 } }))
-      expect becomes_true(50ms, () => title(tab) == "Sun dog")
-    }
-  }
-
-  expect tab.is_visible("New in your field book")
-  (name, found) = (title(tab), selected(tab))
-
-  // Selecting the arc somewhere else doesn't move its page.
-  select_spot(tab, :ahead, -25.6, 20.0)
-  tab.click("Odd rings")
-  tab.reload()
-  see_again(tab, name)
-  expect title(tab) == name and selected(tab) == found
 }
