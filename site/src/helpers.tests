@@ -10,6 +10,8 @@ pub const behind = Camera(180.0, 26.0, 104.0)
 // Under a sun at 20°, a sun dog begins about 24° along the horizon from it.
 pub const sun_dog = on_screen(sunward, 25.6, 20.0)
 
+pub const middle = Point { x: 640.0, y: 400.0 }
+
 // The view jumps where it would glide, since each moment of waiting traces more rays.
 pub fn open_sky() -> BrowserTab {
   tab = load("/")
@@ -60,6 +62,10 @@ pub fn on_screen(camera: Camera, bearing: F64, height: F64) -> Point {
 pub fn middle_of(tab: BrowserTab, selector: Str) -> Point {
   box = tab.bounding_box(css(selector))
   Point { x: box.x + box.width / 2.0, y: box.y + box.height / 2.0 }
+}
+
+pub fn is_at(tab: BrowserTab, selector: Str, point: Point) -> Bool {
+  middle_of(tab, selector).distance_to(point) < 1.0
 }
 
 pub fn green_at(tab: BrowserTab, point: Point) -> Int {

@@ -3,10 +3,9 @@ import test_tabs { BrowserTab, becomes_true, css, wait }
 import ../light/vector
 import ../helpers {
   Look, behind, book_count, caption, choose_row, chosen_rows, click_sky, erase_book, finish_sky,
-  finished, green_at, let_rays_gather, on_screen, open_finished_sky, open_sky, progress_of, reads,
-  row_button, rows, select, select_spot, sun_dog, sunward, title,
+  finished, green_at, let_rays_gather, middle, on_screen, open_finished_sky, open_sky, progress_of,
+  reads, row_button, rows, select, select_spot, sun_dog, sunward, title,
 }
-import ../scene/camera { Point }
 
 with test_tabs
 
@@ -328,7 +327,7 @@ test "the tangent arc closes into an oval under a high sun, and is chosen below 
 
   // Under this sun, the middle of the sunward view is at a height of 44°.
   tab.click("Sunward")
-  select(tab, Point { x: 640.0, y: 400.0 })
+  select(tab, middle)
   expect reads(tab, "Tangent arc", 43) and rows(tab)[..2] == ["Lower Parry arc", "Tangent arc"]
   expect book_count(tab) == "1/32"
 }

@@ -2,8 +2,9 @@ import test_tabs { BrowserTab, becomes_true, css }
 import ../guide/find { Find }
 import ../guide/link { Link }
 import ../helpers {
-  address_of, book_count, cards, choose_row, copied_address, on_screen, open_sky, row_button,
-  see_again, select, select_spot, sky_in, sun_dog, sunward, title,
+  address_of, book_count, caption, cards, choose_row, chosen_rows, copied_address, let_rays_gather,
+  on_screen, open_sky, row_button, rows, see_again, select, select_spot, sky_in, sun_dog, sunward,
+  title,
 }
 import ../scene/camera { Camera }
 
@@ -107,4 +108,19 @@ test "however a page was found, See it again selects that very spot, at its size
   tab.reload()
   see_again(tab, name)
   expect title(tab) == name and selected(tab) == found
+}
+
+test "See it again lists only the page's own row, with its first share, even when it's alone" {
+  set_time_limit(2m)
+  tab = open_sky()
+  select(tab, sun_dog)
+  found = chosen_rows(tab)
+  expect rows(tab)[..2] == ["Sun dog", "Too faint to name"]
+  see_again(tab, "Sun dog")
+  let_rays_gather()
+  expect tab.texts(css(".strands button")) == found
+  tab.click("Show alone")
+  let_rays_gather()
+  expect tab.texts(css(".strands button")) == found
+  expect caption(tab).starts_with("Sun dog · Plates, 3-5")
 }

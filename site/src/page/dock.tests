@@ -1,6 +1,7 @@
 import test_tabs { BrowserTab, css }
-import ../helpers { clear_the_sky, open_sky, select, sunward, title, wait_for_reading }
+import ../helpers { clear_the_sky, is_at, open_sky, select, sunward, title, wait_for_reading }
 import ../light/vector { toward }
+import ../scene/camera { Point }
 
 with test_tabs
 
@@ -144,4 +145,19 @@ test "a held slider stays put as the hint that it ends is taken away" {
   box = tab.bounding_box("Sun height")
   hold(tab, "Sun height", box, is_finger: false)
   expect not tab.is_visible("Show me") and tab.bounding_box("Sun height") == box
+}
+
+fn has_sun_in_row(tab: BrowserTab, y: F64) -> Bool { is_at(tab, ".grip", Point { x: 640.0, y }) }
+
+test "a view that faces the sun follows it to another day, but the whole sky stays as it is" {
+  set_time_limit(2m)
+  tab = open_sky()
+  tab.click("Summer noon")
+  expect has_sun_in_row(tab, 241.0)
+  tab.click("Diamond dust")
+  expect has_sun_in_row(tab, 443.0)
+  tab.click("Whole sky")
+  expect has_sun_in_row(tab, 561.0)
+  tab.click("Summer noon")
+  expect has_sun_in_row(tab, 431.0)
 }

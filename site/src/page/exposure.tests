@@ -1,7 +1,7 @@
 import test_tabs { wait }
 import ../helpers {
-  behind, book_count, finished, green_at, let_rays_gather, on_screen, open_finished_sky,
-  progress_of, select, sun_dog, sunward, title,
+  advice_in, behind, book_count, clear_the_sky, finished, green_at, let_rays_gather, on_screen,
+  open_finished_sky, open_sky, progress_of, select, sun_dog, sunward, title,
 }
 
 with test_tabs
@@ -25,4 +25,17 @@ test "a finished sky stops at 20 million rays, and can still be read and changed
   expect green_at(tab, bow) > green_at(tab, on_screen(behind, 180.0, 34.0)) + 60
   select(tab, bow)
   expect title(tab) == "Rainbow"
+}
+
+test "a clear sky has nothing to trace, and tracing begins again with the first cloud" {
+  set_time_limit(2m)
+  tab = open_sky()
+  clear_the_sky(tab)
+  let_rays_gather()
+  expect progress_of(tab) == "Nothing to trace"
+  tab.type("Plates", "1")
+  tab.click("Mix clouds")
+  let_rays_gather()
+  expect progress_of(tab) == "240,000 rays, and counting"
+  expect advice_in(tab) == "This day is your own. Look overhead and behind you, too."
 }

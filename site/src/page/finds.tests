@@ -287,3 +287,27 @@ test "a saved helic arc keeps its glancing ray when the loop is selected" {
   expect cards(tab).values().map(card => card.words) == ["Parry columns, 5. Sun at 12°."]
     and warnings(tab) == []
 }
+
+test "keys that aren't the book's are neither read nor erased" {
+  set_time_limit(2m)
+  tab = load("/")
+  for (key, text) in [("other", "x"), ("field-books", "y")] { tab.store(:local, key, text) }
+  tab.reload()
+  select(tab, sun_dog)
+  expect book_count(tab) == "1/32" and warnings(tab) == []
+  erase_book(tab)
+  tab.click("Field book")
+  expect book_count(tab) == "0/32" and tab.is_disabled("Start a new book")
+  expect tab.stored_keys(:local).sorted() == ["field-books", "other"]
+  expect tab.stored(:local, "other") == "x" and tab.stored(:local, "field-books") == "y"
+}
+
+test "the notice that storage is full goes at the next press of a button, and the page stays" {
+  set_time_limit(2m)
+  tab = open_sky()
+  tab.set_storage_full(true)
+  select(tab, sun_dog)
+  expect tab.is_visible(failure)
+  tab.click("Overhead")
+  expect not tab.is_visible(failure) and book_count(tab) == "1/32"
+}

@@ -1,10 +1,10 @@
 import sim { always }
 import test_tabs { BrowserTab, becomes_true, css, wait }
 import ../helpers {
-  advice_in, behind, book_count, bring_thin_rain, choose_row, faults_in, finished, labels_in,
-  let_rays_gather, load, middle_of, names_at, obstacles, on_screen, open_finished_sky, open_sky,
-  progress_of, reload_with, row_button, select, sun_dog, title, wait_for_reading, warnings,
-  windows_of,
+  advice_in, behind, book_count, bring_thin_rain, choose_row, faults_in, finished, is_at, labels_in,
+  let_rays_gather, load, middle, middle_of, names_at, obstacles, on_screen, open_finished_sky,
+  open_sky, progress_of, reload_with, row_button, select, sun_dog, title, wait_for_reading,
+  warnings, windows_of,
 }
 import ../scene/camera { Point }
 
@@ -46,7 +46,7 @@ test "a hunt brings on the weather and points the way, but the viewer has to mak
   expect tab.value("Sun height") == "66"
   tab.click("Show me")
   expect tab.is_visible(css(".beacon")) and book_count(tab) == "0/32"
-  select(tab, Point { x: 640.0, y: 400.0 })
+  select(tab, middle)
   expect title(tab) == "Circumhorizontal arc" and book_count(tab) == "1/32"
   expect not tab.is_visible(css(".beacon")) and not tab.is_visible("Show me")
 }
@@ -57,7 +57,7 @@ test "Enter on Hint puts the focus on Show me, and Enter again turns to the hint
   tab.press_in("Hint", "enter")
   expect tab.is_focused("Show me")
   tab.press("enter")
-  expect middle_of(tab, ".beacon").distance_to(Point { x: 640.0, y: 400.0 }) < 1.0
+  expect is_at(tab, ".beacon", middle)
 }
 
 test "a hunt is called off when the weather changes" {
@@ -123,7 +123,7 @@ test "a thin arc is still named at its label when the whole sky is in view" {
   tab.click("Hunt for it: 23° halo")
   let_rays_gather()
   tab.click("Show me")
-  expect names_at(tab, Point { x: 640.0, y: 400.0 }) == ["22° halo", "23° halo"]
+  expect names_at(tab, middle) == ["22° halo", "23° halo"]
   tab.click(row_button(2))
   tab.click("Close")
   tab.click("Whole sky")
@@ -286,4 +286,18 @@ fn uncovered(tab: BrowserTab, label: Str) -> Point {
     if not is_covered { return point }
     tab.press_in("The sky", "up")
   }
+}
+
+test "the ring stays in the open as the window changes size, with nothing pressed" {
+  set_time_limit(2m)
+  tab = open_sky()
+  hunt_for(tab, "Sun dog")
+  tab.click("Show me")
+  expect is_at(tab, ".beacon", middle)
+  tab.resize(320, 360)
+  (ring, compass) = (tab.bounding_box(css(".beacon")), tab.bounding_box(css(".compass")))
+  expect obstacles(tab, ".beacon") == []
+  expect compass.y + compass.height <= ring.y <= tab.bounding_box(css(".advice")).y - ring.height
+  tab.resize(1280, 800)
+  expect is_at(tab, ".beacon", middle)
 }

@@ -1,7 +1,7 @@
 import test_tabs { css, wait }
 import ../helpers {
-  click_sky, drag_sky, let_rays_gather, middle_of, on_screen, open_sky, row_button, rows, select,
-  sun_dog, sunward, title, wait_for_reading,
+  book_count, click_sky, drag_sky, is_at, let_rays_gather, middle, middle_of, on_screen, open_sky,
+  row_button, rows, select, sun_dog, sunward, title, wait_for_reading,
 }
 import ../light/vector { toward }
 import ../scene/camera { Camera, Point }
@@ -76,7 +76,7 @@ test "selecting a reflection brings its arc into view" {
 test "a drag selects nothing, but zooming in does, and so does Enter" {
   set_time_limit(2m)
   tab = open_sky()
-  drag_sky(tab, sun_dog, Point { x: 640.0, y: 400.0 })
+  drag_sky(tab, sun_dog, middle)
   expect title(tab) == ""
   for _ in 0..8 { tab.scroll_by("The sky", 0.0, -120.0) }
   wait_for_reading(tab)
@@ -182,4 +182,13 @@ test "an answer that comes after the inspector is closed doesn't open it again" 
     wait(20ms)
     expect title(tab) == ""
   }
+}
+
+test "Space selects the middle of the window" {
+  set_time_limit(2m)
+  tab = open_sky()
+  drag_sky(tab, sun_dog, middle)
+  tab.press_in("The sky", "space")
+  wait_for_reading(tab)
+  expect title(tab) == "Sun dog" and is_at(tab, ".marker", middle) and book_count(tab) == "1/32"
 }

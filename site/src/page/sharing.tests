@@ -4,9 +4,9 @@ import ../guide/days { Day }
 import ../guide/find { Find }
 import ../helpers {
   address_of, behind, book_count, caption, cards, choose_row, chosen_rows, click_sky,
-  copied_address, finish_sky, green_at, let_rays_gather, load, middle_of, on_screen,
-  open_finished_sky, open_sky, progress_of, reads, rows, saved_book, see_again, select, select_spot,
-  shoreline, sky_in, sun_dog, sunward, title, warnings,
+  copied_address, finish_sky, green_at, is_at, let_rays_gather, load, on_screen, open_finished_sky,
+  open_sky, progress_of, reads, rows, saved_book, see_again, select, select_spot, shoreline, sky_in,
+  sun_dog, sunward, title, warnings,
 }
 import ../light/weather { Cloud, Weather }
 import ../scene/camera { Camera, Point }
@@ -244,10 +244,6 @@ test "a mix of one's own comes back with the same sliders, and as the same pictu
   expect picture(friend) == picture(sender)
 }
 
-fn has_ring_at(tab: BrowserTab, point: Point) -> Bool {
-  middle_of(tab, ".marker").distance_to(point) < 1.5
-}
-
 test "a friend gets a sun dog at once, again at a reload, and keeps her own if she has one" {
   set_time_limit(12m)
   sender = open_finished_sky()
@@ -258,7 +254,7 @@ test "a friend gets a sun dog at once, again at a reload, and keeps her own if s
   expect becomes_true(50ms, () => title(friend) == "Sun dog")
   expect progress_of(friend) == "60,000 rays, and counting" and book_count(friend) == "1/32"
   expect friend.is_visible("New in your field book")
-  expect has_ring_at(friend, on_screen(sunward, 25.2, 19.8))
+  expect is_at(friend, ".marker", on_screen(sunward, 25.2, 19.8))
   friend.click("Odd rings")
   friend.reload()
   expect becomes_true(50ms, () => title(friend) == "Sun dog")
@@ -355,7 +351,7 @@ test "a Lowitz arc that's sent from the book is the one that was found, and has 
   sender.reload()
   see_again(sender, "Lowitz arc")
   address = copied_address(sender)
-  is_ring_there = has_ring_at(sender, on_screen(sky_in(address).camera, 26.0, 14.0))
+  is_ring_there = is_at(sender, ".marker", on_screen(sky_in(address).camera, 26.0, 14.0))
   sender.close()
 
   friend = load(address, browser: "friend")
