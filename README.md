@@ -9,7 +9,7 @@ A web page that traces 20 million rays of sunlight through raindrops and ice cry
 - **Fill the field book.** An arc goes in when you select it, and the book stays in your browser. For one that's missing, the book can bring on the right weather and say where to look. Hint names one that's in this sky, and puts the focus on "Show me", so that Enter turns to it.
 - **Send a friend your sky.** "Copy link" gives a link to the weather, the view and the row that you've chosen, to send or bookmark.
 
-It's written in Stet, whose pages are experimental, and has been tried only in Chromium. These need Node 22.15 or later, and the tests need Chromium. The script in test/ also needs Python 3.
+It's written in Stet, whose pages are experimental, and has been tried only in Chromium. These need Node 22.15 or later, and the tests need Chromium. The script in test/ also needs Python 3. It starts a Chromium of its own, with the sandbox on unless Stet's has been turned off by `STET_NO_BROWSER_SANDBOX=1` or `--no-browser-sandbox`, as it has to be for root.
 
     stet run --watch    # serves it at http://127.0.0.1:8080
     stet prove          # proves the claims

@@ -17,9 +17,12 @@ class Tab:
         # Chromium reads its commands from descriptor 3, and answers on 4.
         program = os.environ.get("CHROME") or os.environ.get("CHROME_PATH") or "chromium"
         self.profile = tempfile.mkdtemp()
+
+        # Stet gives its scripts this variable where its own Chromium has no sandbox, as under root.
+        sandbox = ["--no-sandbox"] if os.environ.get("STET_NO_BROWSER_SANDBOX") == "1" else []
         self.browser = subprocess.Popen(
             ["sh", "-c", 'exec "$@" 3<&0 4>&1 </dev/null >/dev/null 2>&1', "sh", program,
-             "--headless", "--no-sandbox", "--remote-debugging-pipe",
+             "--headless", *sandbox, "--remote-debugging-pipe",
              f"--user-data-dir={self.profile}"],
             stdin=subprocess.PIPE, stdout=subprocess.PIPE)
         self.calls, self.unread, self.session = 0, b"", {}
