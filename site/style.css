@@ -1,19 +1,14 @@
 @import "stet/look";
+@import "./layout.css";
 
 @palette { color: #f4c873; gray: cool }
 
 :root {
-  --edge: 16px;
   --gold: #f4c873;
   --secondary: light-dark(#e4eaf6, #1b2a4d);
   --accent: light-dark(#e4eaf6, #1b2a4d);
   --mist: #b0bfda;
   --font-heading: "Iowan Old Style", "Palatino Linotype", Palatino, Georgia, serif;
-}
-
-/* The panels grow with the browser's font size, so the sizes at which the layout changes are in em. */
-@media (width <= 40em), (height <= 32.5em) {
-  :root { --edge: 10px }
 }
 
 body { margin: 0; background: #050b18 }

@@ -1,13 +1,4 @@
-.inspector {
-  position: absolute;
-  top: 4.5rem;
-  right: var(--edge);
-  width: 21.5rem;
-  max-height: calc(100% - 11.5rem);
-  padding: 14px 16px;
-  overflow-y: auto;
-  anchor-name: --inspector;
-}
+.inspector { padding: 14px 16px; overflow-y: auto }
 
 .tools { float: right; display: flex; margin: -2px -8px 0 0 }
 h2 { margin: 0; font-size: 1.45rem; font-weight: 500 }
@@ -48,35 +39,3 @@ h3, small, .kind, .story, .unnamed { color: var(--mist) }
 .path { margin-inline: 8px; font-size: 0.75rem; text-align: end }
 .add { margin-right: 10px; color: var(--gold) }
 .news { display: flex; align-items: center; gap: 6px; padding: 3px 10px; border-radius: 8px; background: var(--gold); color: #20180a; font-weight: 600 }
-
-/* Here it would otherwise reach down over Hint. */
-@media (width <= 68.75em) {
-  .inspector { max-height: calc(100% - 13.5rem) }
-}
-
-@media (height <= 43.75em) {
-  .inspector { max-height: calc(100% - 8rem) }
-}
-
-/* The caption takes some of the inspector's room, wherever it has none of its own. */
-@media (width <= 61.25em) and (height <= 43.75em) {
-  .captioned { max-height: calc(100% - 12rem) }
-}
-
-@media (height <= 32.5em) {
-  .inspector { top: var(--edge); max-height: calc(100% - 2 * var(--edge)); background: #0a1226 }
-  .captioned { max-height: calc(100% - 7.25rem) }
-}
-
-/* A window that's only short because the text is large has room for the field book's button. */
-@media (520px < height <= 32.5em) {
-  .inspector { margin-top: 3rem; max-height: calc(100% - 2 * var(--edge) - 3rem) }
-  .captioned { max-height: calc(100% - 10.25rem) }
-}
-
-/* scene/framing.stet knows these sizes too, so that it can keep the selected spot in view. */
-@media (width <= 40em) {
-  .inspector { inset: auto 0 0; width: auto; max-height: 55%; border-radius: 16px 16px 0 0; background: #0a1226 }
-  .captioned { max-height: calc(55% - 4.5rem) }
-  .turntable :global(svg) { max-height: 12rem }
-}

@@ -1,11 +1,4 @@
-header {
-  position: absolute;
-  inset: var(--edge) var(--edge) auto;
-  display: flex;
-  align-items: start;
-  justify-content: space-between;
-  pointer-events: none;
-}
+header { display: flex; align-items: start; justify-content: space-between; pointer-events: none }
 
 hgroup { text-shadow: 0 1px 8px rgb(0 0 0 / 0.8) }
 h1 { margin: 0; font-size: clamp(1.25rem, 3vw, 1.7rem); font-weight: 500 }
@@ -14,8 +7,3 @@ h1 { margin: 0; font-size: clamp(1.25rem, 3vw, 1.7rem); font-weight: 500 }
 button { height: 2.6rem; padding-inline: 14px; pointer-events: auto }
 button:hover { border-color: var(--gold) }
 .count { color: var(--gold) }
-
-/* The longest count of rays still has to fit on one line. */
-@media (width < 22.5em) {
-  button { padding-inline: 8px }
-}

@@ -61,4 +61,4 @@
   transform-origin: 0 0;
 }
 
-.beacon { position: absolute; width: 56px; height: 56px; translate: -50% -50%; border: 2px dashed var(--gold); border-radius: 50% }
+.beacon { position: absolute; width: var(--beacon-size); height: var(--beacon-size); translate: -50% -50%; border: 2px dashed var(--gold); border-radius: 50% }

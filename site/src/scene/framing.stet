@@ -2,27 +2,38 @@
 import page { Rect }
 import ../light/vector { Vector }
 import ./camera { Camera, Point }
+import ./layout { beacon_reach }
 
-// A hint's ring is 56 pixels wide in stage.css, and this leaves a little room around it.
-const beacon_reach = 32.0
+// A spot is well away from the inspector if it's this many pixels beside it, or on a phone, if it's
+// this percentage of the window's height above it.
+const gap_beside = 15.0
+const gap_above = 3.0
 
 // The window's size and the browser's font size, in pixels.
 pub data Frame { width: F64, height: F64, rem: F64 }
 
-fn Frame.is_narrow(self) -> Bool { @width <= 40.0 * @rem }
+fn Frame.is_phone(self) -> Bool { @width <= layout.phone_width_rem * @rem }
 
-// The inspector never comes above or to the left of this. It's along the bottom of a narrow window,
-// and on the right of a wide one.
+// The inspector never comes above or to the left of this. It's along the bottom of a phone, and on
+// the right of a wider window.
 fn Frame.inspector_corner(self) -> Point {
-  if @is_narrow() { return Point { x: 0.0, y: 0.45 * @height } }
-  (edge, top) = if @height <= 32.5 * @rem { (10.0, 0.0) } else { (16.0, 4.5 * @rem) }
-  Point { x: @width - edge - 21.5 * @rem, y: top }
+  if @is_phone() {
+    return Point { x: 0.0, y: layout.phone_sky_percent / 100.0 * @height }
+  }
+
+  is_short = @height <= layout.short_height_rem * @rem
+  edge = if is_short { layout.tight_edge } else { layout.wide_edge }
+  top = if is_short { 0.0 } else { layout.header_height_rem * @rem }
+  Point { x: @width - edge - layout.inspector_width_rem * @rem, y: top }
 }
 
 // The far corner of the part of the window that's well away from the inspector.
 fn Frame.free_corner(self) -> Point {
-  if @is_narrow() { return Point { x: @width, y: 0.42 * @height } }
-  Point { x: @inspector_corner().x - 15.0, y: @height }
+  if @is_phone() {
+    return Point { x: @width, y: (layout.phone_sky_percent - gap_above) / 100.0 * @height }
+  }
+
+  Point { x: @inspector_corner().x - gap_beside, y: @height }
 }
 
 // Whether a spot that has just been selected is out of the window, or too near the inspector.

@@ -1,4 +1,5 @@
-// This goes by the most room that inspector.css can take.
+// This goes by the most room that layout.css gives the inspector. It has its own copy of the sizes,
+// to check those that are read.
 fn is_clear_of_inspector(frame: Frame, point: Point, reach: F64) -> Bool {
   if frame.width <= 40.0 * frame.rem {
     point.y + reach <= 0.45 * frame.height
