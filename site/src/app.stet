@@ -10,7 +10,7 @@ import ./page/caption_view { Caption }
 import ./page/compass { Compass }
 import ./page/copy_link { BrowserCopier, Copier }
 import ./page/dock { Dock }
-import ./page/finds
+import ./page/field_book
 import ./page/inspector { Inspector }
 import ./page/masthead { Masthead }
 import ./page/selection
@@ -27,10 +27,10 @@ with Copier = BrowserCopier {}
 claim never uses Film.expose except [Sky.receive, Solo.receive]
 
 // The field book is erased only after asking.
-claim never uses finds.erase except [book_view.ask_to_erase]
+claim never uses field_book.erase except [book_view.ask_to_erase]
 
 // Nothing else writes to the storage that tabs share.
-claim never uses Storage.set except [finds.save, finds.erase]
+claim never uses Storage.set except [field_book.save, field_book.erase]
 
 view Page() {
   <main class="dark" on.keydown.escape={selection.clear()}>

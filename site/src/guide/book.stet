@@ -4,7 +4,7 @@ import ../light/arcs { Arc }
 import ../light/strand { Strand }
 import ../light/vector { Vector }
 import ../light/weather { Weather }
-import ./find { Radius }
+import ./link_find { Radius }
 
 // The spot that a strand was read from.
 pub data Place { direction: Vector, radius: Radius }

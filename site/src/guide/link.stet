@@ -4,7 +4,7 @@ import crc
 import ../light/arcs { Arc }
 import ../light/weather { Amount, SunHeight, Weather, Wobble }
 import ../scene/camera { Camera }
-import ./find { Bearing, Find, Height, Radius }
+import ./link_find { Bearing, Find, Height, Radius }
 
 // Links are kept as bookmarks, so another layout would need another prefix.
 const prefix = "sky="

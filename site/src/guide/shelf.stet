@@ -48,23 +48,23 @@ pub fn Shelf.entry_for(self, sighting: Sighting) -> Entry? {
 
   // It's saved over nothing that this tab knows of, nor over another tab's page for another arc.
   claim if result is some(entry) and sighting.strand.verdict() is :named(arc) {
-    not @texts.has(entry.name) and entry.name.starts_with(place_of(arc))
+    not @texts.has(entry.name) and entry.name.starts_with(key_prefix(arc))
   }
 
   :named(arc) = sighting.strand.verdict() else return none
   if @book().pages.has(arc) { return none }
-  var alone = Book(), name = place_of(arc)
+  var alone = Book(), name = key_prefix(arc)
   _ = alone.add(sighting)
   while @texts.has(name) { name += "+" }
   Entry { name, text: json.encode(alone) }
 }
 
-fn place_of(arc: Arc) -> Text { "{first_key}/{arc.name}/" }
+fn key_prefix(arc: Arc) -> Text { "{first_key}/{arc.name}/" }
 
 // No two arcs' keys can be the same.
 claim every arc: Arc {
   every other: Arc {
-    arc == other or not place_of(arc).starts_with(place_of(other))
+    arc == other or not key_prefix(arc).starts_with(key_prefix(other))
   }
 }
 

@@ -6,7 +6,7 @@ import ../guide/hunting { Rarity, rarity, where_to_look }
 import ../guide/words
 import ../light/arcs { Arc }
 import ./crystal_view { CrystalView }
-import ./finds
+import ./field_book
 import ./hunt
 import ./selection
 
@@ -14,7 +14,7 @@ pub view FieldBook(on.close) {
   <dialog.Dialog class="book" aria-label="Field book" on.close={on.close()}>
     <header>
       <h2>"Field book"</h2>
-      <p class="tally">"{finds.pages.size} of {Arc.all.size} found"</p>
+      <p class="tally">"{field_book.pages.size} of {Arc.all.size} found"</p>
       <button class="ghost icon" aria-label="Close the book" on.click={on.close()}>
         <Icon name={icons.x}/>
       </button>
@@ -23,7 +23,7 @@ pub view FieldBook(on.close) {
       <h3><span class="rarity {group.name}">{group.title}</span>{group.how_often}</h3>
       <ul>
         for arc in Arc.all.filter(arc => rarity(arc) == group) {
-          if finds.pages.get(arc) is some(sighting) {
+          if field_book.pages.get(arc) is some(sighting) {
             <Found arc={arc} sighting={sighting} on.leave={on.close()}/>
           } else {
             <Missing arc={arc} on.leave={on.close()}/>
@@ -32,7 +32,11 @@ pub view FieldBook(on.close) {
       </ul>
     }
     <footer>
-      <button class="ghost small" disabled={finds.pages.is_empty()} on.click={await ask_to_erase()}>
+      <button
+        class="ghost small"
+        disabled={field_book.pages.is_empty()}
+        on.click={await ask_to_erase()}
+      >
         "Start a new book"
       </button>
     </footer>
@@ -47,7 +51,7 @@ fn ask_to_erase() {
     accept: "Erase",
     is_destructive: true,
   ) {
-    finds.erase()
+    field_book.erase()
     selection.clear()
   }
 }

@@ -1,5 +1,5 @@
 import test_tabs { BrowserTab, becomes_true, css }
-import ../guide/find { Find }
+import ../guide/link_find { Find }
 import ../guide/link { Link }
 import ../helpers {
   address_of, book_count, caption, cards, choose_row, chosen_rows, copied_address, let_rays_gather,

@@ -3,7 +3,7 @@ import ../guide/caption { named_arc }
 import ../guide/words
 import ./alone { Showing }
 import ./exposure
-import ./finds
+import ./field_book
 import ./selection
 
 fn show_all() {
@@ -25,7 +25,7 @@ fn trouble() -> Text? {
 pub view Caption(showing: Showing) {
   live arc = named_arc(
     showing.filter,
-    finds.pages.keys(),
+    field_book.pages.keys(),
     selection.current?.strands else [],
     exposure.spots.keys(),
   )

@@ -15,11 +15,11 @@ var is_mixing = false
 data Layout { is_mixing: Bool, is_crowded: Bool, is_captioned: Bool, is_pointing: Bool }
 
 // The layout waits while any pointer is on a slider, since one that moved would take another value.
-data Grip { layout: Layout, pointers: List<Int> }
+data SliderHold { layout: Layout, pointers: List<Int> }
 
-var grip: Grip? = none
+var slider_hold: SliderHold? = none
 
-live layout = @grip?.layout else Layout {
+live layout = @slider_hold?.layout else Layout {
   is_mixing: @is_mixing,
   is_crowded: selection.current is not none,
   is_captioned: alone.filter is not none,
@@ -28,13 +28,16 @@ live layout = @grip?.layout else Layout {
 
 fn take_hold(event: PointerEvent) {
   if event.button != 0 { return }
-  @grip = Grip { layout: @layout, pointers: (@grip?.pointers else []) + [event.id] }
+  @slider_hold = SliderHold {
+    layout: @layout,
+    pointers: (@slider_hold?.pointers else []) + [event.id],
+  }
 }
 
 fn let_go(pointer: Int) {
-  held = @grip else return
+  held = @slider_hold else return
   pointers = held.pointers.filter(other => other != pointer)
-  @grip = if pointers.is_empty() { none } else { Grip { ..held, pointers } }
+  @slider_hold = if pointers.is_empty() { none } else { SliderHold { ..held, pointers } }
 }
 
 // A pointer may be anywhere by the time that it's lifted.

@@ -8,7 +8,7 @@ import ../scene/camera { Camera }
 import ./alone
 import ./day
 import ./exposure
-import ./finds
+import ./field_book
 import ./gaze
 import ./selection
 import ./sharing
@@ -26,10 +26,10 @@ tested claim if @quarry is some(it) {
   exposure.spots.has(it.arc) or day.weather == best_weather(it.arc)
 }
 
-live missing = exposure.spots.keys().filter(arc => not finds.pages.has(arc))
+live missing = exposure.spots.keys().filter(arc => not field_book.pages.has(arc))
 
 pub live found_spots =
-  exposure.spots.map((arc, spot) => (arc, spot)).filter(((arc, _)) => finds.pages.has(arc))
+  exposure.spots.map((arc, spot) => (arc, spot)).filter(((arc, _)) => field_book.pages.has(arc))
 
 pub live pointed_out: Vector? = if @quarry is some(it) and it.is_pointed_out {
   exposure.spots.get(it.arc)
@@ -40,7 +40,7 @@ pub live pointed_out: Vector? = if @quarry is some(it) and it.is_pointed_out {
 task call_off {
   run while @quarry is some(it)
     and (it.weather != day.weather
-      or finds.pages.has(it.arc)
+      or field_book.pages.has(it.arc)
       or (it.is_hint and not exposure.spots.has(it.arc)))
 
   @quarry = none
@@ -95,7 +95,7 @@ fn advice() -> Text {
 
   if @quarry is some(it) { return "{it.arc.title}: look {where_to_look(it.arc)}." }
   if selection.is_awaiting_find { return "Gathering rays for the find in this link…" }
-  if finds.pages.size == Arc.all.size {
+  if field_book.pages.size == Arc.all.size {
     return "Your field book is full. Now go outside, and look up."
   }
 
@@ -116,10 +116,10 @@ fn advice() -> Text {
 }
 
 pub view Advice() {
-  if finds.has_warning {
+  if field_book.has_warning {
     <Warning
       text="Some of your field book couldn't be confirmed, and is set aside."
-      on.dismiss={finds.dismiss_warning()}
+      on.dismiss={field_book.dismiss_warning()}
     />
   }
 

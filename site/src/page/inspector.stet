@@ -11,7 +11,7 @@ import ../light/strand { Strand, Verdict }
 import ../scene/diagram { Angle }
 import ./alone
 import ./crystal_view { CrystalView }
-import ./finds
+import ./field_book
 import ./gaze
 import ./selection { Selection }
 
@@ -51,7 +51,7 @@ pub view Inspector(shown: Selection) {
     </div>
     <h2 aria-live="polite">{@strand?.verdict().title() else blank(shown).title}</h2>
     if @strand is some(strand) {
-      <Account strand={strand} is_new_find={shown.is_new_find}/>
+      <Account strand={strand} is_new_page={shown.is_new_page}/>
     } else if blank(shown) != :unread {
       <p>{blank(shown).detail}</p>
     }
@@ -79,7 +79,7 @@ fn blank(shown: Selection) -> Blank {
   if shown.searched < full_exposure { :none_yet } else { :none_at_all }
 }
 
-view Account(strand: Strand, is_new_find: Bool) {
+view Account(strand: Strand, is_new_page: Bool) {
   live ray = strand.ray
 
   <p class="kind">
@@ -90,7 +90,7 @@ view Account(strand: Strand, is_new_find: Bool) {
       "{@ray.cloud.title}, {@ray.degrees_from_sun().to_fixed(0)}° from the sun"
     </span>
   </p>
-  if is_new_find {
+  if is_new_page {
     <p class="news" role="status"><Icon name={icons.book_check}/>"New in your field book"</p>
   }
   <Turntable key={"{@ray.arriving.x}"} ray={@ray}/>
@@ -161,7 +161,7 @@ view Strands(strands: List<Strand>, chosen: Int?) {
         if strand.verdict() == :faint {
           <small class="path">{words.path(strand.ray.cloud, strand.ray.route())}</small>
         }
-        if strand.verdict() is :named(arc) and not finds.pages.has(arc) {
+        if strand.verdict() is :named(arc) and not field_book.pages.has(arc) {
           <span class="add">"Add to book"</span>
         }
         <span>{words.percent(strand.share)}</span>

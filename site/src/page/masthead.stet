@@ -5,7 +5,7 @@ import ./book_view { FieldBook }
 import ./copy_link { CopyLink, RefusedLink }
 import ./day
 import ./exposure
-import ./finds
+import ./field_book
 
 var is_book_open = false
 
@@ -21,7 +21,7 @@ pub view Masthead() {
     <button class="glass" aria-label="Field book" on.click={@is_book_open = true}>
       <Icon name={icons.book_open}/>
       <span class="wide-only">"Field book"</span>
-      <span class="count">"{finds.pages.size}/{Arc.all.size}"</span>
+      <span class="count">"{field_book.pages.size}/{Arc.all.size}"</span>
     </button>
   </header>
   <RefusedLink/>

@@ -2,7 +2,7 @@
 import ../dome/progress { full_exposure }
 import ../dome/sky { least_radius, most_radius }
 import ../guide/book { Place, Sighting }
-import ../guide/find { Find }
+import ../guide/link_find { Find }
 import ../light/filter { Filter, with_ray }
 import ../light/ray { Ray }
 import ../light/strand { Strand, fair_exposure, least_rays, least_share }
@@ -12,7 +12,7 @@ import ../scene/camera { Point }
 import ../scene/painter { in_sky }
 import ./alone
 import ./day
-import ./finds
+import ./field_book
 import ./gaze
 
 // A spot reaches this many pixels from the pointer, as nearly as its limits allow.
@@ -29,7 +29,7 @@ pub data Selection {
   rays: Int = 0,
   searched: Int = 0,
   is_settled: Bool = false,
-  is_new_find: Bool = false,
+  is_new_page: Bool = false,
 }
 
 var latest: Selection? = none
@@ -194,8 +194,8 @@ fn take_row(index: Int) {
   shown = @current else return
   strand = shown.strands.get(index) else return
   place = Place { direction: shown.spot.direction, radius: shown.spot.radius }
-  is_new_find = finds.record(Sighting { weather: shown.spot.weather, strand, place })
-  @latest = Selection { ..shown, chosen: index, is_new_find }
+  is_new_page = field_book.record(Sighting { weather: shown.spot.weather, strand, place })
+  @latest = Selection { ..shown, chosen: index, is_new_page }
 }
 
 // Goes back to the day and the place of a sighting, and shows the same ray.
