@@ -6,7 +6,8 @@ import ../light/weather { Cloud, gustiest, highest_sun, lowest_sun, thickest }
 import ./alone
 import ./day
 import ./gaze
-import ./hunt { Advice }
+import ./hunt
+import ./messages { Messages }
 import ./selection
 
 var is_mixing = false
@@ -65,7 +66,7 @@ pub view Dock() {
     aria-label="Weather"
     on.mount={watch_pointers()}
   >
-    if not @layout.is_mixing { <div class="messages"><Advice/></div> }
+    if not @layout.is_mixing { <div class="messages"><Messages/></div> }
     <div class="glass">
       if @layout.is_mixing { <Mixer/> }
       <div class="days" role="group" aria-label="Days">

@@ -5,6 +5,8 @@ import ../scene/labels
 import ./alone
 import ./canvas { SkyCanvas }
 import ./day
+import ./exposure
+import ./field_book
 import ./gaze
 import ./hunt
 import ./selection { Spot }
@@ -24,10 +26,16 @@ pub var shows_names = true
 
 live sun_point = gaze.lens.point(day.sun)
 
+// An arc has a label once it's in the book, unless some other light is shown alone.
+live labeled_spots = exposure.spots
+  .map((arc, spot) => (arc, spot))
+  .filter(
+    ((arc, _)) => field_book.pages.has(arc)
+      and (alone.filter is none or alone.filter == :source(arc))
+  )
+
 live names: List<labels.Label> = if @shows_names {
-  shown =
-    hunt.found_spots.filter(((arc, _)) => alone.filter is none or alone.filter == :source(arc))
-  labels.placed(shown, gaze.lens)
+  labels.placed(@labeled_spots, gaze.lens)
 } else {
   []
 }
