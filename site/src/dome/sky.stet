@@ -13,15 +13,12 @@ import ./film { Film }
 import ./grid { Grid, folded, is_above_horizon }
 import ./ledger { Ledger, RayId, Tally }
 import ./picture { Picture }
+import ./spot { least_radius, most_radius }
 
 part proofs/sky
 
 // A cell is about a sixth of a degree across, or a third of the sun's width.
 pub const film_grid = Grid { width: 512 }
-
-// The limits of a selected spot's radius, in degrees. The smallest still covers several patches.
-pub const least_radius = 1.0
-pub const most_radius = 2.5
 
 // The cosine of the widest angle in one spot, whose patches stick out by less than a degree.
 const across_spot = (2.0 * (most_radius + 1.0)).to_radians().cos()

@@ -14,7 +14,8 @@ import ./film { Film }
 import ./grid { is_above_horizon }
 import ./ledger { RayId, patches }
 import ./picture { Brightening, Picture, brightening_for }
-import ./sky { density, developed, film_grid, gain, least_radius, retraced }
+import ./sky { density, developed, film_grid, gain, retraced }
+import ./spot { least_radius }
 
 part proofs/solo
 

@@ -1,18 +1,13 @@
 // The viewer's record of the arcs that she has found.
 import json { Json, RawJson }
+import ../dome/spot { Spot }
 import ../light/arcs { Arc }
 import ../light/strand { Strand }
-import ../light/vector { Vector }
 import ../light/weather { Weather }
-import ./link_find { Radius }
 
-// The spot that a strand was read from.
-pub data Place { direction: Vector, radius: Radius }
-pub Place is Json
-
-// An older page has no place.
-pub data Sighting { weather: Weather, strand: Strand, place: Place? = none }
-pub Sighting is Json
+// `spot` is where the strand was read. An older page has none.
+pub data Sighting { weather: Weather, strand: Strand, spot: Spot? = none }
+pub Sighting is Json { spot as "place" }
 
 // A saved page that can't go in the book is set aside as it was written, since a later correction
 // may let it back in. `has_warning` is true until the viewer has seen that this happened.

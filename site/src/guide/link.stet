@@ -1,10 +1,11 @@
 // A sky, written as the part of an address that follows the #.
 import codec
 import crc
+import ../dome/spot { Radius }
 import ../light/arcs { Arc }
 import ../light/weather { Amount, SunHeight, Weather, Wobble }
 import ../scene/camera { Camera }
-import ./link_find { Bearing, Find, Height, Radius }
+import ./link_find { Bearing, Find, Height }
 
 // Links are kept as bookmarks, so another layout would need another prefix.
 const prefix = "sky="

@@ -1,30 +1,32 @@
 // The row that a link's sender had chosen, and how to know it in a friend's own sky.
-import ../dome/sky { least_radius, most_radius }
+import ../dome/spot { Radius, Spot }
 import ../light/arcs { Arc }
 import ../light/strand { Strand, Verdict }
-import ../light/vector { Vector, toward }
+import ../light/vector { toward }
 
 pub type Bearing = F64 where -180.0 <= it <= 180.0
 pub type Height = F64 where -90.0 <= it <= 90.0
-pub type Radius = F64 where least_radius <= it <= most_radius
 
-// Unrecognized light has no source.
+// Its spot is held as the angles that a link has, since turning those into a direction and back
+// wouldn't give exactly the same link. Unrecognized light has no source.
 pub data Find { bearing: Bearing, height: Height, radius: Radius, source: Arc?, is_faint: Bool }
 
-pub fn Find.new(direction: Vector, radius: Radius, row: Strand) -> Find {
+pub fn Find.new(spot: Spot, row: Strand) -> Find {
   // A reading like the sender's own is enough to show her find.
   claim if row.verdict() != :waiting { result.is_seen_in([row]) }
 
   Find {
-    bearing: direction.bearing(),
-    height: direction.height(),
-    radius,
+    bearing: spot.direction.bearing(),
+    height: spot.direction.height(),
+    radius: spot.radius,
     source: row.source(),
     is_faint: row.verdict() == :faint,
   }
 }
 
-pub fn Find.direction(self) -> Vector { toward(@bearing, @height) }
+pub fn Find.spot(self) -> Spot {
+  Spot { direction: toward(@bearing, @height), radius: @radius }
+}
 
 // Rows change places as more rays come, so a find is known by whose light it is.
 pub fn Find.row_in(self, strands: [Strand]) -> Int? {

@@ -55,9 +55,9 @@ task trace_light {
 
 fn find_ray(edit kept: worker.Kept<Solo>) {
   spot = selection.lacking_ray else return
-  if spot.weather != @traced { return }
+  if day.weather != @traced { return }
   ray = await kept.run(solo => solo.ray_at(spot.direction, spot.radius))
-  selection.receive_ray(spot, ray, @so_far.rays)
+  selection.receive_ray(@traced, spot, ray, @so_far.rays)
 }
 
 fn start_over(edit kept: worker.Kept<Solo>) {

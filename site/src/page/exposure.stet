@@ -42,9 +42,9 @@ task trace_sky {
 
 fn read_selection(edit kept: worker.Kept<Sky>) {
   spot = selection.unread else return
-  if spot.weather != @traced { return }
+  if day.weather != @traced { return }
   strands = await kept.run(sky => sky.strands_at(spot.direction, spot.radius))
-  selection.receive(spot, strands, @rays)
+  selection.receive(@traced, spot, strands, @rays)
 }
 
 fn start_over(edit kept: worker.Kept<Sky>) {

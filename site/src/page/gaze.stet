@@ -2,6 +2,7 @@
 import browser
 import page { Rect }
 import extra/gestures { Motion }
+import ../dome/spot { Spot }
 import ../light/vector { Vector }
 import ../scene/camera { Camera, Point }
 import ../scene/framing { Frame }
@@ -53,9 +54,9 @@ pub fn nudge(motion: Motion) {
     @camera.turned(-motion.dx.sign() * step, motion.dy.sign() * step).magnified(motion.scale)
 }
 
-pub fn zoom_on(direction: Vector, radius: F64, factor: F64) {
+pub fn zoom_on(spot: Spot, factor: F64) {
   glide_to.stop()
-  @camera = frame().zoomed(@camera, direction, radius, factor)
+  @camera = frame().zoomed(@camera, spot, factor)
 }
 
 pub fn turn(degrees: F64) {
@@ -89,12 +90,10 @@ fn boxes_of(selector: Str) -> List<Rect> {
   })
 }
 
-pub fn inspect(direction: Vector, radius: F64, field: F64 = close_field) {
-  glide_to(frame().inspecting(direction, radius, field))
-}
+pub fn inspect(spot: Spot, field: F64 = close_field) { glide_to(frame().inspecting(spot, field)) }
 
-pub fn keep_in_view(direction: Vector, radius: F64) {
-  if frame().hides(@camera, direction, radius) { inspect(direction, radius, field: @camera.field) }
+pub fn keep_in_view(spot: Spot) {
+  if frame().hides(@camera, spot) { inspect(spot, field: @camera.field) }
 }
 
 pub action glide_to(goal: Camera) {

@@ -37,11 +37,7 @@ pub view Inspector(shown: Selection) {
         class="ghost icon"
         aria-label="Magnify this spot"
         data-tip="Magnify this spot"
-        on.click={gaze.inspect(
-          shown.spot.direction,
-          shown.spot.radius,
-          field: gaze.camera.field / 2.5,
-        )}
+        on.click={gaze.inspect(shown.spot, field: gaze.camera.field / 2.5)}
       >
         <Icon name={icons.zoom_in}/>
       </button>

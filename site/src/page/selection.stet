@@ -1,12 +1,11 @@
 // The spot that the viewer has selected, and what its light turned out to be.
 import ../dome/progress { full_exposure }
-import ../dome/sky { least_radius, most_radius }
-import ../guide/book { Place, Sighting }
+import ../dome/spot { Spot, least_radius, most_radius }
+import ../guide/book { Sighting }
 import ../guide/link_find { Find }
 import ../light/filter { Filter, with_ray }
 import ../light/ray { Ray }
 import ../light/strand { Strand, fair_exposure, least_rays, least_share }
-import ../light/vector { Vector }
 import ../light/weather { Weather }
 import ../scene/camera { Point }
 import ../scene/painter { in_sky }
@@ -18,11 +17,10 @@ import ./gaze
 // A spot reaches this many pixels from the pointer, as nearly as its limits allow.
 const reach = 7.0
 
-pub data Spot { weather: Weather, direction: Vector, radius: F64 }
-
 // It's settled once no row is waiting for its verdict. The sky had `rays` rays when it was first
 // read. If no row is chosen, none of the first `searched` rays has brought the lone light here.
 pub data Selection {
+  weather: Weather,
   spot: Spot,
   strands: List<Strand> = [],
   chosen: Int? = none,
@@ -35,13 +33,13 @@ pub data Selection {
 var latest: Selection? = none
 
 // A selection means nothing under another sky.
-pub live current: Selection? = if @latest?.spot.weather == day.weather { @latest } else { none }
+pub live current: Selection? = if @latest?.weather == day.weather { @latest } else { none }
 
 // A link's find that hasn't appeared yet.
-data Awaited { spot: Spot, find: Find }
+data Awaited { weather: Weather, find: Find }
 
 var sent: Awaited? = none
-live awaited: Awaited? = if @sent?.spot.weather == day.weather { @sent } else { none }
+live awaited: Awaited? = if @sent?.weather == day.weather { @sent } else { none }
 pub live is_awaiting_find = @awaited is not none
 
 // A find never takes the place of something that the viewer has selected.
@@ -69,7 +67,7 @@ live lack: Lack? = if alone.filter is some(filter)
 pub live unread: Spot? = if @current?.is_settled == false or @lack == :row {
   @current?.spot
 } else {
-  @awaited?.spot
+  @awaited?.find.spot()
 }
 
 pub live lacking_ray: Spot? = if @lack == :ray { @current?.spot } else { none }
@@ -89,15 +87,12 @@ task drop_stale_find {
 // Ends the selection. If there's a find, it's selected once the day's sky shows it.
 pub fn await_find(find: Find?) {
   clear()
-  @sent = find.map(it => {
-    spot = Spot { weather: day.weather, direction: it.direction(), radius: it.radius }
-    Awaited { spot, find: it }
-  })
+  @sent = find.map(it => Awaited { weather: day.weather, find: it })
 }
 
 pub fn chosen_find() -> Find? {
   shown = try @current
-  Find(shown.spot.direction, shown.spot.radius, shown.strands[try shown.chosen])
+  Find(shown.spot, shown.strands[try shown.chosen])
 }
 
 // `marks` are the points of labels and hints. One that's within reach is read just as the survey
@@ -112,16 +107,16 @@ pub fn select_at(point: Point, marks: [Point]) {
 }
 
 fn select(point: Point, radius: F64) {
-  spot = Spot { weather: day.weather, direction: in_sky(gaze.lens.direction(point)), radius }
-  (@latest, @sent) = (Selection { spot }, none)
+  spot = Spot { direction: in_sky(gaze.lens.direction(point)), radius }
+  (@latest, @sent) = (Selection { weather: day.weather, spot }, none)
 }
 
 pub fn clear() { @latest = none }
 
 // Takes the worker's answer, unless the viewer has moved on, or more rays could still change it.
 // After a fair exposure it's judged as it stands, however few rays have reached the spot.
-pub fn receive(spot: Spot, strands: List<Strand>, rays: Int) {
-  if @unread != spot { return }
+pub fn receive(weather: Weather, spot: Spot, strands: List<Strand>, rays: Int) {
+  if weather != day.weather or @unread != spot { return }
   if @current is some(shown) and not shown.strands.is_empty() {
     return reconsider(shown, strands, rays)
   }
@@ -129,7 +124,7 @@ pub fn receive(spot: Spot, strands: List<Strand>, rays: Int) {
   is_in_doubt = strands.is_empty()
     or strands.any(strand => strand.share >= least_share and strand.rays < least_rays)
   if is_in_doubt and rays < fair_exposure { return }
-  first = Selection { spot, strands, rays, is_settled: not strands.any(is_waiting) }
+  first = Selection { weather, spot, strands, rays, is_settled: not strands.any(is_waiting) }
   if @awaited is some(it) { return show_find(it.find, first) }
   @latest = first
   if alone.filter is none { take_row(0) } else { seek_row(rays) }
@@ -140,7 +135,7 @@ fn show_find(find: Find, reading: Selection) {
   if not find.is_seen_in(reading.strands) and reading.rays < full_exposure { return }
   (@latest, @sent) = (reading, none)
   if find.row_in(reading.strands) is some(row) { take_row(row) }
-  gaze.keep_in_view(reading.spot.direction, reading.spot.radius)
+  gaze.keep_in_view(reading.spot)
 }
 
 // Each row stays in its place, even if the later reading ranks them differently.
@@ -168,9 +163,9 @@ fn seek_row(rays: Int) {
 }
 
 // Takes what the lone light's worker has found at a spot, among its first `rays` rays.
-pub fn receive_ray(spot: Spot, found: Ray?, rays: Int) {
+pub fn receive_ray(weather: Weather, spot: Spot, found: Ray?, rays: Int) {
   shown = @current else return
-  if @lacking_ray != spot { return }
+  if weather != day.weather or @lacking_ray != spot { return }
   if found is some(ray) {
     @latest = Selection { ..shown, strands: with_ray(shown.strands, ray) }
     seek_row(rays)
@@ -193,20 +188,24 @@ pub fn choose(index: Int) {
 fn take_row(index: Int) {
   shown = @current else return
   strand = shown.strands.get(index) else return
-  place = Place { direction: shown.spot.direction, radius: shown.spot.radius }
-  is_new_page = field_book.record(Sighting { weather: shown.spot.weather, strand, place })
+  is_new_page = field_book.record(Sighting { weather: shown.weather, strand, spot: shown.spot })
   @latest = Selection { ..shown, chosen: index, is_new_page }
 }
 
 // Goes back to the day and the place of a sighting, and shows the same ray.
 pub fn revisit(sighting: Sighting) {
-  place = sighting.place
-    else Place { direction: sighting.strand.ray.seen_at(), radius: least_radius }
-  spot = Spot { weather: sighting.weather, direction: place.direction, radius: place.radius }
+  spot = sighting.spot else Spot { direction: sighting.strand.ray.seen_at(), radius: least_radius }
 
   alone.show_all()
-  day.choose(spot.weather)
-  gaze.inspect(spot.direction, spot.radius)
-  @latest = Selection { spot, strands: [sighting.strand], chosen: 0, is_settled: true }
+  day.choose(sighting.weather)
+  gaze.inspect(spot)
+  @latest = Selection {
+    weather: sighting.weather,
+    spot,
+    strands: [sighting.strand],
+    chosen: 0,
+    is_settled: true,
+  }
+
   @sent = none
 }

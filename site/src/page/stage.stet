@@ -1,5 +1,6 @@
 // The sky as something to handle, by pointer or by keys.
 import extra/gestures { Motion }
+import ../dome/spot { Spot }
 import ../scene/camera { Point }
 import ../scene/labels
 import ./alone
@@ -9,7 +10,7 @@ import ./exposure
 import ./field_book
 import ./gaze
 import ./hunt
-import ./selection { Spot }
+import ./selection
 
 // A press this many pixels from the sun takes hold of it.
 const sun_grip = 22.0
@@ -74,7 +75,7 @@ fn lift(event: PointerEvent) {
 // A zoom selects too, but without this turn, which would pull the sky from under the pointer.
 fn pick(point: Point) {
   selection.select_at(point, @marks)
-  if selection.current is some(it) { gaze.keep_in_view(it.spot.direction, it.spot.radius) }
+  if selection.current is some(it) { gaze.keep_in_view(it.spot) }
 }
 
 fn follow(motion: Motion) {
@@ -87,9 +88,7 @@ fn follow(motion: Motion) {
 
 // Keys and buttons zoom on the selected spot while it's in view. Otherwise they act on the middle.
 pub fn nudge(motion: Motion) {
-  if motion.scale != 1.0 and @marked is some(spot) {
-    return gaze.zoom_on(spot.direction, spot.radius, motion.scale)
-  }
+  if motion.scale != 1.0 and @marked is some(spot) { return gaze.zoom_on(spot, motion.scale) }
 
   before = gaze.camera.field
   gaze.nudge(motion)

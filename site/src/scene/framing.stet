@@ -1,6 +1,6 @@
 // Keeps a selected spot out from under the inspector, and a hint's ring clear of the controls.
 import page { Rect }
-import ../light/vector { Vector }
+import ../dome/spot { Spot }
 import ./camera { Camera, Point }
 import ./layout { beacon_reach }
 
@@ -37,13 +37,13 @@ fn Frame.free_corner(self) -> Point {
 }
 
 // Whether a spot that has just been selected is out of the window, or too near the inspector.
-pub fn Frame.hides(self, view: Camera, spot: Vector, radius: F64) -> Bool {
+pub fn Frame.hides(self, view: Camera, spot: Spot) -> Bool {
   lens = view.lens(@width, @height)
-  (point, free) = (lens.point(spot), @free_corner())
+  (point, free) = (lens.point(spot.direction), @free_corner())
   not lens.shows(point)
     or point.x > free.x
     or point.y > free.y
-    or @covers(point, lens.ring_size(radius) / 2.0)
+    or @covers(point, lens.ring_size(spot.radius) / 2.0)
 }
 
 fn Frame.covers(self, point: Point, reach: F64) -> Bool {
@@ -52,38 +52,38 @@ fn Frame.covers(self, point: Point, reach: F64) -> Bool {
 }
 
 // Whether all of the spot's ring is on the screen, and clear of the inspector.
-fn Frame.shows_ring(self, view: Camera, spot: Vector, radius: F64) -> Bool {
+fn Frame.shows_ring(self, view: Camera, spot: Spot) -> Bool {
   lens = view.lens(@width, @height)
-  (point, reach) = (lens.point(spot), lens.ring_size(radius) / 2.0)
+  (point, reach) = (lens.point(spot.direction), lens.ring_size(spot.radius) / 2.0)
   reach <= point.x <= @width - reach
     and reach <= point.y <= @height - reach
     and not @covers(point, reach)
 }
 
 // Puts a spot in the middle of the part of the window that the inspector leaves free.
-pub fn Frame.inspecting(self, spot: Vector, radius: F64, field: F64) -> Camera {
-  facing = Camera(spot.bearing(), spot.height(), field)
-  @uncovered(facing.holding(spot, @free_corner() * 0.55, @width, @height), spot, radius)
+pub fn Frame.inspecting(self, spot: Spot, field: F64) -> Camera {
+  facing = Camera(spot.direction.bearing(), spot.direction.height(), field)
+  @uncovered(facing.holding(spot.direction, @free_corner() * 0.55, @width, @height), spot)
 }
 
 // The spot stays where it is on the screen, unless its ring would then be cut off or covered.
-pub fn Frame.zoomed(self, before: Camera, spot: Vector, radius: F64, factor: F64) -> Camera {
-  point = before.lens(@width, @height).point(spot)
-  @uncovered(before.magnified(factor).holding(spot, point, @width, @height), spot, radius)
+pub fn Frame.zoomed(self, before: Camera, spot: Spot, factor: F64) -> Camera {
+  point = before.lens(@width, @height).point(spot.direction)
+  @uncovered(before.magnified(factor).holding(spot.direction, point, @width, @height), spot)
 }
 
-fn Frame.uncovered(self, held: Camera, spot: Vector, radius: F64) -> Camera {
-  if @shows_ring(held, spot, radius) { return held }
+fn Frame.uncovered(self, held: Camera, spot: Spot) -> Camera {
+  if @shows_ring(held, spot) { return held }
 
   corner = @inspector_corner()
   (across, down) = if corner.x > 0.0 { (corner.x, @height) } else { (@width, corner.y) }
   middle = Point { x: across / 2.0, y: down / 2.0 }
 
   // A high spot can get further from the middle line near the top, or may fit above the inspector.
-  top = held.lens(@width, @height).ring_size(radius) / 2.0 + 1.0
+  top = held.lens(@width, @height).ring_size(spot.radius) / 2.0 + 1.0
   rows = [0.0, 0.25, 0.5, 0.75, 1.0].map(share => middle.y + (top - middle.y) * share)
-  views = rows.map(y => held.placing(spot, Point { ..middle, y }, @width, @height))
-  views.first_where(view => @shows_ring(view, spot, radius)) else views[0]
+  views = rows.map(y => held.placing(spot.direction, Point { ..middle, y }, @width, @height))
+  views.first_where(view => @shows_ring(view, spot)) else views[0]
 }
 
 // Where to put a hint's ring. That's the window's middle if it's free, or else halfway between the

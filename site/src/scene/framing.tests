@@ -1,3 +1,5 @@
+import ../light/vector { Vector }
+
 // This goes by the most room that layout.css gives the inspector. It has its own copy of the sizes,
 // to check those that are read.
 fn is_clear_of_inspector(frame: Frame, point: Point, reach: F64) -> Bool {
@@ -17,14 +19,14 @@ fn is_in_the_open(frame: Frame, point: Point, reach: F64) -> Bool {
 }
 
 // The directions of the sky at a grid of points, which includes the screen's edges.
-fn spots_in(frame: Frame, view: Camera) -> List<Vector> {
+fn directions_in(frame: Frame, view: Camera) -> List<Vector> {
   lens = view.lens(frame.width, frame.height)
   List
     .filled_by(49, i => lens.direction(Point {
       x: frame.width * F64(i % 7) / 6.0,
       y: frame.height * F64(i / 7) / 6.0,
     }))
-    .filter(spot => spot.z >= 0.0)
+    .filter(direction => direction.z >= 0.0)
 }
 
 // Each window has its font size, and the height up to which there's room. Above that, a spot is too
@@ -54,13 +56,13 @@ test "from any view, a zoom leaves the spot's ring whole and clear of the inspec
   for field in [12.0, 17.0, 26.0, 60.0, 104.0, 216.0] {
     for tilt in [-45.0, 26.0, 60.0, 86.0, 90.0] {
       before = Camera(30.0, tilt, field)
-      for spot in spots_in(frame, before) {
+      for direction in directions_in(frame, before) {
         for (radius, factor) in [(1.0, 2.0), (2.5, 2.0), (1.0, 0.5), (2.5, 0.5), (2.5, 0.0)] {
-          after = frame.zoomed(before, spot, radius, factor)
+          after = frame.zoomed(before, Spot { direction, radius }, factor)
           lens = after.lens(width, height)
-          expect after.field == before.magnified(factor).field and lens.shows(lens.point(spot))
-          expect spot.height() > highest
-            or is_in_the_open(frame, lens.point(spot), lens.ring_size(radius) / 2.0)
+          expect after.field == before.magnified(factor).field and lens.shows(lens.point(direction))
+          expect direction.height() > highest
+            or is_in_the_open(frame, lens.point(direction), lens.ring_size(radius) / 2.0)
         }
       }
     }
@@ -69,10 +71,13 @@ test "from any view, a zoom leaves the spot's ring whole and clear of the inspec
 
 test "a spot that has room stays where it is" {
   (before, point) = (Camera(0.0, 26.0, 104.0), Point { x: 800.0, y: 430.0 })
-  spot = before.lens(1280.0, 800.0).direction(point)
-  after =
-    Frame { width: 1280.0, height: 800.0, rem: 16.0 }.zoomed(before, spot, 1.0, each(2.0, 0.5))
-  expect after.lens(1280.0, 800.0).point(spot).distance_to(point) < 0.1
+  direction = before.lens(1280.0, 800.0).direction(point)
+  after = Frame { width: 1280.0, height: 800.0, rem: 16.0 }.zoomed(
+    before,
+    Spot { direction, radius: 1.0 },
+    each(2.0, 0.5),
+  )
+  expect after.lens(1280.0, 800.0).point(direction).distance_to(point) < 0.1
 }
 
 test "in any view, a click leaves the spot's ring clear of the inspector, or turns until it is" {
@@ -82,12 +87,17 @@ test "in any view, a click leaves the spot's ring clear of the inspector, or tur
   for field in [12.0, 26.0, 60.0, 104.0, 216.0] {
     for tilt in [-45.0, 26.0, 60.0, 86.0, 90.0] {
       before = Camera(30.0, tilt, field)
-      for spot in spots_in(frame, before).filter(it => it.height() <= highest) {
+      for direction in directions_in(frame, before).filter(it => it.height() <= highest) {
         for radius in [1.0, 2.5] {
-          is_hidden = frame.hides(before, spot, radius)
-          after = if is_hidden { frame.inspecting(spot, radius, field) } else { before }
+          is_hidden = frame.hides(before, Spot { direction, radius })
+          after = if is_hidden {
+            frame.inspecting(Spot { direction, radius }, field)
+          } else {
+            before
+          }
+
           lens = after.lens(width, height)
-          (point, reach) = (lens.point(spot), lens.ring_size(radius) / 2.0)
+          (point, reach) = (lens.point(direction), lens.ring_size(radius) / 2.0)
           expect is_clear_of_inspector(frame, point, reach) and lens.shows(point)
           expect not is_hidden or is_in_the_open(frame, point, reach)
         }
