@@ -7,7 +7,7 @@ import ../light/filter { Filter }
 import ../light/ray { Ray }
 import ../light/weather { Weather }
 import ./day
-import ./selection
+import ./lone_search
 
 // The viewer started from this ray, in this weather.
 pub data Showing { filter: Filter, ray: Ray, weather: Weather }
@@ -46,7 +46,7 @@ task trace_light {
   }
 
   loop {
-    await until not @is_complete or selection.lacking_ray is not none
+    await until not @is_complete or lone_search.lacking_ray is not none
     if @traced != day.weather { await start_over(edit kept) }
     await find_ray(edit kept)
     await trace_batch(edit kept)
@@ -54,10 +54,10 @@ task trace_light {
 }
 
 fn find_ray(edit kept: worker.Kept<Solo>) {
-  spot = selection.lacking_ray else return
+  spot = lone_search.lacking_ray else return
   if day.weather != @traced { return }
   ray = await kept.run(solo => solo.ray_at(spot.direction, spot.radius))
-  selection.receive_ray(@traced, spot, ray, @so_far.rays)
+  lone_search.receive_ray(@traced, spot, ray, @so_far.rays)
 }
 
 fn start_over(edit kept: worker.Kept<Solo>) {

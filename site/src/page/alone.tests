@@ -6,6 +6,7 @@ import ../helpers {
   finished, green_at, let_rays_gather, middle, on_screen, open_finished_sky, open_sky, progress_of,
   reads, row_button, rows, select, select_spot, sun_dog, sunward, title,
 }
+import ./selection
 
 with test_tabs
 

@@ -1,12 +1,17 @@
 // The field book, with a card for each arc.
 import icons { Icon }
 import widgets/dialog
+import ../dome/spot { Spot, least_radius }
 import ../guide/book { Sighting }
 import ../guide/hunting { Rarity, rarity, where_to_look }
+import ../guide/reading { Selection }
 import ../guide/words
 import ../light/arcs { Arc }
+import ./alone
 import ./crystal_view { CrystalView }
+import ./day
 import ./field_book
+import ./gaze
 import ./hunt
 import ./selection
 
@@ -56,6 +61,17 @@ fn ask_to_erase() {
   }
 }
 
+// Goes back to the day and the spot of a sighting, and shows the same ray.
+fn revisit(sighting: Sighting) {
+  (weather, strand) = (sighting.weather, sighting.strand)
+  spot = sighting.spot else Spot { direction: strand.ray.seen_at(), radius: least_radius }
+
+  alone.show_all()
+  day.choose(weather)
+  gaze.inspect(spot)
+  selection.show(Selection { weather, spot, is_read: true, strands: [strand], chosen: 0 })
+}
+
 view Found(arc: Arc, sighting: Sighting, on.leave) {
   live ray = sighting.strand.ray
   live path: Text = if @ray.cloud == :rain {
@@ -72,7 +88,7 @@ view Found(arc: Arc, sighting: Sighting, on.leave) {
       class="small"
       aria-label="See it again: {arc.title}"
       on.click={
-        selection.revisit(sighting)
+        revisit(sighting)
         on.leave()
       }
     >

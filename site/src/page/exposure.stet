@@ -3,10 +3,13 @@ import worker
 import ../dome/picture { Picture, dark }
 import ../dome/progress { Progress, full_exposure }
 import ../dome/sky { Sky }
+import ../guide/reading { Reading }
 import ../light/arcs { Arc }
 import ../light/strand { fair_exposure }
 import ../light/vector { Vector }
+import ./awaited_find
 import ./day
+import ./lone_search
 import ./selection
 
 pub var picture: Picture = dark
@@ -25,6 +28,9 @@ pub live is_complete = @traced == day.weather and @rays >= full_exposure
 // The arcs that the latest survey of the day's sky could name, and where.
 pub live spots = if @traced == day.weather { @surveyed } else { Map<Arc, Vector>() }
 
+// The spot that's to be read next. At most one is wanted at a time.
+live unread = selection.unsettled else lone_search.lacking_row else awaited_find.spot
+
 task trace_sky {
   first = @traced
   var kept = await worker.keep(() => Sky(first)) else {
@@ -33,18 +39,21 @@ task trace_sky {
   }
 
   loop {
-    await until not @is_complete or selection.unread is not none
+    await until not @is_complete or @unread is not none
     if @traced != day.weather { await start_over(edit kept) }
-    await read_selection(edit kept)
+    await read_spot(edit kept)
     await trace_batch(edit kept)
   }
 }
 
-fn read_selection(edit kept: worker.Kept<Sky>) {
-  spot = selection.unread else return
+fn read_spot(edit kept: worker.Kept<Sky>) {
+  spot = @unread else return
   if day.weather != @traced { return }
   strands = await kept.run(sky => sky.strands_at(spot.direction, spot.radius))
-  selection.receive(@traced, spot, strands, @rays)
+  reading = Reading { weather: @traced, spot, strands, rays: @rays }
+  selection.receive(reading)
+  lone_search.receive(reading)
+  awaited_find.receive(reading)
 }
 
 fn start_over(edit kept: worker.Kept<Sky>) {

@@ -1,8 +1,8 @@
 // Shows what made the light at the selected spot.
 import icons { Icon }
 import extra/gestures { Motion }
-import ../dome/progress { full_exposure }
 import ../guide/hunting { rarity }
+import ../guide/reading { Selection, State }
 import ../guide/stories { story }
 import ../guide/words
 import ../light/filter { Filter }
@@ -13,7 +13,7 @@ import ./alone
 import ./crystal_view { CrystalView }
 import ./field_book
 import ./gaze
-import ./selection { Selection }
+import ./selection
 
 // A strand with a smaller share of the light than this isn't worth a row, unless it's chosen.
 const least_listed_share = 0.02
@@ -25,6 +25,7 @@ fn close() {
 
 pub view Inspector(shown: Selection) {
   live strand = shown.chosen.map(row => shown.strands[row])
+  live state = shown.state(alone.filter)
 
   <aside
     class="inspector glass"
@@ -45,34 +46,33 @@ pub view Inspector(shown: Selection) {
         <Icon name={icons.x}/>
       </button>
     </div>
-    <h2 aria-live="polite">{@strand?.verdict().title() else blank(shown).title}</h2>
+    <h2 aria-live="polite">{@strand?.verdict().title() else blank_title(@state)}</h2>
     if @strand is some(strand) {
       <Account strand={strand} is_new_page={shown.is_new_page}/>
-    } else if blank(shown) != :unread {
-      <p>{blank(shown).detail}</p>
+    } else if blank_detail(@state) is some(detail) {
+      <p>{detail}</p>
     }
     if not shown.strands.is_empty() { <Strands strands={shown.strands} chosen={shown.chosen}/> }
   </aside>
 }
 
-// Why there's no ray to show.
-table Blank   | title: Str               | detail: Str {
-  unread      | "Gathering rays…"        | ""
-  empty       | "Empty sky"              | "No ray has come this way."
-  unchosen    | "No row is chosen"       | "Choose one to see its ray."
-  searching   | "Gathering rays…"        | "Looking for one that came here by this route."
-  none_yet    | "None of this light yet" | "So far, none of the light that's shown alone is here. Choose a row to show its light instead."
-  none_at_all | "None of this light"     | "None of the light that's shown alone is here. Choose a row to show its light instead."
+// These two say why there's no ray to show. A chosen row has its verdict and its ray instead.
+table blank_title(state: State) -> Str {
+  :unread or :catching_up  => "Gathering rays…"
+  :empty                   => "Empty sky"
+  :unchosen                => "No row is chosen"
+  :lacks_row or :lacks_ray => "None of this light yet"
+  :absent                  => "None of this light"
+  :chosen                  => ""
 }
 
-fn blank(shown: Selection) -> Blank {
-  if shown.strands.is_empty() {
-    return if shown.is_settled { :empty } else { :unread }
-  }
-
-  if alone.filter is none { return :unchosen }
-  if shown.searched < shown.rays { return :searching }
-  if shown.searched < full_exposure { :none_yet } else { :none_at_all }
+table blank_detail(state: State) -> Str? {
+  :unread or :chosen       => none
+  :empty                   => "No ray has come this way."
+  :unchosen                => "Choose one to see its ray."
+  :catching_up             => "Looking for one that came here by this route."
+  :lacks_row or :lacks_ray => "So far, none of the light that's shown alone is here. Choose a row to show its light instead."
+  :absent                  => "None of the light that's shown alone is here. Choose a row to show its light instead."
 }
 
 view Account(strand: Strand, is_new_page: Bool) {

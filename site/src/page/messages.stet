@@ -2,11 +2,11 @@
 import icons { Icon }
 import ../guide/hunting { where_to_look }
 import ../light/arcs { Arc }
+import ./awaited_find
 import ./day
 import ./exposure
 import ./field_book
 import ./hunt
-import ./selection
 import ./sharing
 
 fn advice() -> Text {
@@ -19,7 +19,7 @@ fn advice() -> Text {
   }
 
   if hunt.quarry is some(it) { return "{it.arc.title}: look {where_to_look(it.arc)}." }
-  if selection.is_awaiting_find { return "Gathering rays for the find in this link…" }
+  if awaited_find.spot is not none { return "Gathering rays for the find in this link…" }
   if field_book.pages.size == Arc.all.size {
     return "Your field book is full. Now go outside, and look up."
   }

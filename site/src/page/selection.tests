@@ -2,7 +2,7 @@ import sim { always }
 import test_tabs { BrowserTab, becomes_true, css, wait }
 import ../helpers {
   behind, book_count, bring_thin_rain, click_sky, let_rays_gather, on_screen, open_sky, progress_of,
-  row_button, rows, sun_dog, sunward, title,
+  row_button, rows, select, sun_dog, sunward, title,
 }
 import ../scene/camera { Point }
 
@@ -77,7 +77,7 @@ fn select_at_once(point: Point) -> BrowserTab {
   let_rays_gather()
   tab.click("Diamond dust")
   tab.click("Sunward")
-  helpers.select(tab, point)
+  select(tab, point)
   expect progress_of(tab) == "60,000 rays, and counting"
   tab
 }

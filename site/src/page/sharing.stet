@@ -1,6 +1,8 @@
 // Puts the viewer's sky in a link, and opens the sky that the page's address holds.
 import ../guide/link { Link }
+import ../guide/link_find { Find }
 import ./alone
+import ./awaited_find
 import ./day
 import ./dock
 import ./gaze
@@ -18,8 +20,13 @@ pub fn this_sky() -> Link {
     weather: day.weather,
     sun_bearing: day.sun_bearing,
     camera: gaze.camera,
-    find: selection.chosen_find(),
+    find: chosen_find(),
   }
+}
+
+fn chosen_find() -> Find? {
+  shown = try selection.current
+  Find(shown.spot, shown.strands[try shown.chosen])
 }
 
 // The browser reports a pasted link in this way even if the address already had it.
@@ -45,5 +52,5 @@ fn show(sky: Link) {
   day.choose(sky.weather)
   day.set_sun_bearing(sky.sun_bearing)
   gaze.jump_to(sky.camera)
-  selection.await_find(sky.find)
+  awaited_find.begin(sky.find)
 }

@@ -1,7 +1,6 @@
 import sim { always }
 import test_tabs { BrowserTab, becomes_true, css, wait }
 import ../guide/days { Day }
-import ../guide/link_find { Find }
 import ../helpers {
   address_of, behind, book_count, caption, cards, choose_row, chosen_rows, click_sky,
   copied_address, finish_sky, green_at, is_at, let_rays_gather, load, on_screen, open_finished_sky,
