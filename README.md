@@ -162,7 +162,7 @@ It's also proved that the camera's angles stay within their limits, whatever num
 
 Five files are there only to say what's right: bending, symmetry, mirrors and catalog in light/, and census in dome/. Keep them apart from the code that they check.
 
-If a correction to a route, or to what counts as faint, could cost a saved page its name, `stet check` says so. Confirm it with `stet accept site/src/app.stet site/src/guide/book.Book:same`. Viewers then have just those pages set aside.
+If a correction to a route, or to what counts as faint, could cost a saved page its name, `stet check` says so. Confirm it with `stet accept site/src/app.stet site/src/guide/saved.SavedPage:same`. Viewers then have just those pages set aside.
 
 The page uses Stet's look, icons, dialog, tooltips, gestures and zoom buttons. It leaves out these parts:
 - Zoomable's frame is for a flat picture with edges, and a dome has none.

@@ -12,6 +12,8 @@ fn sighting_of(arc: Int, rays: Int) -> Sighting {
   Sighting { weather: Weather(20.0, [(:plates, 3)]), strand: Strand { ..strand, rays } }
 }
 
+fn Shelf.has_warning(self) -> Bool { @must_warn_of(@book()) }
+
 fn Shelf.put(edit self, entry: Entry) { @texts[entry.name] = entry.text }
 
 fn Shelf.add(edit self, sighting: Sighting) {
@@ -43,7 +45,7 @@ test "however late tabs hear of each other, each find is kept, and no page that 
         }
 
         after = shared.book()
-        expect after.pages.has(found) and not after.has_warning
+        expect after.pages.has(found) and not shared.must_warn_of(after)
         expect was_heard_of or after.pages.get(found) == sighting
         expect before.pages.all(
           (other, page) => after.pages.get(other) == page or (other == found and not was_heard_of)
@@ -61,12 +63,12 @@ test "a set-aside page is kept when its arc is found again, and never replaces t
   var shelf = Shelf {}
   shelf.add(sighting_of(0, 41))
   if each(false, true) {
-    shelf.texts = Map.of(shelf.texts.values(), text => (Text(first_key), text))
+    shelf.texts = Map.of(shelf.texts.values(), text => (Text(older_key), text))
   }
 
   shelf.rewrite(`"rays":41`, `"rays":39`)
   shelf.add(sighting_of(0, 50))
-  expect shelf.book().set_aside.size == 1 and shelf.book().has_warning
+  expect shelf.book().set_aside.size == 1 and shelf.has_warning()
   shelf.rewrite(`"rays":39`, `"rays":41`)
   expect shelf.book().pages.get(:sun_dog) == sighting_of(0, 50)
 }
@@ -76,10 +78,10 @@ test "a warning that has been seen comes back only if another page is set aside"
   for arc in 0..3 { shelf.add(sighting_of(arc, 41 + arc)) }
   shelf.rewrite(`"rays":41`, `"rays":38`)
   shelf.put(shelf.dismissal())
-  expect not shelf.book().has_warning
+  expect not shelf.has_warning()
   shelf.rewrite(`"rays":42`, `"rays":39`)
-  expect shelf.book().has_warning
+  expect shelf.has_warning()
   shelf.put(shelf.dismissal())
   shelf.rewrite(`"rays":38`, `"rays":41`)
-  expect not shelf.book().has_warning and shelf.book().pages.size == 2
+  expect not shelf.has_warning() and shelf.book().pages.size == 2
 }

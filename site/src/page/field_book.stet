@@ -3,7 +3,7 @@ import calls { CallError }
 import notices
 import storage
 import ../guide/book { Sighting }
-import ../guide/shelf { Entry, Shelf, first_key, is_on_shelf }
+import ../guide/shelf { Entry, Shelf, is_on_shelf, shelf_name }
 
 const unsaved_notice = "Your changes couldn't be saved on this device."
 
@@ -14,10 +14,12 @@ var unsaved = Map<Text, Text>()
 
 live known = Shelf { texts: Map.of_pairs(@saved.into_list() + @unsaved.into_list()) }
 live whole = @known.book()
-live other_tabs = storage.watch(first_key, on.outside_change: read_again())
+
+// Nothing reads this. A watch is a helper, so it listens for as long as a live line holds it.
+live other_tabs = storage.watch(shelf_name, on.outside_change: read_again())
 
 pub live pages = @whole.pages
-pub live has_warning = @whole.has_warning
+pub live has_warning = @known.must_warn_of(@whole)
 
 // Returns true if it's of an arc that's new to the book.
 pub fn record(sighting: Sighting) -> Bool {
@@ -44,6 +46,8 @@ fn save(entry: Entry) {
   if not @unsaved.is_empty() { report_unsaved() }
 }
 
+// A page can't post one of Stet's notices itself, but an action's uncaught CallError is shown as
+// one, until the next press of a button. It's an action so that its caller goes on.
 action report_unsaved() { fail CallError { kind: :failed, message: unsaved_notice } }
 
 fn read_again() {
