@@ -7,8 +7,9 @@ import ../light/spectrum { Color }
 import ../light/tracer { Tracer }
 import ../light/vector { Vector }
 import ../light/weather { Weather }
+import ./gathering { density }
 import ./ledger { Ledger, RayId, Tally, patches }
-import ./sky { density, is_repeat }
+import ./sky { is_repeat }
 
 pub spec fn agrees(kept: Ledger, weather: Weather, rays: Int) -> Bool {
   opaque

@@ -7,18 +7,16 @@ import ../light/spectrum { Color }
 import ../light/strand { Strand, fair_exposure }
 import ../light/tracer { Tracer }
 import ../light/vector { Vector }
-import ../light/weather { Cloud, Weather, thickest }
+import ../light/weather { Weather }
 import ./census { Account, Area, is_traced, source_of }
 import ./film { Film }
+import ./gathering { color_of, developed, film_grid, gain, reaches_film, retraced }
 import ./grid { Grid, folded, is_above_horizon }
 import ./ledger { Ledger, RayId, Tally }
 import ./picture { Picture }
 import ./spot { least_radius, most_radius }
 
 part proofs/sky
-
-// A cell is about a sixth of a degree across, or a third of the sun's width.
-pub const film_grid = Grid { width: 512 }
 
 // The cosine of the widest angle in one spot, whose patches stick out by less than a degree.
 const across_spot = (2.0 * (most_radius + 1.0)).to_radians().cos()
@@ -58,12 +56,6 @@ export fn Sky.start_over(edit self, weather: Weather) {
   self = Sky(weather)
 }
 
-// A shower stops more of the sunlight than a veil of ice does.
-pub table density(cloud: Cloud) -> F64 {
-  :rain => 4.0
-  else  => 1.0
-}
-
 // Traces `count` more rays.
 export fn Sky.gather(edit self, count: Size) {
   claim identical(@weather, old @weather)
@@ -78,22 +70,15 @@ fn Sky.receive(edit self, ray: Ray) {
   proved require identical(census.ray_of(@weather, @rays), some(ray))
   claim identical(@weather, old @weather) and @rays == old @rays + 1
 
-  // The film gets only this ray's own color, where it's seen and as strong as it left.
-  claim before Film.expose(_, direction, light) {
-    own = (old @sunlight)[ray.wavelength - spectrum.shortest] * density(ray.cloud)
-    any step in ray.steps {
-      identical(direction, step.seen_at()) and identical(light, own * step.strength)
-    }
-  }
-
-  // It gets all of that light, just once.
+  // The film gets all of this ray's light and no other, just once, in its own color, where it's
+  // seen and as strong as it left.
   claim Film.expose.calls.size == census.exposures(ray, ray.steps.size, none)
   claim before Film.expose(_, direction, light) {
     census.is_next_exposure(old @weather, ray, none, Film.expose.calls.size, direction, light)
   }
 
   number = u32(@rays)
-  color = @sunlight[ray.wavelength - spectrum.shortest] * density(ray.cloud)
+  color = color_of(ray, @sunlight)
   route = ray.route()
   proof begins_ray(@ledger, @weather, @rays, ray)
   for i, step in ray.steps {
@@ -103,10 +88,8 @@ fn Sky.receive(edit self, ray: Ray) {
 
     spec before = @ledger
     proof skips_step(before, @weather, @rays, ray, i)
-    if not ray.scatters(step) or step.seen_at().z < grid.lowest { continue }
+    if not reaches_film(ray, step) { continue }
     @film.expose(step.seen_at(), color * step.strength)
-
-    // The film needs a margin below the horizon, but the viewer never sees that light.
     if not is_above_horizon(step.seen_at()) { continue }
 
     // A brighter ray is likelier to be the one that's shown.
@@ -135,19 +118,7 @@ pub fn is_repeat(ray: Ray, route: [FaceNumber], at: Int) -> Bool {
   false
 }
 
-// Turns the light in a cell into a brightness. The thickest veil of one kind of ice would have a
-// brightness of 1, if it spread its light evenly.
-pub fn gain(weather: Weather, rays: Int, cells: Grid) -> F64 {
-  F64(weather.cover()) / F64(thickest) / F64(max(rays, 1)) / cells.cell_share()
-}
-
 fn Sky.gain(self, cells: Grid) -> F64 { gain(@weather, @rays, cells) }
-
-pub fn developed(film: Film, rays: Int) -> Film {
-  // The first few rays can't fill a fine grid, and a coarse one keeps up with a moving sun.
-  factor = if rays < 150_000 { 4 } else if rays < 1_500_000 { 2 } else { 1 }
-  film.coarsened(factor).smoothed()
-}
 
 export fn Sky.picture(self) -> Picture {
   film = developed(@film, @rays)
@@ -264,14 +235,6 @@ fn Sky.strand(self, source: Arc?, near: [Int], direction: Vector, all_light: F64
     share: F64(total.light) / all_light,
     is_early: @rays < fair_exposure,
   }
-}
-
-// The dome is folded, so the ray may have to be mirrored onto the side where it was seen.
-pub fn retraced(weather: Weather, id: RayId, seen_near: Vector) -> Ray {
-  claim is_traced(result, weather, id)
-
-  ray = Tracer(weather).trace(id.number).ending_at(id.step)
-  if ray.seen_at().x * seen_near.x < 0.0 { ray.mirrored() } else { ray }
 }
 
 // The arcs that earn their names where they stand out best above the hills, and where. A spot from

@@ -11,10 +11,10 @@ import ../light/vector { Vector }
 import ../light/weather { Weather }
 import ./census { brings, is_traced }
 import ./film { Film }
+import ./gathering { color_of, developed, film_grid, gain, reaches_film, retraced }
 import ./grid { is_above_horizon }
 import ./ledger { RayId, patches }
 import ./picture { Brightening, Picture, brightening_for }
-import ./sky { density, developed, film_grid, gain, retraced }
 import ./spot { least_radius }
 
 part proofs/solo
@@ -78,7 +78,7 @@ fn Solo.receive(edit self, ray: Ray) {
   }
 
   number = u32(@rays)
-  color = @sunlight[ray.wavelength - spectrum.shortest] * density(ray.cloud)
+  color = color_of(ray, @sunlight)
   route = ray.route()
   for i, step in ray.steps {
     invariant is_sampled(@examples, @weather, @filter, @rays, i)
@@ -87,7 +87,7 @@ fn Solo.receive(edit self, ray: Ray) {
     spec before = @examples
     proof judges_step_alone(@filter, ray, i)
     proof skips_step(before, @weather, @filter, @rays, ray, i)
-    if not ray.scatters(step) or step.seen_at().z < grid.lowest { continue }
+    if not reaches_film(ray, step) { continue }
     if not @filter.passes(ray.cloud, route[..=i]) { continue }
     @film.expose(step.seen_at(), color * step.strength)
     if not is_above_horizon(step.seen_at()) { continue }

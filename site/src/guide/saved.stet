@@ -17,7 +17,7 @@ type SavedPage {
 SavedPage is Json { is_saved = true }
 
 pub fn to_text(arc: Arc, sighting: Sighting) -> Text {
-  proved require sighting.strand.verdict() == :named(arc)
+  require sighting.strand.verdict() == :named(arc)
 
   var saved = SavedPage {}
   saved.pages[arc] = sighting
