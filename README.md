@@ -1,6 +1,20 @@
 # A Sky Full of Halos
 
-A web page that traces 20 million rays of sunlight through raindrops and ice crystals, and gathers them on a dome over a lake. There are 32 arcs to find in it, from the rainbow to the Kern arc.
+This web page lets you hunt for rainbows, sun dogs and rare arcs that a sky watcher might wait years to see. It traces 20 million rays of sunlight through raindrops and ice crystals, and gathers them on a dome over a lake. When you select a glow, it shows you a ray that made it, and adds that arc to your field book. There are 32 arcs to find.
+
+## Run it, and find your first arc
+
+You need Stet, Node 22.15 or later, and a browser. Stet's pages are experimental, and this one has been tried only in Chromium.
+
+1. Run this command in the project's folder.
+
+       stet run
+
+2. Open http://127.0.0.1:8080. You'll see the sun inside a ring, with a bright patch on either side of it.
+3. Click the brightest part of either patch. A panel opens that reads "Sun dog", and shows a ray that enters side 3 of an ice plate and leaves by side 5.
+4. Press "Field book", which now reads 1/32. The sun dog has its card there, and the other cards say where to look next.
+
+There's more to try from there.
 
 - **Look around.** Drag to turn, and scroll or pinch to magnify. Once the sky has the focus, the arrows, + and − do the same.
 - **Make the weather.** Drag the sun, pick a day, or mix seven kinds of cloud yourself. In the sky, Shift with ← or → moves the sun along the shore.
@@ -9,18 +23,21 @@ A web page that traces 20 million rays of sunlight through raindrops and ice cry
 - **Fill the field book.** An arc goes in when you select it, and the book stays in your browser. For one that's missing, the book can bring on the right weather and say where to look. Hint names one that's in this sky, and puts the focus on "Show me", so that Enter turns to it.
 - **Send a friend your sky.** "Copy link" gives a link to the weather, the view and the row that you've chosen, to send or bookmark.
 
-It's written in Stet, whose pages are experimental, and has been tried only in Chromium. These need Node 22.15 or later, and the tests need Chromium. The script in test/ also needs Python 3. It starts a Chromium of its own, with the sandbox on unless Stet's has been turned off by `STET_NO_BROWSER_SANDBOX=1` or `--no-browser-sandbox`, as it has to be for root.
+## What's proved, and what's only tested
 
-    stet run --watch    # serves it at http://127.0.0.1:8080
-    stet prove          # proves the claims
-    stet test           # runs the tests, and with --scripts the one of larger text
-    stet release        # writes the site to site/dist
+The proofs are about the code that traces, counts, names and records light. In short, they show that:
+
+- Only traced rays put light in the sky, and bluer light has the higher refractive index.
+- Light gets a name exactly when its path is a known one, and enough of that arc's own rays have reached the spot.
+- The field book holds only light that earned its name, and adding or reading pages loses none.
+- A light that's shown alone is all of that light, and no other.
+- A link reads back exactly as it was written.
+
+It's only tested that the page gives that code the right sky, and shows and saves its answers. So are the layout, the gestures, the painting, which face a ray meets next, and that each listed route has the right name. No proof says that the code can't panic. The rules below say just how far each proof goes.
 
 ## The rules that it keeps
 
-The proofs are about the code that traces, counts, names and records light. That the page gives that code the right sky, and shows and saves its answers, is only tested. No proof says that the code can't panic. REVIEWS.md has the bugs that are known, and says which have been fixed.
-
-Below, the *film* is what the sky's light is gathered on. A *spot* is a small circle of sky, and the inspector has a *row* for each light there. A row's *verdict* is an arc's name, too faint, unrecognized or still waiting. A *survey* searches the sky for the spots that get labels and hints.
+The *film* is what the sky's light is gathered on. A *spot* is a small circle of sky. The *inspector* is the panel for a selected spot, and has a *row* for each light there. A row's *verdict* is an arc's name, too faint, unrecognized or still waiting. A *survey* searches the sky for the spots that get labels and hints.
 
 **Every glow comes from traced rays.** The only things that are simply painted are a plain backdrop, the sun's disk and the shore. The lake mirrors the sky.
 - Proved: only traced rays put light on the film, each in its own color and strength, and in the direction where it's seen.
@@ -48,7 +65,7 @@ Below, the *film* is what the sky's light is gathered on. A *spot* is a small ci
 - Proved: light is named exactly when its path is a known one, at least 40 rays brought it, its brightness is at least 0.12, and it's at least 15% of the light at its spot. Until the sky has 3 million rays it needs half as much again: a brightness of 0.18 and a share of 22.5%, with the same 40 rays.
 - Proved: those numbers come only from that arc's rays that have reached the spot so far, from above the horizon. The brightness counts all of their light, and the share is of all the light there. The ray that's shown is one of those rays, or its mirror image, unless a single route is shown alone (see below).
 - Only tested: that a ray counts just once toward the 40, though parts of it may leave for the spot by several faces. It isn't counted again within 7° of an earlier part, so a white arc's count may be a little low.
-- Selections, labels, hints and new pages all go by that rule. It judges the rays so far, so the finished sky may disagree. That's mostly near a limit, but a click in a sky's first moments has named light whose final brightness was 0.074. Such a page stays in the book.
+- Selections, labels, hints and new pages all go by that rule. It judges the rays so far, so the finished sky may disagree. A page that was earned early stays in the book.
 - A selected arc that meets the usual limits but not the early ones is *waiting*, and reads "Gathering rays…". It's named as soon as it meets the early ones, or else gets its verdict from the batch of rays that passes 3 million. If it's then named and its row is the chosen one, it goes in the book. The other rows don't wait, and keep their places, verdicts and numbers, so the shares may no longer add up to 100%.
 - Proved: when a spot is read again, only a waiting row can change. It keeps its ray, and takes its own arc's new verdict and no other's. Once the sky has 3 million rays, a reading that has that arc ends the wait. It's only tested that a name comes as soon as it's earned.
 - Proved: a survey of the sky gives an arc a spot only where it earns its name, on both sides of the sun. Each label is placed on its own arc's spot.
@@ -66,6 +83,7 @@ Below, the *film* is what the sky's light is gathered on. A *spot* is a small ci
 
 **Tabs share one book, and it gets every arc that any of them adds.**
 - Each page is saved once, under a key of its own, and only erasing removes it. A book that was saved whole under one key is read along with them, and is left as it is. A tab that's still running that older version of the page sees and erases only that part.
+- Proved: a warning ends only once OK has been pressed for every page that's set aside, going by their checksums.
 - Proved: a sighting gets a key exactly when it's named and its arc is new to the book. That key is neither one that the tab knows to be in use nor one that another arc could get. The book has every arc and every set-aside page that any of its keys holds.
 - If two tabs add the same arc before they've heard of each other, both end up with the same one of the two pages. A page that's added in the very moment when another tab erases the book may stay, but no earlier one does.
 - If the browser can't save a page, the viewer is told until she next presses a button. The page stays in that tab, and is tried again at the next save.
@@ -84,42 +102,30 @@ Below, the *film* is what the sky's light is gathered on. A *spot* is a small ci
 
 **Showing light alone never changes a spot's names or shares, and never gives faint light a name or a page.**
 - A spot is read from the full sky. The shown light's row is the chosen one, is listed however small its share, and has one of the rays that are shown. It's collected only if it's named.
-- If none of that light has reached the spot, no row is chosen and nothing is collected. While more rays are to come, the inspector says "yet", and the first to arrive gets its row chosen. If that's a new row, it goes last and the others keep their numbers.
+- If none of that light has reached the spot, no row is chosen and nothing is collected. While more rays are to come, the inspector says "yet", and the first to arrive gets its row chosen. If that's a new row, it goes last and the others keep their numbers. The exception is a spot that already reads "Empty sky", which has to be selected again.
 - A single route's ray may have to come from the second worker. Until that finds one, or catches up with the full sky, the inspector lists the rows and reads "Gathering rays…". In an unfinished sky, the ray may be a later one than those that the row's numbers count.
 - Proved: that worker finds a ray exactly when it has traced one that brought the shown light to the spot, and gives one of those or its mirror image. Showing that ray changes no row's verdict or numbers.
 - Choosing another row shows all of that row's light alone, even if a single route was shown before.
 - "Show all light" leaves the selection as it is. If no row was chosen, none is until the viewer chooses one.
-- Only tested: which row the page chooses and collects, and that the caption is clear of the inspector and the controls. That's tried in 57 sizes of window, from 320 pixels wide and from 360 high. On a phone it needs CSS anchor positioning, and without that it stands at a fixed height.
+- Only tested: which row the page chooses and collects.
 
-**The zoom buttons and keys never replace a selection that's in view.**
+**The zoom buttons and keys never replace a selection that's in view.** This is only tested.
 - They close in on that spot or back away from it, and so do Show all and the 0 key. It keeps its row and its ray, and nothing is collected. It stays where it is on the screen, unless it has to move to be whole and clear of the inspector.
 - With no selected spot in view they zoom on the middle, and the wheel and a pinch always zoom on the pointer. Those zooms select what's there as the view narrows past 30°.
-- The zenith is always on the window's middle line, so where the inspector comes near that line, a spot that's almost overhead may still be covered. At worst, in a window 641 pixels wide, that's above 84°, or above 79° if the window is also short, which falls to 76° at 360 pixels high. It stays selected.
-- All of this is only tested: on the page in four sizes of window, and on a grid of views and spots in ten. So is that the buttons, which a window over 480 pixels wide has, are clear of the inspector and the other controls. That's tried at heights from 360 pixels up.
-- After a click, the view turns if the inspector would cover any of the spot's ring, with the same exception. That's only tested too, on such a grid.
 
-**After "Show me", the whole ring is in the window and clear of the advice and the controls.**
-- It's in the middle of the window if that's free, and otherwise halfway between the advice and the controls above.
-- While the ring is shown, the weather controls leave it room. In a window that's both narrow and short, the advice is smaller and the days are one row that scrolls. Warnings scroll if they don't fit.
-- If more rays move the ring or the window changes size, the view follows, unless the viewer has since turned, zoomed or selected a spot.
-- All of this is only tested, with a mouse and with a touch screen: for every arc in three of the smallest windows, and for three arcs in 35 sizes, from 320 pixels wide and from 360 high.
-
-**What's kept clear stays clear with larger text.**
-- The text and the panels grow with the browser's font size, and the layout changes with them. The sizes of window that are given here are for a font of 16 pixels.
-- At fonts from 16 to 24 pixels, in windows from 1024 by 600 up, the rules hold that keep a selected spot, a hint's ring, the zoom buttons, the caption and "Copy link" clear.
-- The exception for a spot that's almost overhead stays. At worst, with a font of 24 pixels in a window of 1024 by 600, it's for spots above 85°.
-- All of this is only tested. test/large_text.py sets the font to 18, 20 and 24 pixels, and tries the controls in 24 sizes of window and the rings in a few. The grid of views and spots is tried in five more windows, at 20 and 24 pixels.
-
-**A slider that's held keeps its place and size.**
-- The weather controls make room for the inspector, the caption and a hint's ring, but not until every finger or mouse has let go of their sliders. A change of weather still ends the selection at once.
-- That's only tested, by mouse and by finger, in seven sizes of window.
+**What the viewer needs stays in the window, and clear of the panels.** This is only tested, in windows from 320 pixels wide and from 360 high. Sizes are for a font of 16 pixels. The text, the panels and the layout follow the browser's font size, and at up to 24 pixels these rules hold in windows from 1024 by 600 up.
+- **The controls.** The zoom buttons, the caption, and "Copy link" with its "Link copied" are clear of the inspector, each other and the other controls. Only a window over 480 pixels wide has zoom buttons, and up to 768, "Copy link" is just an icon. On a phone the caption needs CSS anchor positioning, and without that it stands at a fixed height.
+- **A selected spot.** After a click, or when a link's find appears, the view turns if the spot is out of the window or the inspector would cover any of its ring. The zoom buttons and keys keep it clear too. A spot that's almost overhead is the exception (see the limits below).
+- **A hint's ring.** After "Show me", the whole ring is clear of the advice and the controls. It's in the middle of the window if that's free, and otherwise halfway between the advice and the controls above. If more rays move it or the window changes size, the view follows, unless the viewer has since turned, zoomed or selected a spot.
+- **The weather controls** make room for the inspector, the caption and a hint's ring. For the ring, in a window that's both narrow and short, the advice is smaller and the days are one row that scrolls. Warnings scroll if they don't fit.
+- **A slider that's held** keeps its place and size, so that room isn't made until every finger or mouse has let go. A change of weather still ends the selection at once.
+- The controls are tried in 54 to 65 sizes of window, and a held slider in seven. A selected spot is tried on the page in four, and on a grid of views and spots in 15, five of them with larger text. A hint's ring is tried for every arc in three of the smallest windows, and for three arcs in 35. Sliders and hints are tried by mouse and by finger. test/large_text.py tries the controls in 24 sizes and the rings in a few, at fonts of 18, 20 and 24 pixels.
 
 **A link brings back exactly the weather that it was copied from.**
 - It also has the sun's place on the shore, the view and, if a row was chosen, that *find*: the spot, its size and whose light the row is. It has no book, and no light that's shown alone.
 - Proved: every link that's written can be read, and gives back exactly the weather, the sun's place, the view and the find that went into it. The part from the `#` on, which holds them all, is at most 300 characters.
 - The rest of these points are only tested.
 - Copying changes nothing else, not even the tab's address. The link leaves out any query that the address had. If the browser refuses to copy it, a dialog shows it.
-- The button and its "Link copied" are clear of the inspector, the caption and the other controls. That's tried in 65 sizes of window, from 320 pixels wide and from 360 high. Up to 768 pixels wide, the button is only an icon.
 - A link opens when it's loaded, reloaded or pasted into an open tab, where it ends any selection, closes the book and brings back the full sky. Going Back to the plain address opens the usual sky.
 - Anything else after the `#` opens the usual sky, with "This link couldn't be read." until the viewer presses OK or opens another link. A checksum tells if a link has been cut short or mistyped.
 
@@ -127,20 +133,29 @@ Below, the *film* is what the sky's light is gathered on. A *spot* is a small ci
 - A find is read from the friend's own rays, and collected like any row that she chooses, so the proofs above about names and the book hold for it too. No other row is collected.
 - It appears as soon as a click would be answered and its row has the verdict that the sender's had. A row that was still waiting counts as named. Until then there's no ring and no inspector, and the advice says that rays are being gathered for it.
 - Failing that, it appears in the finished sky, with the verdict that it has there. If none of its light is there, no row is chosen.
-- If its spot is then out of the window or under the inspector, the view turns as it does after a click.
 - It's dropped if she first selects a spot, presses "See it again", changes the weather or opens another link. Looking around, Escape and moving the sun along the shore don't drop it.
 - "See it again" selects the very spot where a page was found, at the same size and with the same ray. So a link that's copied then has the same find as one that was copied at first.
 - An older page, which was saved before the book kept spots, gets the 1° around its ray instead. The arc may not earn its name there, even if it did so easily at first, and a friend then gets "Too faint to name".
 - Proved: the friend's chosen row is the light that the link asks for, if her spot has any, and is never another. Her verdict counts as the sender's only if both name the arc, or neither does.
-- Only tested: when a find appears or is dropped, and the turn of the view.
+- Only tested: when a find appears or is dropped.
 
 **Tracing stops at 20 million rays.**
 - Proved: the batches come to exactly that many, and a picture is due after the last.
 - Only tested: that the page follows them, and that a spot can still be selected and the weather changed afterward.
 
-It's also proved that the camera's angles stay within their limits, whatever numbers a gesture gives. The gestures, the drawings and the rest of the page are only tested.
+It's also proved that the camera's angles stay within their limits, whatever numbers a gesture gives.
 
-## What it leaves out
+## Its limits
+
+These faults are known.
+
+- A spot that's empty at 3 million rays goes on reading "Empty sky" until it's selected again, even if rays reach it later.
+- A very early click can name and collect faint light. One in a sky's first 0.2 seconds named light whose final brightness was 0.074.
+- In a small window, a spot that's almost overhead can stay under the inspector, whether it was clicked, zoomed on or sent as a link's find. That's because the zenith is always on the window's middle line. At worst, in a window 641 pixels wide, it happens above 84°, or above 79° if the window is also short, which falls to 76° at 360 pixels high. With a font of 24 pixels at 1024 by 600, it's above 85°. The spot stays selected.
+- In gusts, the circumzenithal and circumhorizontal arcs appear beyond the sun heights that their stories give.
+- The shore stops short in a very wide window, such as 3840 by 1000.
+
+These things are simplified or left out.
 
 - Light is treated as rays, so there are no coronas, glories or supernumerary bows. Each ray meets just one crystal, and is followed for at most eight faces, or until less than about 0.4% of it is left.
 - The two sides of the sun mirror each other exactly. Grain is smoothed away, which can leave faint ripples beside a bright arc until more rays have come.
@@ -152,13 +167,22 @@ It's also proved that the camera's angles stay within their limits, whatever num
 
 ## The code
 
+    stet run --watch       # serves the page, and reloads it as you edit
+    stet prove             # proves the claims
+    stet test --scripts    # runs the tests, and test/large_text.py
+    stet release           # writes the site to site/dist
+
+The tests need Chromium, and test/large_text.py also needs Python 3. That script starts a Chromium of its own, with its sandbox on. It turns the sandbox off only where Stet's is off, by `STET_NO_BROWSER_SANDBOX=1` or `--no-browser-sandbox`, which root needs.
+
 | In site/src | |
 |-|-|
 | light/ | Optics, crystals, the tracer, the rules for names, and the filter that picks out one light |
 | dome/ | Gathering rays into a picture, and a ledger of whose light is where. It runs as Wasm, in one worker for the full sky and another for a light that's alone |
 | scene/ | The camera and its zoom on a spot, the painter, and the layout of labels and crystal drawings |
-| guide/ | The field book and how it's saved, the days, links, and what's said about each arc |
+| guide/ | The field book and how it's saved, the states of a selection, the days, links, and what's said about each arc |
 | page/ | The vars and views |
+
+site/layout.css lists the layouts, and has each panel's place and size. The steps that page tests share are in helpers.tests.
 
 Five files are there only to say what's right: bending, symmetry, mirrors and catalog in light/, and census in dome/. Keep them apart from the code that they check.
 
