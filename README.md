@@ -83,7 +83,7 @@ The *film* is what the sky's light is gathered on. A *spot* is a small circle of
 
 **Tabs share one book, and it gets every arc that any of them adds.**
 - Each page is saved once, under a key of its own, and only erasing removes it. A book that was saved whole under one key is read along with them, and is left as it is. A tab that's still running that older version of the page sees and erases only that part.
-- Proved: a warning ends only once OK has been pressed for every page that's set aside, going by their checksums.
+- Proved: a warning about set-aside pages is left out only if each one's checksum has been saved as seen. That pressing OK saves them is only tested.
 - Proved: a sighting gets a key exactly when it's named and its arc is new to the book. That key is neither one that the tab knows to be in use nor one that another arc could get. The book has every arc and every set-aside page that any of its keys holds.
 - If two tabs add the same arc before they've heard of each other, both end up with the same one of the two pages. A page that's added in the very moment when another tab erases the book may stay, but no earlier one does.
 - If the browser can't save a page, the viewer is told until she next presses a button. The page stays in that tab, and is tried again at the next save.
